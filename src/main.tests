@@ -1,0 +1,27 @@
+// Tests of the whole server. They find each route by themselves.
+import json
+import server/access_test { Customer }
+import server/request_search
+import server/scenarios
+import ./scenes { logged_in, signed_up, with_server }
+
+with scenarios
+
+fn set_up_family(name: Str) -> Customer {
+  passwords =
+    json.object().put("old_password", "{name} password").put("new_password", "{name} password")
+  _ = signed_up(name).put("/me/password", passwords.finish())
+  (owner, spare) = (logged_in(name), logged_in(name))
+  Customer {
+    people: [owner],
+    staff: [logged_in("operator")],
+    staff_only: ["PUT /topics/*"],
+    leavers: [(spare, spare.new_request("POST", "/logout", ""))],
+  }
+}
+
+// This sends thousands of generated requests, and fails if one breaks a rule in state.stet, causes
+// a panic or gets a 500.
+test "no sequence of requests breaks a rule" (seed: request_search.Seed) {
+  request_search.run(with_server, seed, set_up_family)
+}
