@@ -1,6 +1,7 @@
 // Steps that the scenes share. A scene runs the real server on a simulated network, disk and clock,
 // and begins on 2027-03-01.
-import server/scenarios { TestClient, anonymous, as_user }
+import json
+import server/scenarios { Reply, TestClient, anonymous, as_user }
 import ./main
 
 pub fn with_server(scene: fn()) {
@@ -15,4 +16,29 @@ pub fn signed_up(name: Str) -> TestClient {
 pub fn logged_in(name: Str) -> TestClient {
   as_user(name)
     .with_login(anonymous().post("/login", "name={name}&password={name}+password", :form))
+}
+
+// Fills the catalog, and returns the operator.
+pub fn stock_catalog() -> TestClient {
+  operator = logged_in("operator")
+  for topic in ["animals", "ghosts", "horror", "war"] {
+    expect operator.put("/topics/{topic}", json.object().put("name", topic).finish()).status()
+      == 204
+  }
+
+  for (id, title) in [
+    ("bears", `{"name":"Three Bears","level":1,"topics":["animals"]}`),
+    ("castle", `{"name":"The Haunted Castle","level":3,"topics":["ghosts"]}`),
+    ("horse", `{"name":"A Horse at War","level":5,"topics":["animals","war"]}`),
+    ("vampire", `{"name":"The Vampire","level":9,"topics":["horror"]}`),
+  ] {
+    expect operator.put("/titles/{id}", title).status() == 204
+  }
+
+  operator
+}
+
+// One field of each item in a list, as in `each_text(reply, "items", "id")`.
+pub fn each_text(reply: Reply, list: Str, field: Str) -> List<Text> {
+  List.filled_by(reply.int_at("{list}.size"), i => reply.text_at("{list}.{i}.{field}"))
 }

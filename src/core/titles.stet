@@ -9,3 +9,10 @@ pub type Slug = Text
 pub type Name = Text where not it.is_blank() and it.size <= 400, "must be 1 to 400 bytes, not blank"
 
 pub data Topic is Json { name: Name }
+
+// How hard a title is to read, on the operator's own scale. Higher is harder.
+pub type Level = Int where 0 <= it <= 10_000
+
+pub type Topics = List<Slug> where it.size <= 200, "must have at most 200 topics"
+
+pub data Title is Json { name: Name, level: Level, topics: Topics }

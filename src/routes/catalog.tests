@@ -1,5 +1,5 @@
 import server/scenarios { anonymous }
-import /src/scenes { logged_in, signed_up, with_server }
+import /src/scenes { each_text, logged_in, signed_up, stock_catalog, with_server }
 
 with scenarios
 
@@ -11,5 +11,29 @@ test "only the operator adds a topic" {
     expect operator.put("/topics/war", `{"name":"War"}`).status() == 204
     expect operator.put("/topics/War", `{"name":"War"}`).status() == 404
     expect operator.put("/topics/war", `{"name":" "}`).status() == 400
+  })
+}
+
+test "only the operator adds a title, and its topics have to be known" {
+  with_server(() => {
+    (operator, ann) = (stock_catalog(), signed_up("ann"))
+    expect ann.put("/titles/cats", `{"name":"Cats","level":1,"topics":[]}`).status() == 403
+    misspelled = operator.put("/titles/cats", `{"name":"Cats","level":1,"topics":["animal"]}`)
+    expect misspelled.status() == 400 and misspelled.contains("unknown_topic")
+    expect operator.put("/titles/cats", `{"name":"Cats","level":-1,"topics":[]}`).status() == 400
+    expect ann.get("/titles").int_at("items.size") == 4
+  })
+}
+
+test "members read the catalog in pages" {
+  with_server(() => {
+    _ = stock_catalog()
+    ann = signed_up("ann")
+    expect each_text(ann.get("/topics"), "items", "id") == ["animals", "ghosts", "horror", "war"]
+
+    first = ann.get("/titles?limit=3")
+    expect each_text(first, "items", "id") == ["bears", "castle", "horse"]
+    last = ann.get("/titles?from={first.text_at("next")}")
+    expect each_text(last, "items", "id") == ["vampire"] and last.json_at("next") == "null"
   })
 }

@@ -1,0 +1,16 @@
+// How a route sends a long list.
+import json { Json }
+import server/http
+import server/store
+
+type PageSize = Int where 1 <= it <= 200
+
+// `from` is the `next` of the page before.
+pub data Wanted is http.Query { from: Text = "", limit: PageSize = 50 }
+
+pub data Page<T> { items: List<T>, next: Text? }
+pub Page<T: Json> is Json { writes_null = true }
+
+pub fn page_of<T: Owned>(take page: store.Page<T>) -> Page<T> {
+  Page { items: take page.items, next: take page.next }
+}
