@@ -12,11 +12,13 @@ import server/members
 import server/saved_state
 import ./routes/catalog
 import ./routes/logins
+import ./routes/plan
 import ./state { database, operator_role }
 
 fn add_routes(edit router: http.Router<Text>) {
   logins.add_routes(edit router)
   catalog.add_routes(edit router)
+  plan.add_routes(edit router)
   router.health("/healthz", () => true)
 }
 

@@ -15,7 +15,7 @@ fn set_up_family(name: Str) -> Customer {
   Customer {
     people: [owner],
     staff: [logged_in("operator")],
-    staff_only: ["PUT /topics/*", "PUT /titles/*"],
+    staff_only: ["PUT /bands", "PUT /topics/*", "PUT /titles/*"],
     leavers: [(spare, spare.new_request("POST", "/logout", ""))],
   }
 }
