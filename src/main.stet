@@ -13,12 +13,14 @@ import server/saved_state
 import ./routes/catalog
 import ./routes/logins
 import ./routes/plan
+import ./routes/readers
 import ./state { database, operator_role }
 
 fn add_routes(edit router: http.Router<Text>) {
   logins.add_routes(edit router)
   catalog.add_routes(edit router)
   plan.add_routes(edit router)
+  readers.add_routes(edit router)
   router.health("/healthz", () => true)
 }
 

@@ -42,3 +42,9 @@ pub fn stock_catalog() -> TestClient {
 pub fn each_text(reply: Reply, list: Str, field: Str) -> List<Text> {
   List.filled_by(reply.int_at("{list}.size"), i => reply.text_at("{list}.{i}.{field}"))
 }
+
+// Opens an account for this login, and returns its path.
+pub fn opened_account(reader: TestClient, born: Str) -> Text {
+  sent = json.object().put("name", "{reader.name} the reader").put("born", born).finish()
+  "/readers/{reader.post("/readers", sent).text_at("id")}"
+}

@@ -1,16 +1,20 @@
 // The stored data, and the rules that every change to it has to pass.
-import time
+import time { Date }
 import server/saved_state { Tx }
 import server/store
 import ./core/bands { Policy }
-import ./core/titles { Title, Topic }
+import ./core/titles { Name, Title, Topic }
 
 pub const operator_role = 1
+
+// A reader's account, under the id of their own login.
+pub data Account { name: Name, born: Date }
 
 pub type State {
   pub policy: Policy = Policy {},
   pub topics: store.Table<Text, Topic> = store.Table(),
   pub titles: store.Table<Text, Title> = store.Table(),
+  pub accounts: store.Table<Text, Account> = store.Table(),
 }
 
 pub State is store.Tables
@@ -22,7 +26,7 @@ pub State is saved_state.Stored {
 
   fn rules(before: State, after: State, edit tx: Tx) {
     // A new table won't compile until it's listed here.
-    State { policy, topics, titles } = after
+    State { policy, topics, titles, accounts } = after
 
     // Limits and bookmarks refer to the catalog, so nothing is ever removed from it.
     is_operator = tx.role >= operator_role
@@ -34,5 +38,12 @@ pub State is saved_state.Stored {
     keeps_handovers = policy == before.policy
       or is_operator and policy == before.policy.with_plan(policy.plan, today)
     tx.guard_rule("only the operator changes the bands, and undoes no handover", keeps_handovers)
+
+    // A new birth date could skip the limits, or undo a handover.
+    own_account = accounts.all_changes(before.accounts, (reader, was, is_now) => {
+      reader == tx.user_id and (was is none or is_now is none)
+    })
+
+    tx.guard_rule("only its reader opens or closes an account, and nobody edits one", own_account)
   }
 }

@@ -1,0 +1,50 @@
+// Opening a reader's account, and seeing how it stands.
+import error
+import json { Json }
+import time { Date }
+import server/http { Created, Reply, Request, Response, SignedIn }
+import server/verbs { Verbs }
+import /src/access { Role }
+import /src/core/bands { Band }
+import /src/core/titles { Name }
+import /src/state { Account, database }
+
+pub fn add_routes(edit router: http.Router<Text>) {
+  router.write("POST /readers", open_account)
+  router.read("GET /readers/:reader", show_account)
+}
+
+data NewAccount is Json { name: Name, born: Date }
+data Opened is Json { id: Text }
+
+// The reader's own login opens the account, and has the same id. So there's nothing to transfer at
+// the handover, and no guardian can ever issue a credential for it.
+fn open_account(caller: SignedIn<Text>, request: Request, sent: NewAccount) -> Response {
+  database.write(request, caller, (state, tx) => {
+    error.check(sent.born <= time.date(tx.now), "the birth date is in the future", code: "not_born")
+    if state.accounts.has(tx.user_id) {
+      fail error.conflict("this login already has an account", code: "has_account")
+    }
+
+    state.accounts.insert(tx.user_id, Account { name: sent.name, born: sent.born })
+    Created(Opened { id: tx.user_id }).respond()
+  })
+}
+
+data AccountView { id: Text, name: Text, born: Date, role: Role, is_handed_over: Bool, band: Band? }
+AccountView is Json { writes_null = true }
+
+fn show_account(caller: SignedIn<Text>, request: Request, reader: Str) -> AccountView {
+  now = Clock.now()
+  database.read(request, state => {
+    visit = access.visit(state, caller, reader, now)
+    AccountView {
+      id: reader,
+      name: visit.account.name,
+      born: visit.account.born,
+      role: visit.role,
+      is_handed_over: visit.band is none,
+      band: visit.band,
+    }
+  })
+}
