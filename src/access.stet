@@ -2,12 +2,12 @@
 // Everything is worked out from the date on each request, so no job has to run for access to end.
 import error
 import json { Json }
-import time
 import server/http { SignedIn }
+import server/saved_state { Tx }
 import ./core/bands { Band }
 import ./state { Account, State }
 
-pub type Role = reader
+pub type Role = reader | guardian
 pub Role is Json
 
 // A member's standing in one account, at one moment. `band` is none after the handover.
@@ -19,14 +19,57 @@ pub check Visit {
 }
 
 // Returns none if the member has no part in this account.
-fn find_visit(state: State, member: Str, reader: Str, now: Moment) -> Visit? {
+fn role_in(state: State, member: Str, reader: Str, now: Moment) -> Role? {
+  // After the handover, the account is the reader's alone.
+  claim if member != reader and not state.is_child(reader, now) { result is none }
+  claim (result == :reader) == (member == reader)
+  claim (result == :guardian)
+    == (member != reader and state.is_child(reader, now) and state.guardians.has((reader, member)))
+
+  if member == reader { return :reader }
+  if not state.is_child(reader, now) { return none }
+  if state.guardians.has((reader, member)) { :guardian } else { none }
+}
+
+fn visit_by(state: State, member: Str, reader: Str, now: Moment) -> Visit? {
   account = try state.accounts.get(reader)
-  band = state.policy.band(account.born, time.date(now))
-  if member == reader { return Visit { reader, account, band, role: :reader } }
-  none
+  role = try role_in(state, member, reader, now)
+  Visit { reader, account, band: state.band(reader, now), role }
+}
+
+// For a list, which leaves out the accounts that the caller has no part in.
+pub fn find_visit(state: State, caller: SignedIn<Text>, reader: Str, now: Moment) -> Visit? {
+  visit_by(state, caller.id, reader, now)
 }
 
 // Anyone who has no part in the account gets 404, as if it didn't exist.
 pub fn visit(state: State, caller: SignedIn<Text>, reader: Str, now: Moment) -> Visit {
-  error.found(find_visit(state, caller.id, reader, now))
+  error.found(visit_by(state, caller.id, reader, now))
+}
+
+// The same for whoever a change is for, which a handler can't set.
+pub fn visit_to_change(state: State, tx: Tx, reader: Str) -> Visit {
+  error.found(visit_by(state, tx.user_id, reader, tx.now))
+}
+
+// The account, if it's still a child's and has invited this member to be a guardian.
+pub fn inviting_account(state: State, member: Str, reader: Str, now: Moment) -> Account? {
+  invitation = try state.invitations.get(reader)
+  if invitation.invitee != member or not state.is_child(reader, now) { return none }
+  state.accounts.get(reader)
+}
+
+pub fn Visit.permit_guardian(self) {
+  if @role is not :guardian {
+    fail error.forbidden("that's for a guardian", code: "not_guardian")
+  }
+}
+
+// A guardian invites the other household's. The reader may invite one only while they have none.
+pub fn Visit.permit_inviting(self, state: State) {
+  if @band is none {
+    fail error.conflict("the account is handed over", code: "handed_over")
+  }
+
+  if @role is not :reader or state.guardians.count_under(@reader) > 0 { @permit_guardian() }
 }

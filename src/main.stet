@@ -11,6 +11,7 @@ import server/http
 import server/members
 import server/saved_state
 import ./routes/catalog
+import ./routes/guardians
 import ./routes/logins
 import ./routes/plan
 import ./routes/readers
@@ -21,6 +22,7 @@ fn add_routes(edit router: http.Router<Text>) {
   catalog.add_routes(edit router)
   plan.add_routes(edit router)
   readers.add_routes(edit router)
+  guardians.add_routes(edit router)
   router.health("/healthz", () => true)
 }
 

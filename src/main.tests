@@ -3,7 +3,9 @@ import json
 import server/access_test { Customer }
 import server/request_search
 import server/scenarios
-import ./scenes { logged_in, opened_account, signed_up, with_server }
+import ./scenes {
+  add_guardian, invite_guardian, logged_in, opened_account, signed_up, stock_catalog, with_server,
+}
 
 with scenarios
 
@@ -11,24 +13,38 @@ fn set_up_family(name: Str) -> Customer {
   passwords =
     json.object().put("old_password", "{name} password").put("new_password", "{name} password")
   _ = signed_up(name).put("/me/password", passwords.finish())
-  (owner, spare) = (logged_in(name), logged_in(name))
-  _ = opened_account(owner, "2016-06-15")
+  (kit, ann, bo) = (logged_in(name), signed_up("{name}-ann"), signed_up("{name}-bo"))
+  baby = signed_up("{name}-baby")
+  account = opened_account(kit, "2016-06-15")
+  add_guardian(account, kit, ann)
+  add_guardian(account, ann, bo)
+  expect invite_guardian(opened_account(baby, "2026-01-01"), baby, ann.name).status() == 204
+
+  operator = stock_catalog()
+  expect operator.put("/bands", operator.get("/bands").body).status() == 204
   Customer {
-    people: [owner],
-    staff: [logged_in("operator")],
+    people: [ann, kit, baby],
+    staff: [operator],
     staff_only: ["PUT /bands", "PUT /topics/*", "PUT /titles/*"],
-    leavers: [(spare, spare.new_request("POST", "/logout", ""))],
+    leavers: [(bo, bo.new_request("DELETE", "{account}/guardians/me", ""))],
   }
 }
 
 // This fails if one family can see or change another's data.
 test "each route keeps families apart" {
   set_time_limit(5m)
-  access_test.run(with_server, set_up_family)
+  access_test.run(with_server, set_up_family, [
+    :shared("GET /bands"),
+    :shared("GET /topics"),
+    :shared("GET /titles"),
+    // Any member can be invited by name.
+    :shared_input("PUT /readers/:reader/invitation", "member"),
+  ])
 }
 
 // This sends thousands of generated requests, and fails if one breaks a rule in state.stet, causes
 // a panic or gets a 500.
 test "no sequence of requests breaks a rule" (seed: request_search.Seed) {
+  set_time_limit(5m)
   request_search.run(with_server, seed, set_up_family)
 }

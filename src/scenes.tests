@@ -48,3 +48,24 @@ pub fn opened_account(reader: TestClient, born: Str) -> Text {
   sent = json.object().put("name", "{reader.name} the reader").put("born", born).finish()
   "/readers/{reader.post("/readers", sent).text_at("id")}"
 }
+
+// `inviter` invites `guardian`, who accepts.
+pub fn add_guardian(account: Str, inviter: TestClient, guardian: TestClient) {
+  expect invite_guardian(account, inviter, guardian.name).status() == 204
+  expect guardian.post("{account}/guardians", "").status() == 204
+}
+
+pub fn invite_guardian(account: Str, inviter: TestClient, name: Str) -> Reply {
+  inviter.put("{account}/invitation", json.object().put("member", name).finish())
+}
+
+// Kit, the path of Kit's account, and a guardian from each household.
+pub data Family { kit: TestClient, account: Text, ann: TestClient, bo: TestClient }
+
+pub fn family(born: Str) -> Family {
+  (kit, ann, bo) = (signed_up("kit"), signed_up("ann"), signed_up("bo"))
+  account = opened_account(kit, born)
+  add_guardian(account, kit, ann)
+  add_guardian(account, ann, bo)
+  Family { kit, account, ann, bo }
+}

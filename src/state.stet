@@ -2,31 +2,68 @@
 import time { Date }
 import server/saved_state { Tx }
 import server/store
-import ./core/bands { Policy }
+import ./core/bands { Band, Policy }
 import ./core/titles { Name, Title, Topic }
 
 pub const operator_role = 1
+pub const max_guardians = 2
 
 // A reader's account, under the id of their own login.
 pub data Account { name: Name, born: Date }
+
+// An invitation to be a guardian, under the reader's id.
+pub data Invitation { invitee: Text }
+pub data InvitationIndexes { invitee: store.Index<Text> }
+
+pub InvitationIndexes is store.Indexes<Text, Invitation> {
+  fn add_keys(edit self, _reader: Text, invitation: Invitation) { @invitee.add(invitation.invitee) }
+}
+
+// A guardian, under the reader's id and their own. The row gives no access after the handover.
+pub data Guardian { since: Moment }
 
 pub type State {
   pub policy: Policy = Policy {},
   pub topics: store.Table<Text, Topic> = store.Table(),
   pub titles: store.Table<Text, Title> = store.Table(),
   pub accounts: store.Table<Text, Account> = store.Table(),
+  pub invitations: store.Table<Text, Invitation, store.InMemory, InvitationIndexes> = store.Table(),
+  pub guardians: store.Table<(Text, Text), Guardian> = store.Table(),
 }
 
 pub State is store.Tables
 
 pub const database = saved_state.Database<State>.new()
 
+// Whether there's such an account, and it hasn't been handed over.
+pub fn State.is_child(self, reader: Str, now: Moment) -> Bool {
+  @accounts.get(reader) is some(account)
+    and not @policy.is_handed_over(account.born, time.date(now))
+}
+
+// The reader's band, or none if they aren't a child.
+pub fn State.band(self, reader: Str, now: Moment) -> Band? {
+  account = try @accounts.get(reader)
+  @policy.band(account.born, time.date(now))
+}
+
+// Each guardian's id and row. There are none after the handover.
+pub fn State.guardians_of(self, reader: Str, now: Moment) -> List<(Text, Guardian)> {
+  if not @is_child(reader, now) { return [] }
+  @guardians.all().under(reader).to_list().map((((_, id), guardian)) => (id, guardian))
+}
+
+pub fn State.remove_guardian(edit self, reader: Str, guardian: Str) {
+  @guardians.remove((reader, guardian))
+  @invitations.remove(reader)  // If there's one, this guardian was the only one, and sent it.
+}
+
 pub State is saved_state.Stored {
   keeps_members = true
 
   fn rules(before: State, after: State, edit tx: Tx) {
     // A new table won't compile until it's listed here.
-    State { policy, topics, titles, accounts } = after
+    State { policy, topics, titles, accounts, invitations, guardians } = after
 
     // Limits and bookmarks refer to the catalog, so nothing is ever removed from it.
     is_operator = tx.role >= operator_role
@@ -45,5 +82,32 @@ pub State is saved_state.Stored {
     })
 
     tx.guard_rule("only its reader opens or closes an account, and nobody edits one", own_account)
+
+    own_row = guardians.all_changes(before.guardians, ((reader, guardian), was, is_now) => {
+      is_invited = before.invitations.get(reader)?.invitee == guardian
+      guardian == tx.user_id
+        and (is_now is none or before.is_child(reader, tx.now) and (was is not none or is_invited))
+    })
+
+    tx.guard_rule("a guardian joins by invitation, and acts only for themselves", own_row)
+
+    invited_rightly = invitations.all_changes(before.invitations, (reader, _, is_now) => {
+      count = guardians.count_under(reader)
+      may_invite = if count == 0 {
+        tx.user_id == reader
+      } else {
+        guardians.has((reader, tx.user_id))
+      }
+
+      is_now is none or may_invite and count < max_guardians and after.is_child(reader, tx.now)
+    })
+
+    tx.guard_rule("a guardian invites the second, or a reader their first", invited_rightly)
+
+    at_most_two = guardians.all_changes(before.guardians, ((reader, _), _, _) => {
+      guardians.count_under(reader) <= max_guardians
+    })
+
+    tx.guard_rule("a reader has at most two guardians", at_most_two)
   }
 }

@@ -1,10 +1,12 @@
 // Signing up and logging in. Readers, guardians, relatives and the operator each have a login.
+import error
 import json { Json }
 import server/account
 import server/http { Anyone, NoLimit, Request, Response, SignedIn }
 import server/members
+import server/saved_state { Tx }
 import server/verbs { Verbs }
-import /src/state { database }
+import /src/state { State, database }
 
 pub fn add_routes(edit router: http.Router<Text>) {
   router.write("POST /logout", log_out)
@@ -39,3 +41,17 @@ fn change_password(caller: SignedIn<Text>, request: Request, sent: NewPassword) 
     http.json(200, "\{}")
   })
 }
+
+// The id of a member who could be invited, since they aren't this reader or one of their guardians.
+pub fn outsider_named(state: State, tx: Tx, reader: Str, name: Str) -> Text {
+  member =
+    tx.members.by_name(name) else fail error.new(404, "nobody has that name", code: "no_member")
+  if member.id == reader or state.guardians.has((reader, member.id)) {
+    fail error.conflict("that's the reader or a guardian", code: "in_family")
+  }
+
+  member.id
+}
+
+// Returns none for a member who has left, and whose rows are about to be deleted.
+pub fn name_of(everyone: members.Members, id: Str) -> Text? { everyone.get(id)?.name }

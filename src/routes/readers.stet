@@ -8,6 +8,7 @@ import /src/access { Role }
 import /src/core/bands { Band }
 import /src/core/titles { Name }
 import /src/state { Account, database }
+import ./logins
 
 pub fn add_routes(edit router: http.Router<Text>) {
   router.write("POST /readers", open_account)
@@ -31,13 +32,30 @@ fn open_account(caller: SignedIn<Text>, request: Request, sent: NewAccount) -> R
   })
 }
 
-data AccountView { id: Text, name: Text, born: Date, role: Role, is_handed_over: Bool, band: Band? }
+data GuardianView is Json { member: Text, since: Moment }
+
+data AccountView {
+  id: Text,
+  name: Text,
+  born: Date,
+  role: Role,
+  is_handed_over: Bool,
+  band: Band?,
+  guardians: List<GuardianView>,
+  invited: Text?,
+}
+
 AccountView is Json { writes_null = true }
 
 fn show_account(caller: SignedIn<Text>, request: Request, reader: Str) -> AccountView {
-  now = Clock.now()
+  (now, everyone) = (Clock.now(), database.members())
   database.read(request, state => {
     visit = access.visit(state, caller, reader, now)
+    guardians = state.guardians_of(reader, now).filter_map(((id, guardian)) => {
+      GuardianView { member: try logins.name_of(everyone, id), since: guardian.since }
+    })
+
+    invitation = if visit.band is none { none } else { state.invitations.get(reader) }
     AccountView {
       id: reader,
       name: visit.account.name,
@@ -45,6 +63,8 @@ fn show_account(caller: SignedIn<Text>, request: Request, reader: Str) -> Accoun
       role: visit.role,
       is_handed_over: visit.band is none,
       band: visit.band,
+      guardians,
+      invited: if invitation is some(sent) { logins.name_of(everyone, sent.invitee) } else { none },
     }
   })
 }
