@@ -1,0 +1,121 @@
+// Each guardian's choices, and how they combine with an age band to say what may be opened.
+import json { Json }
+import time { Date }
+import ./ages { day_key }
+import ./bands { Band, Policy }
+import ./titles { Level, Slug, Title, Topics }
+
+pub data Limits is Json { max_level: Level? = none, blocked_topics: Topics = [] }
+
+type SomeSlugs = Set<Slug> where it.size <= 500, "must have at most 500"
+
+// The exceptions that one guardian accepts. Each counts only while every guardian accepts it.
+pub data Exceptions is Json {
+  titles: SomeSlugs = Set(),
+  topics: SomeSlugs = Set(),
+  max_level: Level? = none,
+}
+
+// `approved` has the titles that this guardian lets past their own limits.
+pub data Choices {
+  limits: Limits = Limits {},
+  approved: Set<Slug> = Set(),
+  accepted: Exceptions = Exceptions {},
+}
+
+pub type Refusal = band_level | band_topic | guardian_level | guardian_topic
+pub Refusal is Json
+
+fn is_over(level: Level, limit: Level?) -> Bool { limit is some(highest) and level > highest }
+
+// Why a title may not be opened, or none if it may. `band` is none after the handover.
+pub fn refusal(band: Band?, guardians: [Choices], id: Slug, title: Title) -> Refusal? {
+  claim if band is none { result is none }
+  claim if band is some(current) {
+    (result is none)
+      == (fits_band(current, title)
+        and every own in guardians { is_respected(own, current, guardians, id, title) })
+  }
+
+  current = try band
+  if is_over(title.level, current.max_level) { return :band_level }
+  if title.topics.any(topic => current.blocked_topics.has(topic)) { return :band_topic }
+  if guardians.all(each => each.accepted.titles.has(id)) { return none }
+
+  limits_level = current.controls.has(:level)
+    and not guardians.all(each => each.accepted.max_level is some(top) and title.level <= top)
+  if limits_level and guardians.any(each => each.objects_to_level(id, title.level)) {
+    return :guardian_level
+  }
+
+  is_blocked = current.controls.has(:topics) and title.topics.any(topic => {
+    guardians.any(each => each.objects_to_topic(id, topic))
+      and not guardians.all(each => each.accepted.topics.has(topic))
+  })
+
+  if is_blocked { :guardian_topic } else { none }
+}
+
+fn Choices.objects_to_level(self, id: Slug, level: Level) -> Bool {
+  is_over(level, @limits.max_level) and not @approved.has(id)
+}
+
+fn Choices.objects_to_topic(self, id: Slug, topic: Slug) -> Bool {
+  @limits.blocked_topics.has(topic) and not @approved.has(id)
+}
+
+spec fn fits_band(band: Band, title: Title) -> Bool {
+  (if band.max_level is some(highest) { title.level <= highest } else { true })
+    and every topic in title.topics { not band.blocked_topics.has(topic) }
+}
+
+// Whether opening the title goes against none of the limits that one guardian still has.
+spec fn is_respected(
+  own: Choices,
+  band: Band,
+  guardians: [Choices],
+  id: Slug,
+  title: Title,
+) -> Bool {
+  level_is_fine = not band.controls.has(:level)
+    or (if own.limits.max_level is some(highest) { title.level <= highest } else { true })
+    or every each in guardians { each.accepted.max_level is some(top) and title.level <= top }
+  topics_are_fine = not band.controls.has(:topics) or every topic in title.topics {
+    not own.limits.blocked_topics.has(topic)
+      or every each in guardians { each.accepted.topics.has(topic) }
+  }
+
+  level_is_fine and topics_are_fine
+    or own.approved.has(id)
+    or every each in guardians { each.accepted.titles.has(id) }
+}
+
+// If my choices alone would close a title, it's closed, whatever the other household chooses.
+pub proof fn nobody_overrules_me(
+  band: Band?,
+  mine: Choices,
+  theirs: Choices,
+  id: Slug,
+  title: Title,
+) {
+  claim if refusal(band, [mine], id, title) is not none {
+    refusal(band, [mine, theirs], id, title) is not none
+      and refusal(band, [theirs, mine], id, title) is not none
+  }
+}
+
+// A book that's open today is still open on any later day, if only time has passed.
+pub proof fn growing_closes_nothing(
+  policy: Policy,
+  born: Date,
+  today: Date,
+  later: Date,
+  guardians: [Choices],
+  id: Slug,
+  title: Title,
+) {
+  require day_key(today) <= day_key(later)
+  claim if refusal(policy.band(born, today), guardians, id, title) is none {
+    refusal(policy.band(born, later), guardians, id, title) is none
+  }
+}
