@@ -4,7 +4,7 @@ import error
 import json { Json }
 import server/http { SignedIn }
 import server/saved_state { Tx }
-import ./core/bands { Band }
+import ./core/bands { Band, Control }
 import ./state { Account, State }
 
 pub type Role = reader | guardian
@@ -72,4 +72,11 @@ pub fn Visit.permit_inviting(self, state: State) {
   }
 
   if @role is not :reader or state.guardians.count_under(@reader) > 0 { @permit_guardian() }
+}
+
+pub fn Visit.permit_control(self, control: Control) {
+  @permit_guardian()
+  if not (@band is some(band) and band.controls.has(control)) {
+    fail error.forbidden("the reader has outgrown that control", code: "control_ended")
+  }
 }

@@ -11,10 +11,12 @@ import server/http
 import server/members
 import server/saved_state
 import ./routes/catalog
+import ./routes/controls
 import ./routes/guardians
 import ./routes/logins
 import ./routes/plan
 import ./routes/readers
+import ./routes/shelf
 import ./state { database, operator_role }
 
 fn add_routes(edit router: http.Router<Text>) {
@@ -23,6 +25,8 @@ fn add_routes(edit router: http.Router<Text>) {
   plan.add_routes(edit router)
   readers.add_routes(edit router)
   guardians.add_routes(edit router)
+  controls.add_routes(edit router)
+  shelf.add_routes(edit router)
   router.health("/healthz", () => true)
 }
 

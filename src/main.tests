@@ -22,6 +22,10 @@ fn set_up_family(name: Str) -> Customer {
 
   operator = stock_catalog()
   expect operator.put("/bands", operator.get("/bands").body).status() == 204
+  expect ann.put("{account}/limits", `{"max_level":3,"blocked_topics":["war"]}`).status() == 204
+  expect ann.put("{account}/approvals/horse", "").status() == 204
+  expect ann.put("{account}/exceptions", `{"titles":["horse"],"topics":["war"]}`).status() == 204
+  expect kit.get("{account}/shelf/bears").status() == 200
   Customer {
     people: [ann, kit, baby],
     staff: [operator],

@@ -69,3 +69,6 @@ pub fn family(born: Str) -> Family {
   add_guardian(account, ann, bo)
   Family { kit, account, ann, bo }
 }
+
+// The ids of the titles that Kit may open.
+pub fn Family.shelf(self) -> List<Text> { each_text(@kit.get("{@account}/shelf"), "items", "id") }

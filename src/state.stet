@@ -3,10 +3,12 @@ import time { Date }
 import server/saved_state { Tx }
 import server/store
 import ./core/bands { Band, Policy }
+import ./core/choices { Choices }
 import ./core/titles { Name, Title, Topic }
 
 pub const operator_role = 1
 pub const max_guardians = 2
+const max_approvals = 2_000
 
 // A reader's account, under the id of their own login.
 pub data Account { name: Name, born: Date }
@@ -20,7 +22,7 @@ pub InvitationIndexes is store.Indexes<Text, Invitation> {
 }
 
 // A guardian, under the reader's id and their own. The row gives no access after the handover.
-pub data Guardian { since: Moment }
+pub data Guardian { since: Moment, choices: Choices = Choices {} }
 
 pub type State {
   pub policy: Policy = Policy {},
@@ -51,6 +53,10 @@ pub fn State.band(self, reader: Str, now: Moment) -> Band? {
 pub fn State.guardians_of(self, reader: Str, now: Moment) -> List<(Text, Guardian)> {
   if not @is_child(reader, now) { return [] }
   @guardians.all().under(reader).to_list().map((((_, id), guardian)) => (id, guardian))
+}
+
+pub fn State.choices_for(self, reader: Str, now: Moment) -> List<Choices> {
+  @guardians_of(reader, now).map(((_, guardian)) => guardian.choices)
 }
 
 pub fn State.remove_guardian(edit self, reader: Str, guardian: Str) {
@@ -109,5 +115,11 @@ pub State is saved_state.Stored {
     })
 
     tx.guard_rule("a reader has at most two guardians", at_most_two)
+
+    few_approvals = guardians.all_changes(before.guardians, (_, _, is_now) => {
+      (is_now?.choices.approved.size else 0) <= max_approvals
+    })
+
+    tx.guard_rule("approvals have a quota", few_approvals, message: "You have too many approvals.")
   }
 }

@@ -1,0 +1,107 @@
+// A guardian's limits, approvals and exceptions. Each guardian edits only their own.
+import error
+import json { Json }
+import server/http { Request, Response, SignedIn }
+import server/verbs { Verbs }
+import /src/access
+import /src/core/choices { Choices, Exceptions, Limits }
+import /src/core/titles { Slug }
+import /src/state { State, database }
+import ./catalog
+import ./logins
+
+pub fn add_routes(edit router: http.Router<Text>) {
+  // allow(mass-assignment): a guardian sets every field
+  router.write("PUT /readers/:reader/limits", set_limits)
+  router.write("PUT /readers/:reader/approvals/:title", approve)
+  router.write("DELETE /readers/:reader/approvals/:title", withdraw_approval)
+
+  // allow(mass-assignment): a guardian sets every field
+  router.write("PUT /readers/:reader/exceptions", set_exceptions)
+  router.read("GET /readers/:reader/choices", show_choices)
+}
+
+fn edit_choices(edit state: State, reader: Str, guardian: Str, change: fn(edit Choices)) {
+  if not state.guardians.update((reader, guardian), row => change(edit row.choices)) {
+    panic("a guardian has a row")
+  }
+}
+
+// A limit whose control has ended is refused, so that nobody relies on one that does nothing.
+fn set_limits(caller: SignedIn<Text>, request: Request, reader: Str, limits: Limits) -> Response {
+  database.write(request, caller, (state, tx) => {
+    visit = access.visit_to_change(state, tx, reader)
+    visit.permit_guardian()
+    if limits.max_level is not none { visit.permit_control(:level) }
+    if not limits.blocked_topics.is_empty() { visit.permit_control(:topics) }
+    catalog.check_topics(state, limits.blocked_topics)
+    edit_choices(edit state, reader, tx.user_id, own => { own.limits = limits })
+    http.empty(204)
+  })
+}
+
+fn approve(caller: SignedIn<Text>, request: Request, reader: Str, title: Slug) -> Response {
+  database.write(request, caller, (state, tx) => {
+    access.visit_to_change(state, tx, reader).permit_control(:approvals)
+    _ = error.found(state.titles.get(title))
+    edit_choices(edit state, reader, tx.user_id, own => { own.approved.add(title) })
+    http.empty(204)
+  })
+}
+
+fn withdraw_approval(
+  caller: SignedIn<Text>,
+  request: Request,
+  reader: Str,
+  title: Slug,
+) -> Response {
+  database.write(request, caller, (state, tx) => {
+    access.visit_to_change(state, tx, reader).permit_control(:approvals)
+    edit_choices(edit state, reader, tx.user_id, own => { _ = own.approved.swap_remove(title) })
+    http.empty(204)
+  })
+}
+
+// Proposing, accepting and withdrawing are all the same: each guardian lists what they accept.
+fn set_exceptions(
+  caller: SignedIn<Text>,
+  request: Request,
+  reader: Str,
+  accepted: Exceptions,
+) -> Response {
+  database.write(request, caller, (state, tx) => {
+    access.visit_to_change(state, tx, reader).permit_control(:approvals)
+    catalog.check_topics(state, accepted.topics.keys())
+    error.check(
+      accepted.titles.all(title => state.titles.has(title)),
+      "every title has to be in the catalog",
+      code: "unknown_title",
+    )
+    edit_choices(edit state, reader, tx.user_id, own => { own.accepted = accepted })
+    http.empty(204)
+  })
+}
+
+data HouseholdView is Json {
+  member: Text,
+  limits: Limits,
+  approved: List<Slug>,
+  exceptions: Exceptions,
+}
+
+data ChoicesView is Json { guardians: List<HouseholdView> }
+
+// Each guardian sees the other's choices, so as to know what there is to agree on.
+fn show_choices(caller: SignedIn<Text>, request: Request, reader: Str) -> ChoicesView {
+  (now, everyone) = (Clock.now(), database.members())
+  database.read(request, state => {
+    access.visit(state, caller, reader, now).permit_guardian()
+    guardians = state.guardians_of(reader, now).filter_map(((id, guardian)) => {
+      Choices { limits, approved, accepted } = guardian.choices
+      member = try logins.name_of(everyone, id)
+      HouseholdView { member, limits, approved: approved.keys().sorted(), exceptions: accepted }
+    })
+
+    ChoicesView { guardians }
+  })
+}

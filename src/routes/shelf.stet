@@ -1,0 +1,46 @@
+// Tells the child's app what may be opened. Guardians can ask too, to see what their choices do.
+import error
+import json { Json }
+import server/http { Request, SignedIn }
+import server/verbs { Verbs }
+import /src/access
+import /src/core/choices { Refusal }
+import /src/core/titles { Slug }
+import /src/state { database }
+import ./catalog { TitleView, title_view }
+import ./paging { Page, Wanted, page_of }
+
+pub fn add_routes(edit router: http.Router<Text>) {
+  router.read("GET /readers/:reader/shelf", list_shelf)
+  router.read("GET /readers/:reader/shelf/:title", show_verdict)
+}
+
+fn list_shelf(
+  caller: SignedIn<Text>,
+  request: Request,
+  reader: Str,
+  wanted: Wanted,
+) -> Page<TitleView> {
+  now = Clock.now()
+  database.read(request, state => {
+    visit = access.visit(state, caller, reader, now)
+    guardians = state.choices_for(reader, now)
+    page_of(state.titles.all().page(wanted.from, wanted.limit, (id, title) => {
+      is_open = choices.refusal(visit.band, guardians, id, title) is none
+      if is_open { some(title_view(id, title)) } else { none }
+    }))
+  })
+}
+
+data Verdict { may_open: Bool, refusal: Refusal? }
+Verdict is Json { writes_null = true }
+
+fn show_verdict(caller: SignedIn<Text>, request: Request, reader: Str, title: Slug) -> Verdict {
+  now = Clock.now()
+  database.read(request, state => {
+    visit = access.visit(state, caller, reader, now)
+    found = error.found(state.titles.get(title))
+    refusal = choices.refusal(visit.band, state.choices_for(reader, now), title, found)
+    Verdict { may_open: refusal is none, refusal }
+  })
+}
