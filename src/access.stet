@@ -3,6 +3,7 @@
 import error
 import json { Json }
 import server/http { SignedIn }
+import server/private_rows
 import server/saved_state { Tx }
 import ./core/bands { Band, Control }
 import ./state { Account, State }
@@ -12,6 +13,7 @@ pub Role is Json
 
 // A member's standing in one account, at one moment. `band` is none after the handover.
 pub check Visit {
+  pub readonly member: Text,
   pub readonly reader: Text,
   pub readonly account: Account,
   pub readonly band: Band?,
@@ -34,7 +36,7 @@ fn role_in(state: State, member: Str, reader: Str, now: Moment) -> Role? {
 fn visit_by(state: State, member: Str, reader: Str, now: Moment) -> Visit? {
   account = try state.accounts.get(reader)
   role = try role_in(state, member, reader, now)
-  Visit { reader, account, band: state.band(reader, now), role }
+  Visit { member, reader, account, band: state.band(reader, now), role }
 }
 
 // For a list, which leaves out the accounts that the caller has no part in.
@@ -44,11 +46,15 @@ pub fn find_visit(state: State, caller: SignedIn<Text>, reader: Str, now: Moment
 
 // Anyone who has no part in the account gets 404, as if it didn't exist.
 pub fn visit(state: State, caller: SignedIn<Text>, reader: Str, now: Moment) -> Visit {
+  claim if succeeds { result.member == caller.id }
+
   error.found(visit_by(state, caller.id, reader, now))
 }
 
 // The same for whoever a change is for, which a handler can't set.
 pub fn visit_to_change(state: State, tx: Tx, reader: Str) -> Visit {
+  claim if succeeds { result.member == tx.user_id }
+
   error.found(visit_by(state, tx.user_id, reader, tx.now))
 }
 
@@ -78,5 +84,25 @@ pub fn Visit.permit_control(self, control: Control) {
   @permit_guardian()
   if not (@band is some(band) and band.controls.has(control)) {
     fail error.forbidden("the reader has outgrown that control", code: "control_ended")
+  }
+}
+
+pub fn Visit.permit_reader(self) {
+  if @role is not :reader {
+    fail error.forbidden("that's for the reader", code: "not_reader")
+  }
+}
+
+// The only way to look inside a private row. It opens just those of the member who is asking.
+pub fn Visit.private_key(self) -> private_rows.Reader {
+  claim if succeeds { result.owner == @member }
+
+  @permit_reader()
+  private_rows.read_as(@member)
+}
+
+pub fn Visit.permit_history(self) {
+  if not (@band is some(band) and band.views.has(:titles)) {
+    fail error.forbidden("the reader's history is private", code: "view_ended")
   }
 }

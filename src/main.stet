@@ -9,15 +9,22 @@ import server/auth
 import server/config
 import server/http
 import server/members
+import server/private_rows
 import server/saved_state
+import ./access
 import ./routes/catalog
 import ./routes/controls
 import ./routes/guardians
 import ./routes/logins
 import ./routes/plan
 import ./routes/readers
+import ./routes/reading
 import ./routes/shelf
 import ./state { database, operator_role }
+
+// A private row can only be read for its owner, whichever route tries. That takes this claim and
+// those in access.stet, and trusts sign-in.
+claim never uses private_rows.read_as except [access.Visit.private_key]
 
 fn add_routes(edit router: http.Router<Text>) {
   logins.add_routes(edit router)
@@ -27,6 +34,7 @@ fn add_routes(edit router: http.Router<Text>) {
   guardians.add_routes(edit router)
   controls.add_routes(edit router)
   shelf.add_routes(edit router)
+  reading.add_routes(edit router)
   router.health("/healthz", () => true)
 }
 

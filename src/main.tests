@@ -26,6 +26,8 @@ fn set_up_family(name: Str) -> Customer {
   expect ann.put("{account}/approvals/horse", "").status() == 204
   expect ann.put("{account}/exceptions", `{"titles":["horse"],"topics":["war"]}`).status() == 204
   expect kit.get("{account}/shelf/bears").status() == 200
+  expect kit.post("{account}/readings", `{"title":"bears"}`).status() == 201
+  expect kit.put("{account}/private-time", `{"is_on":true}`).status() == 204
   Customer {
     people: [ann, kit, baby],
     staff: [operator],

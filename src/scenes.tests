@@ -72,3 +72,17 @@ pub fn family(born: Str) -> Family {
 
 // The ids of the titles that Kit may open.
 pub fn Family.shelf(self) -> List<Text> { each_text(@kit.get("{@account}/shelf"), "items", "id") }
+
+// Kit opens a title.
+pub fn Family.open(self, title: Str) -> Reply {
+  @kit.post("{@account}/readings", json.object().put("title", title).finish())
+}
+
+// The titles in the history that `viewer` is shown, newest first.
+pub fn Family.history(self, viewer: TestClient) -> List<Text> {
+  each_text(viewer.get("{@account}/history"), "items", "title")
+}
+
+pub fn Family.set_private_time(self, is_on: Bool) -> Reply {
+  @kit.put("{@account}/private-time", json.object().put("is_on", is_on).finish())
+}

@@ -1,14 +1,17 @@
 // The stored data, and the rules that every change to it has to pass.
 import time { Date }
+import server/private_rows { Private }
 import server/saved_state { Tx }
 import server/store
 import ./core/bands { Band, Policy }
 import ./core/choices { Choices }
+import ./core/history { Reading, SharedReading }
 import ./core/titles { Name, Title, Topic }
 
 pub const operator_role = 1
 pub const max_guardians = 2
 const max_approvals = 2_000
+const max_readings = 200_000
 
 // A reader's account, under the id of their own login.
 pub data Account { name: Name, born: Date }
@@ -31,6 +34,13 @@ pub type State {
   pub accounts: store.Table<Text, Account> = store.Table(),
   pub invitations: store.Table<Text, Invitation, store.InMemory, InvitationIndexes> = store.Table(),
   pub guardians: store.Table<(Text, Text), Guardian> = store.Table(),
+
+  // When each reader who is in private time turned it on.
+  pub private_time: store.Table<Text, Moment> = store.Table(),
+
+  // Each history numbers a reader's rows by itself, so no gap in a cursor counts the private ones.
+  pub readings: store.Table<(Text, Int), Private<Reading>> = store.Table(),
+  pub shared_readings: store.Table<(Text, Int), SharedReading> = store.Table(),
 }
 
 pub State is store.Tables
@@ -69,7 +79,17 @@ pub State is saved_state.Stored {
 
   fn rules(before: State, after: State, edit tx: Tx) {
     // A new table won't compile until it's listed here.
-    State { policy, topics, titles, accounts, invitations, guardians } = after
+    State {
+      policy,
+      topics,
+      titles,
+      accounts,
+      invitations,
+      guardians,
+      private_time,
+      readings,
+      shared_readings,
+    } = after
 
     // Limits and bookmarks refer to the catalog, so nothing is ever removed from it.
     is_operator = tx.role >= operator_role
@@ -121,5 +141,33 @@ pub State is saved_state.Stored {
     })
 
     tx.guard_rule("approvals have a quota", few_approvals, message: "You have too many approvals.")
+
+    own_private_time =
+      private_time.all_changes(before.private_time, (reader, _, _) => reader == tx.user_id)
+    tx.guard_rule("only the reader starts or ends private time", own_private_time)
+
+    own_readings = readings.all_changes(before.readings, ((reader, _), was, is_now) => {
+      reader == tx.user_id and was is none and is_now?.owner == reader
+    })
+
+    tx.guard_rule("only the reader adds to their history, and nobody edits it", own_readings)
+
+    never_private = shared_readings.all_changes(
+      before.shared_readings,
+      ((reader, _), was, is_now) => {
+        reader == tx.user_id
+          and was is none
+          and is_now is some(row)
+          and row.at == tx.now
+          and not before.private_time.has(reader)
+          and before.band(reader, tx.now) is some(band)
+          and band.views.has(:titles)
+          and (band.views.has(:times) or not row.shows_time)
+      },
+    )
+    tx.guard_rule("reading is shared only as it happens, and never in private", never_private)
+
+    few_readings = readings.count_under(tx.user_id) <= max_readings
+    tx.guard_rule("readings have a quota", few_readings, message: "Your history is full.")
   }
 }

@@ -1,0 +1,116 @@
+// Opening titles, private time, and the two histories: the reader's own, and the one that's shared.
+import error
+import json { Json }
+import server/http { Created, Reply, Request, Response, SignedIn }
+import server/private_rows { Private }
+import server/verbs { Verbs }
+import /src/access
+import /src/core/choices
+import /src/core/history { Reading, Seen }
+import /src/core/titles { Slug }
+import /src/state { database }
+import ./paging { Page, Wanted, page_of }
+
+pub fn add_routes(edit router: http.Router<Text>) {
+  router.write("POST /readers/:reader/readings", open_title)
+  router.read("GET /readers/:reader/readings", list_own)
+  router.read("GET /readers/:reader/history", list_shared)
+  router.write("PUT /readers/:reader/private-time", set_private_time)
+  router.read("GET /readers/:reader/private-time", show_private_time)
+}
+
+data Opening is Json { title: Slug }
+data ReadingView is Json { title: Slug, at: Moment, is_private: Bool }
+
+fn view_of(reading: Reading) -> ReadingView {
+  ReadingView { title: reading.title, at: reading.at, is_private: reading.is_private }
+}
+
+// A reading is one moment on the server's clock, so it can't straddle a private period.
+fn open_title(caller: SignedIn<Text>, request: Request, reader: Str, sent: Opening) -> Response {
+  database.write(request, caller, (state, tx) => {
+    visit = access.visit_to_change(state, tx, reader)
+    visit.permit_reader()
+    title = error.found(state.titles.get(sent.title))
+    if choices.refusal(visit.band, state.choices_for(reader, tx.now), sent.title, title)
+        is not none {
+      fail error.forbidden("that title may not be opened", code: "title_closed")
+    }
+
+    shared = history.to_share(visit.band, state.private_time.has(reader), sent.title, tx.now)
+    reading = Reading { title: sent.title, at: tx.now, is_private: shared is none }
+    state.readings.insert((reader, state.readings.count_under(reader)), Private(reader, reading))
+    if shared is some(row) {
+      state.shared_readings.insert((reader, state.shared_readings.count_under(reader)), row)
+    }
+
+    Created(view_of(reading)).respond()
+  })
+}
+
+fn list_own(
+  caller: SignedIn<Text>,
+  request: Request,
+  reader: Str,
+  wanted: Wanted,
+) -> Page<ReadingView> {
+  now = Clock.now()
+  database.read(request, state => {
+    key = access.visit(state, caller, reader, now).private_key()
+    rows = state.readings.all().under(reader).reversed()
+    page_of(rows.page(wanted.from, wanted.limit, (_, stored) => {
+      view_of(stored.read(key) else panic("a reading belongs to its reader"))
+    }))
+  })
+}
+
+// The reader can ask for this too, to know what their guardians see.
+fn list_shared(
+  caller: SignedIn<Text>,
+  request: Request,
+  reader: Str,
+  wanted: Wanted,
+) -> Page<Seen> {
+  now = Clock.now()
+  database.read(request, state => {
+    visit = access.visit(state, caller, reader, now)
+    visit.permit_history()
+    rows = state.shared_readings.all().under(reader).reversed()
+    page_of(rows.page(wanted.from, wanted.limit, (_, reading) => history.seen(reading, visit.band)))
+  })
+}
+
+data PrivateTime is Json { is_on: Bool }
+
+// Only the reader ends private time. It stays on even if the operator stops allowing it, since the
+// reader would otherwise go on reading in the belief that it's private.
+fn set_private_time(
+  caller: SignedIn<Text>,
+  request: Request,
+  reader: Str,
+  sent: PrivateTime,
+) -> Response {
+  database.write(request, caller, (state, tx) => {
+    visit = access.visit_to_change(state, tx, reader)
+    visit.permit_reader()
+    if not sent.is_on {
+      state.private_time.remove(reader)
+    } else if not state.private_time.has(reader) {
+      if visit.band is some(band) and band.views.has(:all_reading) {
+        fail error.forbidden("this age band has no private time", code: "too_young")
+      }
+
+      state.private_time.insert(reader, tx.now)
+    }
+
+    http.empty(204)
+  })
+}
+
+fn show_private_time(caller: SignedIn<Text>, request: Request, reader: Str) -> PrivateTime {
+  now = Clock.now()
+  database.read(request, state => {
+    access.visit(state, caller, reader, now).permit_reader()
+    PrivateTime { is_on: state.private_time.has(reader) }
+  })
+}

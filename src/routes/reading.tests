@@ -1,0 +1,99 @@
+import tasks
+import server/scenarios { anonymous, day, move_clock }
+import server/two_worlds
+import /src/scenes { each_text, family, stock_catalog, with_server }
+
+with scenarios
+
+test "only the reader opens a title, and only one that's on the shelf" {
+  with_server(() => {
+    _ = stock_catalog()
+    home = family("2019-06-15")
+    expect home.ann.put("{home.account}/limits", `{"blocked_topics":["war"]}`).status() == 204
+    expect home.open("bears").status() == 201
+    expect home.open(each("horse", "vampire")).contains("title_closed")
+    expect home.open("unknown").status() == 404
+    expect home.ann.post("{home.account}/readings", `{"title":"bears"}`).status() == 403
+    expect home.history(home.bo) == ["bears"]
+    expect home.bo.get("{home.account}/history").text_at("items.0.at").starts_with("2027-03-01")
+    expect home.set_private_time(true).contains("too_young")
+  })
+}
+
+test "reading in private time stays private afterward" {
+  with_server(() => {
+    _ = stock_catalog()
+    home = family("2016-06-15")
+    _ = home.open("bears")
+    expect home.set_private_time(true).status() == 204
+    expect home.kit.get("{home.account}/private-time").json_at("is_on") == "true"
+    expect home.ann.put("{home.account}/private-time", `{"is_on":false}`).status() == 403
+    expect home.open("castle").json_at("is_private") == "true"
+    expect home.set_private_time(false).status() == 204
+    _ = home.open("horse")
+
+    expect home.history(home.ann) == ["horse", "bears"]
+    own = "{home.account}/readings"
+    expect each_text(home.kit.get(own), "items", "title") == ["horse", "castle", "bears"]
+    expect home.ann.get(own).status() == 403
+  })
+}
+
+test "views end on birthdays, and stricter bands later reveal nothing that was hidden" {
+  with_server(() => {
+    (operator, home) = (stock_catalog(), family("2014-03-02"))
+    (bands, path) = (operator.get("/bands").body, "{home.account}/history")
+    _ = home.open("bears")
+    move_clock(day)
+    _ = home.open("castle")
+    expect home.ann.get(path).json_at("items")
+      == `[{"title":"castle","at":null},{"title":"bears","at":null}]`
+
+    expect operator.put("/bands", bands.replace(`["titles"]`, `[]`)).status() == 204
+    expect home.open("horse").json_at("is_private") == "true"
+    expect home.ann.get(path).contains("view_ended")
+
+    expect home.set_private_time(true).status() == 204
+    expect operator.put(
+      "/bands",
+      bands.replace(`"from_age":13`, `"from_age":14`).replace(`"times"]`, `"times","all_reading"]`),
+    ).status() == 204
+    expect home.open("vampire").json_at("is_private") == "true"
+    expect home.history(home.ann) == ["castle", "bears"]
+    expect home.ann.get(path).json_at("items.0.at") == "null"
+    expect home.ann.get(path).text_at("items.1.at").starts_with("2027-03-01")
+  })
+}
+
+test "a title that's opened as private time ends is shared only if its reply says so" {
+  with_server(() => {
+    _ = stock_catalog()
+    home = family("2016-06-15")
+    _ = home.set_private_time(true)
+    (opened, _) = simulate(only: [], () => {
+      tasks.all(() => home.open("castle"), () => home.set_private_time(false))
+    })
+
+    expect home.history(home.ann).is_empty() == (opened.json_at("is_private") == "true")
+  })
+}
+
+// The scene runs twice, and Kit reads in private in only one. Then the others try every route, and
+// the test fails if they're sent anything different, even a count or a cursor.
+test "guardians can't tell that anything was read in private" {
+  set_time_limit(5m)
+  two_worlds.run(with_server, worlds => {
+    _ = stock_catalog()
+    home = family("2016-06-15")
+    _ = home.open("bears")
+    _ = worlds.secretly(owner: home.kit, outsiders: [home.ann, anonymous()], () => {
+      _ = home.set_private_time(true)
+      opened = home.open("castle")
+      _ = home.set_private_time(false)
+      opened
+    })
+
+    _ = home.open("horse")
+    worlds.also_get(["{home.account}/history?limit=1"])
+  })
+}
