@@ -12,6 +12,7 @@ import server/members
 import server/private_rows
 import server/saved_state
 import ./access
+import ./routes/bookmarks
 import ./routes/catalog
 import ./routes/controls
 import ./routes/guardians
@@ -35,6 +36,7 @@ fn add_routes(edit router: http.Router<Text>) {
   controls.add_routes(edit router)
   shelf.add_routes(edit router)
   reading.add_routes(edit router)
+  bookmarks.add_routes(edit router)
   router.health("/healthz", () => true)
 }
 

@@ -28,6 +28,7 @@ fn set_up_family(name: Str) -> Customer {
   expect kit.get("{account}/shelf/bears").status() == 200
   expect kit.post("{account}/readings", `{"title":"bears"}`).status() == 201
   expect kit.put("{account}/private-time", `{"is_on":true}`).status() == 204
+  expect kit.put("{account}/bookmarks/bears", `{"page":4}`).status() == 204
   Customer {
     people: [ann, kit, baby],
     staff: [operator],

@@ -6,7 +6,7 @@ import server/store
 import ./core/bands { Band, Policy }
 import ./core/choices { Choices }
 import ./core/history { Reading, SharedReading }
-import ./core/titles { Name, Title, Topic }
+import ./core/titles { Name, PageNumber, Title, Topic }
 
 pub const operator_role = 1
 pub const max_guardians = 2
@@ -27,6 +27,8 @@ pub InvitationIndexes is store.Indexes<Text, Invitation> {
 // A guardian, under the reader's id and their own. The row gives no access after the handover.
 pub data Guardian { since: Moment, choices: Choices = Choices {} }
 
+pub data Bookmark { page: PageNumber, at: Moment }
+
 pub type State {
   pub policy: Policy = Policy {},
   pub topics: store.Table<Text, Topic> = store.Table(),
@@ -41,6 +43,9 @@ pub type State {
   // Each history numbers a reader's rows by itself, so no gap in a cursor counts the private ones.
   pub readings: store.Table<(Text, Int), Private<Reading>> = store.Table(),
   pub shared_readings: store.Table<(Text, Int), SharedReading> = store.Table(),
+
+  // Under the reader's id and the title's.
+  pub bookmarks: store.Table<(Text, Text), Private<Bookmark>> = store.Table(),
 }
 
 pub State is store.Tables
@@ -89,6 +94,7 @@ pub State is saved_state.Stored {
       private_time,
       readings,
       shared_readings,
+      bookmarks,
     } = after
 
     // Limits and bookmarks refer to the catalog, so nothing is ever removed from it.
@@ -169,5 +175,11 @@ pub State is saved_state.Stored {
 
     few_readings = readings.count_under(tx.user_id) <= max_readings
     tx.guard_rule("readings have a quota", few_readings, message: "Your history is full.")
+
+    own_bookmarks = bookmarks.all_changes(before.bookmarks, ((reader, _), _, is_now) => {
+      reader == tx.user_id and (is_now is none or is_now?.owner == reader)
+    })
+
+    tx.guard_rule("only the reader moves or removes a bookmark", own_bookmarks)
   }
 }

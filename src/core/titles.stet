@@ -16,3 +16,5 @@ pub type Level = Int where 0 <= it <= 10_000
 pub type Topics = List<Slug> where it.size <= 200, "must have at most 200 topics"
 
 pub data Title is Json { name: Name, level: Level, topics: Topics }
+
+pub type PageNumber = Int where it >= 0
