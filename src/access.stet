@@ -1,15 +1,23 @@
 // Who may do what with a reader's account. Handlers reach an account only through these functions.
 // Everything is worked out from the date on each request, so no job has to run for access to end.
 import error
-import json { Json }
 import server/http { SignedIn }
 import server/private_rows
 import server/saved_state { Tx }
 import ./core/bands { Band, Control }
+import ./core/history { Seen, SharedReading }
 import ./state { Account, State }
 
-pub type Role = reader | guardian
-pub Role is Json
+// A relative sees the reading that was done from `since` on.
+pub type Role = reader | guardian | relative(since: Moment)
+
+pub fn Role.label(self) -> Text {
+  match self {
+    :reader => "reader"
+    :guardian => "guardian"
+    :relative(_) => "relative"
+  }
+}
 
 // A member's standing in one account, at one moment. `band` is none after the handover.
 pub check Visit {
@@ -30,7 +38,8 @@ fn role_in(state: State, member: Str, reader: Str, now: Moment) -> Role? {
 
   if member == reader { return :reader }
   if not state.is_child(reader, now) { return none }
-  if state.guardians.has((reader, member)) { :guardian } else { none }
+  if state.guardians.has((reader, member)) { return :guardian }
+  :relative(try state.reading_along_since(reader, member, now))
 }
 
 fn visit_by(state: State, member: Str, reader: Str, now: Moment) -> Visit? {
@@ -65,6 +74,12 @@ pub fn inviting_account(state: State, member: Str, reader: Str, now: Moment) -> 
   state.accounts.get(reader)
 }
 
+pub fn Visit.permit_family(self) {
+  if @role is :relative(_) {
+    fail error.forbidden("a relative only reads along", code: "not_family")
+  }
+}
+
 pub fn Visit.permit_guardian(self) {
   if @role is not :guardian {
     fail error.forbidden("that's for a guardian", code: "not_guardian")
@@ -80,9 +95,13 @@ pub fn Visit.permit_inviting(self, state: State) {
   if @role is not :reader or state.guardians.count_under(@reader) > 0 { @permit_guardian() }
 }
 
+pub fn Visit.has_control(self, control: Control) -> Bool {
+  @band is some(band) and band.controls.has(control)
+}
+
 pub fn Visit.permit_control(self, control: Control) {
   @permit_guardian()
-  if not (@band is some(band) and band.controls.has(control)) {
+  if not @has_control(control) {
     fail error.forbidden("the reader has outgrown that control", code: "control_ended")
   }
 }
@@ -105,4 +124,13 @@ pub fn Visit.permit_history(self) {
   if not (@band is some(band) and band.views.has(:titles)) {
     fail error.forbidden("the reader's history is private", code: "view_ended")
   }
+}
+
+// What this member is shown of a shared reading, if anything.
+pub fn Visit.sees(self, reading: SharedReading) -> Seen? {
+  claim if @role is :relative(since) and reading.at < since { result is none }
+  claim result is none or result == history.seen(reading, @band)
+
+  if @role is :relative(since) and reading.at < since { return none }
+  history.seen(reading, @band)
 }

@@ -20,6 +20,7 @@ import ./routes/logins
 import ./routes/plan
 import ./routes/readers
 import ./routes/reading
+import ./routes/relatives
 import ./routes/shelf
 import ./state { database, operator_role }
 
@@ -37,6 +38,7 @@ fn add_routes(edit router: http.Router<Text>) {
   shelf.add_routes(edit router)
   reading.add_routes(edit router)
   bookmarks.add_routes(edit router)
+  relatives.add_routes(edit router)
   router.health("/healthz", () => true)
 }
 

@@ -26,14 +26,22 @@ fn set_up_family(name: Str) -> Customer {
   expect ann.put("{account}/approvals/horse", "").status() == 204
   expect ann.put("{account}/exceptions", `{"titles":["horse"],"topics":["war"]}`).status() == 204
   expect kit.get("{account}/shelf/bears").status() == 200
+  (gran, uncle) = (signed_up("{name}-gran"), signed_up("{name}-uncle"))
+  for relative in [gran.name, uncle.name] {
+    expect ann.put("{account}/relatives/{relative}", `{"days":7}`).status() == 204
+  }
+
   expect kit.post("{account}/readings", `{"title":"bears"}`).status() == 201
   expect kit.put("{account}/private-time", `{"is_on":true}`).status() == 204
   expect kit.put("{account}/bookmarks/bears", `{"page":4}`).status() == 204
   Customer {
-    people: [ann, kit, baby],
+    people: [ann, kit, baby, gran],
     staff: [operator],
     staff_only: ["PUT /bands", "PUT /topics/*", "PUT /titles/*"],
-    leavers: [(bo, bo.new_request("DELETE", "{account}/guardians/me", ""))],
+    leavers: [
+      (bo, bo.new_request("DELETE", "{account}/guardians/me", "")),
+      (uncle, ann.new_request("PUT", "{account}/relatives/{uncle.name}/refusal", "")),
+    ],
   }
 }
 
@@ -46,6 +54,7 @@ test "each route keeps families apart" {
     :shared("GET /titles"),
     // Any member can be invited by name.
     :shared_input("PUT /readers/:reader/invitation", "member"),
+    :shared_input("/readers/:reader/relatives/*", "member"),
   ])
 }
 

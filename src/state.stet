@@ -6,11 +6,13 @@ import server/store
 import ./core/bands { Band, Policy }
 import ./core/choices { Choices }
 import ./core/history { Reading, SharedReading }
+import ./core/read_along { Stance }
 import ./core/titles { Name, PageNumber, Title, Topic }
 
 pub const operator_role = 1
 pub const max_guardians = 2
 const max_approvals = 2_000
+const max_relatives = 100
 const max_readings = 200_000
 
 // A reader's account, under the id of their own login.
@@ -25,7 +27,11 @@ pub InvitationIndexes is store.Indexes<Text, Invitation> {
 }
 
 // A guardian, under the reader's id and their own. The row gives no access after the handover.
-pub data Guardian { since: Moment, choices: Choices = Choices {} }
+pub data Guardian {
+  since: Moment,
+  choices: Choices = Choices {},
+  relatives: Map<Text, Stance> = Map(),
+}
 
 pub data Bookmark { page: PageNumber, at: Moment }
 
@@ -72,6 +78,18 @@ pub fn State.guardians_of(self, reader: Str, now: Moment) -> List<(Text, Guardia
 
 pub fn State.choices_for(self, reader: Str, now: Moment) -> List<Choices> {
   @guardians_of(reader, now).map(((_, guardian)) => guardian.choices)
+}
+
+// When this member began to read along, or none if they may not now.
+pub fn State.reading_along_since(self, reader: Str, member: Str, now: Moment) -> Moment? {
+  band = try @band(reader, now)
+  if not band.controls.has(:read_along) { return none }
+  stances = @guardians_of(reader, now).filter_map(((_, guardian)) => guardian.relatives.get(member))
+  read_along.reading_since(stances, now)
+}
+
+pub fn State.edit_guardian(edit self, reader: Str, guardian: Str, change: fn(edit Guardian)) {
+  if not @guardians.update((reader, guardian), change) { panic("a guardian has a row") }
 }
 
 pub fn State.remove_guardian(edit self, reader: Str, guardian: Str) {
@@ -147,6 +165,12 @@ pub State is saved_state.Stored {
     })
 
     tx.guard_rule("approvals have a quota", few_approvals, message: "You have too many approvals.")
+
+    few_relatives = guardians.all_changes(before.guardians, (_, _, is_now) => {
+      (is_now?.relatives.size else 0) <= max_relatives
+    })
+
+    tx.guard_rule("relatives have a quota", few_relatives, message: "You have too many relatives.")
 
     own_private_time =
       private_time.all_changes(before.private_time, (reader, _, _) => reader == tx.user_id)

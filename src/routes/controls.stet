@@ -6,7 +6,7 @@ import server/verbs { Verbs }
 import /src/access
 import /src/core/choices { Choices, Exceptions, Limits }
 import /src/core/titles { Slug }
-import /src/state { State, database }
+import /src/state { database }
 import ./catalog
 import ./logins
 
@@ -21,12 +21,6 @@ pub fn add_routes(edit router: http.Router<Text>) {
   router.read("GET /readers/:reader/choices", show_choices)
 }
 
-fn edit_choices(edit state: State, reader: Str, guardian: Str, change: fn(edit Choices)) {
-  if not state.guardians.update((reader, guardian), row => change(edit row.choices)) {
-    panic("a guardian has a row")
-  }
-}
-
 // A limit whose control has ended is refused, so that nobody relies on one that does nothing.
 fn set_limits(caller: SignedIn<Text>, request: Request, reader: Str, limits: Limits) -> Response {
   database.write(request, caller, (state, tx) => {
@@ -35,7 +29,7 @@ fn set_limits(caller: SignedIn<Text>, request: Request, reader: Str, limits: Lim
     if limits.max_level is not none { visit.permit_control(:level) }
     if not limits.blocked_topics.is_empty() { visit.permit_control(:topics) }
     catalog.check_topics(state, limits.blocked_topics)
-    edit_choices(edit state, reader, tx.user_id, own => { own.limits = limits })
+    state.edit_guardian(reader, tx.user_id, own => { own.choices.limits = limits })
     http.empty(204)
   })
 }
@@ -44,7 +38,7 @@ fn approve(caller: SignedIn<Text>, request: Request, reader: Str, title: Slug) -
   database.write(request, caller, (state, tx) => {
     access.visit_to_change(state, tx, reader).permit_control(:approvals)
     _ = error.found(state.titles.get(title))
-    edit_choices(edit state, reader, tx.user_id, own => { own.approved.add(title) })
+    state.edit_guardian(reader, tx.user_id, own => { own.choices.approved.add(title) })
     http.empty(204)
   })
 }
@@ -57,7 +51,7 @@ fn withdraw_approval(
 ) -> Response {
   database.write(request, caller, (state, tx) => {
     access.visit_to_change(state, tx, reader).permit_control(:approvals)
-    edit_choices(edit state, reader, tx.user_id, own => { _ = own.approved.swap_remove(title) })
+    state.edit_guardian(reader, tx.user_id, own => { _ = own.choices.approved.swap_remove(title) })
     http.empty(204)
   })
 }
@@ -77,7 +71,7 @@ fn set_exceptions(
       "every title has to be in the catalog",
       code: "unknown_title",
     )
-    edit_choices(edit state, reader, tx.user_id, own => { own.accepted = accepted })
+    state.edit_guardian(reader, tx.user_id, own => { own.choices.accepted = accepted })
     http.empty(204)
   })
 }

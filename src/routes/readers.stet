@@ -4,7 +4,7 @@ import json { Json }
 import time { Date }
 import server/http { Created, Reply, Request, Response, SignedIn }
 import server/verbs { Verbs }
-import /src/access { Role }
+import /src/access
 import /src/core/bands { Band }
 import /src/core/titles { Name }
 import /src/state { Account, database }
@@ -38,7 +38,7 @@ data AccountView {
   id: Text,
   name: Text,
   born: Date,
-  role: Role,
+  role: Text,
   is_handed_over: Bool,
   band: Band?,
   guardians: List<GuardianView>,
@@ -51,6 +51,7 @@ fn show_account(caller: SignedIn<Text>, request: Request, reader: Str) -> Accoun
   (now, everyone) = (Clock.now(), database.members())
   database.read(request, state => {
     visit = access.visit(state, caller, reader, now)
+    visit.permit_family()
     guardians = state.guardians_of(reader, now).filter_map(((id, guardian)) => {
       GuardianView { member: try logins.name_of(everyone, id), since: guardian.since }
     })
@@ -60,7 +61,7 @@ fn show_account(caller: SignedIn<Text>, request: Request, reader: Str) -> Accoun
       id: reader,
       name: visit.account.name,
       born: visit.account.born,
-      role: visit.role,
+      role: visit.role.label(),
       is_handed_over: visit.band is none,
       band: visit.band,
       guardians,

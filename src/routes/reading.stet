@@ -76,7 +76,7 @@ fn list_shared(
     visit = access.visit(state, caller, reader, now)
     visit.permit_history()
     rows = state.shared_readings.all().under(reader).reversed()
-    page_of(rows.page(wanted.from, wanted.limit, (_, reading) => history.seen(reading, visit.band)))
+    page_of(rows.page(wanted.from, wanted.limit, (_, reading) => visit.sees(reading)))
   })
 }
 

@@ -24,6 +24,7 @@ fn list_shelf(
   now = Clock.now()
   database.read(request, state => {
     visit = access.visit(state, caller, reader, now)
+    visit.permit_family()
     guardians = state.choices_for(reader, now)
     page_of(state.titles.all().page(wanted.from, wanted.limit, (id, title) => {
       is_open = choices.refusal(visit.band, guardians, id, title) is none
@@ -39,6 +40,7 @@ fn show_verdict(caller: SignedIn<Text>, request: Request, reader: Str, title: Sl
   now = Clock.now()
   database.read(request, state => {
     visit = access.visit(state, caller, reader, now)
+    visit.permit_family()
     found = error.found(state.titles.get(title))
     refusal = choices.refusal(visit.band, state.choices_for(reader, now), title, found)
     Verdict { may_open: refusal is none, refusal }

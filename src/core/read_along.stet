@@ -1,0 +1,32 @@
+// When a relative may read along.
+
+pub data Window { from: Moment, until: Moment }
+
+// What one guardian has said about one relative.
+pub type Stance = invited(Window) | refused
+
+// Returns when the relative began to read along, or none if they may not now. One guardian's
+// invitation is enough, unless the other refuses.
+pub fn reading_since(stances: [Stance], now: Moment) -> Moment? {
+  claim (result is not none)
+    == (not stances.has(:refused) and any stance in stances {
+      stance is :invited(window) and window.from <= now < window.until
+    })
+
+  claim if result is some(since) {
+    any stance in stances {
+      stance is :invited(window) and window.from == since and since <= now < window.until
+    }
+  }
+
+  if stances.has(:refused) { return none }
+  stances.filter_map(stance => stance.open_since(now)).min()
+}
+
+pub fn Stance.open_since(self, now: Moment) -> Moment? {
+  if self is :invited(window) and window.from <= now < window.until { window.from } else { none }
+}
+
+pub fn Stance.has_expired(self, now: Moment) -> Bool {
+  self is :invited(window) and window.until <= now
+}

@@ -1,0 +1,108 @@
+// Inviting a relative to read along for a while, or refusing one.
+import json { Json }
+import server/http { Request, Response, SignedIn }
+import server/saved_state { Tx }
+import server/verbs { Verbs }
+import /src/access
+import /src/core/read_along { Stance, Window }
+import /src/state { State, database }
+import ./logins
+
+pub fn add_routes(edit router: http.Router<Text>) {
+  router.write("PUT /readers/:reader/relatives/:member", invite)
+  router.write("PUT /readers/:reader/relatives/:member/refusal", refuse)
+  router.write("DELETE /readers/:reader/relatives/:member", withdraw)
+  router.read("GET /readers/:reader/relatives", list_relatives)
+}
+
+// Replaces the caller's stance on the member with this name, by a function of the old one.
+fn change_stance(
+  edit state: State,
+  tx: Tx,
+  reader: Str,
+  name: Str,
+  change: fn(Stance?) -> Stance?,
+) -> Response {
+  access.visit_to_change(state, tx, reader).permit_control(:read_along)
+  relative = logins.outsider_named(state, tx, reader, name)
+  state.edit_guardian(reader, tx.user_id, guardian => {
+    // This keeps old invitations and members who have left from filling the quota.
+    guardian.relatives.retain(
+      (id, stance) => not stance.has_expired(tx.now) and tx.members.get(id) is not none
+    )
+    if change(guardian.relatives.swap_remove(relative)) is some(stance) {
+      guardian.relatives[relative] = stance
+    }
+  })
+
+  http.empty(204)
+}
+
+type Days = Int where 1 <= it <= 366
+data Stay is Json { days: Days }
+
+// Renewing an invitation before it ends keeps its start.
+fn invite(
+  caller: SignedIn<Text>,
+  request: Request,
+  reader: Str,
+  member: Str,
+  stay: Stay,
+) -> Response {
+  database.write(request, caller, (state, tx) => {
+    change_stance(edit state, tx, reader, member, earlier => {
+      from = earlier?.open_since(tx.now) else tx.now
+      Stance.invited(Window { from, until: tx.now + 24h * stay.days })
+    })
+  })
+}
+
+fn refuse(caller: SignedIn<Text>, request: Request, reader: Str, member: Str) -> Response {
+  database.write(request, caller, (state, tx) => {
+    change_stance(edit state, tx, reader, member, _ => Stance.refused)
+  })
+}
+
+// Takes back the caller's own invitation or refusal.
+fn withdraw(caller: SignedIn<Text>, request: Request, reader: Str, member: Str) -> Response {
+  database.write(
+    request,
+    caller,
+    (state, tx) => change_stance(edit state, tx, reader, member, _ => none),
+  )
+}
+
+// `until` is left out of a refusal.
+data StanceView is Json {
+  member: Text,
+  guardian: Text,
+  is_refused: Bool,
+  until: Moment?,
+  is_reading_along: Bool,
+}
+
+data RelativesView is Json { relatives: List<StanceView> }
+
+fn list_relatives(caller: SignedIn<Text>, request: Request, reader: Str) -> RelativesView {
+  (now, everyone) = (Clock.now(), database.members())
+  database.read(request, state => {
+    visit = access.visit(state, caller, reader, now)
+    visit.permit_family()
+    if not visit.has_control(:read_along) { return RelativesView { relatives: [] } }
+
+    relatives = state.guardians_of(reader, now).flat_map(((guardian_id, guardian)) => {
+      guardian.relatives.filter_map((id, stance) => {
+        if stance.has_expired(now) { return none }
+        StanceView {
+          member: try logins.name_of(everyone, id),
+          guardian: try logins.name_of(everyone, guardian_id),
+          is_refused: stance is :refused,
+          until: if stance is :invited(window) { window.until } else { none },
+          is_reading_along: state.reading_along_since(reader, id, now) is not none,
+        }
+      })
+    })
+
+    RelativesView { relatives }
+  })
+}

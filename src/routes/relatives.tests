@@ -1,0 +1,85 @@
+import server/scenarios { day, move_clock }
+import /src/scenes { each_text, family, signed_up, stock_catalog, with_server }
+
+with scenarios
+
+test "a relative sees what's read in the open while they're invited, and nothing else" {
+  with_server(() => {
+    _ = stock_catalog()
+    (home, gran) = (family("2016-06-15"), signed_up("gran"))
+    invitation = "{home.account}/relatives/gran"
+    _ = home.open("bears")
+    expect home.kit.put(invitation, `{"days":7}`).status() == 403
+    expect home.ann.put(invitation, each(`{"days":0}`, `{"days":367}`)).status() == 400
+    expect home.ann.put("{home.account}/relatives/bo", `{"days":7}`).contains("in_family")
+    expect home.ann.put(invitation, `{"days":7}`).status() == 204
+    _ = home.open("castle")
+    _ = home.set_private_time(true)
+    _ = home.open("vampire")
+    _ = home.set_private_time(false)
+    expect home.history(gran) == ["castle"]
+    expect each_text(home.kit.get("{home.account}/relatives"), "relatives", "member") == ["gran"]
+
+    for route in [
+      "", "/choices", "/shelf", "/shelf/bears", "/relatives", "/bookmarks", "/readings",
+    ] {
+      expect gran.get("{home.account}{route}").status() == 403
+    }
+
+    expect gran.put(invitation, `{"days":366}`).status() == 403
+    expect gran.put("{home.account}/invitation", `{"member":"gran"}`).status() == 403
+  })
+}
+
+test "an invitation ends by itself, and one that follows a gap starts afresh" {
+  with_server(() => {
+    _ = stock_catalog()
+    (home, gran) = (family("2016-06-15"), signed_up("gran"))
+    invitation = "{home.account}/relatives/gran"
+    _ = home.ann.put(invitation, `{"days":2}`)
+    _ = home.open("bears")
+    move_clock(day)
+    _ = home.ann.put(invitation, `{"days":2}`)
+    move_clock(day * 2 - 1m)
+    expect home.history(gran) == ["bears"]
+
+    move_clock(1m)
+    expect gran.get("{home.account}/history").status() == 404
+    expect home.ann.get("{home.account}/relatives").int_at("relatives.size") == 0
+    _ = home.open("castle")
+    _ = home.ann.put(invitation, `{"days":2}`)
+    expect home.history(gran).is_empty()
+  })
+}
+
+test "one guardian's refusal outweighs the other's invitation" {
+  with_server(() => {
+    (home, gran) = (family("2016-06-15"), signed_up("gran"))
+    (invitation, history) = ("{home.account}/relatives/gran", "{home.account}/history")
+    _ = home.ann.put(invitation, `{"days":7}`)
+    expect home.bo.put("{invitation}/refusal", "").status() == 204
+    expect home.ann.delete(invitation).status() == 204
+    expect home.ann.put(invitation, `{"days":7}`).status() == 204
+    expect gran.get(history).status() == 404
+    expect not home.ann.get("{home.account}/relatives").contains(`"is_reading_along":true`)
+
+    expect home.bo.delete(invitation).status() == 204
+    expect gran.get(history).status() == 200
+  })
+}
+
+test "an invitation ends with its guardian, or with the control" {
+  with_server(() => {
+    (home, gran) = (family("2014-03-02"), signed_up("gran"))
+    (invitation, history) = ("{home.account}/relatives/gran", "{home.account}/history")
+    _ = home.bo.put(invitation, `{"days":7}`)
+    _ = home.bo.delete("{home.account}/guardians/me")
+    expect gran.get(history).status() == 404
+
+    _ = home.ann.put(invitation, `{"days":7}`)
+    expect gran.get(history).status() == 200
+    move_clock(day)
+    expect gran.get(history).status() == 404
+    expect home.ann.put(invitation, `{"days":7}`).contains("control_ended")
+  })
+}
