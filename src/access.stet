@@ -4,7 +4,7 @@ import error
 import server/http { SignedIn }
 import server/private_rows
 import server/saved_state { Tx }
-import ./core/bands { Band, Control }
+import ./core/bands { Band, Control, has_control, has_view }
 import ./core/history { Seen, SharedReading }
 import ./state { Account, State }
 
@@ -95,13 +95,9 @@ pub fn Visit.permit_inviting(self, state: State) {
   if @role is not :reader or state.guardians.count_under(@reader) > 0 { @permit_guardian() }
 }
 
-pub fn Visit.has_control(self, control: Control) -> Bool {
-  @band is some(band) and band.controls.has(control)
-}
-
 pub fn Visit.permit_control(self, control: Control) {
   @permit_guardian()
-  if not @has_control(control) {
+  if not has_control(@band, control) {
     fail error.forbidden("the reader has outgrown that control", code: "control_ended")
   }
 }
@@ -121,7 +117,7 @@ pub fn Visit.private_key(self) -> private_rows.Reader {
 }
 
 pub fn Visit.permit_history(self) {
-  if not (@band is some(band) and band.views.has(:titles)) {
+  if not has_view(@band, :titles) {
     fail error.forbidden("the reader's history is private", code: "view_ended")
   }
 }

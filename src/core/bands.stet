@@ -27,6 +27,15 @@ pub data Band is Json {
     controls.has(:approvals) == (controls.has(:level) or controls.has(:topics)),
     "has to have approvals if it has level or topics, and not otherwise"
 
+// `band` is none after the handover, when guardians have no control and no view.
+pub fn has_control(band: Band?, control: Control) -> Bool {
+  band is some(current) and current.controls.has(control)
+}
+
+pub fn has_view(band: Band?, view: View) -> Bool {
+  band is some(current) and current.views.has(view)
+}
+
 pub fn is_as_loose(older: Band, younger: Band) -> Bool {
   allows_level = match (older.max_level, younger.max_level) {
     (none, _) => true

@@ -7,12 +7,14 @@ import server/verbs { Verbs }
 import /src/access
 import /src/core/bands { Band }
 import /src/core/titles { Name }
+import /src/core/transitions { Transition }
 import /src/state { Account, database }
 import ./logins
 
 pub fn add_routes(edit router: http.Router<Text>) {
   router.write("POST /readers", open_account)
   router.read("GET /readers/:reader", show_account)
+  router.read("GET /readers/:reader/transitions", list_transitions)
 }
 
 data NewAccount is Json { name: Name, born: Date }
@@ -43,6 +45,7 @@ data AccountView {
   band: Band?,
   guardians: List<GuardianView>,
   invited: Text?,
+  next_transition: Transition?,
 }
 
 AccountView is Json { writes_null = true }
@@ -66,6 +69,20 @@ fn show_account(caller: SignedIn<Text>, request: Request, reader: Str) -> Accoun
       band: visit.band,
       guardians,
       invited: if invitation is some(sent) { logins.name_of(everyone, sent.invitee) } else { none },
+      next_transition: transitions.next(state.policy, visit.account.born, time.date(now)),
+    }
+  })
+}
+
+data TransitionsView is Json { transitions: List<Transition> }
+
+fn list_transitions(caller: SignedIn<Text>, request: Request, reader: Str) -> TransitionsView {
+  now = Clock.now()
+  database.read(request, state => {
+    visit = access.visit(state, caller, reader, now)
+    visit.permit_family()
+    TransitionsView {
+      transitions: transitions.upcoming(state.policy, visit.account.born, time.date(now)),
     }
   })
 }

@@ -1,5 +1,5 @@
 import server/scenarios { day, move_clock }
-import /src/scenes { logged_in, opened_account, signed_up, with_server }
+import /src/scenes { each_text, family, logged_in, opened_account, signed_up, with_server }
 
 with scenarios
 
@@ -32,5 +32,22 @@ test "an account is handed over on the birthday" {
     move_clock(day)
     expect kit.get(account).json_at("is_handed_over") == "true"
     expect kit.get(account).json_at("band") == "null"
+  })
+}
+
+test "before a birthday, the reader and the guardians are told what will end" {
+  with_server(() => {
+    home = family("2014-03-02")
+    for viewer in [home.kit, home.ann] {
+      shown = viewer.get(home.account)
+      expect shown.text_at("next_transition.on") == "2027-03-02"
+      expect shown.json_at("next_transition.controls_ending") == `["level","read_along"]`
+      expect shown.json_at("next_transition.views_ending") == `["times"]`
+    }
+
+    move_clock(day)
+    listed = home.bo.get("{home.account}/transitions")
+    expect each_text(listed, "transitions", "on") == ["2030-03-02", "2032-03-02"]
+    expect listed.json_at("transitions.1.is_handover") == "true"
   })
 }

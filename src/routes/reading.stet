@@ -5,6 +5,7 @@ import server/http { Created, Reply, Request, Response, SignedIn }
 import server/private_rows { Private }
 import server/verbs { Verbs }
 import /src/access
+import /src/core/bands { has_view }
 import /src/core/choices
 import /src/core/history { Reading, Seen }
 import /src/core/titles { Slug }
@@ -96,7 +97,7 @@ fn set_private_time(
     if not sent.is_on {
       state.private_time.remove(reader)
     } else if not state.private_time.has(reader) {
-      if visit.band is some(band) and band.views.has(:all_reading) {
+      if has_view(visit.band, :all_reading) {
         fail error.forbidden("this age band has no private time", code: "too_young")
       }
 

@@ -4,6 +4,7 @@ import server/http { Request, Response, SignedIn }
 import server/saved_state { Tx }
 import server/verbs { Verbs }
 import /src/access
+import /src/core/bands { has_control }
 import /src/core/read_along { Stance, Window }
 import /src/state { State, database }
 import ./logins
@@ -88,7 +89,7 @@ fn list_relatives(caller: SignedIn<Text>, request: Request, reader: Str) -> Rela
   database.read(request, state => {
     visit = access.visit(state, caller, reader, now)
     visit.permit_family()
-    if not visit.has_control(:read_along) { return RelativesView { relatives: [] } }
+    if not has_control(visit.band, :read_along) { return RelativesView { relatives: [] } }
 
     relatives = state.guardians_of(reader, now).flat_map(((guardian_id, guardian)) => {
       guardian.relatives.filter_map((id, stance) => {

@@ -21,7 +21,8 @@ test "a relative sees what's read in the open while they're invited, and nothing
     expect each_text(home.kit.get("{home.account}/relatives"), "relatives", "member") == ["gran"]
 
     for route in [
-      "", "/choices", "/shelf", "/shelf/bears", "/relatives", "/bookmarks", "/readings",
+      "", "/choices", "/shelf", "/shelf/bears", "/relatives", "/transitions", "/bookmarks",
+      "/readings",
     ] {
       expect gran.get("{home.account}{route}").status() == 403
     }

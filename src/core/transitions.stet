@@ -1,0 +1,76 @@
+// The birthdays still to come on which something changes, and what ends on each.
+import json { Json }
+import time { Date }
+import ./ages { Age, birthday, day_key }
+import ./bands { Band, Control, Policy, View, has_control, has_view }
+
+// `band` is the one that begins, or none for the handover, when all other access ends too.
+pub data Transition {
+  on: Date,
+  age: Age,
+  controls_ending: List<Control>,
+  views_ending: List<View>,
+  is_handover: Bool,
+  band: Band?,
+}
+
+pub Transition is Json { writes_null = true }
+
+// Returns none after the handover, or if the birthday is after the year 9999.
+pub fn next(policy: Policy, born: Date, today: Date) -> Transition? {
+  spec band_today = policy.band(born, today)
+
+  // Nothing changes before the listed day.
+  claim every day: Date {
+    if day_key(day) >= day_key(today)
+        and not (result is some(listed) and day_key(day) >= day_key(listed.on)) {
+      policy.band(born, day) == band_today
+    }
+  }
+
+  // On that day, what ends is just what's listed.
+  claim if result is some(listed) {
+    day_key(listed.on) > day_key(today)
+      and listed.band == policy.band(born, listed.on)
+      and listed.is_handover == policy.is_handed_over(born, listed.on)
+  }
+
+  claim if result is some(listed) {
+    every control: Control {
+      listed.controls_ending.has(control)
+        == (has_control(band_today, control) and not has_control(listed.band, control))
+    }
+  }
+
+  claim if result is some(listed) {
+    every view: View {
+      listed.views_ending.has(view)
+        == (has_view(band_today, view) and not has_view(listed.band, view))
+    }
+  }
+
+  current = try policy.band(born, today)
+  band = copy policy.plan.bands.get(policy.plan.band_index(born, today) + 1)
+  age = band?.from_age else policy.plan.handover_age
+  Transition {
+    on: try birthday(born, age),
+    age,
+    controls_ending: Control.all.filter(
+      it => current.controls.has(it) and not has_control(band, it)
+    ),
+    views_ending: View.all.filter(it => current.views.has(it) and not has_view(band, it)),
+    is_handover: band is none,
+    band,
+  }
+}
+
+// All of them, up to the handover.
+pub fn upcoming(policy: Policy, born: Date, today: Date) -> List<Transition> {
+  var found = List<Transition>(), day = today
+  while next(policy, born, day) is some(transition) {
+    day = transition.on
+    found.push(transition)
+  }
+
+  found
+}
