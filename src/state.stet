@@ -33,6 +33,16 @@ pub data Guardian {
   relatives: Map<Text, Stance> = Map(),
 }
 
+// Finds the rows that name a member, as the guardian or as a relative.
+pub data GuardianIndexes { named: store.Index<Text> }
+
+pub GuardianIndexes is store.Indexes<(Text, Text), Guardian> {
+  fn add_keys(edit self, key: (Text, Text), guardian: Guardian) {
+    @named.add(key.1)
+    for relative, _ in guardian.relatives { @named.add(relative) }
+  }
+}
+
 pub data Bookmark { page: PageNumber, at: Moment }
 
 pub type State {
@@ -41,7 +51,8 @@ pub type State {
   pub titles: store.Table<Text, Title> = store.Table(),
   pub accounts: store.Table<Text, Account> = store.Table(),
   pub invitations: store.Table<Text, Invitation, store.InMemory, InvitationIndexes> = store.Table(),
-  pub guardians: store.Table<(Text, Text), Guardian> = store.Table(),
+  pub guardians: store.Table<(Text, Text), Guardian, store.InMemory, GuardianIndexes> =
+    store.Table(),
 
   // When each reader who is in private time turned it on.
   pub private_time: store.Table<Text, Moment> = store.Table(),

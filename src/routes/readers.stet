@@ -10,9 +10,11 @@ import /src/core/titles { Name }
 import /src/core/transitions { Transition }
 import /src/state { Account, database }
 import ./logins
+import ./paging { Page, Wanted, page_of }
 
 pub fn add_routes(edit router: http.Router<Text>) {
   router.write("POST /readers", open_account)
+  router.read("GET /readers", list_accounts)
   router.read("GET /readers/:reader", show_account)
   router.read("GET /readers/:reader/transitions", list_transitions)
 }
@@ -31,6 +33,33 @@ fn open_account(caller: SignedIn<Text>, request: Request, sent: NewAccount) -> R
 
     state.accounts.insert(tx.user_id, Account { name: sent.name, born: sent.born })
     Created(Opened { id: tx.user_id }).respond()
+  })
+}
+
+// A relative isn't told of transitions, whose dates would give away the birth date.
+data AccountSummary is Json { id: Text, name: Text, role: Text, next_transition: Transition? }
+
+// The accounts of which the caller is a guardian or a relative.
+fn list_accounts(caller: SignedIn<Text>, request: Request, wanted: Wanted) -> Page<AccountSummary> {
+  now = Clock.now()
+  database.read(request, state => {
+    rows = state.guardians.all_with_key(it => it.named, caller.id)
+    page_of(rows.page(wanted.from, wanted.limit, ((reader, guardian), _) => {
+      visit = try access.find_visit(state, caller, reader, now)
+
+      // Both guardians' rows may name the caller, so the account is listed only for the first.
+      (first, _) = try state.guardians_of(reader, now)
+        .first_where(((id, row)) => id == caller.id or row.relatives.has(caller.id))
+      if first != guardian { return none }
+
+      next = transitions.next(state.policy, visit.account.born, time.date(now))
+      AccountSummary {
+        id: reader,
+        name: visit.account.name,
+        role: visit.role.label(),
+        next_transition: if visit.role is :guardian { next } else { none },
+      }
+    }))
   })
 }
 

@@ -1,5 +1,7 @@
 import server/scenarios { day, move_clock }
-import /src/scenes { each_text, family, logged_in, opened_account, signed_up, with_server }
+import /src/scenes {
+  add_guardian, each_text, family, logged_in, opened_account, signed_up, with_server,
+}
 
 with scenarios
 
@@ -49,5 +51,24 @@ test "before a birthday, the reader and the guardians are told what will end" {
     listed = home.bo.get("{home.account}/transitions")
     expect each_text(listed, "transitions", "on") == ["2030-03-02", "2032-03-02"]
     expect listed.json_at("transitions.1.is_handover") == "true"
+  })
+}
+
+test "a member lists each account that they have a part in, once" {
+  with_server(() => {
+    (home, gran, teen) = (family("2020-06-15"), signed_up("gran"), signed_up("teen"))
+    add_guardian(opened_account(teen, "2009-03-02"), teen, home.ann)
+    for guardian in [home.ann, home.bo] {
+      expect guardian.put("{home.account}/relatives/gran", `{"days":1}`).status() == 204
+    }
+
+    expect each_text(home.ann.get("/readers"), "items", "next_transition.on").sorted()
+      == ["2027-03-02", "2030-06-15"]
+    expect each_text(gran.get("/readers"), "items", "role") == ["relative"]
+    expect not gran.get("/readers").contains("next_transition")
+
+    move_clock(day)
+    expect each_text(home.ann.get("/readers"), "items", "name") == ["kit the reader"]
+    expect gran.get("/readers").int_at("items.size") == 0
   })
 }
