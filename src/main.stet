@@ -16,6 +16,7 @@ import ./routes/bookmarks
 import ./routes/catalog
 import ./routes/controls
 import ./routes/guardians
+import ./routes/leaving
 import ./routes/logins
 import ./routes/plan
 import ./routes/readers
@@ -39,6 +40,7 @@ fn add_routes(edit router: http.Router<Text>) {
   reading.add_routes(edit router)
   bookmarks.add_routes(edit router)
   relatives.add_routes(edit router)
+  leaving.add_routes(edit router)
   router.health("/healthz", () => true)
 }
 

@@ -4,7 +4,8 @@ import server/access_test { Customer }
 import server/request_search
 import server/scenarios
 import ./scenes {
-  add_guardian, invite_guardian, logged_in, opened_account, signed_up, stock_catalog, with_server,
+  add_guardian, delete_login, invite_guardian, logged_in, opened_account, signed_up, stock_catalog,
+  with_server,
 }
 
 with scenarios
@@ -34,6 +35,7 @@ fn set_up_family(name: Str) -> Customer {
   expect kit.post("{account}/readings", `{"title":"bears"}`).status() == 201
   expect kit.put("{account}/private-time", `{"is_on":true}`).status() == 204
   expect kit.put("{account}/bookmarks/bears", `{"page":4}`).status() == 204
+  expect delete_login(signed_up("{name}-gone")) == 204
   Customer {
     people: [ann, kit, baby, gran],
     staff: [operator],

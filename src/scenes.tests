@@ -86,3 +86,8 @@ pub fn Family.history(self, viewer: TestClient) -> List<Text> {
 pub fn Family.set_private_time(self, is_on: Bool) -> Reply {
   @kit.put("{@account}/private-time", json.object().put("is_on", is_on).finish())
 }
+
+pub fn delete_login(client: TestClient) -> Int {
+  client.call("DELETE", "/me", json.object().put("password", "{client.name} password").finish())
+    .status()
+}

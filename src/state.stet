@@ -108,6 +108,11 @@ pub fn State.remove_guardian(edit self, reader: Str, guardian: Str) {
   @invitations.remove(reader)  // If there's one, this guardian was the only one, and sent it.
 }
 
+// Whether a change is for this reader, who no longer has an account.
+fn has_left(state: State, tx: Tx, reader: Str) -> Bool {
+  reader == tx.user_id and not state.accounts.has(reader)
+}
+
 pub State is saved_state.Stored {
   keeps_members = true
 
@@ -146,8 +151,10 @@ pub State is saved_state.Stored {
 
     own_row = guardians.all_changes(before.guardians, ((reader, guardian), was, is_now) => {
       is_invited = before.invitations.get(reader)?.invitee == guardian
-      guardian == tx.user_id
-        and (is_now is none or before.is_child(reader, tx.now) and (was is not none or is_invited))
+      is_now is none and (guardian == tx.user_id or has_left(after, tx, reader))
+        or guardian == tx.user_id
+          and before.is_child(reader, tx.now)
+          and (was is not none or is_invited)
     })
 
     tx.guard_rule("a guardian joins by invitation, and acts only for themselves", own_row)
@@ -188,6 +195,7 @@ pub State is saved_state.Stored {
     tx.guard_rule("only the reader starts or ends private time", own_private_time)
 
     own_readings = readings.all_changes(before.readings, ((reader, _), was, is_now) => {
+      if is_now is none { return has_left(after, tx, reader) }
       reader == tx.user_id and was is none and is_now?.owner == reader
     })
 
@@ -196,9 +204,9 @@ pub State is saved_state.Stored {
     never_private = shared_readings.all_changes(
       before.shared_readings,
       ((reader, _), was, is_now) => {
+        row = is_now else return has_left(after, tx, reader)
         reader == tx.user_id
           and was is none
-          and is_now is some(row)
           and row.at == tx.now
           and not before.private_time.has(reader)
           and before.band(reader, tx.now) is some(band)

@@ -1,0 +1,80 @@
+// Deleting a login, with the reading account that it has and its part in any others.
+import error
+import json { Json }
+import server/account
+import server/http { Request, Response, SignedIn }
+import server/members
+import server/saved_state { Tx }
+import server/verbs { Verbs }
+import /src/state { State, database }
+
+const batch_size = 1_000
+
+pub fn add_routes(edit router: http.Router<Text>) {
+  router.with(members.slow, group => group.write("DELETE /me", leave))
+  database.background(edit router, operator => {
+    members.clean_up_removed(
+      operator,
+      database,
+      (state, tx, _) => delete_rows(edit state, tx, batch_size),
+    )
+  })
+}
+
+data Confirmation is Json { password: account.Password }
+
+fn leave(caller: SignedIn<Text>, request: Request, sent: Confirmation) -> Response {
+  members.confirm_password(request, caller, sent.password, database)
+  database.write(request, caller, (state, tx) => {
+    if state.is_child(tx.user_id, tx.now) and state.guardians.count_under(tx.user_id) > 0 {
+      fail error.conflict("the guardians have to step down first", code: "has_guardians")
+    }
+
+    // This ends the account at once. Any rows that are left are deleted in the background.
+    _ = delete_rows(edit state, tx, batch_size)
+    members.remove_account(edit tx, caller.id, members.as_self(), database)
+    http.empty(204)
+  })
+}
+
+// Deletes up to `limit` of the member's rows from each table. Returns whether more may be left.
+fn delete_rows(edit state: State, tx: Tx, limit: Size) -> Bool {
+  // A new table won't compile until it's listed here.
+  State {
+    policy: _,
+    topics: _,
+    titles: _,
+    accounts: _,
+    invitations: _,
+    guardians: _,
+    private_time: _,
+    readings: _,
+    shared_readings: _,
+    bookmarks: _,
+  } = state
+
+  member = tx.user_id
+  state.accounts.remove(member)
+  state.invitations.remove(member)
+  state.private_time.remove(member)
+  _ = state.guardians.remove_range(:under(member))
+
+  invited_by = state.invitations.all_with_key(it => it.invitee, member).limit(limit).keys()
+  for reader in invited_by { state.invitations.remove(reader) }
+
+  naming = state.guardians.all_with_key(it => it.named, member).keys()
+  guarded = naming
+    .filter(((_, guardian)) => guardian == member)
+    .first_items(limit)
+    .map(((reader, _)) => reader)
+  for reader in guarded { state.remove_guardian(reader, member) }
+
+  counts = [
+    invited_by.size,
+    guarded.size,
+    state.readings.remove_range(:under(member), limit).size,
+    state.shared_readings.remove_range(:under(member), limit).size,
+    state.bookmarks.remove_range(:under(member), limit).size,
+  ]
+  counts.has(limit)
+}

@@ -1,0 +1,58 @@
+import server/private_rows { Private }
+import server/scenarios { becomes_true, day, move_clock, stored_rows }
+import /src/core/history { Reading, SharedReading }
+import /src/scenes { delete_login, family, invite_guardian, signed_up, stock_catalog, with_server }
+
+test "a guardian who leaves takes their limits and invitations along" with scenarios {
+  with_server(() => {
+    _ = stock_catalog()
+    (home, gran) = (family("2019-06-15"), signed_up("gran"))
+    expect home.bo.call("DELETE", "/me", `{"password":"just a guess"}`).status() == 403
+    _ = home.bo.put("{home.account}/limits", `{"max_level":1}`)
+    expect delete_login(home.bo) == 204
+    expect home.shelf() == ["bears", "castle", "horse"]
+
+    expect invite_guardian(home.account, home.ann, "gran").status() == 204
+    expect home.ann.put("{home.account}/relatives/gran", `{"days":7}`).status() == 204
+    expect delete_login(home.ann) == 204
+    expect gran.post("{home.account}/guardians", "").status() == 404
+    expect gran.get("{home.account}/history").status() == 404
+  })
+}
+
+test "a reader can delete everything, but not while they have guardians" with scenarios {
+  with_server(() => {
+    _ = stock_catalog()
+    home = family("2009-03-02")
+    _ = home.open("bears")
+    _ = home.set_private_time(true)
+    _ = home.kit.put("{home.account}/bookmarks/bears", `{"page":4}`)
+    tables = ["accounts", "guardians", "private_time", "readings", "bookmarks"]
+    expect delete_login(home.kit) == 409
+    expect tables.all(name => not stored_rows(name).is_empty())
+
+    move_clock(day)
+    expect delete_login(home.kit) == 204
+    expect tables.all(name => stored_rows(name).is_empty())
+  })
+}
+
+test "a long history is deleted in batches, and nobody else's is" {
+  var state = State {}
+  for reader in ["kit", "lou"] {
+    for number in 0..5 {
+      reading = Reading { title: "bears", at: Moment.epoch(), is_private: false }
+      state.readings.insert((reader, number), Private(reader, reading))
+      state.shared_readings.insert((reader, number), SharedReading {
+        title: "bears",
+        at: Moment.epoch(),
+        shows_time: true,
+      })
+    }
+  }
+
+  tx = saved_state.fake_tx("kit", Moment.epoch())
+  expect List.filled_by(3, _ => delete_rows(edit state, tx, 2)) == [true, true, false]
+  expect state.readings.size() == 5 and state.readings.count_under("lou") == 5
+  expect state.shared_readings.size() == 5 and state.shared_readings.count_under("lou") == 5
+}
