@@ -1,4 +1,6 @@
-// The stored data, and the rules that every change to it has to pass.
+// The stored data. state_rules.stet has the rules that every change to it has to pass.
+part state_rules
+
 import time { Date }
 import server/private_rows { Private }
 import server/saved_state { Tx }
@@ -11,9 +13,6 @@ import ./core/titles { Name, PageNumber, Title, Topic }
 
 pub const operator_role = 1
 pub const max_guardians = 2
-const max_approvals = 2_000
-const max_relatives = 100
-const max_readings = 200_000
 
 // A reader's account, under the id of their own login.
 pub data Account { name: Name, born: Date }
@@ -106,123 +105,4 @@ pub fn State.edit_guardian(edit self, reader: Str, guardian: Str, change: fn(edi
 pub fn State.remove_guardian(edit self, reader: Str, guardian: Str) {
   @guardians.remove((reader, guardian))
   @invitations.remove(reader)  // If there's one, this guardian was the only one, and sent it.
-}
-
-// Whether a change is for this reader, who no longer has an account.
-fn has_left(state: State, tx: Tx, reader: Str) -> Bool {
-  reader == tx.user_id and not state.accounts.has(reader)
-}
-
-pub State is saved_state.Stored {
-  keeps_members = true
-
-  fn rules(before: State, after: State, edit tx: Tx) {
-    // A new table won't compile until it's listed here.
-    State {
-      policy,
-      topics,
-      titles,
-      accounts,
-      invitations,
-      guardians,
-      private_time,
-      readings,
-      shared_readings,
-      bookmarks,
-    } = after
-
-    // Limits and bookmarks refer to the catalog, so nothing is ever removed from it.
-    is_operator = tx.role >= operator_role
-    by_operator = topics.all_changes(before.topics, (id, _, _) => is_operator and topics.has(id))
-      and titles.all_changes(before.titles, (id, _, _) => is_operator and titles.has(id))
-    tx.guard_rule("only the operator edits the catalog, and removes nothing", by_operator)
-
-    today = time.date(tx.now)
-    keeps_handovers = policy == before.policy
-      or is_operator and policy == before.policy.with_plan(policy.plan, today)
-    tx.guard_rule("only the operator changes the bands, and undoes no handover", keeps_handovers)
-
-    // A new birth date could skip the limits, or undo a handover.
-    own_account = accounts.all_changes(before.accounts, (reader, was, is_now) => {
-      reader == tx.user_id and (was is none or is_now is none)
-    })
-
-    tx.guard_rule("only its reader opens or closes an account, and nobody edits one", own_account)
-
-    own_row = guardians.all_changes(before.guardians, ((reader, guardian), was, is_now) => {
-      is_invited = before.invitations.get(reader)?.invitee == guardian
-      is_now is none and (guardian == tx.user_id or has_left(after, tx, reader))
-        or guardian == tx.user_id
-          and before.is_child(reader, tx.now)
-          and (was is not none or is_invited)
-    })
-
-    tx.guard_rule("a guardian joins by invitation, and acts only for themselves", own_row)
-
-    invited_rightly = invitations.all_changes(before.invitations, (reader, _, is_now) => {
-      count = guardians.count_under(reader)
-      may_invite = if count == 0 {
-        tx.user_id == reader
-      } else {
-        guardians.has((reader, tx.user_id))
-      }
-
-      is_now is none or may_invite and count < max_guardians and after.is_child(reader, tx.now)
-    })
-
-    tx.guard_rule("a guardian invites the second, or a reader their first", invited_rightly)
-
-    at_most_two = guardians.all_changes(before.guardians, ((reader, _), _, _) => {
-      guardians.count_under(reader) <= max_guardians
-    })
-
-    tx.guard_rule("a reader has at most two guardians", at_most_two)
-
-    few_approvals = guardians.all_changes(before.guardians, (_, _, is_now) => {
-      (is_now?.choices.approved.size else 0) <= max_approvals
-    })
-
-    tx.guard_rule("approvals have a quota", few_approvals, message: "You have too many approvals.")
-
-    few_relatives = guardians.all_changes(before.guardians, (_, _, is_now) => {
-      (is_now?.relatives.size else 0) <= max_relatives
-    })
-
-    tx.guard_rule("relatives have a quota", few_relatives, message: "You have too many relatives.")
-
-    own_private_time =
-      private_time.all_changes(before.private_time, (reader, _, _) => reader == tx.user_id)
-    tx.guard_rule("only the reader starts or ends private time", own_private_time)
-
-    own_readings = readings.all_changes(before.readings, ((reader, _), was, is_now) => {
-      if is_now is none { return has_left(after, tx, reader) }
-      reader == tx.user_id and was is none and is_now?.owner == reader
-    })
-
-    tx.guard_rule("only the reader adds to their history, and nobody edits it", own_readings)
-
-    never_private = shared_readings.all_changes(
-      before.shared_readings,
-      ((reader, _), was, is_now) => {
-        row = is_now else return has_left(after, tx, reader)
-        reader == tx.user_id
-          and was is none
-          and row.at == tx.now
-          and not before.private_time.has(reader)
-          and before.band(reader, tx.now) is some(band)
-          and band.views.has(:titles)
-          and (band.views.has(:times) or not row.shows_time)
-      },
-    )
-    tx.guard_rule("reading is shared only as it happens, and never in private", never_private)
-
-    few_readings = readings.count_under(tx.user_id) <= max_readings
-    tx.guard_rule("readings have a quota", few_readings, message: "Your history is full.")
-
-    own_bookmarks = bookmarks.all_changes(before.bookmarks, ((reader, _), _, is_now) => {
-      reader == tx.user_id and (is_now is none or is_now?.owner == reader)
-    })
-
-    tx.guard_rule("only the reader moves or removes a bookmark", own_bookmarks)
-  }
 }

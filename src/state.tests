@@ -1,0 +1,134 @@
+// These tests break each rule on purpose. The routes never do, so nothing else would notice if a
+// rule were weakened or removed.
+import ./core/ages { date }
+import ./core/bands { Plan, first_plan }
+
+fn at_age(age: Int) -> Moment { date("{2020 + age}-06-15").start_of_day() }
+
+// Kit has a bookmark and a guardian, Ann, who has invited Bo.
+fn kits_family() -> State {
+  var state = State {}
+  state.titles.insert("bears", Title { name: "Bears", level: 1, topics: [] })
+  state.accounts.insert("kit", Account { name: "Kit", born: date("2020-06-15") })
+  state.guardians.insert(("kit", "ann"), Guardian { since: at_age(0) })
+  state.invitations.insert("kit", Invitation { invitee: "bo" })
+  state.bookmarks.insert(("kit", "bears"), Private("kit", Bookmark { page: 4, at: at_age(3) }))
+  state
+}
+
+// Whether the rules let `member` make this edit when Kit is `age`.
+fn is_allowed(
+  member: Str,
+  age: Int,
+  make_edit: fn(edit State),
+  before: State = kits_family(),
+) -> Bool {
+  role = if member == "operator" { operator_role } else { 0 }
+  var after = copy before, tx = saved_state.fake_tx(member, at_age(age), role)
+  make_edit(edit after)
+  saved_state.run_rules(before, after, edit tx)
+  tx.broken_rule is none
+}
+
+test "only the operator edits the bands or the catalog, and undoes no handover" {
+  expect is_allowed("operator", 7, state => state.topics.put("war", Topic { name: "War" }))
+  expect not is_allowed("ann", 7, state => state.topics.put("war", Topic { name: "War" }))
+  expect not is_allowed("operator", 7, state => state.titles.remove("bears"))
+
+  plan = Plan { ..first_plan, handover_age: 21 }
+  raised = Policy {}.with_plan(plan, time.date(at_age(18)))
+  expect is_allowed("operator", 18, state => { state.policy = raised })
+  expect not is_allowed("ann", 18, state => { state.policy = raised })
+  expect not is_allowed("operator", 18, state => { state.policy.plan = plan })
+}
+
+test "nobody changes a birth date, or closes another's account" {
+  older = Account { name: "Kit", born: date("1990-01-01") }
+  expect not is_allowed(each("kit", "ann"), 7, state => state.accounts.put("kit", older))
+  expect not is_allowed("ann", 7, state => state.accounts.remove("kit"))
+}
+
+fn limit_level(edit state: State) {
+  state.edit_guardian("kit", "ann", guardian => { guardian.choices.limits.max_level = 1 })
+}
+
+test "only a guardian changes their own choices, and not after the handover" {
+  expect is_allowed("ann", 17, limit_level)
+  expect not is_allowed("ann", 18, limit_level)
+  expect not is_allowed(each("kit", "bo"), 7, limit_level)
+  expect not is_allowed(each("kit", "bo"), 7, state => state.remove_guardian("kit", "ann"))
+}
+
+fn join(edit state: State, member: Str) {
+  state.guardians.insert(("kit", member), Guardian { since: at_age(7) })
+}
+
+test "a guardian has to be invited by the other one, and there's no third" {
+  expect is_allowed("bo", 7, state => join(edit state, "bo"))
+  expect not is_allowed("eve", 7, state => join(edit state, "eve"))
+
+  to_eve = Invitation { invitee: "eve" }
+  expect is_allowed("ann", 7, state => state.invitations.put("kit", to_eve))
+  expect not is_allowed(each("kit", "eve"), 7, state => state.invitations.put("kit", to_eve))
+
+  var full = kits_family()
+  join(edit full, "eve")
+  expect not is_allowed("bo", 7, state => join(edit state, "bo"), full)
+}
+
+fn share(edit state: State, age: Int, shows_time: Bool) {
+  reading = SharedReading { title: "bears", at: at_age(age), shows_time }
+  state.shared_readings.insert(("kit", 0), reading)
+}
+
+test "private reading is never shared" {
+  expect is_allowed("kit", 12, state => share(edit state, 12, true))
+  expect is_allowed("kit", 13, state => share(edit state, 13, false))
+  expect not is_allowed("kit", 13, state => share(edit state, 13, true))
+  expect not is_allowed("kit", 16, state => share(edit state, 16, false))
+  expect not is_allowed("kit", 12, state => share(edit state, 11, true))
+  expect not is_allowed("ann", 12, state => share(edit state, 12, true))
+
+  var private = kits_family()
+  private.private_time.insert("kit", at_age(11))
+  expect not is_allowed("kit", 12, state => share(edit state, 12, true), private)
+  expect not is_allowed("ann", 12, state => state.private_time.remove("kit"), private)
+}
+
+test "only the reader removes a bookmark" {
+  expect is_allowed("kit", 7, state => state.bookmarks.remove(("kit", "bears")))
+  expect not is_allowed(
+    each("ann", "operator"),
+    18,
+    state => state.bookmarks.remove(("kit", "bears")),
+  )
+}
+
+fn add_reading(edit state: State, number: Int) {
+  reading = Reading { title: "bears", at: at_age(7), is_private: true }
+  state.readings.insert(("kit", number), Private("kit", reading))
+}
+
+test "only the reader adds to their history, up to the quota" {
+  expect not is_allowed("ann", 7, state => add_reading(edit state, 0))
+
+  var nearly_full = kits_family()
+  for number in 2..=200_000 { add_reading(edit nearly_full, number) }
+  expect is_allowed("kit", 7, state => add_reading(edit state, 1), nearly_full)
+  expect not is_allowed(
+    "kit",
+    7,
+    state => for n in 0..2 { add_reading(edit state, n) },
+    nearly_full,
+  )
+  expect not is_allowed("kit", 7, state => state.readings.remove(("kit", 2)), nearly_full)
+}
+
+fn takes_choices(approvals: Int, relatives: Int) -> Bool {
+  is_allowed("ann", 7, state => state.edit_guardian("kit", "ann", guardian => {
+    for n in 0..approvals { guardian.choices.approved.add("t{n}") }
+    for n in 0..relatives { guardian.relatives["r{n}"] = :refused }
+  }))
+}
+
+expect takes_choices(2_000, 100) and not takes_choices(2_001, 0) and not takes_choices(0, 101)

@@ -1,0 +1,145 @@
+// These run after every change, whichever route or job made it. If one is broken, nothing is saved.
+// Each that has a `proved require` is also proved of every route.
+part of state
+
+const max_approvals = 2_000
+const max_relatives = 100
+const max_readings = 200_000
+
+pub State is saved_state.Stored {
+  keeps_members = true
+
+  fn rules(before: State, after: State, edit tx: Tx) {
+    // A new table won't compile until it's listed here.
+    State {
+      policy,
+      topics,
+      titles,
+      accounts,
+      invitations,
+      guardians,
+      private_time,
+      readings,
+      shared_readings,
+      bookmarks,
+    } = after
+
+    // Limits and bookmarks refer to the catalog, so nothing is ever removed from it.
+    is_operator = tx.role >= operator_role
+    by_operator = topics.all_changes(before.topics, (id, _, _) => is_operator and topics.has(id))
+      and titles.all_changes(before.titles, (id, _, _) => is_operator and titles.has(id))
+      and (is_operator or policy == before.policy)
+    tx.guard_rule("only the operator edits the bands or the catalog", by_operator)
+
+    keeps_handovers =
+      policy == before.policy or policy == before.policy.with_plan(policy.plan, time.date(tx.now))
+    kept_handovers = tx.keeps_rule("no handover is undone", keeps_handovers)
+    proved require kept_handovers
+
+    // A new birth date could skip the limits, or undo a handover.
+    own_account = accounts.all_changes(before.accounts, (reader, was, is_now) => {
+      reader == tx.user_id and (was is none or is_now is none)
+    })
+
+    kept_own_account =
+      tx.keeps_rule("only its reader opens or closes an account, and nobody edits one", own_account)
+    proved require kept_own_account
+
+    own_row = guardians.all_changes(before.guardians, ((reader, guardian), was, is_now) => {
+      if is_now is none { return guardian == tx.user_id or has_left(after, tx, reader) }
+      is_invited = before.invitations.get(reader)?.invitee == guardian
+      guardian == tx.user_id and before.is_child(reader, tx.now) and (was is not none or is_invited)
+    })
+
+    kept_own_row =
+      tx.keeps_rule("a guardian joins by invitation, and acts only for themselves", own_row)
+    proved require kept_own_row
+
+    invited_rightly = invitations.all_changes(before.invitations, (reader, _, is_now) => {
+      is_now is none or may_invite(after, tx, reader)
+    })
+
+    kept_invited_rightly =
+      tx.keeps_rule("a guardian invites the second, or a reader their first", invited_rightly)
+    proved require kept_invited_rightly
+
+    at_most_two = guardians.all_changes(before.guardians, ((reader, _), _, _) => {
+      guardians.count_under(reader) <= max_guardians
+    })
+
+    tx.guard_rule("a reader has at most two guardians", at_most_two)
+
+    own_private_time =
+      private_time.all_changes(before.private_time, (reader, _, _) => reader == tx.user_id)
+    kept_own_private_time =
+      tx.keeps_rule("only the reader starts or ends private time", own_private_time)
+    proved require kept_own_private_time
+
+    own_readings = readings.all_changes(before.readings, ((reader, _), was, is_now) => {
+      if is_now is none { return has_left(after, tx, reader) }
+      reader == tx.user_id and was is none and is_now?.owner == reader
+    })
+
+    kept_own_readings =
+      tx.keeps_rule("only the reader adds to their history, and nobody edits it", own_readings)
+    proved require kept_own_readings
+
+    never_private = shared_readings.all_changes(
+      before.shared_readings,
+      ((reader, _), was, is_now) => {
+        reading = is_now else return has_left(after, tx, reader)
+        reader == tx.user_id and was is none and may_share(before, tx, reader, reading)
+      },
+    )
+    kept_never_private =
+      tx.keeps_rule("reading is shared only as it happens, and never in private", never_private)
+    proved require kept_never_private
+
+    own_bookmarks = bookmarks.all_changes(before.bookmarks, ((reader, _), _, is_now) => {
+      reader == tx.user_id and (is_now is none or is_now?.owner == reader)
+    })
+
+    kept_own_bookmarks = tx.keeps_rule("only the reader moves or removes a bookmark", own_bookmarks)
+    proved require kept_own_bookmarks
+
+    guard_quotas(before, after, edit tx)
+  }
+}
+
+// A request may break these, and then gets 409 with the message.
+fn guard_quotas(before: State, after: State, edit tx: Tx) {
+  few_approvals = after.guardians.all_changes(before.guardians, (_, _, is_now) => {
+    (is_now?.choices.approved.size else 0) <= max_approvals
+  })
+
+  tx.guard_rule("approvals have a quota", few_approvals, message: "You have too many approvals.")
+
+  few_relatives = after.guardians.all_changes(before.guardians, (_, _, is_now) => {
+    (is_now?.relatives.size else 0) <= max_relatives
+  })
+
+  tx.guard_rule("relatives have a quota", few_relatives, message: "You have too many relatives.")
+
+  few_readings = after.readings.count_under(tx.user_id) <= max_readings
+  tx.guard_rule("readings have a quota", few_readings, message: "Your history is full.")
+}
+
+// Whether a change is for this reader, who no longer has an account.
+fn has_left(state: State, tx: Tx, reader: Str) -> Bool {
+  reader == tx.user_id and not state.accounts.has(reader)
+}
+
+fn may_invite(state: State, tx: Tx, reader: Str) -> Bool {
+  count = state.guardians.count_under(reader)
+  state.is_child(reader, tx.now)
+    and count < max_guardians
+    and (state.guardians.has((reader, tx.user_id)) or count == 0 and tx.user_id == reader)
+}
+
+fn may_share(state: State, tx: Tx, reader: Str, reading: SharedReading) -> Bool {
+  band = state.band(reader, tx.now) else return false
+  reading.at == tx.now
+    and not state.private_time.has(reader)
+    and band.views.has(:titles)
+    and (band.views.has(:times) or not reading.shows_time)
+}
