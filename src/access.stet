@@ -1,9 +1,11 @@
 // Who may do what with a reader's account. Handlers reach an account only through these functions.
 // Everything is worked out from the date on each request, so no job has to run for access to end.
 import error
+import time
 import server/http { SignedIn }
 import server/private_rows
 import server/saved_state { Tx }
+import ./core/ages
 import ./core/bands { Band, Control, has_control, has_view }
 import ./core/history { Seen, SharedReading }
 import ./state { Account, State }
@@ -43,6 +45,22 @@ fn role_in(state: State, member: Str, reader: Str, now: Moment) -> Role? {
 }
 
 fn visit_by(state: State, member: Str, reader: Str, now: Moment) -> Visit? {
+  // Nobody but the reader gets in from the handover birthday on.
+  claim if result is not none and member != reader {
+    state.accounts.row(reader) is some(account)
+      and not ages.has_reached(account.born, state.policy.plan.handover_age, time.date(now))
+      and not state.policy.is_handed_over(account.born, time.date(now))
+  }
+
+  // Before it, only a guardian does, or someone whom a guardian has invited and none has refused.
+  claim if result is some(found) {
+    found.band == state.band(reader, now) and match found.role {
+      :reader => member == reader
+      :guardian => state.guardians.has((reader, member))
+      :relative(since) => state.reading_along_since(reader, member, now) == since
+    }
+  }
+
   account = try state.accounts.get(reader)
   role = try role_in(state, member, reader, now)
   Visit { member, reader, account, band: state.band(reader, now), role }

@@ -87,6 +87,13 @@ pub fn State.guardians_of(self, reader: Str, now: Moment) -> List<(Text, Guardia
 }
 
 pub fn State.choices_for(self, reader: Str, now: Moment) -> List<Choices> {
+  // No guardian of a child is left out.
+  claim every id: Text {
+    if @is_child(reader, now) and @guardians.row((reader, id)) is some(guardian) {
+      result.has(guardian.choices)
+    }
+  }
+
   @guardians_of(reader, now).map(((_, guardian)) => guardian.choices)
 }
 

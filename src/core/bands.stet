@@ -101,6 +101,13 @@ pub fn Policy.is_handed_over(self, born: Date, today: Date) -> Bool {
 // The reader's band, or none once the account has been handed over.
 pub fn Policy.band(self, born: Date, today: Date) -> Band? {
   claim (result is none) == @is_handed_over(born, today)
+  claim if result is some(band) {
+    @plan.bands.has(band)
+      and (band.from_age == 0 or has_reached(born, band.from_age, today))
+      and every other in @plan.bands {
+        if has_reached(born, other.from_age, today) { other.from_age <= band.from_age }
+      }
+  }
 
   if @is_handed_over(born, today) { return none }
   @plan.bands[@plan.band_index(born, today)]
