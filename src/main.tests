@@ -4,8 +4,8 @@ import server/access_test { Customer }
 import server/request_search
 import server/scenarios
 import ./scenes {
-  add_guardian, delete_login, invite_guardian, logged_in, opened_account, signed_up, stock_catalog,
-  with_server,
+  add_guardian, delete_login, each_text, family, invite_guardian, logged_in, opened_account,
+  signed_up, stock_catalog, with_server,
 }
 
 with scenarios
@@ -60,9 +60,34 @@ test "each route keeps families apart" {
   ])
 }
 
-// This sends thousands of generated requests, and fails if one breaks a rule in state.stet, causes
+// This sends thousands of generated requests, and fails if one breaks a rule on the data, causes
 // a panic or gets a 500.
 test "no sequence of requests breaks a rule" (seed: request_search.Seed) {
   set_time_limit(5m)
   request_search.run(with_server, seed, set_up_family)
+}
+
+// This runs many times, each with a different crash, power loss or disk fault inside `simulate`.
+test "whatever fails, private reading stays private and what was acknowledged is kept" {
+  set_time_limit(5m)
+  with_server(() => {
+    _ = stock_catalog()
+    home = family("2016-06-15")
+    (readings, bookmarks) = ("{home.account}/readings", "{home.account}/bookmarks")
+    retrying = home.kit.with_header("idempotency-key", "bears")
+    (went_private, marked) = simulate(() => {
+      _ = retrying.post(readings, `{"title":"bears"}`)
+      is_private = home.set_private_time(true).end is :status(204)
+      if is_private { _ = home.open("castle") }
+      (is_private, home.kit.put("{bookmarks}/castle", `{"page":4}`).end is :status(204))
+    })
+
+    if went_private { expect home.open("horse").json_at("is_private") == "true" }
+    if marked { expect home.kit.get(bookmarks).int_at("items.0.page") == 4 }
+    expect home.history(home.ann).all(title => title == "bears")
+
+    // An app that got no reply tries again, and the reading is recorded once.
+    expect retrying.post(readings, `{"title":"bears"}`).status() == 201
+    expect each_text(home.kit.get(readings), "items", "title").count(title => title == "bears") == 1
+  })
 }
