@@ -1,4 +1,4 @@
-// Checks the built server on real sockets and files, with each list in a request at its limit. It's
+// Checks the built server on real sockets and files, with long lists of the longest ids. It's
 // run in an empty folder, with the program's path in PROGRAM, a free port in PORT, and its address
 // in URL.
 import exec

@@ -3,11 +3,11 @@ import json { Json }
 import time { Date }
 import ./ages { day_key }
 import ./bands { Band, Policy }
-import ./titles { Level, Slug, Title, Topics }
-
-pub data Limits is Json { max_level: Level? = none, blocked_topics: Topics = [] }
+import ./titles { Level, Slug, Title }
 
 type SomeSlugs = Set<Slug> where it.size <= 500, "must have at most 500"
+
+pub data Limits is Json { max_level: Level? = none, blocked_topics: SomeSlugs = Set() }
 
 // The exceptions that one guardian accepts. Each counts only while every guardian accepts it.
 pub data Exceptions is Json {

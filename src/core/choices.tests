@@ -1,7 +1,7 @@
 import ./bands { first_plan }
 
 const horse = Title { name: "A Horse at War", level: 5, topics: ["animals", "war"] }
-const no_war = Choices { limits: Limits { blocked_topics: ["war"] } }
+const no_war = Choices { limits: Limits { blocked_topics: Set.of(["war"]) } }
 const easy_only = Choices { limits: Limits { max_level: 4 } }
 
 fn at_age(age: Int, guardians: [Choices]) -> Refusal? {

@@ -28,7 +28,7 @@ fn set_limits(caller: SignedIn<Text>, request: Request, reader: Str, limits: Lim
     visit.permit_guardian()
     if limits.max_level is not none { visit.permit_control(:level) }
     if not limits.blocked_topics.is_empty() { visit.permit_control(:topics) }
-    catalog.check_topics(state, limits.blocked_topics)
+    catalog.check_topics(state, limits.blocked_topics.keys())
     state.edit_guardian(reader, tx.user_id, own => { own.choices.limits = limits })
     http.empty(204)
   })
