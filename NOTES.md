@@ -25,3 +25,25 @@ SPEC.md leaves these open. Each has the answer that the program gives today.
 5. Nobody but me moves or removes my bookmarks, and they're all still there after the handover.
 6. Growing older never takes a title away from me, and whatever ends on a birthday is listed before.
 7. A stranger sees nothing of my child's account, and a relative sees it only while invited.
+
+## Other rules
+- A child with no guardian has only their band's limits.
+- A change of bands applies at once, with no notice. It can bring back a control or a view, but never
+  reading that was private, times that were hidden, or an account that was handed over.
+- When a view ends, it ends for the older reading too. Until then, a guardian also sees the shared
+  reading from before they joined.
+- Private time stays on until the reader turns it off, even if their band stops allowing it.
+  Guardians aren't told that it's on.
+- A reading is the moment that a title is opened, by the server's clock, so an app can't upload
+  reading that was done offline.
+- A reader has one bookmark in each title, and keeps it even if the title is closed to them.
+- Approvals and exceptions for a title stay if the operator changes its level or topics. Nothing is
+  ever removed from the catalog, and limits can name only the topics that are in it.
+- A lone guardian's exceptions hold by themselves, and stop when a second joins, until that one
+  accepts them too.
+- A guardian who leaves takes along their limits, invitations and refusals.
+- A relative needn't accept. They see the reader's name and the shared reading since they were
+  invited, for up to 366 days at a time. If both guardians invite them, either invitation is enough.
+- A child can't delete their login while they have a guardian, and a guardian can't delete it.
+- The quotas are 200,000 readings for a reader, and 2,000 approvals and 100 relatives for a guardian
+  of one reader. A list in a guardian's limits or exceptions has up to 500 ids, and a body up to 64 KiB.

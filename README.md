@@ -1,4 +1,116 @@
 # Reading accounts that grow
 
-An HTTP service for a children's reading app, where guardians' controls loosen with age. SPEC.md
-describes it, and NOTES.md has its rules.
+An HTTP service for a children's reading app. The operator sets age bands, a guardian from each
+household sets limits, and the service tells the child's app what may be opened. Controls and views
+of the reading history end birthday by birthday, with notice, until the account is the reader's
+alone. NOTES.md has the rules and the open questions.
+
+## Running it
+
+    stet build
+    OPERATOR_NAME=operator OPERATOR_PASSWORD='a long password' tmp/main
+
+It listens on `HOST` and `PORT` (127.0.0.1:8080), keeps its data in memory, and saves each change in
+the folder `DATA` (data/). In another shell:
+
+```sh
+call() { curl -s -X "$2" "127.0.0.1:8080$3" -H "Authorization: Bearer $1" ${4:+--json "$4"}; }
+field() { sed "s/.*\"$1\":\"\([^\"]*\)\".*/\1/"; }
+enter() { curl -s "127.0.0.1:8080/$1" -d "name=$2&password=a+long+password" | field token; }
+operator=$(enter login operator) kit=$(enter join kit) ann=$(enter join ann)
+
+call $operator PUT /topics/ghosts '{"name":"Ghosts"}'
+call $operator PUT /titles/castle '{"name":"The Haunted Castle","level":3,"topics":["ghosts"]}'
+
+# Kit's app opens the account, and invites the first guardian.
+account=/readers/$(call $kit POST /readers '{"name":"Kit","born":"2020-06-15"}' | field id)
+call $kit PUT $account/invitation '{"member":"ann"}'
+call $ann POST $account/guardians
+
+call $ann PUT $account/limits '{"blocked_topics":["ghosts"]}'
+call $kit GET $account/shelf/castle    # {"may_open":false,"refusal":"guardian_topic"}
+call $ann PUT $account/approvals/castle
+call $kit POST $account/readings '{"title":"castle"}'
+call $ann GET $account/history
+call $ann GET $account/transitions     # what ends on each birthday to come
+```
+
+## Routes
+
+Bodies are JSON, and an error is `{"error": code, "message": …}`. A list of `items` takes `limit`,
+and `from`, which is the `next` of the page before. A write may have an `idempotency-key` header.
+
+| Route | Who | What |
+|-|-|-|
+| `POST /join`, `POST /login` | anyone | `{name, password}`. Replies with `id` and a bearer `token` |
+| `POST /logout` | member | |
+| `PUT /me/password` | member | `{old_password, new_password}`. Replies with a new `token` |
+| `DELETE /me` | member | `{password}`. Deletes the login and its data |
+| `PUT /topics/:topic` | operator | `{name}` |
+| `PUT /titles/:title` | operator | `{name, level, topics}` |
+| `PUT /bands` | operator | `{bands, handover_age}` (below) |
+| `GET /topics`, `/titles`, `/bands` | member | |
+| `POST /readers` | member | `{name, born}`. Opens the caller's own account, whose id is their login's |
+| `GET /readers` | member | The accounts of which the caller is a guardian or a relative |
+| `GET /invitations` | member | The accounts that have invited the caller to be a guardian |
+
+These are under `/readers/:id`. The family is the reader and the guardians. Anyone with no part in
+the account gets 404, and so does the operator.
+
+| Route | Who | What |
+|-|-|-|
+| `GET` | family | The band, the guardians and the next transition |
+| `GET /transitions` | family | Each birthday to come, with its `controls_ending` and `views_ending` |
+| `GET /shelf`, `/shelf/:title` | family | What may be opened, or why one title may not |
+| `PUT`, `DELETE /invitation` | guardian, or a reader with none | `{member}`, a login's name. The invitee declines by `DELETE` |
+| `POST /guardians` | invitee | Accepts |
+| `DELETE /guardians/me` | guardian | Steps down |
+| `PUT /limits` | guardian | `{max_level, blocked_topics}`. Replaces the caller's own, and each is optional |
+| `PUT`, `DELETE /approvals/:title` | guardian | Lets a title past the caller's own limits |
+| `PUT /exceptions` | guardian | `{titles, topics, max_level}`. Replaces those that the caller accepts. Each holds while both do |
+| `GET /choices` | guardian | Both guardians' limits, approvals and exceptions |
+| `PUT /relatives/:name` | guardian | `{days}`. Invites a member to read along |
+| `PUT /relatives/:name/refusal` | guardian | Overrides the other guardian's invitation |
+| `DELETE /relatives/:name` | guardian | Takes back the caller's invitation or refusal |
+| `GET /relatives` | family | |
+| `GET /history` | family, relative | The reading that's shared, newest first |
+| `POST`, `GET /readings` | reader | `{title}`. Opens a title, or gets 403. Lists all of their reading |
+| `PUT`, `GET /private-time` | reader | `{is_on}` |
+| `PUT`, `DELETE /bookmarks/:title`, `GET /bookmarks` | reader | `{page}` |
+
+## Age bands
+
+A band has a `name`, a `from_age`, the operator's own optional `max_level` and `blocked_topics`, and
+the `controls` and `views` that guardians have. No band may be stricter than a younger one. The views
+are `titles`, `times` and `all_reading`. Without `all_reading` the reader may turn on private time,
+and without `titles` all reading is private. These apply until the operator sets others:
+
+| From age | Highest level | Controls | Views |
+|-|-|-|-|
+| 0 | 3 | `level`, `topics`, `approvals`, `read_along` | `titles`, `times`, `all_reading` |
+| 6 | 7 | the same | the same |
+| 10 | 9 | the same | `titles`, `times` |
+| 13 | any | `topics`, `approvals` | `titles` |
+| 16 | any | none | none |
+| 18 | handover | | |
+
+## What's proved, and what's tested
+
+These are proved, taking sign-in, the clock and the library's store on trust:
+- The decision on a title opens it exactly if it fits the reader's band, and every guardian's limits
+  allow it, or that guardian approved it, or all accepted an exception. Adding a second guardian
+  never opens what the first one's choices close, and growing older never closes a title.
+- No route puts reading in the shared history unless it happens then, outside private time, in a band
+  that shows it. No route lets anyone but the reader look inside their own history or bookmarks.
+- The check on who may enter an account lets in nobody but the reader from the handover on, and no
+  change of bands undoes a handover.
+- No route lets one guardian change the other's choices, a guardian change any choice after the
+  handover except by leaving, or anyone but the reader move or remove a bookmark.
+- With the bands as they are, nothing ends before the next listed transition, and what ends on that
+  day is just what it lists.
+- A relative's invitation counts exactly while it's running and nobody has refused them.
+
+It's only tested that each route asks for those decisions and sends what they say, that both
+guardians' stances on a relative are found, that guardians can't tell from any reply that there was
+private reading, and that acknowledged changes survive crashes and disk faults. The quotas, the limit
+of two guardians, and that only the operator edits the catalog and bands are checked on every change.
