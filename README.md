@@ -99,16 +99,17 @@ and without `titles` all reading is private. These apply until the operator sets
 These are proved, taking sign-in, the clock and the library's store on trust:
 - The decision on a title opens it exactly if it fits the reader's band, and every guardian's limits
   allow it, or that guardian approved it, or all accepted an exception. Adding a second guardian
-  never opens what the first one's choices close, and growing older never closes a title.
+  never opens what the first one's choices close, and growing older never closes one by itself.
 - No route puts reading in the shared history unless it happens then, outside private time, in a band
-  that shows it. No route lets anyone but the reader look inside their own history or bookmarks.
+  that shows it. No route lets anyone but the reader look inside the full history or a bookmark.
 - The check on who may enter an account lets in nobody but the reader from the handover on, and no
   change of bands undoes a handover.
 - No route lets one guardian change the other's choices, a guardian change any choice after the
   handover except by leaving, or anyone but the reader move or remove a bookmark.
 - With the bands as they are, nothing ends before the next listed transition, and what ends on that
   day is just what it lists.
-- A relative's invitation counts exactly while it's running and nobody has refused them.
+- Given the guardians' stances, the decision on a relative lets them in exactly while an invitation
+  is running and nobody has refused them.
 
 It's only tested that each route asks for those decisions and sends what they say, that both
 guardians' stances on a relative are found, that guardians can't tell from any reply that there was

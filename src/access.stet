@@ -68,6 +68,8 @@ fn visit_by(state: State, member: Str, reader: Str, now: Moment) -> Visit? {
 
 // For a list, which leaves out the accounts that the caller has no part in.
 pub fn find_visit(state: State, caller: SignedIn<Text>, reader: Str, now: Moment) -> Visit? {
+  claim if result is some(found) { found.member == caller.id }
+
   visit_by(state, caller.id, reader, now)
 }
 

@@ -63,13 +63,8 @@ fn main() {
     send(operator, "PUT", "/topics/{topic}", `{"name":"A topic"}`)
   }
 
-  for title in titles {
-    send(operator, "PUT", "/titles/{title}", json.encode(Title {
-      name: "a".repeat(400),
-      level: 1,
-      topics,
-    }))
-  }
+  largest_title = json.encode(Title { name: "a".repeat(400), level: 1, topics })
+  for title in titles { send(operator, "PUT", "/titles/{title}", largest_title) }
 
   (id, kit) = sign_in("/join", "kit")
   (_, ann) = sign_in("/join", "ann")

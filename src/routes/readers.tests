@@ -21,8 +21,10 @@ test "a login opens one account, whose birth date can't be changed" {
 test "neither a stranger nor the operator sees an account" {
   with_server(() => {
     account = opened_account(signed_up("kit"), "2020-06-15")
-    expect signed_up("eve").get(account).status() == 404
-    expect logged_in("operator").get(account).status() == 404
+    for outsider in [signed_up("eve"), logged_in("operator")] {
+      expect outsider.get(account).status() == 404
+      expect outsider.get("{account}/transitions").status() == 404
+    }
   })
 }
 
