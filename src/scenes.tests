@@ -2,6 +2,8 @@
 // and begins on 2027-03-01.
 import json
 import server/scenarios { Reply, TestClient, anonymous, as_user }
+import ./core/ages { Age }
+import ./core/bands { Plan, first_plan }
 import ./main
 
 pub fn with_server(scene: fn()) {
@@ -90,4 +92,13 @@ pub fn Family.set_private_time(self, is_on: Bool) -> Reply {
 pub fn delete_login(client: TestClient) -> Int {
   client.call("DELETE", "/me", json.object().put("password", "{client.name} password").finish())
     .status()
+}
+
+pub fn save_plan(operator: TestClient, plan: Plan) {
+  expect operator.put("/bands", json.encode(plan)).status() == 204
+}
+
+// The default bands that begin before this age.
+pub fn plan_until(handover_age: Age) -> Plan {
+  Plan { bands: first_plan.bands.filter(band => band.from_age < handover_age), handover_age }
 }

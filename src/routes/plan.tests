@@ -1,5 +1,10 @@
-import server/scenarios
-import /src/scenes { signed_up, stock_catalog, with_server }
+import server/scenarios { TestClient, kill, start }
+import /src/core/ages { Age }
+import /src/core/bands { first_plan }
+import /src/scenes {
+  add_guardian, each_text, invite_guardian, logged_in, opened_account, plan_until, save_plan,
+  signed_up, stock_catalog, with_server,
+}
 
 with scenarios
 
@@ -15,5 +20,83 @@ test "only the operator sets the bands" {
     expect operator.put("/bands", plan.replace(":0", ":1")).status() == 400
     expect operator.put("/bands", plan).status() == 204
     expect ann.get("/bands").body == plan
+  })
+}
+
+fn lower_and_restore(operator: TestClient, handover_age: Age) {
+  save_plan(operator, plan_until(handover_age))
+  save_plan(operator, first_plan)
+}
+
+test "bands that were replaced before an account was opened don't hand it over" {
+  with_server(() => {
+    (operator, kit) = (logged_in("operator"), signed_up("kit"))
+    expect operator.put("/titles/epic", `{"name":"Epic","level":10,"topics":[]}`).status() == 204
+    lower_and_restore(operator, 12)
+
+    account = opened_account(kit, "2014-06-15")
+    expect kit.get(account).json_at("is_handed_over") == "false"
+    expect kit.get(account).text_at("band.name") == "Middle years"
+    expect kit.get("{account}/shelf/epic").body == `{"may_open":false,"refusal":"band_level"}`
+    add_guardian(account, kit, signed_up("ann"))
+    expect each_text(kit.get("{account}/transitions"), "transitions", "on")
+      == ["2027-06-15", "2030-06-15", "2032-06-15"]
+  })
+}
+
+test "two readers with one birth date differ if only one was there for a lower handover age" {
+  with_server(() => {
+    (operator, ann, bo) = (stock_catalog(), signed_up("ann"), signed_up("bo"))
+    (lee, max) = (signed_up("lee"), signed_up("max"))
+    lees = opened_account(lee, "2010-06-15")
+    add_guardian(lees, lee, ann)
+    expect lee.put("{lees}/bookmarks/bears", `{"page":4}`).status() == 204
+    lower_and_restore(operator, 16)
+    maxs = opened_account(max, "2010-06-15")
+    add_guardian(maxs, max, bo)
+
+    for restarts in [false, true] {
+      if restarts {
+        kill()
+        start([])
+      }
+
+      expect lee.get(lees).json_at("is_handed_over") == "true"
+      expect lee.get("{lees}/bookmarks").int_at("items.0.page") == 4
+      expect ann.get(lees).status() == 404
+      expect max.get(maxs).text_at("band.name") == "Young adults"
+      expect bo.get(maxs).status() == 200
+    }
+
+    lower_and_restore(operator, 16)
+    expect max.get(maxs).json_at("is_handed_over") == "true"
+    expect bo.get(maxs).status() == 404
+  })
+}
+
+test "an account that's opened past the handover age stays handed over" {
+  with_server(() => {
+    (operator, noa, ann) = (logged_in("operator"), signed_up("noa"), signed_up("ann"))
+    save_plan(operator, plan_until(16))
+    account = opened_account(noa, "2009-06-15")
+    expect noa.get(account).json_at("is_handed_over") == "true"
+
+    save_plan(operator, first_plan)
+    expect noa.get(account).json_at("is_handed_over") == "true"
+    refused = invite_guardian(account, noa, ann.name)
+    expect refused.status() == 409 and refused.text_at("error") == "handed_over"
+  })
+}
+
+test "the default handover age has no bearing on an account that's opened after it's raised" {
+  with_server(() => {
+    save_plan(logged_in("operator"), plan_until(21))
+    pat = signed_up("pat")
+    account = opened_account(pat, "2007-06-15")
+    expect pat.get(account).json_at("is_handed_over") == "false"
+    expect pat.get(account).text_at("band.name") == "Young adults"
+    listed = pat.get("{account}/transitions")
+    expect each_text(listed, "transitions", "on") == ["2028-06-15"]
+    expect listed.json_at("transitions.0.is_handover") == "true"
   })
 }
