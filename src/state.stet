@@ -5,6 +5,7 @@ import time { Date }
 import server/private_rows { Private }
 import server/saved_state { Tx }
 import server/store
+import ./core/ages
 import ./core/bands { Band, Policy }
 import ./core/choices { Choices }
 import ./core/history { Reading, SharedReading }

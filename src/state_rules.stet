@@ -45,6 +45,16 @@ pub State is saved_state.Stored {
       tx.keeps_rule("only its reader opens or closes an account, and nobody edits one", own_account)
     proved require kept_own_account
 
+    starts_afresh = accounts.all_changes(before.accounts, (reader, _, is_now) => {
+      account = is_now else return true
+      is_of_age = ages.has_reached(account.born, policy.plan.handover_age, time.date(tx.now))
+      after.is_child(reader, tx.now) == not is_of_age
+    })
+
+    kept_starts_afresh =
+      tx.keeps_rule("only the handover age in force hands over a new account", starts_afresh)
+    proved require kept_starts_afresh
+
     own_row = guardians.all_changes(before.guardians, ((reader, guardian), was, is_now) => {
       if is_now is none { return guardian == tx.user_id or has_left(after, tx, reader) }
       is_invited = before.invitations.get(reader)?.invitee == guardian

@@ -1,4 +1,5 @@
-import server/scenarios { TestClient, kill, start }
+import time { Date }
+import server/scenarios { TestClient, day, kill, move_clock, start }
 import /src/core/ages { Age }
 import /src/core/bands { first_plan }
 import /src/scenes {
@@ -98,5 +99,59 @@ test "the default handover age has no bearing on an account that's opened after 
     listed = pat.get("{account}/transitions")
     expect each_text(listed, "transitions", "on") == ["2028-06-15"]
     expect listed.json_at("transitions.0.is_handover") == "true"
+  })
+}
+
+// These are close together, and the readers are born in early March, so that steps often cross a
+// birthday that matters.
+type TeenAge = Int where 15 <= it <= 19
+type BirthYear = Int where 2009 <= it <= 2012
+type BirthDay = Int where 1 <= it <= 3
+type Step = save(TeenAge) | open(BirthYear, BirthDay) | next_day | next_year | crash
+type Steps = List<Step> where it.size <= 12
+
+data ModelAccount { reader: TestClient, path: Text, born: Date, is_handed_over: Bool = false }
+
+fn age_on(today: Date, born: Date) -> Int {
+  had_birthday = (today.month, today.day) >= (born.month, born.day)
+  today.year - born.year - if had_birthday { 0 } else { 1 }
+}
+
+test "an account is handed over exactly if its reader has reached an age in force since it opened" (
+  steps: Steps,
+) {
+  set_time_limit(5m)
+  with_server(() => {
+    var operator = logged_in("operator"), handover_age = 18, accounts = List<ModelAccount>()
+    for step in steps {
+      match step {
+        :save(age) => {
+          save_plan(operator, plan_until(age))
+          handover_age = age
+        }
+        :open(year, day_in_march) => {
+          reader = signed_up("reader{accounts.size}")
+          born = Date { year, month: 3, day: day_in_march }
+          accounts.push(ModelAccount { reader, path: opened_account(reader, "{born}"), born })
+        }
+        :next_day => move_clock(day)
+        :next_year => {
+          move_clock(day * 365)  // Sessions don't last that long.
+          operator = logged_in("operator")
+          for edit account in accounts { account.reader = logged_in(account.reader.name) }
+        }
+        :crash => {
+          kill()
+          start([])
+        }
+      }
+
+      today = time.date(Moment.from_ms(scenarios.checkpoint().at))
+      for edit account in accounts {
+        if age_on(today, account.born) >= handover_age { account.is_handed_over = true }
+        expect account.reader.get(account.path).json_at("is_handed_over")
+          == "{account.is_handed_over}"
+      }
+    }
   })
 }
