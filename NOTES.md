@@ -21,15 +21,20 @@ SPEC.md leaves these open. Each has the answer that the program gives today.
 2. A limit that I set holds, whatever the other household chooses, unless I approved the title
    myself or we both accepted an exception.
 3. What I read while it was private is never shown to a guardian or a relative, then or later.
-4. Once I reach the handover age, no guardian or relative can see or control my account, ever again.
+4. Once my account is handed over, no guardian or relative can see or control it, ever again,
+   whatever bands are saved later.
 5. Nobody but me moves or removes my bookmarks, and they're all still there after the handover.
 6. Growing older never takes a title away from me, and whatever ends on a birthday is listed before.
 7. A stranger sees nothing of my child's account, and a relative sees it only while invited.
+8. My child's account is handed over exactly when, at some moment since it was opened, they had
+   reached the handover age in force at that moment. So two readers with one birth date may differ.
 
 ## Other rules
 - A child with no guardian has only their band's limits.
 - A change of bands applies at once, with no notice. It can bring back a control or a view, but never
   reading that was private, times that were hidden, or an account that was handed over.
+- An account that an earlier release handed over stays so, even if rule 8 wouldn't have handed it
+  over. Its reader can delete their login and open a new account.
 - When a view ends, it ends for the older reading too. Until then, a guardian also sees the shared
   reading from before they joined.
 - Private time stays on until the reader turns it off, even if their band stops allowing it.

@@ -94,6 +94,9 @@ and without `titles` all reading is private. These apply until the operator sets
 | 16 | any | none | none |
 | 18 | handover | | |
 
+Lowering `handover_age` at once hands over the accounts whose readers have reached it, and raising it
+again takes none back. Bands that were replaced before an account was opened have no bearing on it.
+
 ## What's proved, and what's tested
 
 These are proved, taking sign-in, the clock and the library's store on trust:
@@ -102,8 +105,10 @@ These are proved, taking sign-in, the clock and the library's store on trust:
   never opens what the first one's choices close, and growing older never closes one by itself.
 - No route puts reading in the shared history unless it happens then, outside private time, in a band
   that shows it. No route lets anyone but the reader look inside the full history or a bookmark.
-- The check on who may enter an account lets in nobody but the reader from the handover on, and no
-  change of bands undoes a handover.
+- The check on who may enter an account lets in nobody but the reader from the handover on.
+- A new account is handed over exactly when its reader reaches the handover age in force, whatever
+  bands came before. After a change of bands, it's handed over exactly if it already was, or when the
+  reader reaches the new age. Upgrading the saved bands changes no older account's handover.
 - No route lets one guardian change the other's choices, a guardian change any choice after the
   handover except by leaving, or anyone but the reader move or remove a bookmark.
 - With the bands as they are, nothing ends before the next listed transition, and what ends on that

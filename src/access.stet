@@ -6,9 +6,9 @@ import server/http { SignedIn }
 import server/private_rows
 import server/saved_state { Tx }
 import ./core/ages
-import ./core/bands { Band, Control, has_control, has_view }
+import ./core/bands { Account, Band, Control, has_control, has_view }
 import ./core/history { Seen, SharedReading }
-import ./state { Account, State }
+import ./state { State }
 
 // A relative sees the reading that was done from `since` on.
 pub type Role = reader | guardian | relative(since: Moment)
@@ -49,7 +49,7 @@ fn visit_by(state: State, member: Str, reader: Str, now: Moment) -> Visit? {
   claim if result is not none and member != reader {
     state.accounts.row(reader) is some(account)
       and not ages.has_reached(account.born, state.policy.plan.handover_age, time.date(now))
-      and not state.policy.is_handed_over(account.born, time.date(now))
+      and not state.policy.is_handed_over(account, time.date(now))
   }
 
   // Before it, only a guardian does, or someone whom a guardian has invited and none has refused.

@@ -1,22 +1,19 @@
 // The stored data. state_rules.stet has the rules that every change to it has to pass.
 part state_rules
 
-import time { Date }
+import time
 import server/private_rows { Private }
 import server/saved_state { Tx }
 import server/store
 import ./core/ages
-import ./core/bands { Band, Policy }
+import ./core/bands { Account, Band, Policy }
 import ./core/choices { Choices }
 import ./core/history { Reading, SharedReading }
 import ./core/read_along { Stance }
-import ./core/titles { Name, PageNumber, Title, Topic }
+import ./core/titles { PageNumber, Title, Topic }
 
 pub const operator_role = 1
 pub const max_guardians = 2
-
-// A reader's account, under the id of their own login.
-pub data Account { name: Name, born: Date }
 
 // An invitation to be a guardian, under the reader's id.
 pub data Invitation { invitee: Text }
@@ -49,6 +46,8 @@ pub type State {
   pub policy: Policy = Policy {},
   pub topics: store.Table<Text, Topic> = store.Table(),
   pub titles: store.Table<Text, Title> = store.Table(),
+
+  // Under the id of the reader's own login.
   pub accounts: store.Table<Text, Account> = store.Table(),
   pub invitations: store.Table<Text, Invitation, store.InMemory, InvitationIndexes> = store.Table(),
   pub guardians: store.Table<(Text, Text), Guardian, store.InMemory, GuardianIndexes> =
@@ -71,14 +70,13 @@ pub const database = saved_state.Database<State>.new()
 
 // Whether there's such an account, and it hasn't been handed over.
 pub fn State.is_child(self, reader: Str, now: Moment) -> Bool {
-  @accounts.get(reader) is some(account)
-    and not @policy.is_handed_over(account.born, time.date(now))
+  @accounts.get(reader) is some(account) and not @policy.is_handed_over(account, time.date(now))
 }
 
 // The reader's band, or none if they aren't a child.
 pub fn State.band(self, reader: Str, now: Moment) -> Band? {
   account = try @accounts.get(reader)
-  @policy.band(account.born, time.date(now))
+  @policy.band(account, time.date(now))
 }
 
 // Each guardian's id and row. There are none after the handover.

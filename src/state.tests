@@ -1,7 +1,7 @@
 // These tests break each rule on purpose. The routes never do, so nothing else would notice if a
 // rule were weakened or removed.
 import ./core/ages { date }
-import ./core/bands { Plan, first_plan }
+import ./core/bands { Plan, born_on, first_plan }
 
 fn at_age(age: Int) -> Moment { date("{2020 + age}-06-15").start_of_day() }
 
@@ -9,7 +9,7 @@ fn at_age(age: Int) -> Moment { date("{2020 + age}-06-15").start_of_day() }
 fn kits_family() -> State {
   var state = State {}
   state.titles.insert("bears", Title { name: "Bears", level: 1, topics: [] })
-  state.accounts.insert("kit", Account { name: "Kit", born: date("2020-06-15") })
+  state.accounts.insert("kit", born_on("2020-06-15"))
   state.guardians.insert(("kit", "ann"), Guardian { since: at_age(0) })
   state.invitations.insert("kit", Invitation { invitee: "bo" })
   state.bookmarks.insert(("kit", "bears"), Private("kit", Bookmark { page: 4, at: at_age(3) }))
@@ -43,9 +43,18 @@ test "only the operator edits the bands or the catalog, and undoes no handover" 
 }
 
 test "nobody changes a birth date, or closes another's account" {
-  older = Account { name: "Kit", born: date("1990-01-01") }
+  older = born_on("1990-01-01")
   expect not is_allowed(each("kit", "ann"), 7, state => state.accounts.put("kit", older))
   expect not is_allowed("ann", 7, state => state.accounts.remove("kit"))
+}
+
+test "an account is opened under the plan that's in force" {
+  var before = kits_family()
+  before.policy = before.policy.with_plan(first_plan, time.date(at_age(7)))
+  opened_under = each(0..=3)
+  account = Account { ..born_on(each("1990-01-01", "2020-06-15")), opened_under }
+  expect is_allowed("lou", 7, state => state.accounts.insert("lou", account), before)
+    == (opened_under == 2)
 }
 
 fn limit_level(edit state: State) {

@@ -48,7 +48,7 @@ pub State is saved_state.Stored {
     starts_afresh = accounts.all_changes(before.accounts, (reader, _, is_now) => {
       account = is_now else return true
       is_of_age = ages.has_reached(account.born, policy.plan.handover_age, time.date(tx.now))
-      after.is_child(reader, tx.now) == not is_of_age
+      account.opened_under == policy.plan_number and after.is_child(reader, tx.now) == not is_of_age
     })
 
     kept_starts_afresh =

@@ -1,6 +1,7 @@
 // The operator's age bands, and which of them a reader is in.
 import json { Json }
 import time { Date }
+import server/store
 import ./ages { Age, day_key, has_reached, one_year }
 import ./titles { Level, Name, Topics }
 
@@ -90,27 +91,72 @@ pub const first_plan = Plan {
   handover_age: 18,
 }
 
-// `handed_over_through` is the latest birth date, as a DayKey, that an earlier plan handed over.
-// Keeping it means that raising the handover age gives no account back to its guardians.
-pub data Policy { plan: Plan = first_plan, handed_over_through: Int = 0 }
+// A reader's account. `opened_under` is the number of the plan that was in force when it was
+// opened, or 0 if plans had no numbers yet.
+pub data Account { name: Name, born: Date, opened_under: Int = 0 }
 
-pub fn Policy.is_handed_over(self, born: Date, today: Date) -> Bool {
-  has_reached(born, @plan.handover_age, today) or day_key(born) <= @handed_over_through
+// A plan that has been replaced, and the latest birth date, as a DayKey, that it handed over.
+pub data PastPlan { number: Int, handed_over_through: Int }
+
+fn PastPlan.handed_over(self, account: Account) -> Bool {
+  account.opened_under <= @number and day_key(account.born) <= @handed_over_through
+}
+
+// Each plan that's saved has the next number. Keeping `past` means that raising the handover age
+// gives no account back to its guardians.
+pub data Policy { plan: Plan = first_plan, plan_number: Int = 1, past: List<PastPlan> = [] }
+  where every earlier in past { earlier.number < plan_number }
+
+pub Policy is store.Row {
+  version = 2
+
+  fn upgrade(take old: PolicyV1) -> Policy {
+    claim result.plan == old.plan
+
+    // The accounts that were saved with it are handed over just as they were.
+    claim every account: Account {
+      every day: Date {
+        if account.opened_under == 0 {
+          result.is_handed_over(account, day)
+            == (has_reached(account.born, old.plan.handover_age, day)
+              or day_key(account.born) <= old.handed_over_through)
+        }
+      }
+    }
+
+    earlier = PastPlan { number: 0, handed_over_through: old.handed_over_through }
+    Policy { plan: old.plan, past: [earlier] }
+  }
+}
+
+// How a Policy was saved before plans had numbers.
+data PolicyV1 { plan: Plan = first_plan, handed_over_through: Int = 0 }
+pub PolicyV1 is store.Row
+
+pub fn Policy.is_handed_over(self, account: Account, today: Date) -> Bool {
+  // Plans that were replaced before an account was opened have no bearing on it. `with_plan` says
+  // what each later one does.
+  claim if account.opened_under == @plan_number {
+    result == has_reached(account.born, @plan.handover_age, today)
+  }
+
+  has_reached(account.born, @plan.handover_age, today)
+    or @past.any(earlier => earlier.handed_over(account))
 }
 
 // The reader's band, or none once the account has been handed over.
-pub fn Policy.band(self, born: Date, today: Date) -> Band? {
-  claim (result is none) == @is_handed_over(born, today)
+pub fn Policy.band(self, account: Account, today: Date) -> Band? {
+  claim (result is none) == @is_handed_over(account, today)
   claim if result is some(band) {
     @plan.bands.has(band)
-      and (band.from_age == 0 or has_reached(born, band.from_age, today))
+      and (band.from_age == 0 or has_reached(account.born, band.from_age, today))
       and every other in @plan.bands {
-        if has_reached(born, other.from_age, today) { other.from_age <= band.from_age }
+        if has_reached(account.born, other.from_age, today) { other.from_age <= band.from_age }
       }
   }
 
-  if @is_handed_over(born, today) { return none }
-  @plan.bands[@plan.band_index(born, today)]
+  if @is_handed_over(account, today) { return none }
+  @plan.bands[@plan.band_index(account.born, today)]
 }
 
 // The last band whose age the reader has reached. A clock that's set back to before their birth
@@ -125,16 +171,24 @@ pub fn Plan.band_index(self, born: Date, today: Date) -> Size {
 }
 
 pub fn Policy.with_plan(self, take plan: Plan, today: Date) -> Policy {
-  claim result.plan == plan
+  claim result.plan == plan and result.plan_number > @plan_number
 
-  // Nobody is taken back, whatever the date is later, and nobody else is handed over early.
-  claim every born: Date {
+  // No account that's open is taken back, whatever the date is later, and no other is handed over
+  // early.
+  claim every account: Account {
     every day: Date {
-      result.is_handed_over(born, day)
-        == (@is_handed_over(born, today) or has_reached(born, result.plan.handover_age, day))
+      if account.opened_under <= @plan_number {
+        result.is_handed_over(account, day)
+          == (@is_handed_over(account, today)
+            or has_reached(account.born, result.plan.handover_age, day))
+      }
     }
   }
 
+  // An earlier plan matters only if it handed over someone younger than this one did. So as time
+  // goes on, at most one is kept for each handover age.
   reached = day_key(today) - @plan.handover_age * one_year
-  Policy { plan, handed_over_through: max(@handed_over_through, reached) }
+  var past = @past.filter(earlier => earlier.handed_over_through > reached)
+  past.push(PastPlan { number: @plan_number, handed_over_through: reached })
+  Policy { plan, plan_number: @plan_number + 1, past }
 }

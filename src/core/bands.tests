@@ -1,7 +1,10 @@
 import ./ages { date }
 
+// An account that was opened under the first plan.
+pub fn born_on(born: Str) -> Account { Account { name: "Kit", born: date(born), opened_under: 1 } }
+
 fn band_name(policy: Policy, born: Str, today: Str) -> Text {
-  policy.band(date(born), date(today))?.name else "handed over"
+  policy.band(born_on(born), date(today))?.name else "handed over"
 }
 
 test "a reader changes band on a birthday" {
@@ -17,6 +20,31 @@ test "raising the handover age takes back no account" {
   raised = Policy {}.with_plan(Plan { ..first_plan, handover_age: 21 }, date("2027-03-01"))
   expect band_name(raised, "2009-03-01", "2027-03-02") == "handed over"
   expect band_name(raised, "2009-03-02", "2027-03-02") == "Young adults"
+}
+
+test "saving plans again and again keeps one for each handover age, and every handover" {
+  var policy = Policy {}
+  for today in date("2027-01-01").through(date("2027-12-31")) {
+    for handover_age in [17, 19, 21] {
+      policy = policy.with_plan(Plan { ..first_plan, handover_age }, today)
+      expect policy.past.size <= 4
+    }
+  }
+
+  expect band_name(policy, "2010-12-31", "2028-01-01") == "handed over"
+  expect band_name(policy, "2011-01-01", "2028-01-01") == "Young adults"
+}
+
+test "a policy from before plans had numbers keeps its handovers, and makes no new ones" {
+  upgraded = Policy.upgrade(PolicyV1 { handed_over_through: 2015_01_07 })
+  today = date("2027-01-07")
+  saved = Account { name: "Kit", born: date("2014-06-15") }
+  opened_since = Account { ..saved, opened_under: upgraded.plan_number }
+  for policy in [upgraded, upgraded.with_plan(first_plan, today)] {
+    expect policy.is_handed_over(saved, today)
+    expect not policy.is_handed_over(Account { ..saved, born: date("2015-01-08") }, today)
+    expect not policy.is_handed_over(opened_since, today)
+  }
 }
 
 // Whether a plan is taken whose first band is always the same, and whose second has these fields.

@@ -2,7 +2,7 @@
 import json { Json }
 import time { Date }
 import ./ages { day_key }
-import ./bands { Band, Policy }
+import ./bands { Account, Band, Policy }
 import ./titles { Level, Slug, Title }
 
 type SomeSlugs = Set<Slug> where it.size <= 500, "must have at most 500"
@@ -107,7 +107,7 @@ pub proof fn nobody_overrules_me(
 // A book that's open today is still open on any later day, if only time has passed.
 pub proof fn growing_closes_nothing(
   policy: Policy,
-  born: Date,
+  account: Account,
   today: Date,
   later: Date,
   guardians: [Choices],
@@ -115,7 +115,7 @@ pub proof fn growing_closes_nothing(
   title: Title,
 ) {
   require day_key(today) <= day_key(later)
-  claim if refusal(policy.band(born, today), guardians, id, title) is none {
-    refusal(policy.band(born, later), guardians, id, title) is none
+  claim if refusal(policy.band(account, today), guardians, id, title) is none {
+    refusal(policy.band(account, later), guardians, id, title) is none
   }
 }

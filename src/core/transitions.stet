@@ -2,7 +2,7 @@
 import json { Json }
 import time { Date }
 import ./ages { Age, birthday, day_key }
-import ./bands { Band, Control, Policy, View, has_control, has_view }
+import ./bands { Account, Band, Control, Policy, View, has_control, has_view }
 
 // `band` is the one that begins, or none for the handover, when all other access ends too.
 pub data Transition {
@@ -17,22 +17,22 @@ pub data Transition {
 pub Transition is Json { writes_null = true }
 
 // Returns none after the handover, or if the birthday is after the year 9999.
-pub fn next(policy: Policy, born: Date, today: Date) -> Transition? {
-  spec band_today = policy.band(born, today)
+pub fn next(policy: Policy, account: Account, today: Date) -> Transition? {
+  spec band_today = policy.band(account, today)
 
   // Nothing changes before the listed day.
   claim every day: Date {
     if day_key(day) >= day_key(today)
         and not (result is some(listed) and day_key(day) >= day_key(listed.on)) {
-      policy.band(born, day) == band_today
+      policy.band(account, day) == band_today
     }
   }
 
   // On that day, what ends is just what's listed.
   claim if result is some(listed) {
     day_key(listed.on) > day_key(today)
-      and listed.band == policy.band(born, listed.on)
-      and listed.is_handover == policy.is_handed_over(born, listed.on)
+      and listed.band == policy.band(account, listed.on)
+      and listed.is_handover == policy.is_handed_over(account, listed.on)
   }
 
   claim if result is some(listed) {
@@ -49,11 +49,11 @@ pub fn next(policy: Policy, born: Date, today: Date) -> Transition? {
     }
   }
 
-  current = try policy.band(born, today)
-  band = copy policy.plan.bands.get(policy.plan.band_index(born, today) + 1)
+  current = try policy.band(account, today)
+  band = copy policy.plan.bands.get(policy.plan.band_index(account.born, today) + 1)
   age = band?.from_age else policy.plan.handover_age
   Transition {
-    on: try birthday(born, age),
+    on: try birthday(account.born, age),
     age,
     controls_ending: Control.all.filter(
       it => current.controls.has(it) and not has_control(band, it)
@@ -65,9 +65,9 @@ pub fn next(policy: Policy, born: Date, today: Date) -> Transition? {
 }
 
 // All of them, up to the handover.
-pub fn upcoming(policy: Policy, born: Date, today: Date) -> List<Transition> {
+pub fn upcoming(policy: Policy, account: Account, today: Date) -> List<Transition> {
   var found = List<Transition>(), day = today
-  while next(policy, born, day) is some(transition) {
+  while next(policy, account, day) is some(transition) {
     day = transition.on
     found.push(transition)
   }

@@ -1,8 +1,8 @@
 import ./ages { date }
-import ./bands { Plan, first_plan }
+import ./bands { Plan, born_on, first_plan }
 
 fn listed(policy: Policy, born: Str, today: Str) -> List<Text> {
-  upcoming(policy, date(born), date(today)).map(
+  upcoming(policy, born_on(born), date(today)).map(
     it => "{it.on} {it.controls_ending.map(c => c.name).join(",")}/{it.views_ending.map(v => v.name).join(",")}"
   )
 }
@@ -23,5 +23,5 @@ test "the handover ends whatever is left" {
   policy = Policy { plan: Plan { bands: [first_plan.bands[0]], handover_age: 12 } }
   expect listed(policy, "2020-06-15", "2027-01-01")
     == ["2032-06-15 level,topics,approvals,read_along/titles,times,all_reading"]
-  expect upcoming(policy, date("2020-06-15"), date("2027-01-01"))[0].is_handover
+  expect upcoming(policy, born_on("2020-06-15"), date("2027-01-01"))[0].is_handover
 }

@@ -5,10 +5,10 @@ import time { Date }
 import server/http { Created, Reply, Request, Response, SignedIn }
 import server/verbs { Verbs }
 import /src/access
-import /src/core/bands { Band }
+import /src/core/bands { Account, Band }
 import /src/core/titles { Name }
 import /src/core/transitions { Transition }
-import /src/state { Account, database }
+import /src/state { database }
 import ./logins
 import ./paging { Page, Wanted, page_of }
 
@@ -31,7 +31,8 @@ fn open_account(caller: SignedIn<Text>, request: Request, sent: NewAccount) -> R
       fail error.conflict("this login already has an account", code: "has_account")
     }
 
-    state.accounts.insert(tx.user_id, Account { name: sent.name, born: sent.born })
+    account = Account { name: sent.name, born: sent.born, opened_under: state.policy.plan_number }
+    state.accounts.insert(tx.user_id, account)
     Created(Opened { id: tx.user_id }).respond()
   })
 }
@@ -52,7 +53,7 @@ fn list_accounts(caller: SignedIn<Text>, request: Request, wanted: Wanted) -> Pa
         .first_where(((id, row)) => id == caller.id or row.relatives.has(caller.id))
       if first != guardian { return none }
 
-      next = transitions.next(state.policy, visit.account.born, time.date(now))
+      next = transitions.next(state.policy, visit.account, time.date(now))
       AccountSummary {
         id: reader,
         name: visit.account.name,
@@ -98,7 +99,7 @@ fn show_account(caller: SignedIn<Text>, request: Request, reader: Str) -> Accoun
       band: visit.band,
       guardians,
       invited: if invitation is some(sent) { logins.name_of(everyone, sent.invitee) } else { none },
-      next_transition: transitions.next(state.policy, visit.account.born, time.date(now)),
+      next_transition: transitions.next(state.policy, visit.account, time.date(now)),
     }
   })
 }
@@ -111,7 +112,7 @@ fn list_transitions(caller: SignedIn<Text>, request: Request, reader: Str) -> Tr
     visit = access.visit(state, caller, reader, now)
     visit.permit_family()
     TransitionsView {
-      transitions: transitions.upcoming(state.policy, visit.account.born, time.date(now)),
+      transitions: transitions.upcoming(state.policy, visit.account, time.date(now)),
     }
   })
 }
