@@ -1,6 +1,9 @@
 import tasks
-import server/scenarios { day, move_clock }
-import /src/scenes { add_guardian, each_text, family, stock_catalog, with_server }
+import server/scenarios { TestClient, day, move_clock }
+import /src/core/bands { Plan, first_plan }
+import /src/scenes {
+  Family, add_guardian, each_text, family, logged_in, save_plan, stock_catalog, with_server,
+}
 
 with scenarios
 
@@ -82,5 +85,46 @@ test "a control ends on the birthday" {
     expect home.ann.put(limits, `{"max_level":1}`).contains("control_ended")
     expect home.ann.put(limits, `{"blocked_topics":["war"]}`).status() == 204
     expect home.shelf() == ["bears", "castle", "vampire"]
+  })
+}
+
+// The limits, approvals and exceptions of one guardian, as `viewer` is shown them.
+fn shown(home: Family, viewer: TestClient, guardian: Str) -> (Text, Text, Text) {
+  reply = viewer.get("{home.account}/choices")
+  at = each_text(reply, "guardians", "member").find(guardian) else panic("a guardian is listed")
+  (
+    reply.json_at("guardians.{at}.limits"),
+    reply.json_at("guardians.{at}.approved"),
+    reply.json_at("guardians.{at}.exceptions"),
+  )
+}
+
+test "a choice isn't shown once its control ends, and is kept in case that comes back" {
+  with_server(() => {
+    siege = `{"name":"The Siege","level":2,"topics":["war"]}`
+    expect stock_catalog().put("/titles/siege", siege).status() == 204
+    home = family("2014-03-02")
+    limits = "{home.account}/limits"
+    expect home.ann.put(limits, `{"max_level":4,"blocked_topics":["war"]}`).status() == 204
+    expect home.ann.put("{home.account}/approvals/horse", "").status() == 204
+    exceptions = `{"titles":["castle"],"topics":["ghosts"],"max_level":6}`
+    expect home.ann.put("{home.account}/exceptions", exceptions).status() == 204
+
+    move_clock(day)
+    at_13 = shown(home, home.ann, "ann")
+    expect at_13
+      == (`{"blocked_topics":["war"]}`, `["horse"]`, `{"titles":["castle"],"topics":["ghosts"]}`)
+    expect shown(home, home.bo, "ann") == at_13
+    expect home.ann.put(limits, at_13.0).status() == 204
+
+    move_clock(day * (3 * 365 + 1))
+    ann = logged_in("ann")
+    expect shown(home, ann, "ann") == (`{"blocked_topics":[]}`, `[]`, `{"titles":[],"topics":[]}`)
+
+    var later = copy first_plan.bands
+    later[4].from_age = 17
+    save_plan(logged_in("operator"), Plan { ..first_plan, bands: later })
+    expect shown(home, ann, "ann") == at_13
+    expect ann.get("{home.account}/shelf/siege").text_at("refusal") == "guardian_topic"
   })
 }
