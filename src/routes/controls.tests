@@ -1,6 +1,7 @@
 import tasks
 import server/scenarios { TestClient, day, move_clock }
-import /src/core/bands { Plan, first_plan }
+import /src/core/bands { Band, Control, Plan, first_plan }
+import /src/core/titles { Level }
 import /src/scenes {
   Family, add_guardian, each_text, family, logged_in, save_plan, stock_catalog, with_server,
 }
@@ -126,5 +127,58 @@ test "a choice isn't shown once its control ends, and is kept in case that comes
     save_plan(logged_in("operator"), Plan { ..first_plan, bands: later })
     expect shown(home, ann, "ann") == at_13
     expect ann.get("{home.account}/shelf/siege").text_at("refusal") == "guardian_topic"
+  })
+}
+
+// The same bands for every age, with these controls.
+fn plan_with(controls: [Control]) -> Plan {
+  band = Band { name: "All", from_age: 0, controls: copy controls, views: [] }
+  Plan { bands: [band], handover_age: 18 }
+}
+
+test "under any controls, guardians are shown just the choices that they control" {
+  controls = Control.all.filter(_ => each(true, false))
+  (has_level, has_topics) = (controls.has(:level), controls.has(:topics))
+  if controls.has(:approvals) != (has_level or has_topics) { return }  // No band may be like this.
+
+  with_server(() => {
+    (operator, home) = (stock_catalog(), family("2019-06-15"))
+    households: List<(TestClient, Level, Slug, Slug)> = [
+      (home.ann, 4, "war", "horse"),
+      (home.bo, 2, "ghosts", "castle"),
+    ]
+    for (guardian, max_level, topic, title) in households {
+      limits = Limits { max_level, blocked_topics: Set.of([topic]) }
+      accepted = Exceptions { titles: Set.of([title]), topics: Set.of([topic]), max_level }
+      expect guardian.put("{home.account}/limits", json.encode(limits)).status() == 204
+      expect guardian.put("{home.account}/approvals/{title}", "").status() == 204
+      expect guardian.put("{home.account}/exceptions", json.encode(accepted)).status() == 204
+    }
+
+    everything = home.ann.get("{home.account}/choices").body
+    save_plan(operator, plan_with(controls))
+    for (guardian, level, topic, title) in households {
+      max_level: Level? = if has_level { level } else { none }
+      topics = Set.of([topic].filter(_ => has_topics))
+      titles = [title].filter(_ => controls.has(:approvals))
+      for viewer in [home.ann, home.bo] {
+        expect shown(home, viewer, guardian.name)
+          == (
+            json.encode(Limits { max_level, blocked_topics: topics }),
+            json.encode(titles),
+            json.encode(Exceptions { titles: Set.of(titles), topics, max_level }),
+          )
+      }
+    }
+
+    // Nothing that was hidden is lost.
+    save_plan(operator, first_plan)
+    expect home.ann.get("{home.account}/choices").body == everything
+
+    save_plan(operator, plan_with(controls))
+    for guardian in [home.ann, home.bo] {
+      (limits, _, _) = shown(home, guardian, guardian.name)
+      expect guardian.put("{home.account}/limits", limits).status() == 204
+    }
   })
 }
