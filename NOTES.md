@@ -28,6 +28,8 @@ SPEC.md leaves these open. Each has the answer that the program gives today.
 7. A stranger sees nothing of my child's account, and a relative sees it only while invited.
 8. My child's account is handed over exactly when, at some moment since it was opened, they had
    reached the handover age in force at that moment. So two readers with one birth date may differ.
+9. Every limit that I'm shown is one whose control I have today, and I can send my limits back as
+   shown.
 
 ## Other rules
 - A child with no guardian has only their band's limits.
@@ -35,6 +37,9 @@ SPEC.md leaves these open. Each has the answer that the program gives today.
   reading that was private, times that were hidden, or an account that was handed over.
 - An account that an earlier release handed over stays so, even if rule 8 wouldn't have handed it
   over. Its reader can delete their login and open a new account.
+- A choice whose control has ended is kept until its guardian replaces it, as they do by sending back
+  the limits or exceptions that they're shown. If a change of bands brings the control back, what was
+  kept holds and is shown again.
 - When a view ends, it ends for the older reading too. Until then, a guardian also sees the shared
   reading from before they joined.
 - Private time stays on until the reader turns it off, even if their band stops allowing it.

@@ -68,7 +68,7 @@ the account gets 404, and so does the operator.
 | `PUT /limits` | guardian | `{max_level, blocked_topics}`. Replaces the caller's own, and each is optional |
 | `PUT`, `DELETE /approvals/:title` | guardian | Lets a title past the caller's own limits |
 | `PUT /exceptions` | guardian | `{titles, topics, max_level}`. Replaces those that the caller accepts. Each holds while both do |
-| `GET /choices` | guardian | Both guardians' limits, approvals and exceptions |
+| `GET /choices` | guardian | Both guardians' limits, approvals and exceptions, without those whose control the band lacks today |
 | `PUT /relatives/:name` | guardian | `{days}`. Invites a member to read along |
 | `PUT /relatives/:name/refusal` | guardian | Overrides the other guardian's invitation |
 | `DELETE /relatives/:name` | guardian | Takes back the caller's invitation or refusal |
@@ -103,6 +103,7 @@ These are proved, taking sign-in, the clock and the library's store on trust:
 - The decision on a title opens it exactly if it fits the reader's band, and every guardian's limits
   allow it, or that guardian approved it, or all accepted an exception. Adding a second guardian
   never opens what the first one's choices close, and growing older never closes one by itself.
+- The choices that are left out because their control has ended make no difference to that decision.
 - No route puts reading in the shared history unless it happens then, outside private time, in a band
   that shows it. No route lets anyone but the reader look inside the full history or a bookmark.
 - The check on who may enter an account lets in nobody but the reader from the handover on.
@@ -116,7 +117,8 @@ These are proved, taking sign-in, the clock and the library's store on trust:
 - Given the guardians' stances, the decision on a relative lets them in exactly while an invitation
   is running and nobody has refused them.
 
-It's only tested that each route asks for those decisions and sends what they say, that both
-guardians' stances on a relative are found, that guardians can't tell from any reply that there was
-private reading, and that acknowledged changes survive crashes and disk faults. The quotas, the limit
-of two guardians, and that only the operator edits the catalog and bands are checked on every change.
+It's only tested that each route asks for those decisions and sends what they say, that guardians are
+shown just the choices that they control and can send their limits back, that both guardians' stances
+on a relative are found, that guardians can't tell from any reply that there was private reading, and
+that acknowledged changes survive crashes and disk faults. The quotas, the limit of two guardians,
+and that only the operator edits the catalog and bands are checked on every change.

@@ -2,7 +2,7 @@
 import json { Json }
 import time { Date }
 import ./ages { day_key }
-import ./bands { Account, Band, Policy }
+import ./bands { Account, Band, Policy, has_control }
 import ./titles { Level, Slug, Title }
 
 type SomeSlugs = Set<Slug> where it.size <= 500, "must have at most 500"
@@ -21,6 +21,27 @@ pub data Choices {
   limits: Limits = Limits {},
   approved: Set<Slug> = Set(),
   accepted: Exceptions = Exceptions {},
+}
+
+// Leaves out the choices whose control the band doesn't have.
+pub fn Choices.in_force(self, band: Band?) -> Choices {
+  var kept = copy self
+  if not has_control(band, :level) {
+    kept.limits.max_level = none
+    kept.accepted.max_level = none
+  }
+
+  if not has_control(band, :topics) {
+    kept.limits.blocked_topics = Set()
+    kept.accepted.topics = Set()
+  }
+
+  if not has_control(band, :approvals) {
+    kept.approved = Set()
+    kept.accepted.titles = Set()
+  }
+
+  kept
 }
 
 pub type Refusal = band_level | band_topic | guardian_level | guardian_topic
@@ -102,6 +123,19 @@ pub proof fn nobody_overrules_me(
     refusal(band, [mine, theirs], id, title) is not none
       and refusal(band, [theirs, mine], id, title) is not none
   }
+}
+
+// The choices that I'm not shown make no difference to what my child may open.
+pub proof fn hidden_choices_do_nothing(
+  band: Band?,
+  mine: Choices,
+  theirs: Choices,
+  id: Slug,
+  title: Title,
+) {
+  claim refusal(band, [mine.in_force(band)], id, title) == refusal(band, [mine], id, title)
+  claim refusal(band, [mine.in_force(band), theirs.in_force(band)], id, title)
+    == refusal(band, [mine, theirs], id, title)
 }
 
 // A book that's open today is still open on any later day, if only time has passed.

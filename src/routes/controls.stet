@@ -89,9 +89,10 @@ data ChoicesView is Json { guardians: List<HouseholdView> }
 fn show_choices(caller: SignedIn<Text>, request: Request, reader: Str) -> ChoicesView {
   (now, everyone) = (Clock.now(), database.members())
   database.read(request, state => {
-    access.visit(state, caller, reader, now).permit_guardian()
+    visit = access.visit(state, caller, reader, now)
+    visit.permit_guardian()
     guardians = state.guardians_of(reader, now).filter_map(((id, guardian)) => {
-      Choices { limits, approved, accepted } = guardian.choices
+      Choices { limits, approved, accepted } = guardian.choices.in_force(visit.band)
       member = try logins.name_of(everyone, id)
       HouseholdView { member, limits, approved: approved.keys().sorted(), exceptions: accepted }
     })
