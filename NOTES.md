@@ -1,20 +1,7 @@
 # Notes
 
 ## Open questions
-SPEC.md leaves these open. Each has the answer that the program gives today.
-
-- **Can guardians lift an age band's limits?** No. The band is a ceiling, even if both agree.
-- **What makes a period private?** Either the reader's band gives guardians no view of reading, or
-  the reader has turned on private time, which a band may allow.
-- **How many guardians are there?** At most two, one for each household. Neither can remove the
-  other, and the operator can't remove one, so a dispute over custody has no answer here.
-- **Who vouches for a birth date or a guardian?** Nobody. The child's app gives the date and invites
-  the first guardian, who sees the date before accepting. It can't be changed afterward.
-- **What if a guardian knows the reader's password?** Whoever has it is the reader, as far as the
-  service can tell. The reader can change it, which signs every other device out. There's no reset
-  for a lost password, since whoever could reset one could read what's private.
-- **When does a birthday begin?** At midnight UTC, by the server's clock, which is trusted. Someone
-  born on February 29 has theirs on March 1 in other years.
+None.
 
 ## Rules that must always hold
 1. My child can't open a title that their age band rules out.
@@ -32,6 +19,21 @@ SPEC.md leaves these open. Each has the answer that the program gives today.
    shown.
 
 ## Other rules
+The owner has settled these six, which SPEC.md leaves open:
+- **A band is a ceiling.** Guardians can't lift its limits, even if both agree.
+- **A period is private** if the reader's band gives guardians no view of reading, or the reader has
+  turned on private time, which a band may allow.
+- **There are at most two guardians,** one for each household. Neither can remove the other, and the
+  operator can't remove one, so a dispute over custody has no answer here.
+- **Nobody vouches for a birth date or a guardian.** The child's app gives the date and invites the
+  first guardian, who sees the date before accepting. It can't be changed afterward.
+- **Whoever has the reader's password is the reader,** even a guardian. The reader can change it,
+  which signs every other device out. There's no reset for a lost password, since whoever could reset
+  one could read what's private.
+- **A birthday begins at midnight UTC,** by the server's clock, which is trusted. Someone born on
+  February 29 has theirs on March 1 in other years.
+
+The rest:
 - A child with no guardian has only their band's limits.
 - A change of bands applies at once, with no notice. It can bring back a control or a view, but never
   reading that was private, times that were hidden, or an account that was handed over.

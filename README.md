@@ -3,7 +3,7 @@
 An HTTP service for a children's reading app. The operator sets age bands, a guardian from each
 household sets limits, and the service tells the child's app what may be opened. Controls and views
 of the reading history end birthday by birthday, with notice, until the account is the reader's
-alone. NOTES.md has the rules and the open questions.
+alone. NOTES.md has the rules.
 
 ## Running it
 
