@@ -1,7 +1,10 @@
 # Notes
 
 ## Open questions
-None.
+- **Should reads wait while new bands are being written to disk?** They don't: a change of bands
+  counts from when it's made, and reads go by the old bands until it's on disk. So if a higher handover
+  age is being written just as midnight passes, a reader whose birthday it is can be shown as handed
+  over until that write ends, and then not. No write is decided that way.
 
 ## Rules that must always hold
 1. My child can't open a title that their age band rules out.
