@@ -61,6 +61,13 @@ fn visit_by(state: State, member: Str, reader: Str, now: Moment) -> Visit? {
     }
   }
 
+  // Each of those does get in, and so does the reader at any age.
+  claim if member == reader and state.accounts.has(reader)
+      or state.is_child(reader, now) and state.guardians.has((reader, member))
+      or state.reading_along_since(reader, member, now) is not none {
+    result is not none
+  }
+
   account = try state.accounts.get(reader)
   role = try role_in(state, member, reader, now)
   Visit { member, reader, account, band: state.band(reader, now), role }

@@ -81,6 +81,16 @@ pub fn State.band(self, reader: Str, now: Moment) -> Band? {
 
 // Each guardian's id and row. There are none after the handover.
 pub fn State.guardians_of(self, reader: Str, now: Moment) -> List<(Text, Guardian)> {
+  claim every id: Text {
+    if @is_child(reader, now) and @guardians.row((reader, id)) is some(guardian) {
+      any found in result { found.0 == id and identical(found.1, guardian) }
+    }
+  }
+
+  claim every found in result {
+    @is_child(reader, now) and identical(@guardians.row((reader, found.0)), some(found.1))
+  }
+
   if not @is_child(reader, now) { return [] }
   @guardians.all().under(reader).to_list().map((((_, id), guardian)) => (id, guardian))
 }
@@ -96,12 +106,55 @@ pub fn State.choices_for(self, reader: Str, now: Moment) -> List<Choices> {
   @guardians_of(reader, now).map(((_, guardian)) => guardian.choices)
 }
 
+// What this guardian of the reader has stored about a member, if anything.
+pub spec fn State.stance(self, reader: Str, guardian: Str, member: Str) -> Stance? {
+  (try @guardians.row((reader, guardian))).relatives.get(member)
+}
+
+fn State.stances_on(self, reader: Str, member: Str, now: Moment) -> List<Stance> {
+  // No guardian's stance is left out, and none is made up.
+  claim every id: Text {
+    if @is_child(reader, now) and @stance(reader, id, member) is some(stance) { result.has(stance) }
+  }
+
+  claim every stance in result {
+    any id: Text { @stance(reader, id, member) == stance }
+  }
+
+  @guardians_of(reader, now).filter_map(((_, guardian)) => guardian.relatives.get(member))
+}
+
 // When this member began to read along, or none if they may not now.
 pub fn State.reading_along_since(self, reader: Str, member: Str, now: Moment) -> Moment? {
+  // If I've refused someone, they're out, whatever the other household says.
+  claim every id: Text {
+    if @stance(reader, id, member) is some(:refused) { result is none }
+  }
+
+  // Nobody reads along without an invitation that's running, or from before it began.
+  claim if result is some(since) {
+    @band(reader, now) is some(band) and band.controls.has(:read_along) and any id: Text {
+      @stance(reader, id, member) is some(:invited(window))
+        and window.from == since
+        and since <= now < window.until
+    }
+  }
+
+  // If nobody has refused them, either guardian's invitation is enough.
+  claim if @band(reader, now) is some(band)
+      and band.controls.has(:read_along)
+      and every id: Text { @stance(reader, id, member) is not some(:refused) } {
+    every id: Text {
+      if @stance(reader, id, member) is some(:invited(window))
+          and window.from <= now < window.until {
+        result is some(since) and since <= window.from
+      }
+    }
+  }
+
   band = try @band(reader, now)
   if not band.controls.has(:read_along) { return none }
-  stances = @guardians_of(reader, now).filter_map(((_, guardian)) => guardian.relatives.get(member))
-  read_along.reading_since(stances, now)
+  read_along.reading_since(@stances_on(reader, member, now), now)
 }
 
 pub fn State.edit_guardian(edit self, reader: Str, guardian: Str, change: fn(edit Guardian)) {

@@ -19,6 +19,13 @@ pub fn reading_since(stances: [Stance], now: Moment) -> Moment? {
     }
   }
 
+  // Of two invitations that are running, the earlier one counts.
+  claim every stance in stances {
+    if result is some(since) and stance is :invited(window) and window.from <= now < window.until {
+      since <= window.from
+    }
+  }
+
   if stances.has(:refused) { return none }
   stances.filter_map(stance => stance.open_since(now)).min()
 }

@@ -54,17 +54,19 @@ test "an invitation ends by itself, and one that follows a gap starts afresh" {
 }
 
 test "one guardian's refusal outweighs the other's invitation" {
+  ann_invites = each(true, false)
   with_server(() => {
     (home, gran) = (family("2016-06-15"), signed_up("gran"))
+    (inviter, refuser) = if ann_invites { (home.ann, home.bo) } else { (home.bo, home.ann) }
     (invitation, history) = ("{home.account}/relatives/gran", "{home.account}/history")
-    _ = home.ann.put(invitation, `{"days":7}`)
-    expect home.bo.put("{invitation}/refusal", "").status() == 204
-    expect home.ann.delete(invitation).status() == 204
-    expect home.ann.put(invitation, `{"days":7}`).status() == 204
+    _ = inviter.put(invitation, `{"days":7}`)
+    expect refuser.put("{invitation}/refusal", "").status() == 204
+    expect inviter.delete(invitation).status() == 204
+    expect inviter.put(invitation, `{"days":7}`).status() == 204
     expect gran.get(history).status() == 404
-    expect not home.ann.get("{home.account}/relatives").contains(`"is_reading_along":true`)
+    expect not inviter.get("{home.account}/relatives").contains(`"is_reading_along":true`)
 
-    expect home.bo.delete(invitation).status() == 204
+    expect refuser.delete(invitation).status() == 204
     expect gran.get(history).status() == 200
   })
 }
