@@ -5,12 +5,13 @@ import time
 import server/private_rows { Private }
 import server/saved_state { Tx }
 import server/store
+import ./access
 import ./core/ages
 import ./core/bands { Account, Band, Policy }
-import ./core/choices { Choices }
+import ./core/choices { Choices, Exceptions, Refusal }
 import ./core/history { Reading, SharedReading }
 import ./core/read_along { Stance }
-import ./core/titles { PageNumber, Title, Topic }
+import ./core/titles { PageNumber, Slug, Title, Topic }
 
 pub const operator_role = 1
 pub const max_guardians = 2
@@ -103,7 +104,57 @@ pub fn State.choices_for(self, reader: Str, now: Moment) -> List<Choices> {
     }
   }
 
+  // Nor does anyone else have a say.
+  claim every found in result {
+    any id: Text { @guardians.row((reader, id))?.choices == found }
+  }
+
   @guardians_of(reader, now).map(((_, guardian)) => guardian.choices)
+}
+
+// Whether every guardian of the reader has accepted an exception.
+spec fn State.all_accept(self, reader: Str, is_accepted: fn(Exceptions) -> Bool) -> Bool {
+  every id: Text {
+    if @guardians.row((reader, id)) is some(guardian) { is_accepted(guardian.choices.accepted) }
+  }
+}
+
+// Whether a title is within one guardian's limits, or has their approval or everyone's exception.
+spec fn State.is_allowed_by(
+  self,
+  own: Choices,
+  reader: Str,
+  band: Band,
+  id: Slug,
+  title: Title,
+) -> Bool {
+  level_is_fine = not band.controls.has(:level)
+    or (if own.limits.max_level is some(highest) { title.level <= highest } else { true })
+    or @all_accept(reader, it => it.max_level is some(top) and title.level <= top)
+  topics_are_fine = not band.controls.has(:topics) or every topic in title.topics {
+    not own.limits.blocked_topics.has(topic) or @all_accept(reader, it => it.topics.has(topic))
+  }
+
+  level_is_fine and topics_are_fine
+    or own.approved.has(id)
+    or @all_accept(reader, it => it.titles.has(id))
+}
+
+// Why the reader may not open a title now, or none if they may.
+pub fn State.refusal(self, reader: Str, id: Slug, title: Title, now: Moment) -> Refusal? {
+  claim if not @is_child(reader, now) { result is none }
+
+  // For a child, the band and every guardian who is stored have to allow it, and that's enough.
+  claim if @band(reader, now) is some(band) {
+    (result is none)
+      == (choices.fits_band(band, title) and every guardian: Text {
+        if @guardians.row((reader, guardian)) is some(row) {
+          @is_allowed_by(row.choices, reader, band, id, title)
+        }
+      })
+  }
+
+  choices.refusal(@band(reader, now), @choices_for(reader, now), id, title)
 }
 
 // What this guardian of the reader has stored about a member, if anything.

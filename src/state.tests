@@ -2,6 +2,7 @@
 // rule were weakened or removed.
 import ./core/ages { date }
 import ./core/bands { Plan, born_on, first_plan }
+import ./core/choices { Limits }
 
 fn at_age(age: Int) -> Moment { date("{2020 + age}-06-15").start_of_day() }
 
@@ -113,9 +114,39 @@ test "only the reader removes a bookmark" {
   )
 }
 
-fn add_reading(edit state: State, number: Int) {
-  reading = Reading { title: "bears", at: at_age(7), is_private: true }
+fn add_reading(edit state: State, number: Int, title: Slug = "bears", age: Int = 7) {
+  reading = Reading { title, at: at_age(age), is_private: true }
   state.readings.insert(("kit", number), Private("kit", reading))
+}
+
+fn may_read(before: State, title: Slug, age: Int) -> Bool {
+  is_allowed("kit", age, state => add_reading(edit state, 0, title, age), before)
+}
+
+test "a reading is saved only if the band and both guardians allow its title" {
+  var before = kits_family()
+  before.titles.insert("horse", Title { name: "Horse", level: 5, topics: ["war"] })
+  join(edit before, "bo")
+  expect may_read(before, "horse", 6)
+  expect not may_read(before, "horse", 5)
+  expect not may_read(before, "unknown", 6)
+
+  // It can't be dated to a time when it would be allowed.
+  expect not is_allowed("kit", 7, state => add_reading(edit state, 0, "horse", 6), before)
+
+  (strict, other) = each(("ann", "bo"), ("bo", "ann"))
+  limits = each(Limits { max_level: 4 }, Limits { blocked_topics: Set.of(["war"]) })
+  before.edit_guardian("kit", strict, guardian => { guardian.choices.limits = limits })
+  before.edit_guardian("kit", other, guardian => {
+    guardian.choices.approved.add("horse")
+    guardian.choices.accepted.titles.add("horse")
+  })
+
+  expect not may_read(before, "horse", 7)
+  expect may_read(before, "bears", 7) and may_read(before, "horse", 18)
+
+  before.edit_guardian("kit", strict, guardian => { guardian.choices.accepted.titles.add("horse") })
+  expect may_read(before, "horse", 7)
 }
 
 test "only the reader adds to their history, up to the quota" {

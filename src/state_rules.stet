@@ -94,6 +94,18 @@ pub State is saved_state.Stored {
       tx.keeps_rule("only the reader adds to their history, and nobody edits it", own_readings)
     proved require kept_own_readings
 
+    only_open_titles = readings.all_changes(before.readings, ((reader, _), _, is_now) => {
+      stored = is_now else return true
+      own_reading(before, tx, stored) is some(reading)
+        and reading.at == tx.now
+        and before.titles.get(reading.title) is some(title)
+        and before.refusal(reader, reading.title, title, tx.now) is none
+    })
+
+    kept_only_open_titles =
+      tx.keeps_rule("a reading is of a title that may be opened at that moment", only_open_titles)
+    proved require kept_only_open_titles
+
     never_private = shared_readings.all_changes(
       before.shared_readings,
       ((reader, _), was, is_now) => {
@@ -144,6 +156,12 @@ fn may_invite(state: State, tx: Tx, reader: Str) -> Bool {
   state.is_child(reader, tx.now)
     and count < max_guardians
     and (state.guardians.has((reader, tx.user_id)) or count == 0 and tx.user_id == reader)
+}
+
+// The rules look inside a private row as a handler does, so only if the change is for its owner.
+fn own_reading(state: State, tx: Tx, stored: Private<Reading>) -> Reading? {
+  key = access.visit_to_change(state, tx, stored.owner).private_key() catch _ { return none }
+  stored.read(key)
 }
 
 fn may_share(state: State, tx: Tx, reader: Str, reading: SharedReading) -> Bool {

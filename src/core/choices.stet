@@ -85,7 +85,7 @@ fn Choices.objects_to_topic(self, id: Slug, topic: Slug) -> Bool {
   @limits.blocked_topics.has(topic) and not @approved.has(id)
 }
 
-spec fn fits_band(band: Band, title: Title) -> Bool {
+pub spec fn fits_band(band: Band, title: Title) -> Bool {
   (if band.max_level is some(highest) { title.level <= highest } else { true })
     and every topic in title.topics { not band.blocked_topics.has(topic) }
 }

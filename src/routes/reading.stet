@@ -6,7 +6,6 @@ import server/private_rows { Private }
 import server/verbs { Verbs }
 import /src/access
 import /src/core/bands { has_view }
-import /src/core/choices
 import /src/core/history { Reading, Seen }
 import /src/core/titles { Slug }
 import /src/state { database }
@@ -33,8 +32,7 @@ fn open_title(caller: SignedIn<Text>, request: Request, reader: Str, sent: Openi
     visit = access.visit_to_change(state, tx, reader)
     visit.permit_reader()
     title = error.found(state.titles.get(sent.title))
-    if choices.refusal(visit.band, state.choices_for(reader, tx.now), sent.title, title)
-        is not none {
+    if state.refusal(reader, sent.title, title, tx.now) is not none {
       fail error.forbidden("that title may not be opened", code: "title_closed")
     }
 

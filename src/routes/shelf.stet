@@ -39,10 +39,9 @@ Verdict is Json { writes_null = true }
 fn show_verdict(caller: SignedIn<Text>, request: Request, reader: Str, title: Slug) -> Verdict {
   now = Clock.now()
   database.read(request, state => {
-    visit = access.visit(state, caller, reader, now)
-    visit.permit_family()
+    access.visit(state, caller, reader, now).permit_family()
     found = error.found(state.titles.get(title))
-    refusal = choices.refusal(visit.band, state.choices_for(reader, now), title, found)
+    refusal = state.refusal(reader, title, found, now)
     Verdict { may_open: refusal is none, refusal }
   })
 }
