@@ -49,6 +49,20 @@ test "nobody changes a birth date, or closes another's account" {
   expect not is_allowed("ann", 7, state => state.accounts.remove("kit"))
 }
 
+fn close_account(edit state: State) {
+  state.accounts.remove("kit")
+  state.remove_guardian("kit", "ann")
+}
+
+test "a child can't shed a guardian by closing their account" {
+  expect not is_allowed("kit", 17, close_account)
+  expect is_allowed("kit", 18, close_account)
+
+  var alone = kits_family()
+  alone.remove_guardian("kit", "ann")
+  expect is_allowed("kit", 17, close_account, alone)
+}
+
 test "an account is opened under the plan that's in force" {
   var before = kits_family()
   before.policy = before.policy.with_plan(first_plan, time.date(at_age(7)))

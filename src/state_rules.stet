@@ -45,6 +45,18 @@ pub State is saved_state.Stored {
       tx.keeps_rule("only its reader opens or closes an account, and nobody edits one", own_account)
     proved require kept_own_account
 
+    // Closing an account ends its guardians' limits, so it has to wait for them or for the
+    // handover.
+    keeps_guardians = accounts.all_changes(before.accounts, (reader, _, is_now) => {
+      is_now is not none
+        or not before.is_child(reader, tx.now)
+        or before.guardians.count_under(reader) == 0
+    })
+
+    kept_guardians =
+      tx.keeps_rule("a child's account isn't closed while it has a guardian", keeps_guardians)
+    proved require kept_guardians
+
     starts_afresh = accounts.all_changes(before.accounts, (reader, _, is_now) => {
       account = is_now else return true
       is_of_age = ages.has_reached(account.born, policy.plan.handover_age, time.date(tx.now))

@@ -26,10 +26,6 @@ data Confirmation is Json { password: account.Password }
 fn leave(caller: SignedIn<Text>, request: Request, sent: Confirmation) -> Response {
   members.confirm_password(request, caller, sent.password, database)
   database.write(request, caller, (state, tx) => {
-    if state.is_child(tx.user_id, tx.now) and state.guardians.count_under(tx.user_id) > 0 {
-      fail error.conflict("the guardians have to step down first", code: "has_guardians")
-    }
-
     // This ends the account at once. Any rows that are left are deleted in the background.
     _ = delete_rows(edit state, tx, batch_size)
     members.remove_account(edit tx, caller.id, members.as_self(), database)
@@ -38,6 +34,7 @@ fn leave(caller: SignedIn<Text>, request: Request, sent: Confirmation) -> Respon
 }
 
 // Deletes up to `limit` of the member's rows from each table. Returns whether more may be left.
+// It refuses a child who has a guardian.
 fn delete_rows(edit state: State, tx: Tx, limit: Size) -> Bool {
   // A new table won't compile until it's listed here.
   State {
@@ -54,6 +51,10 @@ fn delete_rows(edit state: State, tx: Tx, limit: Size) -> Bool {
   } = state
 
   member = tx.user_id
+  if state.is_child(member, tx.now) and state.guardians.count_under(member) > 0 {
+    fail error.conflict("the guardians have to step down first", code: "has_guardians")
+  }
+
   state.accounts.remove(member)
   state.invitations.remove(member)
   state.private_time.remove(member)
