@@ -101,6 +101,7 @@ test "a guardian has to be invited by the other one, and there's no third" {
 }
 
 fn share(edit state: State, age: Int, shows_time: Bool) {
+  add_reading(edit state, 0, age: age, is_private: false)
   reading = SharedReading { title: "bears", at: at_age(age), shows_time }
   state.shared_readings.insert(("kit", 0), reading)
 }
@@ -119,6 +120,43 @@ test "private reading is never shared" {
   expect not is_allowed("ann", 12, state => state.private_time.remove("kit"), private)
 }
 
+fn add_copy(edit state: State, number: Int, title: Slug) {
+  reading = SharedReading { title, at: at_age(12), shows_time: true }
+  state.shared_readings.insert(("kit", number), reading)
+}
+
+test "the shared history gets only a copy of what's being read in the open, with the next number" {
+  var before = kits_family()
+  add_reading(edit before, 0, "castle", 11)
+  expect not is_allowed("kit", 12, state => add_copy(edit state, 0, "castle"), before)
+
+  (number, title, is_private) = (each(0, 1), each<Slug>("bears", "castle"), each(false, true))
+  expect is_allowed("kit", 12, state => {
+    add_reading(edit state, 1, "bears", 12, is_private)
+    add_copy(edit state, number, title)
+  }, before) == (number == 0 and title == "bears" and not is_private)
+}
+
+type PrivateAct = reading | private_time | bookmark
+
+fn act_in_private(edit state: State, act: PrivateAct) {
+  match act {
+    :reading => add_reading(edit state, 0, age: 12)
+    :private_time => state.private_time.insert("kit", at_age(12))
+    :bookmark => state.bookmarks.remove(("kit", "bears"))
+  }
+}
+
+test "a change that's private can't also change what others see" {
+  act = each(PrivateAct.all)
+  expect is_allowed("kit", 12, state => act_in_private(edit state, act))
+  expect is_allowed("kit", 12, state => state.invitations.remove("kit"))
+  expect not is_allowed("kit", 12, state => {
+    act_in_private(edit state, act)
+    state.invitations.remove("kit")
+  })
+}
+
 test "only the reader removes a bookmark" {
   expect is_allowed("kit", 7, state => state.bookmarks.remove(("kit", "bears")))
   expect not is_allowed(
@@ -128,8 +166,14 @@ test "only the reader removes a bookmark" {
   )
 }
 
-fn add_reading(edit state: State, number: Int, title: Slug = "bears", age: Int = 7) {
-  reading = Reading { title, at: at_age(age), is_private: true }
+fn add_reading(
+  edit state: State,
+  number: Int,
+  title: Slug = "bears",
+  age: Int = 7,
+  is_private: Bool = true,
+) {
+  reading = Reading { title, at: at_age(age), is_private }
   state.readings.insert(("kit", number), Private("kit", reading))
 }
 

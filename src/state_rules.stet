@@ -129,12 +129,50 @@ pub State is saved_state.Stored {
       tx.keeps_rule("reading is shared only as it happens, and never in private", never_private)
     proved require kept_never_private
 
+    // Otherwise a title that was read in private could be shared later, under that later time. Each
+    // history numbers its own rows, since a gap would count the private ones.
+    is_copy = shared_readings.all_changes(before.shared_readings, ((reader, number), _, is_now) => {
+      shared = is_now else return true
+      newest = (reader, before.readings.count_under(reader))
+      number == before.shared_readings.count_under(reader)
+        and not before.readings.has(newest)
+        and readings.get(newest) is some(stored)
+        and own_reading(before, tx, stored) is some(reading)
+        and reading.title == shared.title
+        and not reading.is_private
+    })
+
+    kept_is_copy =
+      tx.keeps_rule("a shared reading is a copy of the one that's being saved", is_copy)
+    proved require kept_is_copy
+
     own_bookmarks = bookmarks.all_changes(before.bookmarks, ((reader, _), _, is_now) => {
       reader == tx.user_id and (is_now is none or is_now?.owner == reader)
     })
 
     kept_own_bookmarks = tx.keeps_rule("only the reader moves or removes a bookmark", own_bookmarks)
     proved require kept_own_bookmarks
+
+    // Private reading, private time and bookmarks leave no trace, such as a count or a time of last
+    // use, in any table that others see.
+    is_all_open = is_unchanged(bookmarks, before.bookmarks)
+      and is_unchanged(private_time, before.private_time)
+      and readings.all_changes(before.readings, (_, _, is_now) => {
+        is_now is some(stored) and own_reading(before, tx, stored)?.is_private == false
+      })
+
+    leaves_no_trace = is_all_open
+      or has_left(after, tx, tx.user_id)
+      or policy == before.policy
+        and is_unchanged(topics, before.topics)
+        and is_unchanged(titles, before.titles)
+        and is_unchanged(accounts, before.accounts)
+        and is_unchanged(invitations, before.invitations)
+        and is_unchanged(guardians, before.guardians)
+        and is_unchanged(shared_readings, before.shared_readings)
+    kept_no_trace =
+      tx.keeps_rule("what's done in private changes nothing that others see", leaves_no_trace)
+    proved require kept_no_trace
 
     guard_quotas(before, after, edit tx)
   }
@@ -156,6 +194,13 @@ fn guard_quotas(before: State, after: State, edit tx: Tx) {
 
   few_readings = after.readings.count_under(tx.user_id) <= max_readings
   tx.guard_rule("readings have a quota", few_readings, message: "Your history is full.")
+}
+
+inline fn is_unchanged<K: store.SavedKey, V: Equal + Copy + Owned, In: store.Place<V>, By: store.Indexes<K, V>>(
+  table_now: store.Table<K, V, In, By>,
+  before: store.Table<K, V, In, By>,
+) -> Bool {
+  table_now.all_changes(before, (_, _, _) => false)
 }
 
 // Whether a change is for this reader, who no longer has an account.
