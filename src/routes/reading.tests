@@ -1,6 +1,5 @@
 import tasks
-import server/scenarios { anonymous, day, move_clock }
-import server/two_worlds
+import server/scenarios { day, move_clock }
 import /src/scenes { each_text, family, stock_catalog, with_server }
 
 with scenarios
@@ -75,25 +74,5 @@ test "a title that's opened as private time ends is shared only if its reply say
     })
 
     expect home.history(home.ann).is_empty() == (opened.json_at("is_private") == "true")
-  })
-}
-
-// The scene runs twice, and Kit reads in private in only one. Then the others try every route, and
-// the test fails if they're sent anything different, even a count or a cursor.
-test "guardians can't tell that anything was read in private" {
-  set_time_limit(5m)
-  two_worlds.run(with_server, worlds => {
-    _ = stock_catalog()
-    home = family("2016-06-15")
-    _ = home.open("bears")
-    _ = worlds.secretly(owner: home.kit, outsiders: [home.ann, anonymous()], () => {
-      _ = home.set_private_time(true)
-      opened = home.open("castle")
-      _ = home.set_private_time(false)
-      opened
-    })
-
-    _ = home.open("horse")
-    worlds.also_get(["{home.account}/history?limit=1"])
   })
 }

@@ -1,0 +1,120 @@
+// Each scene here runs twice, and the two runs differ only in a secret of Kit's. Then the others
+// try every route, and the test fails if they're sent anything different, even a count or a cursor.
+import server/scenarios { TestClient, anonymous, wait }
+import server/two_worlds { Worlds }
+import ./core/bands { Band, Control, Plan, View, first_plan }
+import ./scenes { Family, family, save_plan, signed_up, stock_catalog, with_server }
+
+with scenarios
+
+data Watched { home: Family, operator: TestClient, gran: TestClient }
+
+// Kit is ten, and has read one title in the open while Gran reads along.
+fn watched_family() -> Watched {
+  (operator, home, gran) = (stock_catalog(), family("2016-06-15"), signed_up("gran"))
+  expect home.bo.put("{home.account}/relatives/gran", `{"days":7}`).status() == 204
+  expect home.open("bears").status() == 201
+  Watched { home, operator, gran }
+}
+
+// Kit reads another title in the open, so that there's a cursor that could count what came between.
+fn read_on(edit worlds: Worlds, home: Family) {
+  expect home.open("horse").json_at("is_private") == "false"
+  worlds.also_get(["{home.account}/history?limit=1"])
+}
+
+// The same band for every age, with every control and these views.
+fn plan_showing(views: [View]) -> Plan {
+  band = Band { name: "All", from_age: 0, controls: copy Control.all, views: copy views }
+  Plan { bands: [band], handover_age: 18 }
+}
+
+test "nobody else can tell that anything was read in private time" {
+  set_time_limit(5m)
+  two_worlds.run(with_server, worlds => {
+    Watched { home, gran, .. } = watched_family()
+    outsiders = [home.ann, home.bo, gran, anonymous()]
+    _ = worlds.secretly(owner: home.kit, outsiders: outsiders, () => {
+      _ = home.set_private_time(true)
+      opened = home.open("castle")
+      _ = home.set_private_time(false)
+      opened
+    })
+
+    read_on(edit worlds, home)
+  })
+}
+
+test "nobody else can tell that private time is on, even once the band stops allowing it" {
+  set_time_limit(5m)
+  two_worlds.run(with_server, worlds => {
+    Watched { home, operator, gran } = watched_family()
+    _ = worlds.secretly(
+      owner: home.kit,
+      outsiders: [home.ann, gran],
+      () => home.set_private_time(true),
+    )
+    save_plan(operator, plan_showing(View.all))
+  })
+}
+
+test "reading in a band with no views stays unknown, whether or not the views come back" {
+  set_time_limit(5m)
+  views_return = each(false, true)
+  two_worlds.run(with_server, worlds => {
+    Watched { home, operator, gran } = watched_family()
+    save_plan(operator, plan_showing([]))
+    _ = worlds.secretly(owner: home.kit, outsiders: [home.ann, gran], () => home.open("castle"))
+    if views_return {
+      save_plan(operator, plan_showing(View.all))
+      read_on(edit worlds, home)
+    }
+  })
+}
+
+test "a time that a band hid stays unknown, whether it was hidden then or is now" {
+  set_time_limit(5m)
+  (views_then, views_now) =
+    each<(List<View>, List<View>)>(([:titles], copy View.all), (copy View.all, [:titles]))
+  two_worlds.run(with_server, worlds => {
+    Watched { home, operator, gran } = watched_family()
+    save_plan(operator, plan_showing(views_then))
+    _ = worlds.secretly_either(
+      owner: home.kit,
+      outsiders: [home.ann, gran],
+      () => {
+        wait(1m)
+        home.open("castle")
+      },
+      () => {
+        opened = home.open("castle")
+        wait(1m)
+        opened
+      },
+    )
+
+    save_plan(operator, plan_showing(views_now))
+    read_on(edit worlds, home)
+  })
+}
+
+test "nobody else can tell that a bookmark was added, moved or removed" {
+  set_time_limit(5m)
+  two_worlds.run(with_server, worlds => {
+    Watched { home, gran, .. } = watched_family()
+    bookmarks = "{home.account}/bookmarks"
+    for title in ["bears", "horse"] {
+      expect home.kit.put("{bookmarks}/{title}", `{"page":4}`).status() == 204
+    }
+
+    _ = worlds.secretly(owner: home.kit, outsiders: [home.ann, gran], () => {
+      for title in ["bears", "castle", "vampire"] {
+        expect home.kit.put("{bookmarks}/{title}", `{"page":9}`).status() == 204
+      }
+
+      home.kit.delete("{bookmarks}/horse")
+    })
+
+    read_on(edit worlds, home)
+  })
+}
