@@ -118,3 +118,16 @@ test "nobody else can tell that a bookmark was added, moved or removed" {
     read_on(edit worlds, home)
   })
 }
+
+test "a relative can't tell what was read before they were invited, or how much" {
+  set_time_limit(5m)
+  two_worlds.run(with_server, worlds => {
+    _ = stock_catalog()
+    (home, gran) = (family("2016-06-15"), signed_up("gran"))
+    _ = worlds.secretly(owner: home.kit, outsiders: [gran], () => home.open("castle"))
+    wait(1m)
+    expect home.bo.put("{home.account}/relatives/gran", `{"days":7}`).status() == 204
+    expect home.open("bears").status() == 201
+    read_on(edit worlds, home)
+  })
+}

@@ -3,10 +3,11 @@ import error
 import json { Json }
 import server/http { Created, Reply, Request, Response, SignedIn }
 import server/private_rows { Private }
+import server/store
 import server/verbs { Verbs }
-import /src/access
+import /src/access { Visit }
 import /src/core/bands { has_view }
-import /src/core/history { Reading, Seen }
+import /src/core/history { Reading, Seen, SharedReading }
 import /src/core/titles { Slug }
 import /src/state { database }
 import ./paging { Page, Wanted, page_of }
@@ -74,9 +75,48 @@ fn list_shared(
   database.read(request, state => {
     visit = access.visit(state, caller, reader, now)
     visit.permit_history()
-    rows = state.shared_readings.all().under(reader).reversed()
-    page_of(rows.page(wanted.from, wanted.limit, (_, reading) => visit.sees(reading)))
+    shared_page(state.shared_readings, visit, wanted)
   })
+}
+
+type SharedReadings = store.Table<(Text, Int), SharedReading>
+
+// The cursor is how many readings are left for this member to see. The store's own has a row's
+// number, which would tell a relative how much was read before they were invited.
+fn shared_page(rows: SharedReadings, visit: Visit, wanted: Wanted) -> Page<Seen> {
+  claim every item in result.items {
+    any number: Int {
+      rows.row((visit.reader, number)) is some(reading) and visit.sees(reading) == item
+    }
+  }
+
+  reader = visit.reader
+  first = if visit.role is :relative(since) { first_since(rows, reader, since) } else { 0 }
+  visible = rows.count_under(reader) - first
+  left = if wanted.from.to_int() is some(n) and 0 < n <= visible { n } else { visible }
+  after_page = max(left - wanted.limit, 0)
+  var items = List<Seen>()
+  for number in reverse first + after_page..first + left {
+    if visit.sees(numbered(rows, reader, number)) is some(seen) { items.push(seen) }
+  }
+
+  Page { items, next: if after_page > 0 { "{after_page}" } else { none } }
+}
+
+// A reader's shared readings are numbered from 0, in order of time.
+fn numbered(rows: SharedReadings, reader: Str, number: Int) -> SharedReading {
+  rows.get((reader, number)) else panic("a shared history has no gaps")
+}
+
+// The number of the first reading at or after `since`.
+fn first_since(rows: SharedReadings, reader: Str, since: Moment) -> Int {
+  var low = 0, high = rows.count_under(reader)
+  while low < high {
+    middle = low + (high - low) / 2
+    if numbered(rows, reader, middle).at < since { low = middle + 1 } else { high = middle }
+  }
+
+  low
 }
 
 data PrivateTime is Json { is_on: Bool }

@@ -1,6 +1,6 @@
 import tasks
 import server/scenarios { day, move_clock }
-import /src/scenes { each_text, family, stock_catalog, with_server }
+import /src/scenes { each_text, family, signed_up, stock_catalog, with_server }
 
 with scenarios
 
@@ -74,5 +74,39 @@ test "a title that's opened as private time ends is shared only if its reply say
     })
 
     expect home.history(home.ann).is_empty() == (opened.json_at("is_private") == "true")
+  })
+}
+
+test "the pages of a history have each visible reading once, even if more is read meanwhile" {
+  (earlier, limit) = (each(0, 1, 3), each(1, 2, 3))
+  with_server(() => {
+    _ = stock_catalog()
+    (home, gran) = (family("2016-06-15"), signed_up("gran"))
+    for _ in 0..earlier { _ = home.open("bears") }
+    move_clock(1m)
+    _ = home.ann.put("{home.account}/relatives/gran", `{"days":7}`)
+    for title in ["castle", "horse", "vampire"] { _ = home.open(title) }
+
+    path = "{home.account}/history?limit={limit}"
+    viewers = [gran, home.ann]
+    first_pages = viewers.map(viewer => viewer.get(path))
+    _ = home.open("castle")
+    for at, viewer in viewers {
+      var page = copy first_pages[at], titles = each_text(page, "items", "title")
+      while page.json_at("next") != "null" {
+        expect page.int_at("items.size") == limit
+        page = viewer.get("{path}&from={page.text_at("next")}")
+        expect page.int_at("items.size") > 0
+        titles += each_text(page, "items", "title")
+      }
+
+      older = List<Text>.filled(if viewer.name == "gran" { 0 } else { earlier }, "bears")
+      expect titles == ["vampire", "horse", "castle"] + older
+    }
+
+    // A cursor that the server didn't give gets the first page, as in every other list.
+    for cursor in ["0", "-1", "5", "9223372036854775807", "x"] {
+      expect gran.get("{path}&from={cursor}").body == gran.get(path).body
+    }
   })
 }
