@@ -3,6 +3,7 @@
 import ./core/ages { date }
 import ./core/bands { Plan, born_on, first_plan }
 import ./core/choices { Limits }
+import ./core/read_along { Window }
 
 fn at_age(age: Int) -> Moment { date("{2020 + age}-06-15").start_of_day() }
 
@@ -98,6 +99,27 @@ test "a guardian has to be invited by the other one, and there's no third" {
   var full = kits_family()
   join(edit full, "eve")
   expect not is_allowed("bo", 7, state => join(edit state, "bo"), full)
+}
+
+fn invite_gran(edit state: State, from: Moment, until: Moment) {
+  state.edit_guardian("kit", "ann", guardian => {
+    guardian.relatives["gran"] = :invited(Window { from, until })
+  })
+}
+
+test "an invitation to read along isn't dated back, and lasts at most 366 days" {
+  (earlier, now) = (at_age(7) - 24h, at_age(7))
+  expect is_allowed("ann", 7, state => invite_gran(edit state, now, now + 24h * 366))
+  expect not is_allowed("ann", 7, state => invite_gran(edit state, now, now + 24h * 366 + 1ms))
+  expect not is_allowed("ann", 7, state => invite_gran(edit state, earlier, now + 24h))
+
+  // Only one that's still running is renewed with its start.
+  until = each(now, now + 1ms)
+  var before = kits_family()
+  invite_gran(edit before, earlier, until)
+  expect is_allowed("ann", 7, state => invite_gran(edit state, earlier, now + 24h), before)
+    == (now < until)
+  expect is_allowed("ann", 7, limit_level, before)
 }
 
 fn share(edit state: State, age: Int, shows_time: Bool) {

@@ -77,6 +77,17 @@ pub State is saved_state.Stored {
       tx.keeps_rule("a guardian joins by invitation, and acts only for themselves", own_row)
     proved require kept_own_row
 
+    dated_rightly = guardians.all_changes(before.guardians, (_, was, is_now) => {
+      guardian = is_now else return true
+      guardian.relatives.all(
+        (id, stance) => read_along.may_follow(was?.relatives.get(id), stance, tx.now)
+      )
+    })
+
+    kept_dated_rightly =
+      tx.keeps_rule("a relative is invited from now on, and for a while", dated_rightly)
+    proved require kept_dated_rightly
+
     invited_rightly = invitations.all_changes(before.invitations, (reader, _, is_now) => {
       is_now is none or may_invite(after, tx, reader)
     })

@@ -1,5 +1,7 @@
 // When a relative may read along.
 
+pub const max_days = 366
+
 pub data Window { from: Moment, until: Moment }
 
 // What one guardian has said about one relative.
@@ -36,4 +38,13 @@ pub fn Stance.open_since(self, now: Moment) -> Moment? {
 
 pub fn Stance.has_expired(self, now: Moment) -> Bool {
   self is :invited(window) and window.until <= now
+}
+
+// Whether a guardian may go from one stance on a relative to another. An invitation that's dated
+// back would show the reading from before it.
+pub fn may_follow(earlier: Stance?, stance: Stance, now: Moment) -> Bool {
+  :invited(window) = stance else return true
+  is_renewal =
+    earlier is some(:invited(running)) and running.from == window.from and now < running.until
+  earlier == stance or (window.from == now or is_renewal) and window.until <= now + 24h * max_days
 }

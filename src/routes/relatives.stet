@@ -5,7 +5,7 @@ import server/saved_state { Tx }
 import server/verbs { Verbs }
 import /src/access
 import /src/core/bands { has_control }
-import /src/core/read_along { Stance, Window }
+import /src/core/read_along { Stance, Window, max_days }
 import /src/state { State, database }
 import ./logins
 
@@ -39,7 +39,7 @@ fn change_stance(
   http.empty(204)
 }
 
-type Days = Int where 1 <= it <= 366
+type Days = Int where 1 <= it <= max_days
 data Stay is Json { days: Days }
 
 // Renewing an invitation before it ends keeps its start.
