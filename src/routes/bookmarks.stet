@@ -7,7 +7,7 @@ import server/private_rows { Private }
 import server/verbs { Verbs }
 import /src/access
 import /src/core/titles { PageNumber, Slug }
-import /src/state { Bookmark, database }
+import /src/state { Bookmark, State, database }
 import ./paging { Page, Wanted, page_of }
 
 pub fn add_routes(edit router: http.Router<Text>) {
@@ -51,12 +51,20 @@ fn list_bookmarks(
   wanted: Wanted,
 ) -> Page<BookmarkView> {
   now = Clock.now()
-  database.read(request, state => {
-    key = access.visit(state, caller, reader, now).private_key()
-    rows = state.bookmarks.all().under(reader)
-    page_of(rows.page(wanted.from, wanted.limit, ((_, title), stored) => {
-      bookmark = stored.read(key) else panic("a bookmark belongs to its reader")
-      BookmarkView { title, page: bookmark.page, at: bookmark.at }
-    }))
-  })
+  database.read(request, state => bookmarks_reply(state, caller, reader, wanted, now))
+}
+
+pub fn bookmarks_reply(
+  state: State,
+  caller: SignedIn<Text>,
+  reader: Str,
+  wanted: Wanted,
+  now: Moment,
+) -> Page<BookmarkView> {
+  key = access.visit(state, caller, reader, now).private_key()
+  rows = state.bookmarks.all().under(reader)
+  page_of(rows.page(wanted.from, wanted.limit, ((_, title), stored) => {
+    bookmark = stored.read(key) else panic("a bookmark belongs to its reader")
+    BookmarkView { title, page: bookmark.page, at: bookmark.at }
+  }))
 }

@@ -36,10 +36,12 @@ fn put_topic(caller: Staff<Text>, request: Request, topic: Slug, sent: Topic) ->
 data TopicView is Json { id: Text, name: Text }
 
 fn list_topics(_: SignedIn<Text>, request: Request, wanted: Wanted) -> Page<TopicView> {
-  database.read(request, state => {
-    rows = state.topics.all()
-    page_of(rows.page(wanted.from, wanted.limit, (id, topic) => TopicView { id, name: topic.name }))
-  })
+  database.read(request, state => topics_reply(state, wanted))
+}
+
+pub fn topics_reply(state: State, wanted: Wanted) -> Page<TopicView> {
+  rows = state.topics.all()
+  page_of(rows.page(wanted.from, wanted.limit, (id, topic) => TopicView { id, name: topic.name }))
 }
 
 fn put_title(caller: Staff<Text>, request: Request, title: Slug, sent: Title) -> Response {
@@ -57,9 +59,9 @@ pub fn title_view(id: Str, title: Title) -> TitleView {
 }
 
 fn list_titles(_: SignedIn<Text>, request: Request, wanted: Wanted) -> Page<TitleView> {
-  database.read(request, state => {
-    page_of(
-      state.titles.all().page(wanted.from, wanted.limit, (id, title) => title_view(id, title))
-    )
-  })
+  database.read(request, state => titles_reply(state, wanted))
+}
+
+pub fn titles_reply(state: State, wanted: Wanted) -> Page<TitleView> {
+  page_of(state.titles.all().page(wanted.from, wanted.limit, (id, title) => title_view(id, title)))
 }

@@ -2,11 +2,12 @@
 import error
 import json { Json }
 import server/http { Request, Response, SignedIn }
+import server/members { Members }
 import server/verbs { Verbs }
 import /src/access
 import /src/core/choices { Choices, Exceptions, Limits }
 import /src/core/titles { Slug }
-import /src/state { database }
+import /src/state { State, database }
 import ./catalog
 import ./logins
 
@@ -88,15 +89,23 @@ data ChoicesView is Json { guardians: List<HouseholdView> }
 // Each guardian sees the other's choices, so as to know what there is to agree on.
 fn show_choices(caller: SignedIn<Text>, request: Request, reader: Str) -> ChoicesView {
   (now, everyone) = (Clock.now(), database.members())
-  database.read(request, state => {
-    visit = access.visit(state, caller, reader, now)
-    visit.permit_guardian()
-    guardians = state.guardians_of(reader, now).filter_map(((id, guardian)) => {
-      Choices { limits, approved, accepted } = guardian.choices.in_force(visit.band)
-      member = try logins.name_of(everyone, id)
-      HouseholdView { member, limits, approved: approved.keys().sorted(), exceptions: accepted }
-    })
+  database.read(request, state => choices_reply(state, everyone, caller, reader, now))
+}
 
-    ChoicesView { guardians }
+pub fn choices_reply(
+  state: State,
+  everyone: Members,
+  caller: SignedIn<Text>,
+  reader: Str,
+  now: Moment,
+) -> ChoicesView {
+  visit = access.visit(state, caller, reader, now)
+  visit.permit_guardian()
+  guardians = state.guardians_of(reader, now).filter_map(((id, guardian)) => {
+    Choices { limits, approved, accepted } = guardian.choices.in_force(visit.band)
+    member = try logins.name_of(everyone, id)
+    HouseholdView { member, limits, approved: approved.keys().sorted(), exceptions: accepted }
   })
+
+  ChoicesView { guardians }
 }

@@ -5,7 +5,7 @@ import time { Date }
 import server/http { Request, Response, SignedIn }
 import server/verbs { Verbs }
 import /src/access
-import /src/state { Guardian, Invitation, database, max_guardians }
+import /src/state { Guardian, Invitation, State, database, max_guardians }
 import ./logins
 import ./paging { Page, Wanted, page_of }
 
@@ -54,13 +54,20 @@ fn list_invitations(
   wanted: Wanted,
 ) -> Page<InvitationView> {
   now = Clock.now()
-  database.read(request, state => {
-    rows = state.invitations.all_with_key(it => it.invitee, caller.id)
-    page_of(rows.page(wanted.from, wanted.limit, (reader, _) => {
-      account = try access.inviting_account(state, caller.id, reader, now)
-      InvitationView { reader, name: account.name, born: account.born }
-    }))
-  })
+  database.read(request, state => invitations_reply(state, caller, wanted, now))
+}
+
+pub fn invitations_reply(
+  state: State,
+  caller: SignedIn<Text>,
+  wanted: Wanted,
+  now: Moment,
+) -> Page<InvitationView> {
+  rows = state.invitations.all_with_key(it => it.invitee, caller.id)
+  page_of(rows.page(wanted.from, wanted.limit, (reader, _) => {
+    account = try access.inviting_account(state, caller.id, reader, now)
+    InvitationView { reader, name: account.name, born: account.born }
+  }))
 }
 
 fn accept(caller: SignedIn<Text>, request: Request, reader: Str) -> Response {

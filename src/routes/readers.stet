@@ -3,12 +3,13 @@ import error
 import json { Json }
 import time { Date }
 import server/http { Created, Reply, Request, Response, SignedIn }
+import server/members { Members }
 import server/verbs { Verbs }
 import /src/access
 import /src/core/bands { Account, Band }
 import /src/core/titles { Name }
 import /src/core/transitions { Transition }
-import /src/state { database }
+import /src/state { State, database }
 import ./logins
 import ./paging { Page, Wanted, page_of }
 
@@ -43,25 +44,32 @@ data AccountSummary is Json { id: Text, name: Text, role: Text, next_transition:
 // The accounts of which the caller is a guardian or a relative.
 fn list_accounts(caller: SignedIn<Text>, request: Request, wanted: Wanted) -> Page<AccountSummary> {
   now = Clock.now()
-  database.read(request, state => {
-    rows = state.guardians.all_with_key(it => it.named, caller.id)
-    page_of(rows.page(wanted.from, wanted.limit, ((reader, guardian), _) => {
-      visit = try access.find_visit(state, caller, reader, now)
+  database.read(request, state => accounts_reply(state, caller, wanted, now))
+}
 
-      // Both guardians' rows may name the caller, so the account is listed only for the first.
-      (first, _) = try state.guardians_of(reader, now)
-        .first_where(((id, row)) => id == caller.id or row.relatives.has(caller.id))
-      if first != guardian { return none }
+pub fn accounts_reply(
+  state: State,
+  caller: SignedIn<Text>,
+  wanted: Wanted,
+  now: Moment,
+) -> Page<AccountSummary> {
+  rows = state.guardians.all_with_key(it => it.named, caller.id)
+  page_of(rows.page(wanted.from, wanted.limit, ((reader, guardian), _) => {
+    visit = try access.find_visit(state, caller, reader, now)
 
-      next = transitions.next(state.policy, visit.account, time.date(now))
-      AccountSummary {
-        id: reader,
-        name: visit.account.name,
-        role: visit.role.label(),
-        next_transition: if visit.role is :guardian { next } else { none },
-      }
-    }))
-  })
+    // Both guardians' rows may name the caller, so the account is listed only for the first.
+    (first, _) = try state.guardians_of(reader, now)
+      .first_where(((id, row)) => id == caller.id or row.relatives.has(caller.id))
+    if first != guardian { return none }
+
+    next = transitions.next(state.policy, visit.account, time.date(now))
+    AccountSummary {
+      id: reader,
+      name: visit.account.name,
+      role: visit.role.label(),
+      next_transition: if visit.role is :guardian { next } else { none },
+    }
+  }))
 }
 
 data GuardianView is Json { member: Text, since: Moment }
@@ -82,37 +90,50 @@ AccountView is Json { writes_null = true }
 
 fn show_account(caller: SignedIn<Text>, request: Request, reader: Str) -> AccountView {
   (now, everyone) = (Clock.now(), database.members())
-  database.read(request, state => {
-    visit = access.visit(state, caller, reader, now)
-    visit.permit_family()
-    guardians = state.guardians_of(reader, now).filter_map(((id, guardian)) => {
-      GuardianView { member: try logins.name_of(everyone, id), since: guardian.since }
-    })
+  database.read(request, state => account_reply(state, everyone, caller, reader, now))
+}
 
-    invitation = if visit.band is none { none } else { state.invitations.get(reader) }
-    AccountView {
-      id: reader,
-      name: visit.account.name,
-      born: visit.account.born,
-      role: visit.role.label(),
-      is_handed_over: visit.band is none,
-      band: visit.band,
-      guardians,
-      invited: if invitation is some(sent) { logins.name_of(everyone, sent.invitee) } else { none },
-      next_transition: transitions.next(state.policy, visit.account, time.date(now)),
-    }
+pub fn account_reply(
+  state: State,
+  everyone: Members,
+  caller: SignedIn<Text>,
+  reader: Str,
+  now: Moment,
+) -> AccountView {
+  visit = access.visit(state, caller, reader, now)
+  visit.permit_family()
+  guardians = state.guardians_of(reader, now).filter_map(((id, guardian)) => {
+    GuardianView { member: try logins.name_of(everyone, id), since: guardian.since }
   })
+
+  invitation = if visit.band is none { none } else { state.invitations.get(reader) }
+  AccountView {
+    id: reader,
+    name: visit.account.name,
+    born: visit.account.born,
+    role: visit.role.label(),
+    is_handed_over: visit.band is none,
+    band: visit.band,
+    guardians,
+    invited: if invitation is some(sent) { logins.name_of(everyone, sent.invitee) } else { none },
+    next_transition: transitions.next(state.policy, visit.account, time.date(now)),
+  }
 }
 
 data TransitionsView is Json { transitions: List<Transition> }
 
 fn list_transitions(caller: SignedIn<Text>, request: Request, reader: Str) -> TransitionsView {
   now = Clock.now()
-  database.read(request, state => {
-    visit = access.visit(state, caller, reader, now)
-    visit.permit_family()
-    TransitionsView {
-      transitions: transitions.upcoming(state.policy, visit.account, time.date(now)),
-    }
-  })
+  database.read(request, state => transitions_reply(state, caller, reader, now))
+}
+
+pub fn transitions_reply(
+  state: State,
+  caller: SignedIn<Text>,
+  reader: Str,
+  now: Moment,
+) -> TransitionsView {
+  visit = access.visit(state, caller, reader, now)
+  visit.permit_family()
+  TransitionsView { transitions: transitions.upcoming(state.policy, visit.account, time.date(now)) }
 }

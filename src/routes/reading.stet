@@ -9,7 +9,7 @@ import /src/access { Visit }
 import /src/core/bands { has_view }
 import /src/core/history { Reading, Seen, SharedReading }
 import /src/core/titles { Slug }
-import /src/state { database }
+import /src/state { State, database }
 import ./paging { Page, Wanted, page_of }
 
 pub fn add_routes(edit router: http.Router<Text>) {
@@ -55,13 +55,21 @@ fn list_own(
   wanted: Wanted,
 ) -> Page<ReadingView> {
   now = Clock.now()
-  database.read(request, state => {
-    key = access.visit(state, caller, reader, now).private_key()
-    rows = state.readings.all().under(reader).reversed()
-    page_of(rows.page(wanted.from, wanted.limit, (_, stored) => {
-      view_of(stored.read(key) else panic("a reading belongs to its reader"))
-    }))
-  })
+  database.read(request, state => readings_reply(state, caller, reader, wanted, now))
+}
+
+pub fn readings_reply(
+  state: State,
+  caller: SignedIn<Text>,
+  reader: Str,
+  wanted: Wanted,
+  now: Moment,
+) -> Page<ReadingView> {
+  key = access.visit(state, caller, reader, now).private_key()
+  rows = state.readings.all().under(reader).reversed()
+  page_of(rows.page(wanted.from, wanted.limit, (_, stored) => {
+    view_of(stored.read(key) else panic("a reading belongs to its reader"))
+  }))
 }
 
 // The reader can ask for this too, to know what their guardians see.
@@ -72,11 +80,19 @@ fn list_shared(
   wanted: Wanted,
 ) -> Page<Seen> {
   now = Clock.now()
-  database.read(request, state => {
-    visit = access.visit(state, caller, reader, now)
-    visit.permit_history()
-    shared_page(state.shared_readings, visit, wanted)
-  })
+  database.read(request, state => history_reply(state, caller, reader, wanted, now))
+}
+
+pub fn history_reply(
+  state: State,
+  caller: SignedIn<Text>,
+  reader: Str,
+  wanted: Wanted,
+  now: Moment,
+) -> Page<Seen> {
+  visit = access.visit(state, caller, reader, now)
+  visit.permit_history()
+  shared_page(state.shared_readings, visit, wanted)
 }
 
 type SharedReadings = store.Table<(Text, Int), SharedReading>
@@ -148,8 +164,15 @@ fn set_private_time(
 
 fn show_private_time(caller: SignedIn<Text>, request: Request, reader: Str) -> PrivateTime {
   now = Clock.now()
-  database.read(request, state => {
-    access.visit(state, caller, reader, now).permit_reader()
-    PrivateTime { is_on: state.private_time.has(reader) }
-  })
+  database.read(request, state => private_time_reply(state, caller, reader, now))
+}
+
+pub fn private_time_reply(
+  state: State,
+  caller: SignedIn<Text>,
+  reader: Str,
+  now: Moment,
+) -> PrivateTime {
+  access.visit(state, caller, reader, now).permit_reader()
+  PrivateTime { is_on: state.private_time.has(reader) }
 }

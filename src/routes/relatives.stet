@@ -1,6 +1,7 @@
 // Inviting a relative to read along for a while, or refusing one.
 import json { Json }
 import server/http { Request, Response, SignedIn }
+import server/members { Members }
 import server/saved_state { Tx }
 import server/verbs { Verbs }
 import /src/access
@@ -86,24 +87,32 @@ data RelativesView is Json { relatives: List<StanceView> }
 
 fn list_relatives(caller: SignedIn<Text>, request: Request, reader: Str) -> RelativesView {
   (now, everyone) = (Clock.now(), database.members())
-  database.read(request, state => {
-    visit = access.visit(state, caller, reader, now)
-    visit.permit_family()
-    if not has_control(visit.band, :read_along) { return RelativesView { relatives: [] } }
+  database.read(request, state => relatives_reply(state, everyone, caller, reader, now))
+}
 
-    relatives = state.guardians_of(reader, now).flat_map(((guardian_id, guardian)) => {
-      guardian.relatives.filter_map((id, stance) => {
-        if stance.has_expired(now) { return none }
-        StanceView {
-          member: try logins.name_of(everyone, id),
-          guardian: try logins.name_of(everyone, guardian_id),
-          is_refused: stance is :refused,
-          until: if stance is :invited(window) { window.until } else { none },
-          is_reading_along: state.reading_along_since(reader, id, now) is not none,
-        }
-      })
+pub fn relatives_reply(
+  state: State,
+  everyone: Members,
+  caller: SignedIn<Text>,
+  reader: Str,
+  now: Moment,
+) -> RelativesView {
+  visit = access.visit(state, caller, reader, now)
+  visit.permit_family()
+  if not has_control(visit.band, :read_along) { return RelativesView { relatives: [] } }
+
+  relatives = state.guardians_of(reader, now).flat_map(((guardian_id, guardian)) => {
+    guardian.relatives.filter_map((id, stance) => {
+      if stance.has_expired(now) { return none }
+      StanceView {
+        member: try logins.name_of(everyone, id),
+        guardian: try logins.name_of(everyone, guardian_id),
+        is_refused: stance is :refused,
+        until: if stance is :invited(window) { window.until } else { none },
+        is_reading_along: state.reading_along_since(reader, id, now) is not none,
+      }
     })
-
-    RelativesView { relatives }
   })
+
+  RelativesView { relatives }
 }

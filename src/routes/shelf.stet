@@ -6,7 +6,7 @@ import server/verbs { Verbs }
 import /src/access
 import /src/core/choices { Refusal }
 import /src/core/titles { Slug }
-import /src/state { database }
+import /src/state { State, database }
 import ./catalog { TitleView, title_view }
 import ./paging { Page, Wanted, page_of }
 
@@ -22,15 +22,23 @@ fn list_shelf(
   wanted: Wanted,
 ) -> Page<TitleView> {
   now = Clock.now()
-  database.read(request, state => {
-    visit = access.visit(state, caller, reader, now)
-    visit.permit_family()
-    guardians = state.choices_for(reader, now)
-    page_of(state.titles.all().page(wanted.from, wanted.limit, (id, title) => {
-      is_open = choices.refusal(visit.band, guardians, id, title) is none
-      if is_open { some(title_view(id, title)) } else { none }
-    }))
-  })
+  database.read(request, state => shelf_reply(state, caller, reader, wanted, now))
+}
+
+pub fn shelf_reply(
+  state: State,
+  caller: SignedIn<Text>,
+  reader: Str,
+  wanted: Wanted,
+  now: Moment,
+) -> Page<TitleView> {
+  visit = access.visit(state, caller, reader, now)
+  visit.permit_family()
+  guardians = state.choices_for(reader, now)
+  page_of(state.titles.all().page(wanted.from, wanted.limit, (id, title) => {
+    is_open = choices.refusal(visit.band, guardians, id, title) is none
+    if is_open { some(title_view(id, title)) } else { none }
+  }))
 }
 
 data Verdict { may_open: Bool, refusal: Refusal? }
@@ -38,10 +46,18 @@ Verdict is Json { writes_null = true }
 
 fn show_verdict(caller: SignedIn<Text>, request: Request, reader: Str, title: Slug) -> Verdict {
   now = Clock.now()
-  database.read(request, state => {
-    access.visit(state, caller, reader, now).permit_family()
-    found = error.found(state.titles.get(title))
-    refusal = state.refusal(reader, title, found, now)
-    Verdict { may_open: refusal is none, refusal }
-  })
+  database.read(request, state => verdict_reply(state, caller, reader, title, now))
+}
+
+pub fn verdict_reply(
+  state: State,
+  caller: SignedIn<Text>,
+  reader: Str,
+  title: Slug,
+  now: Moment,
+) -> Verdict {
+  access.visit(state, caller, reader, now).permit_family()
+  found = error.found(state.titles.get(title))
+  refusal = state.refusal(reader, title, found, now)
+  Verdict { may_open: refusal is none, refusal }
 }
