@@ -12,6 +12,7 @@ import server/members
 import server/private_rows
 import server/saved_state
 import ./access
+import ./privacy
 import ./routes/bookmarks
 import ./routes/catalog
 import ./routes/controls

@@ -42,7 +42,7 @@ fn remove_bookmark(caller: SignedIn<Text>, request: Request, reader: Str, title:
   })
 }
 
-data BookmarkView is Json { title: Text, page: PageNumber, at: Moment }
+pub data BookmarkView is Json { title: Text, page: PageNumber, at: Moment }
 
 fn list_bookmarks(
   caller: SignedIn<Text>,

@@ -33,7 +33,7 @@ fn put_topic(caller: Staff<Text>, request: Request, topic: Slug, sent: Topic) ->
   })
 }
 
-data TopicView is Json { id: Text, name: Text }
+pub data TopicView is Json { id: Text, name: Text }
 
 fn list_topics(_: SignedIn<Text>, request: Request, wanted: Wanted) -> Page<TopicView> {
   database.read(request, state => topics_reply(state, wanted))

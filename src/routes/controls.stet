@@ -84,7 +84,7 @@ data HouseholdView is Json {
   exceptions: Exceptions,
 }
 
-data ChoicesView is Json { guardians: List<HouseholdView> }
+pub data ChoicesView is Json { guardians: List<HouseholdView> }
 
 // Each guardian sees the other's choices, so as to know what there is to agree on.
 fn show_choices(caller: SignedIn<Text>, request: Request, reader: Str) -> ChoicesView {

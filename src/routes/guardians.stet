@@ -46,7 +46,7 @@ fn drop_invitation(caller: SignedIn<Text>, request: Request, reader: Str) -> Res
 }
 
 // It has the birth date, so that a guardian can check that before they accept.
-data InvitationView is Json { reader: Text, name: Text, born: Date }
+pub data InvitationView is Json { reader: Text, name: Text, born: Date }
 
 fn list_invitations(
   caller: SignedIn<Text>,

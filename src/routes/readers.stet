@@ -39,7 +39,7 @@ fn open_account(caller: SignedIn<Text>, request: Request, sent: NewAccount) -> R
 }
 
 // A relative isn't told of transitions, whose dates would give away the birth date.
-data AccountSummary is Json { id: Text, name: Text, role: Text, next_transition: Transition? }
+pub data AccountSummary is Json { id: Text, name: Text, role: Text, next_transition: Transition? }
 
 // The accounts of which the caller is a guardian or a relative.
 fn list_accounts(caller: SignedIn<Text>, request: Request, wanted: Wanted) -> Page<AccountSummary> {
@@ -74,7 +74,7 @@ pub fn accounts_reply(
 
 data GuardianView is Json { member: Text, since: Moment }
 
-data AccountView {
+pub data AccountView {
   id: Text,
   name: Text,
   born: Date,
@@ -86,7 +86,7 @@ data AccountView {
   next_transition: Transition?,
 }
 
-AccountView is Json { writes_null = true }
+pub AccountView is Json { writes_null = true }
 
 fn show_account(caller: SignedIn<Text>, request: Request, reader: Str) -> AccountView {
   (now, everyone) = (Clock.now(), database.members())
@@ -120,7 +120,7 @@ pub fn account_reply(
   }
 }
 
-data TransitionsView is Json { transitions: List<Transition> }
+pub data TransitionsView is Json { transitions: List<Transition> }
 
 fn list_transitions(caller: SignedIn<Text>, request: Request, reader: Str) -> TransitionsView {
   now = Clock.now()

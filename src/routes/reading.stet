@@ -21,7 +21,7 @@ pub fn add_routes(edit router: http.Router<Text>) {
 }
 
 data Opening is Json { title: Slug }
-data ReadingView is Json { title: Slug, at: Moment, is_private: Bool }
+pub data ReadingView is Json { title: Slug, at: Moment, is_private: Bool }
 
 fn view_of(reading: Reading) -> ReadingView {
   ReadingView { title: reading.title, at: reading.at, is_private: reading.is_private }
@@ -135,7 +135,7 @@ fn first_since(rows: SharedReadings, reader: Str, since: Moment) -> Int {
   low
 }
 
-data PrivateTime is Json { is_on: Bool }
+pub data PrivateTime is Json { is_on: Bool }
 
 // Only the reader ends private time. It stays on even if the operator stops allowing it, since the
 // reader would otherwise go on reading in the belief that it's private.

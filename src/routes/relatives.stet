@@ -83,7 +83,7 @@ data StanceView is Json {
   is_reading_along: Bool,
 }
 
-data RelativesView is Json { relatives: List<StanceView> }
+pub data RelativesView is Json { relatives: List<StanceView> }
 
 fn list_relatives(caller: SignedIn<Text>, request: Request, reader: Str) -> RelativesView {
   (now, everyone) = (Clock.now(), database.members())

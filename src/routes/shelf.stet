@@ -41,8 +41,8 @@ pub fn shelf_reply(
   }))
 }
 
-data Verdict { may_open: Bool, refusal: Refusal? }
-Verdict is Json { writes_null = true }
+pub data Verdict { may_open: Bool, refusal: Refusal? }
+pub Verdict is Json { writes_null = true }
 
 fn show_verdict(caller: SignedIn<Text>, request: Request, reader: Str, title: Slug) -> Verdict {
   now = Clock.now()

@@ -1,0 +1,86 @@
+// Proofs about what each GET gives away. Nothing calls this code. It takes on trust that a handler
+// passes its own inputs to its reply function, and sends what that returns.
+import error
+import json { Json }
+import server/http { SignedIn }
+import server/members { Members }
+import ./core/titles { Slug }
+import ./routes/bookmarks
+import ./routes/catalog
+import ./routes/controls
+import ./routes/guardians
+import ./routes/paging { Wanted }
+import ./routes/readers
+import ./routes/reading
+import ./routes/relatives
+import ./routes/shelf
+import ./state { State }
+
+// Every GET that reads a table. A test fails if the server has one that isn't here.
+pub table Get  | path: Str {
+  topics       | "/topics"
+  titles       | "/titles"
+  accounts     | "/readers"
+  invitations  | "/invitations"
+  account      | "/readers/:reader"
+  transitions  | "/readers/:reader/transitions"
+  shelf        | "/readers/:reader/shelf"
+  verdict      | "/readers/:reader/shelf/:title"
+  choices      | "/readers/:reader/choices"
+  relatives    | "/readers/:reader/relatives"
+  history      | "/readers/:reader/history"
+  readings     | "/readers/:reader/readings"
+  private_time | "/readers/:reader/private-time"
+  bookmarks    | "/readers/:reader/bookmarks"
+}
+
+// One request. Its route ignores the inputs that it doesn't have.
+pub data Asked { get: Get, reader: Text, title: Slug, wanted: Wanted, now: Moment }
+
+type Outcome = replied(Text) | refused(error.Error)
+
+fn reply_to(state: State, everyone: Members, caller: SignedIn<Text>, asked: Asked) -> Text {
+  Asked { get, reader, title, wanted, now } = asked
+  match get {
+    :topics => json.encode(catalog.topics_reply(state, wanted))
+    :titles => json.encode(catalog.titles_reply(state, wanted))
+    :accounts => json.encode(readers.accounts_reply(state, caller, wanted, now))
+    :invitations => json.encode(guardians.invitations_reply(state, caller, wanted, now))
+    :account => json.encode(readers.account_reply(state, everyone, caller, reader, now))
+    :transitions => json.encode(readers.transitions_reply(state, caller, reader, now))
+    :shelf => json.encode(shelf.shelf_reply(state, caller, reader, wanted, now))
+    :verdict => json.encode(shelf.verdict_reply(state, caller, reader, title, now))
+    :choices => json.encode(controls.choices_reply(state, everyone, caller, reader, now))
+    :relatives => json.encode(relatives.relatives_reply(state, everyone, caller, reader, now))
+    :history => json.encode(reading.history_reply(state, caller, reader, wanted, now))
+    :readings => json.encode(reading.readings_reply(state, caller, reader, wanted, now))
+    :private_time => json.encode(reading.private_time_reply(state, caller, reader, now))
+    :bookmarks => json.encode(bookmarks.bookmarks_reply(state, caller, reader, wanted, now))
+  }
+}
+
+fn outcome_of(state: State, everyone: Members, caller: SignedIn<Text>, asked: Asked) -> Outcome {
+  :replied(reply_to(state, everyone, caller, asked) catch refusal { return :refused(refusal) })
+}
+
+// Replacing every reader's own history, private time and bookmarks with any others makes no
+// difference to a reply or a refusal, unless the caller is asking for their own.
+pub fn private_tables_change_no_reply(
+  edit state: State,
+  other: State,
+  everyone: Members,
+  caller: SignedIn<Text>,
+  asked: Asked,
+) -> ProofOnly<Bool> fails nothing {
+  claim result
+
+  if asked.get is :readings | :private_time | :bookmarks and asked.reader == caller.id {
+    return proof_only(true)
+  }
+
+  before = outcome_of(state, everyone, caller, asked)
+  state.readings = copy other.readings
+  state.private_time = copy other.private_time
+  state.bookmarks = copy other.bookmarks
+  proof_only(identical(before, outcome_of(state, everyone, caller, asked)))
+}
