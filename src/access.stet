@@ -76,6 +76,13 @@ fn visit_by(state: State, member: Str, reader: Str, now: Moment) -> Visit? {
 // For a list, which leaves out the accounts that the caller has no part in.
 pub fn find_visit(state: State, caller: SignedIn<Text>, reader: Str, now: Moment) -> Visit? {
   claim if result is some(found) { found.member == caller.id }
+  claim if result is some(found) {
+    match found.role {
+      :reader => caller.id == reader
+      :guardian => state.is_child(reader, now) and state.guardians.has((reader, caller.id))
+      :relative(since) => state.reading_along_since(reader, caller.id, now) == since
+    }
+  }
 
   visit_by(state, caller.id, reader, now)
 }

@@ -84,3 +84,47 @@ pub fn private_tables_change_no_reply(
   state.bookmarks = copy other.bookmarks
   proof_only(identical(before, outcome_of(state, everyone, caller, asked)))
 }
+
+// Whether a GET is under /readers/:reader.
+fn Get.is_of_one_account(self) -> Bool { self is not :topics | :titles | :accounts | :invitations }
+
+// A stranger is told of an account just what they'd be told if it didn't exist. So is a guardian or
+// a relative after the handover, and a relative who has been refused or whose invitation is over.
+pub proof fn outsiders_find_nothing(
+  state: State,
+  everyone: Members,
+  caller: SignedIn<Text>,
+  asked: Asked,
+) {
+  require asked.get.is_of_one_account(), caller.id != asked.reader
+  require not state.is_child(asked.reader, asked.now)
+    or not state.guardians.has((asked.reader, caller.id))
+      and state.reading_along_since(asked.reader, caller.id, asked.now) is none
+  claim outcome_of(state, everyone, caller, asked) is :refused(refusal)
+    and identical(refusal, error.not_found())
+}
+
+// Anyone outside the family, as a relative is, gets nothing of an account but its history.
+pub proof fn relatives_get_only_history(
+  state: State,
+  everyone: Members,
+  caller: SignedIn<Text>,
+  asked: Asked,
+) {
+  require asked.get.is_of_one_account(), asked.get is not :history
+  require caller.id != asked.reader, not state.guardians.has((asked.reader, caller.id))
+  claim if outcome_of(state, everyone, caller, asked) returns outcome { outcome is :refused(_) }
+}
+
+// The reader is never refused their own history and bookmarks, before the handover or after it.
+pub proof fn reader_keeps_access(
+  state: State,
+  everyone: Members,
+  caller: SignedIn<Text>,
+  asked: Asked,
+) {
+  require asked.get is :readings | :bookmarks,
+    caller.id == asked.reader,
+    state.accounts.has(caller.id)
+  claim if outcome_of(state, everyone, caller, asked) returns outcome { outcome is :replied(_) }
+}

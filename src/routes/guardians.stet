@@ -63,6 +63,10 @@ pub fn invitations_reply(
   wanted: Wanted,
   now: Moment,
 ) -> Page<InvitationView> {
+  claim every item in result.items {
+    state.is_child(item.reader, now) and state.invitations.row(item.reader)?.invitee == caller.id
+  }
+
   rows = state.invitations.all_with_key(it => it.invitee, caller.id)
   page_of(rows.page(wanted.from, wanted.limit, (reader, _) => {
     account = try access.inviting_account(state, caller.id, reader, now)

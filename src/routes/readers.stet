@@ -53,6 +53,14 @@ pub fn accounts_reply(
   wanted: Wanted,
   now: Moment,
 ) -> Page<AccountSummary> {
+  // Nobody is told of a child whom they don't guard or read along with now.
+  claim every item in result.items {
+    item.id == caller.id
+      or state.is_child(item.id, now) and state.guardians.has((item.id, caller.id))
+      or state.reading_along_since(item.id, caller.id, now) is not none
+        and item.next_transition is none
+  }
+
   rows = state.guardians.all_with_key(it => it.named, caller.id)
   page_of(rows.page(wanted.from, wanted.limit, ((reader, guardian), _) => {
     visit = try access.find_visit(state, caller, reader, now)

@@ -90,6 +90,24 @@ pub fn history_reply(
   wanted: Wanted,
   now: Moment,
 ) -> Page<Seen> {
+  // Each item is one of this reader's shared readings, and only their band today shows it. It has a
+  // time only if the band then showed times too, and a relative gets none from before their
+  // invitation.
+  claim if succeeds {
+    every item in result.items {
+      any number: Int {
+        state.shared_readings.row((reader, number)) is some(reading)
+          and item.title == reading.title
+          and has_view(state.band(reader, now), :titles)
+          and (item.at is none or reading.shows_time and has_view(state.band(reader, now), :times))
+          and (caller.id == reader
+            or state.guardians.has((reader, caller.id))
+            or state.reading_along_since(reader, caller.id, now) is some(since)
+              and since <= reading.at)
+      }
+    }
+  }
+
   visit = access.visit(state, caller, reader, now)
   visit.permit_history()
   shared_page(state.shared_readings, visit, wanted)
