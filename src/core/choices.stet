@@ -25,6 +25,12 @@ pub data Choices {
 
 // Leaves out the choices whose control the band doesn't have.
 pub fn Choices.in_force(self, band: Band?) -> Choices {
+  claim result.limits.max_level == if has_control(band, :level) { @limits.max_level } else { none }
+  claim every topic: Slug {
+    result.limits.blocked_topics.has(topic)
+      == (has_control(band, :topics) and @limits.blocked_topics.has(topic))
+  }
+
   var kept = copy self
   if not has_control(band, :level) {
     kept.limits.max_level = none

@@ -52,9 +52,9 @@ fn put_title(caller: Staff<Text>, request: Request, title: Slug, sent: Title) ->
   })
 }
 
-pub data TitleView is Json { id: Text, name: Text, level: Level, topics: Topics }
+pub data TitleView is Json { id: Slug, name: Text, level: Level, topics: Topics }
 
-pub fn title_view(id: Str, title: Title) -> TitleView {
+pub fn title_view(id: Slug, title: Title) -> TitleView {
   TitleView { id, name: title.name, level: title.level, topics: title.topics }
 }
 

@@ -4,7 +4,8 @@ import json { Json }
 import server/http { Request, Response, SignedIn }
 import server/members { Members }
 import server/verbs { Verbs }
-import /src/access
+import /src/access { Visit }
+import /src/core/bands { Band }
 import /src/core/choices { Choices, Exceptions, Limits }
 import /src/core/titles { Slug }
 import /src/state { State, database }
@@ -22,13 +23,24 @@ pub fn add_routes(edit router: http.Router<Text>) {
   router.read("GET /readers/:reader/choices", show_choices)
 }
 
+spec fn are_controlled(limits: Limits, band: Band?) -> Bool {
+  (limits.max_level is none or band is some(current) and current.controls.has(:level))
+    and (limits.blocked_topics.is_empty()
+      or band is some(current) and current.controls.has(:topics))
+}
+
 // A limit whose control has ended is refused, so that nobody relies on one that does nothing.
+fn permit_limits(visit: Visit, limits: Limits) {
+  claim succeeds == (visit.role is :guardian and are_controlled(limits, visit.band))
+
+  visit.permit_guardian()
+  if limits.max_level is not none { visit.permit_control(:level) }
+  if not limits.blocked_topics.is_empty() { visit.permit_control(:topics) }
+}
+
 fn set_limits(caller: SignedIn<Text>, request: Request, reader: Str, limits: Limits) -> Response {
   database.write(request, caller, (state, tx) => {
-    visit = access.visit_to_change(state, tx, reader)
-    visit.permit_guardian()
-    if limits.max_level is not none { visit.permit_control(:level) }
-    if not limits.blocked_topics.is_empty() { visit.permit_control(:topics) }
+    permit_limits(access.visit_to_change(state, tx, reader), limits)
     catalog.check_topics(state, limits.blocked_topics.keys())
     state.edit_guardian(reader, tx.user_id, own => { own.choices.limits = limits })
     http.empty(204)
@@ -99,6 +111,11 @@ pub fn choices_reply(
   reader: Str,
   now: Moment,
 ) -> ChoicesView {
+  // I'm shown no limit whose control I don't have today, so `permit_limits` takes them back.
+  claim if succeeds {
+    every shown in result.guardians { are_controlled(shown.limits, state.band(reader, now)) }
+  }
+
   visit = access.visit(state, caller, reader, now)
   visit.permit_guardian()
   guardians = state.guardians_of(reader, now).filter_map(((id, guardian)) => {

@@ -32,10 +32,19 @@ pub fn shelf_reply(
   wanted: Wanted,
   now: Moment,
 ) -> Page<TitleView> {
+  // The app is never offered a title that it may not open.
+  claim if succeeds {
+    every item in result.items {
+      state.titles.row(item.id) is some(title)
+        and state.refusal(reader, item.id, title, now) is none
+    }
+  }
+
   visit = access.visit(state, caller, reader, now)
   visit.permit_family()
   guardians = state.choices_for(reader, now)
-  page_of(state.titles.all().page(wanted.from, wanted.limit, (id, title) => {
+  page_of(state.titles.all().page(wanted.from, wanted.limit, (key, title) => {
+    id = Slug.of(key) else panic("a title's id is a slug")
     is_open = choices.refusal(visit.band, guardians, id, title) is none
     if is_open { some(title_view(id, title)) } else { none }
   }))
@@ -56,6 +65,11 @@ pub fn verdict_reply(
   title: Slug,
   now: Moment,
 ) -> Verdict {
+  claim if succeeds {
+    state.titles.row(title) is some(stored)
+      and result.may_open == (state.refusal(reader, title, stored, now) is none)
+  }
+
   access.visit(state, caller, reader, now).permit_family()
   found = error.found(state.titles.get(title))
   refusal = state.refusal(reader, title, found, now)
