@@ -64,10 +64,46 @@ pub fn next(policy: Policy, account: Account, today: Date) -> Transition? {
   }
 }
 
+// Whether all that ends between two bands, and the handover if that's the second, is listed by
+// `day`.
+spec fn warns_of(listed: [Transition], from: Band?, to: Band?, day: Date) -> Bool {
+  (every control: Control {
+    if has_control(from, control) and not has_control(to, control) {
+      any it in listed {
+        day_key(it.on) <= day_key(day) and it.controls_ending.has(control)
+      }
+    }
+  })
+    and (every view: View {
+      if has_view(from, view) and not has_view(to, view) {
+        any it in listed { day_key(it.on) <= day_key(day) and it.views_ending.has(view) }
+      }
+    })
+    and if from is not none and to is none {
+      any it in listed { day_key(it.on) <= day_key(day) and it.is_handover }
+    }
+}
+
 // All of them, up to the handover.
 pub fn upcoming(policy: Policy, account: Account, today: Date) -> List<Transition> {
+  // Whatever guardians have today and lack on a later day is listed, for that day or an earlier
+  // one.
+  claim every later: Date {
+    if day_key(later) >= day_key(today) {
+      warns_of(result, policy.band(account, today), policy.band(account, later), later)
+    }
+  }
+
   var found = List<Transition>(), day = today
   while next(policy, account, day) is some(transition) {
+    invariant day_key(day) >= day_key(today)
+    invariant warns_of(found, policy.band(account, today), policy.band(account, day), day)
+    invariant every later: Date {
+      if day_key(today) <= day_key(later) < day_key(day) {
+        warns_of(found, policy.band(account, today), policy.band(account, later), later)
+      }
+    }
+
     day = transition.on
     found.push(transition)
   }
