@@ -1,7 +1,7 @@
 // The stored data. state_rules.stet has the rules that every change to it has to pass.
 part state_rules
 
-import time
+import time { Date }
 import server/private_rows { Private }
 import server/saved_state { Tx }
 import server/store

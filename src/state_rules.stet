@@ -186,6 +186,37 @@ pub State is saved_state.Stored {
     proved require kept_no_trace
 
     guard_quotas(before, after, edit tx)
+
+    // This says rule 4 without the help of `with_plan`. It's proved, and never run.
+    if not tx.skips_proof {
+      proved require if before.is_valid() {
+        after.is_valid() and takes_none_back(before, after, tx.now)
+      }
+    }
+  }
+}
+
+// No account claims to be opened under a plan that's still to come.
+spec fn State.is_valid(self) -> Bool {
+  every reader: Text {
+    if @accounts.row(reader) is some(account) { account.opened_under <= @policy.plan_number }
+  }
+}
+
+pub proof fn new_state_is_valid() { claim State {}.is_valid() }
+
+// Whether each account that was handed over by `now` is so after the change, on that day and every
+// later one.
+spec fn takes_none_back(before: State, after: State, now: Moment) -> Bool {
+  every reader: Text {
+    every day: Date {
+      if before.accounts.row(reader) is some(was)
+          and after.accounts.row(reader) is some(account)
+          and before.policy.is_handed_over(was, time.date(now))
+          and ages.day_key(day) >= ages.day_key(time.date(now)) {
+        after.policy.is_handed_over(account, day)
+      }
+    }
   }
 }
 
