@@ -1,0 +1,98 @@
+// These scenes start the server on data folders that the first release wrote on 2027-03-01.
+// fixtures/first-release.sh has the steps that filled them.
+import server/scenarios { day, kill, move_clock, start, write_file }
+import ./main
+import ./scenes {
+  Family, add_guardian, each_text, logged_in, opened_account, plan_until, save_plan, signed_up,
+}
+
+with scenarios
+
+const default_bands = embed "../fixtures/first-release/default-bands/"
+
+// The same, after the handover age was lowered to 16 and then raised to 21.
+const changed_bands = embed "../fixtures/first-release/changed-bands/"
+
+fn with_old_data(files: [(Str, [u8])], scene: fn()) {
+  scenarios.run(main.main, autostart: false, () => {
+    for (name, contents) in files { write_file("data/{name}", contents) }
+    move_clock(1h)
+    start([])
+    scene()
+  })
+}
+
+fn account_of(name: Str) -> Text {
+  reply = scenarios.anonymous().post("/login", "name={name}&password={name}+password", :form)
+  "/readers/{reply.text_at("id")}"
+}
+
+// Ann was the guardian of Joe, who is 18 tomorrow, Lee, who is 16 today, and Max, who is 16
+// tomorrow.
+fn expect_handed_over(names: [Str]) {
+  ann = logged_in("ann")
+  for name in ["joe", "lee", "max"] {
+    (reader, account) = (logged_in(name), account_of(name))
+    expect reader.get(account).json_at("is_handed_over") == "{names.has(name)}"
+    expect reader.get("{account}/bookmarks").int_at("items.0.page") == 4
+    expect ann.get(account).status() == if names.has(name) { 404 } else { 200 }
+    expect ann.put("{account}/limits", `{}`).status() == if names.has(name) { 404 } else { 204 }
+  }
+}
+
+test "accounts that were saved under the default bands are handed over at 18, and for good" {
+  with_old_data(default_bands, () => {
+    expect_handed_over([])
+    move_clock(day)
+    expect_handed_over(["joe"])
+    save_plan(logged_in("operator"), plan_until(21))
+    expect_handed_over(["joe"])
+  })
+}
+
+test "accounts that the first release handed over stay so, and no other is handed over" {
+  with_old_data(changed_bands, () => {
+    expect logged_in("operator").get("/bands").int_at("handover_age") == 21
+    expect_handed_over(["joe", "lee"])
+
+    // The journal now has both releases' changes.
+    move_clock(day)
+    save_plan(logged_in("operator"), plan_until(25))
+    kill()
+    start([])
+    expect_handed_over(["joe", "lee"])
+  })
+}
+
+test "the first release's bands hand over only the accounts that it saved" {
+  with_old_data(changed_bands, () => {
+    // Pat was born on the same day as Lee, and joined once the age was 21.
+    expect logged_in("pat").get(account_of("pat")).json_at("is_handed_over") == "true"
+
+    noa = signed_up("noa")
+    account = opened_account(noa, "2011-03-01")
+    expect noa.get(account).json_at("is_handed_over") == "false"
+    add_guardian(account, noa, logged_in("bo"))
+  })
+}
+
+test "a child's limits, relatives and private reading are as the first release saved them" {
+  with_old_data(each(default_bands, changed_bands), () => {
+    home = Family {
+      kit: logged_in("kit"),
+      account: account_of("kit"),
+      ann: logged_in("ann"),
+      bo: logged_in("bo"),
+    }
+
+    expect home.shelf() == ["bears", "castle", "horse"]
+    expect home.open("horse").json_at("is_private") == "true"
+    expect each_text(home.kit.get("{home.account}/readings"), "items", "title")
+      == ["horse", "castle", "bears"]
+    for viewer in [home.ann, home.bo, logged_in("gran")] {
+      expect home.history(viewer) == ["bears"]
+    }
+
+    expect logged_in("uncle").get("{home.account}/history").status() == 404
+  })
+}
