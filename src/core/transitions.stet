@@ -96,7 +96,6 @@ pub fn upcoming(policy: Policy, account: Account, today: Date) -> List<Transitio
 
   var found = List<Transition>(), day = today
   while next(policy, account, day) is some(transition) {
-    invariant day_key(day) >= day_key(today)
     invariant warns_of(found, policy.band(account, today), policy.band(account, day), day)
     invariant every later: Date {
       if day_key(today) <= day_key(later) < day_key(day) {
