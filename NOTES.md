@@ -5,6 +5,9 @@
   counts from when it's made, and reads go by the old bands until it's on disk. So if a higher handover
   age is being written just as midnight passes, a reader whose birthday it is can be shown as handed
   over until that write ends, and then not. No write is decided that way.
+- **Should a refusal count toward a guardian's quota of 100 relatives?** It does. So a guardian who
+  is at the quota has to take back an invitation or a refusal before they can refuse someone whom the
+  other household invites.
 
 ## Rules that must always hold
 1. My child can't open a title that their age band rules out.
@@ -59,6 +62,7 @@ The rest:
 - A guardian who leaves takes along their limits, invitations and refusals.
 - A relative needn't accept. They see the reader's name and the shared reading since they were
   invited, for up to 366 days at a time. If both guardians invite them, either invitation is enough.
+  They aren't told how much was read before.
 - A child can't delete their login while they have a guardian, and a guardian can't delete it.
 - The quotas are 200,000 readings for a reader, and 2,000 approvals and 100 relatives for a guardian
   of one reader. A list in a guardian's limits or exceptions has up to 500 ids, and a body up to 64 KiB.

@@ -99,26 +99,67 @@ again takes none back. Bands that were replaced before an account was opened hav
 
 ## What's proved, and what's tested
 
-These are proved, taking sign-in, the clock and the library's store on trust:
-- The decision on a title opens it exactly if it fits the reader's band, and every guardian's limits
-  allow it, or that guardian approved it, or all accepted an exception. Adding a second guardian
-  never opens what the first one's choices close, and growing older never closes one by itself.
-- The choices that are left out because their control has ended make no difference to that decision.
-- No route puts reading in the shared history unless it happens then, outside private time, in a band
-  that shows it. No route lets anyone but the reader look inside the full history or a bookmark.
-- The check on who may enter an account lets in nobody but the reader from the handover on.
+The numbers are those of the rules in NOTES.md. "No route" covers routes that are added later.
+
+**What may be opened (1, 2, 9).** It's proved that:
+- The decision on a title opens it exactly if it fits the reader's band, and each stored guardian's
+  limits allow it, or that guardian approved it, or all accepted an exception. Adding a second
+  guardian never opens what the first one's choices close.
+- No route saves a reading unless that decision opens its title at that moment. The shelf lists only
+  such titles, and the verdict on one title is that decision.
+- No route lets one guardian change the other's choices, a guardian change any choice after the
+  handover except by leaving, or a child close an account that has a guardian.
+- Guardians are shown only limits whose control they have today, and the check on controls accepts
+  those. The choices that are left out make no difference to the decision.
+
+It's only tested that each route stores the choice that it was sent and drops no other, that an open
+title is on the shelf and can be read, and that limits can really be sent back as shown.
+
+**Private reading and bookmarks (3, 5).** It's proved that:
+- No route adds to the shared history anything but a copy of the reading that it's saving, outside
+  private time, in a band that shows it.
+- A change to private reading, private time or a bookmark changes no table that others see, unless
+  the reader is closing their account.
+- No reply to a GET, and no refusal of one, depends on anyone's full history, private time or
+  bookmarks, except when a reader asks for their own. No route looks inside another's reading or
+  bookmark.
+- The history shows a time only if the band showed times then and does now.
+- No route lets anyone but the reader move or remove a bookmark, and a reader of any age is never
+  refused the list of their own.
+
+It's only tested that the replies to writes give none of that away, that nothing else in a reply
+gives away a hidden time, and that a reader's own lists are complete. Nothing checks how long a reply
+takes. Someone who keeps asking for the history can see roughly when a shared title is added, even
+if its time is hidden.
+
+**Strangers and relatives (7).** It's proved that:
+- A relative is let in exactly while the band has `read_along`, some guardian's invitation is running
+  and no guardian has refused them. No route dates an invitation back, or more than 366 days ahead.
+- Of the GETs under an account, a relative gets only the history, and in it only the reading since
+  their invitation began. Anyone with no part in the account gets 404 from all of them, as if it
+  didn't exist. It's in their lists only as an invitation to be its guardian.
+
+It's only tested that a relative can't count the earlier reading, that the pages of a history leave
+nothing out, and that writes tell a stranger nothing.
+
+**Growing up (4, 6, 8).** It's proved that:
 - A new account is handed over exactly when its reader reaches the handover age in force, whatever
   bands came before. After a change of bands, it's handed over exactly if it already was, or when the
   reader reaches the new age. Upgrading the saved bands changes no older account's handover.
-- No route lets one guardian change the other's choices, a guardian change any choice after the
-  handover except by leaving, or anyone but the reader move or remove a bookmark.
-- With the bands as they are, nothing ends before the next listed transition, and what ends on that
-  day is just what it lists.
-- Given the guardians' stances, the decision on a relative lets them in exactly while an invitation
-  is running and nobody has refused them.
+- No route takes back an account that's handed over. From then on, every GET under it gives 404 to
+  all but the reader. NOTES.md has an open question about reads while new bands are being saved.
+- Growing older never closes a title by itself.
+- With the bands as they are, nothing ends before the next transition, and what ends on that day is
+  just what it lists. Each control or view that will end, and the handover, is in the list of
+  transitions for that day or an earlier one.
 
-It's only tested that each route asks for those decisions and sends what they say, that guardians are
-shown just the choices that they control and can send their limits back, that both guardians' stances
-on a relative are found, that guardians can't tell from any reply that there was private reading, and
-that acknowledged changes survive crashes and disk faults. The quotas, the limit of two guardians,
-and that only the operator edits the catalog and bands are checked on every change.
+It's only tested that the routes send those transitions, and that accounts keep their standing when
+the server starts on data that the first release wrote.
+
+**Where the proofs stop.** They take on trust sign-in, the library's store, and a clock that doesn't
+go back. They cover calls that don't panic. Those about a GET are about the function that makes its
+reply, and it's only tested that the handler passes it the request and sends what it returns. A test
+fails if there's a GET that src/privacy.stet doesn't list, other than `/bands` and `/healthz`.
+
+That acknowledged changes survive crashes and disk faults is only tested. The quotas, the limit of
+two guardians, and that only the operator edits the catalog and bands are checked on every change.
