@@ -1,5 +1,6 @@
-import server/scenarios { as_user }
-import /src/scenes { logged_in, signed_up, with_server }
+import json
+import server/scenarios { Reply, anonymous, as_user }
+import /src/scenes { invite_guardian, logged_in, opened_account, signed_up, with_server }
 
 with scenarios
 
@@ -13,5 +14,21 @@ test "a new password signs every other device out" {
     renewed = as_user("kit").with_login(own_device.put("/me/password", right))
     expect other_device.post("/logout", "").status() == 401
     expect renewed.post("/logout", "").status() == 204
+  })
+}
+
+fn join_as(name: Str) -> Reply {
+  sent = json.object().put("name", name).put("password", "a long password")
+  anonymous().post("/join", sent.finish())
+}
+
+test "an email address is refused as a name, since nobody could invite it" {
+  with_server(() => {
+    refused = join_as("dad@example.com")
+    expect refused.status() == 400 and refused.text_at("error") == "bad_name"
+    expect anonymous()
+        .post("/login", "name=dad@example.com&password=a+long+password", :form)
+        .status()
+      == 401
   })
 }
