@@ -1,6 +1,8 @@
 import json
 import server/scenarios { Reply, anonymous, as_user }
-import /src/scenes { invite_guardian, logged_in, opened_account, signed_up, with_server }
+import /src/scenes {
+  add_guardian, invite_guardian, logged_in, opened_account, signed_up, with_server,
+}
 
 with scenarios
 
@@ -30,5 +32,31 @@ test "an email address is refused as a name, since nobody could invite it" {
         .post("/login", "name=dad@example.com&password=a+long+password", :form)
         .status()
       == 401
+  })
+}
+
+test "whoever can join can be invited and refused by their name" {
+  with_server(() => {
+    (kit, ann) = (signed_up("kit"), signed_up("ann"))
+    account = opened_account(kit, "2020-06-15")
+    add_guardian(account, kit, ann)
+    var joined = 0
+    for mark in ` !"#$%&'()*+,-./:;<=>?@[\]^_{|}~Zéßİ＠😀`.chars {
+      for name in ["{mark}", "{mark}{mark}", "{mark}x", "x{mark}", "x{mark}x.org"] {
+        reply = join_as(name)
+        if reply.status() == 400 { continue }
+        expect reply.status() == 200
+        joined += 1
+
+        relative = "{account}/relatives/{name.percent_encode()}"
+        expect ann.put(relative, `{"days":7}`).status() == 204
+        expect as_user("joiner").with_login(reply).get("{account}/history").status() == 200
+        expect ann.put("{relative}/refusal", "").status() == 204
+        expect ann.delete(relative).status() == 204
+        expect invite_guardian(account, ann, name).status() == 204
+      }
+    }
+
+    expect joined > 150
   })
 }
