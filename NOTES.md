@@ -40,6 +40,9 @@ The owner has settled these six, which SPEC.md leaves open:
   February 29 has theirs on March 1 in other years.
 
 The rest:
+- A new login's name can't have an @ after its first character, since nothing here confirms an email
+  address. An older login with such a name still works, but can't be invited, so its owner has to
+  join under another.
 - A child with no guardian has only their band's limits.
 - A change of bands applies at once, with no notice. It can bring back a control or a view, but never
   reading that was private, times that were hidden, or an account that was handed over.

@@ -42,7 +42,7 @@ and `from`, which is the `next` of the page before. A write may have an `idempot
 
 | Route | Who | What |
 |-|-|-|
-| `POST /join`, `POST /login` | anyone | `{name, password}`. Replies with `id` and a bearer `token` |
+| `POST /join`, `POST /login` | anyone | `{name, password}`. Replies with `id` and a bearer `token`. A new name can't be an email address |
 | `POST /logout` | member | |
 | `PUT /me/password` | member | `{old_password, new_password}`. Replies with a new `token` |
 | `DELETE /me` | member | `{password}`. Deletes the login and its data |

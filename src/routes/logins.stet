@@ -21,7 +21,14 @@ pub fn add_routes(edit router: http.Router<Text>) {
 
 // server/members limits the rate of these two itself.
 fn join(_: Anyone<NoLimit>, request: Request) -> Response {
-  members.sign_up_by_name(request, database)
+  login = members.login_in(request, "name")
+  members.sign_up_and_log_in(request, login, database, (_, joined) => {
+    // The library takes a name with an @ for an address, and doesn't find it until that's
+    // confirmed. We send no mail, so nobody could ever invite this member.
+    member = joined.to_member()
+    error.check(not member.unconfirmed, "a name can't be an email address", code: "bad_name")
+    member.to_response()
+  })
 }
 
 fn log_in(_: Anyone<NoLimit>, request: Request) -> Response {
