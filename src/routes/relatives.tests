@@ -1,5 +1,7 @@
 import server/scenarios { day, move_clock }
-import /src/scenes { each_text, family, signed_up, stock_catalog, with_server }
+import /src/scenes {
+  add_guardian, each_text, family, opened_account, signed_up, stock_catalog, with_server,
+}
 
 with scenarios
 
@@ -84,5 +86,19 @@ test "an invitation ends with its guardian, or with the control" {
     move_clock(day)
     expect gran.get(history).status() == 404
     expect home.ann.put(invitation, `{"days":7}`).contains("control_ended")
+  })
+}
+
+test "an invitation can be taken back from a relative who has become a guardian" {
+  with_server(() => {
+    (kit, ann, gran) = (signed_up("kit"), signed_up("ann"), signed_up("gran"))
+    account = opened_account(kit, "2016-06-15")
+    add_guardian(account, kit, ann)
+    expect ann.put("{account}/relatives/gran", `{"days":366}`).status() == 204
+    add_guardian(account, ann, gran)
+    expect ann.delete("{account}/relatives/gran").status() == 204
+
+    expect gran.delete("{account}/guardians/me").status() == 204
+    expect gran.get("{account}/history").status() == 404
   })
 }
