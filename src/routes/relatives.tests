@@ -1,6 +1,7 @@
 import server/scenarios { day, move_clock }
 import /src/scenes {
-  add_guardian, each_text, family, opened_account, signed_up, stock_catalog, with_server,
+  add_guardian, each_text, family, invite_guardian, opened_account, signed_up, stock_catalog,
+  with_server,
 }
 
 with scenarios
@@ -101,4 +102,51 @@ test "an invitation can be taken back from a relative who has become a guardian"
     expect gran.delete("{account}/guardians/me").status() == 204
     expect gran.get("{account}/history").status() == 404
   })
+}
+
+// Any of these may be a guardian at one time, and a relative at another.
+type Adult = ann | bo | gran
+type Step = invites(Adult, Adult) | refuses(Adult, Adult) | adds(Adult, Adult) | steps_down(Adult)
+type Steps = List<Step> where it.size <= 12
+
+// Ann is the first guardian. The server refuses many of the steps, which does no harm.
+fn take_everything_back_after(steps: [Step]) {
+  with_server(() => {
+    (kit, adults) = (signed_up("kit"), Adult.all.map(it => signed_up(it.name)))
+    account = opened_account(kit, "2016-06-15")
+    add_guardian(account, kit, adults[0])
+    relatives = "{account}/relatives"
+    for step in steps {
+      _ = match step {
+        :invites(by, whom) => adults[Int(by)].put("{relatives}/{whom.name}", `{"days":7}`)
+        :refuses(by, whom) => adults[Int(by)].put("{relatives}/{whom.name}/refusal", "")
+        :adds(by, whom) => {
+          _ = invite_guardian(account, adults[Int(by)], whom.name)
+          adults[Int(whom)].post("{account}/guardians", "")
+        }
+        :steps_down(who) => adults[Int(who)].delete("{account}/guardians/me")
+      }
+    }
+
+    listed = kit.get(relatives)
+    members = each_text(listed, "relatives", "member")
+    for at, name in each_text(listed, "relatives", "guardian") {
+      guardian = adults.first_where(it => it.name == name) else panic("a guardian is an adult")
+      expect guardian.delete("{relatives}/{members[at]}").status() == 204
+    }
+
+    expect kit.get(relatives).int_at("relatives.size") == 0
+    guardians = each_text(kit.get(account), "guardians", "member")
+    for adult in adults {
+      expect adult.get("{account}/history").status()
+        == if guardians.has(adult.name) { 200 } else { 404 }
+    }
+  })
+}
+
+test "each invitation and refusal that's listed can be taken back, whoever has come or gone" (
+  steps: Steps,
+) {
+  set_time_limit(5m)
+  take_everything_back_after(steps)
 }
