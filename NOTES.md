@@ -66,6 +66,8 @@ The rest:
 - A relative needn't accept. They see the reader's name and the shared reading since they were
   invited, for up to 366 days at a time. If both guardians invite them, either invitation is enough.
   They aren't told how much was read before.
+- A guardian can't be invited or refused as a relative. An invitation or a refusal from before they
+  became one stays listed until it's taken back, and counts again if they step down.
 - A child can't delete their login while they have a guardian, and a guardian can't delete it.
 - The quotas are 200,000 readings for a reader, and 2,000 approvals and 100 relatives for a guardian
   of one reader. A list in a guardian's limits or exceptions has up to 500 ids, and a body up to 64 KiB.

@@ -49,15 +49,18 @@ fn change_password(caller: SignedIn<Text>, request: Request, sent: NewPassword) 
   })
 }
 
+pub fn id_of(tx: Tx, name: Str) -> Text {
+  tx.members.by_name(name)?.id else fail error.new(404, "nobody has that name", code: "no_member")
+}
+
 // The id of a member who could be invited, since they aren't this reader or one of their guardians.
 pub fn outsider_named(state: State, tx: Tx, reader: Str, name: Str) -> Text {
-  member =
-    tx.members.by_name(name) else fail error.new(404, "nobody has that name", code: "no_member")
-  if member.id == reader or state.guardians.has((reader, member.id)) {
+  id = id_of(tx, name)
+  if id == reader or state.guardians.has((reader, id)) {
     fail error.conflict("that's the reader or a guardian", code: "in_family")
   }
 
-  member.id
+  id
 }
 
 // Returns none for a member who has left, and whose rows are about to be deleted.

@@ -17,13 +17,13 @@ pub fn add_routes(edit router: http.Router<Text>) {
   router.read("GET /readers/:reader/relatives", list_relatives)
 }
 
-// Replaces the caller's stance on the member with this name, by a function of the old one.
+// Replaces the caller's stance on the outsider with this name, by a function of the old one.
 fn change_stance(
   edit state: State,
   tx: Tx,
   reader: Str,
   name: Str,
-  change: fn(Stance?) -> Stance?,
+  change: fn(Stance?) -> Stance,
 ) -> Response {
   access.visit_to_change(state, tx, reader).permit_control(:read_along)
   relative = logins.outsider_named(state, tx, reader, name)
@@ -32,9 +32,8 @@ fn change_stance(
     guardian.relatives.retain(
       (id, stance) => not stance.has_expired(tx.now) and tx.members.get(id) is not none
     )
-    if change(guardian.relatives.swap_remove(relative)) is some(stance) {
-      guardian.relatives[relative] = stance
-    }
+    stance = change(guardian.relatives.swap_remove(relative))
+    guardian.relatives[relative] = stance
   })
 
   http.empty(204)
@@ -65,13 +64,14 @@ fn refuse(caller: SignedIn<Text>, request: Request, reader: Str, member: Str) ->
   })
 }
 
-// Takes back the caller's own invitation or refusal.
+// Takes back the caller's own invitation or refusal, even of someone who's a guardian by now.
 fn withdraw(caller: SignedIn<Text>, request: Request, reader: Str, member: Str) -> Response {
-  database.write(
-    request,
-    caller,
-    (state, tx) => change_stance(edit state, tx, reader, member, _ => none),
-  )
+  database.write(request, caller, (state, tx) => {
+    access.visit_to_change(state, tx, reader).permit_control(:read_along)
+    relative = logins.id_of(tx, member)
+    state.edit_guardian(reader, tx.user_id, own => { _ = own.relatives.swap_remove(relative) })
+    http.empty(204)
+  })
 }
 
 // `until` is left out of a refusal.
