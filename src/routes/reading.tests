@@ -110,3 +110,22 @@ test "the pages of a history have each visible reading once, even if more is rea
     }
   })
 }
+
+test "a relative is told to start again if their earlier invitation ends between two pages" {
+  with_server(() => {
+    _ = stock_catalog()
+    (home, gran) = (family("2016-06-15"), signed_up("gran"))
+    (invitation, path) = ("{home.account}/relatives/gran", "{home.account}/history?limit=2")
+    _ = home.ann.put(invitation, `{"days":7}`)
+    _ = home.open("bears")
+    move_clock(1m)
+    _ = home.bo.put(invitation, `{"days":7}`)
+    for title in ["castle", "horse", "vampire"] { _ = home.open(title) }
+
+    page = gran.get(path)
+    expect each_text(page, "items", "title") == ["vampire", "horse"]
+    _ = home.ann.delete(invitation)
+    expect gran.get("{path}&from={page.text_at("next")}").contains("history_changed")
+    expect home.history(gran) == ["vampire", "horse", "castle"]
+  })
+}
