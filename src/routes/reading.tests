@@ -1,6 +1,8 @@
 import tasks
-import server/scenarios { day, move_clock }
-import /src/scenes { each_text, family, signed_up, stock_catalog, with_server }
+import server/scenarios { TestClient, day, move_clock }
+import /src/scenes {
+  Family, each_text, family, invite_guardian, signed_up, stock_catalog, with_server,
+}
 
 with scenarios
 
@@ -127,5 +129,61 @@ test "a relative is told to start again if their earlier invitation ends between
     _ = home.ann.delete(invitation)
     expect gran.get("{path}&from={page.text_at("next")}").contains("history_changed")
     expect home.history(gran) == ["vampire", "horse", "castle"]
+  })
+}
+
+type Meanwhile =
+  | reads
+  | ann_invites
+  | ann_withdraws
+  | bo_invites
+  | bo_withdraws
+  | day_passes
+  | gran_replaces_bo
+
+fn happen(home: Family, gran: TestClient, event: Meanwhile) {
+  invitation = "{home.account}/relatives/gran"
+  move_clock(1s)
+  _ = match event {
+    :reads => home.open("bears")
+    :ann_invites => home.ann.put(invitation, `{"days":1}`)
+    :ann_withdraws => home.ann.delete(invitation)
+    :bo_invites => home.bo.put(invitation, `{"days":7}`)
+    :bo_withdraws => home.bo.delete(invitation)
+    :day_passes => return move_clock(day)
+    :gran_replaces_bo => {
+      _ = home.bo.delete("{home.account}/guardians/me")
+      _ = invite_guardian(home.account, home.ann, "gran")
+      gran.post("{home.account}/guardians", "")
+    }
+  }
+}
+
+// Each reading here has a time of its own, which tells it from the others.
+test "whatever happens between two pages, the second goes on from the first, or is refused" {
+  (first_event, second_event) = (each(Meanwhile.all), each(Meanwhile.all))
+  with_server(() => {
+    _ = stock_catalog()
+    (home, gran) = (family("2016-06-15"), signed_up("gran"))
+    path = "{home.account}/history"
+    for event in [Meanwhile.reads, :ann_invites, :reads, :bo_invites, :reads, :reads, :reads] {
+      happen(home, gran, event)
+    }
+
+    (was_visible, page) = (each_text(gran.get(path), "items", "at"), gran.get("{path}?limit=2"))
+    for event in [first_event, second_event] { happen(home, gran, event) }
+
+    (whole, rest) = (gran.get(path), gran.get("{path}?from={page.text_at("next")}"))
+    if whole.status() == 404 {
+      expect rest.status() == 404
+      return
+    }
+
+    visible = each_text(whole, "items", "at")
+    if visible.last() == was_visible.last() {
+      expect each_text(rest, "items", "at") == was_visible[2..]
+    } else {
+      expect rest.status() == 409
+    }
   })
 }
