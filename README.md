@@ -73,7 +73,7 @@ the account gets 404, and so does the operator.
 | `PUT /relatives/:name/refusal` | guardian | Overrides the other guardian's invitation |
 | `DELETE /relatives/:name` | guardian | Takes back the caller's invitation or refusal |
 | `GET /relatives` | family | |
-| `GET /history` | family, relative | The reading that's shared, newest first |
+| `GET /history` | family, relative | The reading that's shared, newest first. A later page gets 409 `history_changed` if the caller's view now starts elsewhere, as when the earlier of two invitations ends |
 | `POST`, `GET /readings` | reader | `{title}`. Opens a title, or gets 403. Lists all of their reading |
 | `PUT`, `GET /private-time` | reader | `{is_on}` |
 | `PUT`, `DELETE /bookmarks/:title`, `GET /bookmarks` | reader | `{page}` |

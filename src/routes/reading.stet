@@ -115,26 +115,45 @@ pub fn history_reply(
 
 type SharedReadings = store.Table<(Text, Int), SharedReading>
 
-// The cursor is how many readings are left for this member to see. The store's own has a row's
-// number, which would tell a relative how much was read before they were invited.
+// The cursor has the time at which this member's view of the history starts, and how many readings
+// are left from there. The store's own has a row's number, which would tell a relative how much was
+// read before they were invited.
 fn shared_page(rows: SharedReadings, visit: Visit, wanted: Wanted) -> Page<Seen> {
-  claim every item in result.items {
-    any number: Int {
-      rows.row((visit.reader, number)) is some(reading) and visit.sees(reading) == item
+  claim if succeeds {
+    every item in result.items {
+      any number: Int {
+        rows.row((visit.reader, number)) is some(reading) and visit.sees(reading) == item
+      }
     }
   }
 
   reader = visit.reader
-  first = if visit.role is :relative(since) { first_since(rows, reader, since) } else { 0 }
+  (start, first) = match visit.role {
+    :relative(since) => (since.ms(), first_since(rows, reader, since))
+    :reader | :guardian => (0, 0)
+  }
+
   visible = rows.count_under(reader) - first
-  left = if wanted.from.to_int() is some(n) and 0 < n <= visible { n } else { visible }
+  left = if count_in(wanted.from, start) is some(n) and 0 < n <= visible { n } else { visible }
   after_page = max(left - wanted.limit, 0)
   var items = List<Seen>()
   for number in reverse first + after_page..first + left {
     if visit.sees(numbered(rows, reader, number)) is some(seen) { items.push(seen) }
   }
 
-  Page { items, next: if after_page > 0 { "{after_page}" } else { none } }
+  Page { items, next: if after_page > 0 { "{start}-{after_page}" } else { none } }
+}
+
+// Returns none if this isn't a cursor. A count from another start would repeat or skip readings,
+// and going by the cursor's own start would let a caller search for the times that a band hides.
+fn count_in(cursor: Str, start: Int) -> Int? {
+  (head, tail) = cursor.cut('-')
+  (counted_from, count) = (try head.to_int(), try (try tail).to_int())
+  if counted_from != start {
+    fail error.conflict("start again from the first page", code: "history_changed")
+  }
+
+  count
 }
 
 // A reader's shared readings are numbered from 0, in order of time.

@@ -107,8 +107,11 @@ test "the pages of a history have each visible reading once, even if more is rea
     }
 
     // A cursor that the server didn't give gets the first page, as in every other list.
-    for cursor in ["0", "-1", "5", "9223372036854775807", "x"] {
-      expect gran.get("{path}&from={cursor}").body == gran.get(path).body
+    start = gran.get(path).text_at("next").cut('-').0
+    for count in ["0", "-1", "5", "9223372036854775807", "x"] {
+      for cursor in ["{count}", "{start}-{count}"] {
+        expect gran.get("{path}&from={cursor}").body == gran.get(path).body
+      }
     }
   })
 }
