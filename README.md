@@ -121,8 +121,8 @@ title is on the shelf and can be read, and that limits can really be sent back a
 - A change to private reading, private time or a bookmark changes no table that others see, unless
   the reader is closing their account.
 - No reply to a GET, and no refusal of one, depends on anyone's full history, private time or
-  bookmarks, except when a reader asks for their own. No route looks inside another's reading or
-  bookmark.
+  bookmarks, except when a reader asks for their own. Then it lists nobody else's titles, and shows
+  nobody else's private time.
 - The history shows a time only if the band showed times then and does now.
 - No route lets anyone but the reader move or remove a bookmark, and a reader of any age is never
   refused the list of their own.

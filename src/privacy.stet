@@ -128,3 +128,19 @@ pub proof fn reader_keeps_access(
     state.accounts.has(caller.id)
   claim if outcome_of(state, everyone, caller, asked) returns outcome { outcome is :replied(_) }
 }
+
+// The proof about private tables leaves out a reader who asks for their own, and a guardian can be
+// a reader too. `Private` hides neither private time nor a bookmark's title, which is in its key.
+pub proof fn own_private_time_is_shown(state: State, caller: SignedIn<Text>, asked: Asked) {
+  claim if reading.private_time_reply(state, caller, asked.reader, asked.now) returns shown {
+    shown.is_on == state.private_time.has(caller.id)
+  }
+}
+
+pub proof fn only_own_bookmarks_are_listed(state: State, caller: SignedIn<Text>, asked: Asked) {
+  claim if bookmarks.bookmarks_reply(
+    state, caller, asked.reader, asked.wanted, asked.now,
+  ) returns page {
+    every item in page.items { state.bookmarks.has((caller.id, item.title)) }
+  }
+}

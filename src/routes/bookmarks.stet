@@ -62,6 +62,19 @@ pub fn bookmarks_reply(
   now: Moment,
 ) -> Page<BookmarkView> {
   key = access.visit(state, caller, reader, now).private_key()
+  own_page(state, reader, key, wanted)
+}
+
+// This is apart from `bookmarks_reply`, whose code a claim would hide from the proofs in
+// privacy.stet.
+fn own_page(
+  state: State,
+  reader: Str,
+  key: private_rows.Reader,
+  wanted: Wanted,
+) -> Page<BookmarkView> {
+  claim every item in result.items { state.bookmarks.row((reader, item.title)) is not none }
+
   rows = state.bookmarks.all().under(reader)
   page_of(rows.page(wanted.from, wanted.limit, ((_, title), stored) => {
     bookmark = stored.read(key) else panic("a bookmark belongs to its reader")
