@@ -1,5 +1,5 @@
 import server/private_rows { Private }
-import server/scenarios { becomes_true, day, move_clock, stored_rows }
+import server/scenarios { becomes_true, day, kill, move_clock, start, stored_rows, wait }
 import /src/core/history { Reading, SharedReading }
 import /src/scenes { delete_login, family, invite_guardian, signed_up, stock_catalog, with_server }
 
@@ -55,4 +55,20 @@ test "a long history is deleted in batches, and nobody else's is" {
   expect List.filled_by(3, _ => delete_rows(edit state, tx, 2)) == [true, true, false]
   expect state.readings.size() == 5 and state.readings.count_under("lou") == 5
   expect state.shared_readings.size() == 5 and state.shared_readings.count_under("lou") == 5
+}
+
+test "the rest of a long history is deleted in the background, even after a crash" with scenarios {
+  set_time_limit(5m)
+  with_server(() => {
+    _ = stock_catalog()
+    home = family("2016-06-15")
+    for _ in 0..=2 * batch_size { expect home.open("bears").status() == 201 }
+    for guardian in [home.ann, home.bo] { expect delete_login(guardian) == 204 }
+    expect delete_login(home.kit) == 204
+
+    kill()
+    start([])
+    wait(1m)
+    expect stored_rows("readings").is_empty() and stored_rows("shared_readings").is_empty()
+  })
 }
