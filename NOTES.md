@@ -4,10 +4,27 @@
 - **Should reads wait while new bands are being written to disk?** They don't: a change of bands
   counts from when it's made, and reads go by the old bands until it's on disk. So if a higher handover
   age is being written just as midnight passes, a reader whose birthday it is can be shown as handed
-  over until that write ends, and then not. No write is decided that way.
+  over until that write ends, and then not. Their guardians get 404 meanwhile, and then are let in
+  again. No write is decided that way.
 - **Should a refusal count toward a guardian's quota of 100 relatives?** It does. So a guardian who
   is at the quota has to take back an invitation or a refusal before they can refuse someone whom the
-  other household invites.
+  other household invites. Until they do, that person reads along.
+- **Should a relative see what was read while they were refused?** They do, once the refusal is
+  lifted. If Ann invites Gran while Bo refuses her, and months later Bo invites her for one day, she
+  sees all the shared reading since Ann's invitation. The other answer is to start from the lifting.
+- **Should a refusal outlast the refused login?** It doesn't. Someone who deletes their login and
+  joins again, even under the same name, can be invited afresh, and whoever refused them isn't told.
+- **What should happen when a reader's history is full?** At 200,000 readings, opening any title gets
+  409 for good, even after the handover, though the shelf says that it may be opened. The other answer
+  is to drop the oldest readings.
+- **Should a repeated request to open a title be decided again?** It isn't. For a day, a request with
+  the same `idempotency-key` gets the first 201, even if a guardian has closed the title since. So an
+  app has to use a new key each time that a title is opened.
+- **Should a hidden time also delay the title?** It doesn't, so a guardian who keeps asking for the
+  history can tell when each shared title was opened. The other answer is to show titles a day late.
+- **Should people be able to join under an email address?** They can't, since nothing here confirms
+  one. If they could be invited by it, a stranger could take a parent's address and be invited in
+  their place.
 
 ## Rules that must always hold
 1. My child can't open a title that their age band rules out.
@@ -40,17 +57,17 @@ The owner has settled these six, which SPEC.md leaves open:
   February 29 has theirs on March 1 in other years.
 
 The rest:
-- A new login's name can't have an @ after its first character, since nothing here confirms an email
-  address. An older login with such a name still works, but can't be invited, so its owner has to
-  join under another.
+- A new login's name can't have an @ after its first character. An older login with such a name still
+  works, but can't be invited, so its owner has to join under another.
 - A child with no guardian has only their band's limits.
 - A change of bands applies at once, with no notice. It can bring back a control or a view, but never
   reading that was private, times that were hidden, or an account that was handed over.
 - An account that an earlier release handed over stays so, even if rule 8 wouldn't have handed it
   over. Its reader can delete their login and open a new account.
 - A choice whose control has ended is kept until its guardian replaces it, as they do by sending back
-  the limits or exceptions that they're shown. If a change of bands brings the control back, what was
-  kept holds and is shown again.
+  the limits or exceptions that they're shown. Exceptions and approvals can't be changed in a band
+  without `approvals`. If a change of bands brings the control back, what was kept holds and is shown
+  again.
 - When a view ends, it ends for the older reading too. Until then, a guardian also sees the shared
   reading from before they joined.
 - Private time stays on until the reader turns it off, even if their band stops allowing it.
@@ -69,5 +86,9 @@ The rest:
 - A guardian can't be invited or refused as a relative. An invitation or a refusal from before they
   became one stays listed until it's taken back, and counts again if they step down.
 - A child can't delete their login while they have a guardian, and a guardian can't delete it.
+- An operator who deletes their login isn't added again at the next start. That takes a new
+  `OPERATOR_NAME`.
+- The server's log shows when each reader opened a title, moved a bookmark or set private time, even
+  in private. It doesn't name the title.
 - The quotas are 200,000 readings for a reader, and 2,000 approvals and 100 relatives for a guardian
   of one reader. A list in a guardian's limits or exceptions has up to 500 ids, and a body up to 64 KiB.

@@ -102,18 +102,20 @@ again takes none back. Bands that were replaced before an account was opened hav
 The numbers are those of the rules in NOTES.md. "No route" covers routes that are added later.
 
 **What may be opened (1, 2, 9).** It's proved that:
-- The decision on a title opens it exactly if it fits the reader's band, and each stored guardian's
-  limits allow it, or that guardian approved it, or all accepted an exception. Adding a second
-  guardian never opens what the first one's choices close.
-- No route saves a reading unless that decision opens its title at that moment. The shelf lists only
-  such titles, and the verdict on one title is that decision.
+- A title is open exactly if it fits the reader's band and no guardian's limit closes it. A limit
+  doesn't count if its control has ended, its guardian approved the title, or all the guardians
+  accepted an exception. Adding a second guardian never opens what the first one's choices close.
+- No route saves a reading unless its title is open at that moment. The shelf lists only open titles,
+  and the verdict on one title says whether it's open. A request that repeats an `idempotency-key`
+  saves nothing, and gets the first reply even if the title has closed since.
 - No route lets one guardian change the other's choices, a guardian change any choice after the
   handover except by leaving, or a child close an account that has a guardian.
 - Guardians are shown only limits whose control they have today, and the check on controls accepts
   those. The choices that are left out make no difference to the decision.
 
 It's only tested that each route stores the choice that it was sent and drops no other, that an open
-title is on the shelf and can be read, and that limits can really be sent back as shown.
+title is on the shelf and can be read until the history is full, and that limits can really be sent
+back as shown.
 
 **Private reading and bookmarks (3, 5).** It's proved that:
 - No route adds to the shared history anything but a copy of the reading that it's saving, outside
@@ -139,8 +141,9 @@ if its time is hidden.
   their invitation began. Anyone with no part in the account gets 404 from all of them, as if it
   didn't exist. It's in their lists only as an invitation to be its guardian.
 
-It's only tested that a relative can't count the earlier reading, that the pages of a history leave
-nothing out, and that writes tell a stranger nothing.
+It's only tested that a relative can't count the earlier reading, that the pages of a history repeat
+and skip nothing, that whoever joins can be invited, that an invitation or a refusal can be taken
+back, and that writes tell a stranger nothing.
 
 **Growing up (4, 6, 8).** It's proved that:
 - A new account is handed over exactly when its reader reaches the handover age in force, whatever
@@ -149,17 +152,18 @@ nothing out, and that writes tell a stranger nothing.
 - No route takes back an account that's handed over. From then on, every GET under it gives 404 to
   all but the reader. NOTES.md has an open question about reads while new bands are being saved.
 - Growing older never closes a title by itself.
-- With the bands as they are, nothing ends before the next transition, and what ends on that day is
-  just what it lists. Each control or view that will end, and the handover, is in the list of
-  transitions for that day or an earlier one.
+- With the bands as they are, no control or view ends before the next transition, and those that end
+  on that day are just the ones that it lists. Each control or view that will end, and the handover,
+  is in the list of transitions for that day or an earlier one.
 
 It's only tested that the routes send those transitions, and that accounts keep their standing when
 the server starts on data that the first release wrote.
 
 **Where the proofs stop.** They take on trust sign-in, the library's store, and a clock that doesn't
-go back. They cover calls that don't panic. Those about a GET are about the function that makes its
-reply, and it's only tested that the handler passes it the request and sends what it returns. A test
-fails if there's a GET that src/privacy.stet doesn't list, other than `/bands` and `/healthz`.
+go back. If it's set back past a handover birthday, the guardians are let in again until that day
+comes round. The proofs cover calls that don't panic. Those about a GET are about the function that makes
+its reply, and it's only tested that the handler passes it the request and sends what it returns. A
+test fails if there's a GET that src/privacy.stet doesn't list, other than `/bands` and `/healthz`.
 
 That acknowledged changes survive crashes and disk faults is only tested. The quotas, the limit of
 two guardians, and that only the operator edits the catalog and bands are checked on every change.
