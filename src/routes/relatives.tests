@@ -1,7 +1,7 @@
-import server/scenarios { day, move_clock }
+import server/scenarios { day, kill, move_clock, start }
 import /src/scenes {
-  add_guardian, each_text, family, invite_guardian, opened_account, signed_up, stock_catalog,
-  with_server,
+  Family, add_guardian, delete_login, each_text, family, invite_guardian, opened_account, signed_up,
+  stock_catalog, with_server,
 }
 
 with scenarios
@@ -71,6 +71,68 @@ test "one guardian's refusal outweighs the other's invitation" {
 
     expect refuser.delete(invitation).status() == 204
     expect gran.get(history).status() == 200
+  })
+}
+
+type RefusalEnd = takes_back | invites | steps_down | deletes_login
+
+// Bo ends his refusal of Gran.
+fn end_refusal(home: Family, how: RefusalEnd) {
+  status = match how {
+    :takes_back => home.bo.delete("{home.account}/relatives/gran").status()
+    :invites => home.bo.put("{home.account}/relatives/gran", `{"days":1}`).status()
+    :steps_down => home.bo.delete("{home.account}/guardians/me").status()
+    :deletes_login => delete_login(home.bo)
+  }
+
+  expect status == 204
+}
+
+test "however a refusal ends, the relative sees only what's read afterward" {
+  how = each(RefusalEnd.all)
+  with_server(() => {
+    _ = stock_catalog()
+    (home, gran) = (family("2015-06-15"), signed_up("gran"))
+    invitation = "{home.account}/relatives/gran"
+    expect home.ann.put(invitation, `{"days":366}`).status() == 204
+    expect home.open("bears").status() == 201
+    expect home.bo.put("{invitation}/refusal", "").status() == 204
+    expect home.open("castle").status() == 201
+    expect gran.get("{home.account}/history").status() == 404
+
+    end_refusal(home, how)
+    expect home.history(gran).is_empty()
+    expect not home.ann.get("{home.account}/relatives").contains(`"is_refused":true`)
+    expect home.open("horse").status() == 201
+    expect home.history(gran) == ["horse"]
+    expect home.history(home.ann) == ["horse", "castle", "bears"]
+
+    expect home.ann.put(invitation, `{"days":366}`).status() == 204
+    kill()
+    start([])
+    expect home.history(gran) == ["horse"]
+    move_clock(day * 2)
+    expect home.history(gran) == ["horse"]
+  })
+}
+
+test "a relative who was never refused loses nothing when the other guardian changes their mind" {
+  with_server(() => {
+    _ = stock_catalog()
+    (home, gran, _) = (family("2015-06-15"), signed_up("gran"), signed_up("uncle"))
+    expect home.ann.put("{home.account}/relatives/gran", `{"days":7}`).status() == 204
+    expect home.open("bears").status() == 201
+    for (method, path, body) in [
+      ("PUT", "relatives/gran", `{"days":7}`),
+      ("DELETE", "relatives/gran", ""),
+      ("DELETE", "relatives/gran", ""),
+      ("PUT", "relatives/uncle/refusal", ""),
+      ("DELETE", "relatives/uncle", ""),
+      ("DELETE", "guardians/me", ""),
+    ] {
+      expect home.bo.call(method, "{home.account}/{path}", body).status() == 204
+      expect home.history(gran) == ["bears"]
+    }
   })
 }
 
