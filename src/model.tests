@@ -44,6 +44,9 @@ data Household {
 data Model {
   homes: List<Household> = [Household {}, Household {}],
   shared: List<Text> = [],
+
+  // How many readings had been shared when each relative was last kept out by a refusal.
+  refused_through: Map<Relative, Size> = Map(),
   is_private: Bool = false,
   today: Int = 0,
 }
@@ -62,11 +65,15 @@ fn Model.may_open(self, book: Book) -> Bool {
   })
 }
 
+fn Model.is_refused(self, relative: Relative) -> Bool {
+  @homes.any(home => home.refused.has(relative))
+}
+
 // Newest first, or none if they aren't let in.
 fn Model.history_for(self, relative: Relative) -> List<Text>? {
-  if @is_teen() or @homes.any(home => home.refused.has(relative)) { return none }
-  first = try @homes.filter_map(home => home.invited.get(relative)?.0).min()
-  @shared[first..].reversed()
+  if @is_teen() or @is_refused(relative) { return none }
+  invited_at = try @homes.filter_map(home => home.invited.get(relative)?.0).min()
+  @shared[max(invited_at, @refused_through.get(relative) else 0)..].reversed()
 }
 
 fn topics_of(book: Book?) -> List<Text> {
@@ -165,6 +172,7 @@ fn compare(steps: [Step]) {
 
       for relative in Relative.all {
         client = relatives[Int(relative)]
+        if model.is_refused(relative) { model.refused_through[relative] = model.shared.size }
         if model.history_for(relative) is some(titles) {
           expect home.history(client) == titles
         } else {
@@ -178,6 +186,13 @@ fn compare(steps: [Step]) {
 test "what's opened and who sees it agree with a plain model" (steps: Steps) {
   set_time_limit(5m)
   compare(steps)
+}
+
+// Ann's invitation is running, so it's only Bo's steps that keep anything from Gran.
+test "whatever the other household does, a relative sees nothing from before a refusal ended" {
+  set_time_limit(5m)
+  options = Said.all.map(said => Step.say(:bo, :gran, said)) + [Step.rejoin(:bo)]
+  compare([:say(:ann, :gran, :invites), each(options), each(options), each(options)])
 }
 
 // Drawn steps seldom line up like this.
