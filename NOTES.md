@@ -9,9 +9,6 @@
 - **Should a refusal count toward a guardian's quota of 100 relatives?** It does. So a guardian who
   is at the quota has to take back an invitation or a refusal before they can refuse someone whom the
   other household invites. Until they do, that person reads along.
-- **Should a relative see what was read while they were refused?** They do, once the refusal is
-  lifted. If Ann invites Gran while Bo refuses her, and months later Bo invites her for one day, she
-  sees all the shared reading since Ann's invitation. The other answer is to start from the lifting.
 - **Should a refusal outlast the refused login?** It doesn't. Someone who deletes their login and
   joins again, even under the same name, can be invited afresh, and whoever refused them isn't told.
 - **What should happen when a reader's history is full?** At 200,000 readings, opening any title gets
@@ -40,6 +37,7 @@
    reached the handover age in force at that moment. So two readers with one birth date may differ.
 9. Every limit that I'm shown is one whose control I have today, and I can send my limits back as
    shown.
+10. A relative is never shown what was read while I refused them.
 
 ## Other rules
 The owner has settled these six, which SPEC.md leaves open:
@@ -80,9 +78,14 @@ The rest:
 - A lone guardian's exceptions hold by themselves, and stop when a second joins, until that one
   accepts them too.
 - A guardian who leaves takes along their limits, invitations and refusals.
-- A relative needn't accept. They see the reader's name and the shared reading since they were
-  invited, for up to 366 days at a time. If both guardians invite them, either invitation is enough.
-  They aren't told how much was read before.
+- A relative needn't accept. They see the reader's name and the shared reading, for up to 366 days at
+  a time. If both guardians invite them, either invitation is enough.
+- A relative's view starts when the earliest of their running invitations began, or when the last
+  refusal of them ended, whichever is later. Renewing an invitation doesn't move it. They aren't told
+  how much was read before.
+- A refusal ends when its guardian takes it back, replaces it with an invitation, steps down or
+  deletes their login. It's then not listed, and counts toward no quota. One that ended under an
+  earlier release, which kept no record of it, has no bearing.
 - A guardian can't be invited or refused as a relative. An invitation or a refusal from before they
   became one stays listed until it's taken back, and counts again if they step down.
 - A child can't delete their login while they have a guardian, and a guardian can't delete it.

@@ -71,7 +71,7 @@ the account gets 404, and so does the operator.
 | `GET /choices` | guardian | Both guardians' limits, approvals and exceptions, without those whose control the band lacks today |
 | `PUT /relatives/:name` | guardian | `{days}`. Invites a member to read along |
 | `PUT /relatives/:name/refusal` | guardian | Overrides the other guardian's invitation |
-| `DELETE /relatives/:name` | guardian | Takes back the caller's invitation or refusal |
+| `DELETE /relatives/:name` | guardian | Takes back the caller's invitation or refusal. After a refusal, the relative sees only what's read from then on |
 | `GET /relatives` | family | |
 | `GET /history` | family, relative | The reading that's shared, newest first. A later page gets 409 `history_changed` if the caller's view now starts elsewhere, as when the earlier of two invitations ends |
 | `POST`, `GET /readings` | reader | `{title}`. Opens a title, or gets 403. Lists all of their reading |
@@ -134,14 +134,17 @@ gives away a hidden time, and that a reader's own lists are complete. Nothing ch
 takes. Someone who keeps asking for the history can see roughly when a shared title is added, even
 if its time is hidden.
 
-**Strangers and relatives (7).** It's proved that:
+**Strangers and relatives (7, 10).** It's proved that:
 - A relative is let in exactly while the band has `read_along`, some guardian's invitation is running
   and no guardian has refused them. No route dates an invitation back, or more than 366 days ahead.
 - Of the GETs under an account, a relative gets only the history, and in it only the reading since
   their invitation began. Anyone with no part in the account gets 404 from all of them, as if it
   didn't exist. It's in their lists only as an invitation to be its guardian.
+- No route ends a refusal without recording how far the shared history had got, and the relative gets
+  no reading from before that point. Only the end of a later refusal replaces the record, and only
+  closing the account removes it.
 
-It's only tested that a relative can't count the earlier reading, that the pages of a history repeat
+It's only tested that a relative gets all the later reading and can't count the earlier, that the pages of a history repeat
 and skip nothing, that whoever joins can be invited, that an invitation or a refusal can be taken
 back, and that writes tell a stranger nothing.
 

@@ -8,9 +8,10 @@ import server/saved_state { Tx }
 import ./core/ages
 import ./core/bands { Account, Band, Control, has_control, has_view }
 import ./core/history { Seen, SharedReading }
+import ./core/read_along { EndedRefusal }
 import ./state { State }
 
-// A relative sees the reading that was done from `since` on.
+// A relative's invitation began at `since`.
 pub type Role = reader | guardian | relative(since: Moment)
 
 pub fn Role.label(self) -> Text {
@@ -28,6 +29,7 @@ pub check Visit {
   pub readonly account: Account,
   pub readonly band: Band?,
   pub readonly role: Role,
+  pub readonly ended_refusal: EndedRefusal?,
 }
 
 // Returns none if the member has no part in this account.
@@ -61,6 +63,10 @@ fn visit_by(state: State, member: Str, reader: Str, now: Moment) -> Visit? {
     }
   }
 
+  claim if result is some(found) {
+    found.reader == reader and found.ended_refusal == state.ended_refusals.row((reader, member))
+  }
+
   // Each of those does get in, and so does the reader at any age.
   claim if member == reader and state.accounts.has(reader)
       or state.is_child(reader, now) and state.guardians.has((reader, member))
@@ -70,7 +76,8 @@ fn visit_by(state: State, member: Str, reader: Str, now: Moment) -> Visit? {
 
   account = try state.accounts.get(reader)
   role = try role_in(state, member, reader, now)
-  Visit { member, reader, account, band: state.band(reader, now), role }
+  ended_refusal = state.ended_refusals.get((reader, member))
+  Visit { member, reader, account, band: state.band(reader, now), role, ended_refusal }
 }
 
 // For a list, which leaves out the accounts that the caller has no part in.
@@ -156,11 +163,19 @@ pub fn Visit.permit_history(self) {
   }
 }
 
-// What this member is shown of a shared reading, if anything.
-pub fn Visit.sees(self, reading: SharedReading) -> Seen? {
+// What this member is shown of the shared reading with this number, if anything.
+pub fn Visit.sees(self, number: Int, reading: SharedReading) -> Seen? {
   claim if @role is :relative(since) and reading.at < since { result is none }
+  claim if @role is :relative(_) and @ended_refusal is some(ended) and number < ended.next_reading {
+    result is none
+  }
+
   claim result is none or result == history.seen(reading, @band)
 
-  if @role is :relative(since) and reading.at < since { return none }
+  if @role is :relative(since) {
+    if reading.at < since { return none }
+    if @ended_refusal is some(ended) and number < ended.next_reading { return none }
+  }
+
   history.seen(reading, @band)
 }

@@ -119,6 +119,18 @@ test "nobody else can tell that a bookmark was added, moved or removed" {
   })
 }
 
+test "a relative can't tell what was read while they were refused, or how much" {
+  set_time_limit(5m)
+  two_worlds.run(with_server, worlds => {
+    Watched { home, gran, .. } = watched_family()
+    expect home.ann.put("{home.account}/relatives/gran/refusal", "").status() == 204
+    _ = worlds.secretly(owner: home.kit, outsiders: [gran], () => home.open("castle"))
+    expect home.ann.delete("{home.account}/relatives/gran").status() == 204
+    expect home.open("bears").status() == 201
+    read_on(edit worlds, home)
+  })
+}
+
 test "a relative can't tell what was read before they were invited, or how much" {
   set_time_limit(5m)
   two_worlds.run(with_server, worlds => {

@@ -10,7 +10,7 @@ import ./core/ages
 import ./core/bands { Account, Band, Policy }
 import ./core/choices { Choices, Exceptions, Refusal }
 import ./core/history { Reading, SharedReading }
-import ./core/read_along { Stance }
+import ./core/read_along { EndedRefusal, Stance }
 import ./core/titles { PageNumber, Slug, Title, Topic }
 
 pub const operator_role = 1
@@ -41,6 +41,8 @@ pub GuardianIndexes is store.Indexes<(Text, Text), Guardian> {
   }
 }
 
+pub type EndedRefusals = store.Table<(Text, Text), EndedRefusal>
+
 pub data Bookmark { page: PageNumber, at: Moment }
 
 pub type State {
@@ -53,6 +55,9 @@ pub type State {
   pub invitations: store.Table<Text, Invitation, store.InMemory, InvitationIndexes> = store.Table(),
   pub guardians: store.Table<(Text, Text), Guardian, store.InMemory, GuardianIndexes> =
     store.Table(),
+
+  // Under the reader's id and the relative's, so that it outlasts the guardian who refused them.
+  pub ended_refusals: EndedRefusals = store.Table(),
 
   // When each reader who is in private time turned it on.
   pub private_time: store.Table<Text, Moment> = store.Table(),
@@ -175,7 +180,7 @@ fn State.stances_on(self, reader: Str, member: Str, now: Moment) -> List<Stance>
   @guardians_of(reader, now).filter_map(((_, guardian)) => guardian.relatives.get(member))
 }
 
-// When this member began to read along, or none if they may not now.
+// When this member's invitation to read along began, or none if they may not now.
 pub fn State.reading_along_since(self, reader: Str, member: Str, now: Moment) -> Moment? {
   // If I've refused someone, they're out, whatever the other household says.
   claim every id: Text {
@@ -212,7 +217,43 @@ pub fn State.edit_guardian(edit self, reader: Str, guardian: Str, change: fn(edi
   if not @guardians.update((reader, guardian), change) { panic("a guardian has a row") }
 }
 
-pub fn State.remove_guardian(edit self, reader: Str, guardian: Str) {
+// Edits a guardian's invitations and refusals.
+pub fn State.edit_relatives(
+  edit self,
+  reader: Str,
+  guardian: Str,
+  now: Moment,
+  change: fn(edit Map<Text, Stance>),
+) {
+  var relatives = @guardians.get((reader, guardian))?.relatives else panic("a guardian has a row")
+  change(edit relatives)
+  @end_refusals(reader, guardian, relatives, now)
+  @edit_guardian(reader, guardian, own => { own.relatives = relatives })
+}
+
+pub fn State.remove_guardian(edit self, reader: Str, guardian: Str, now: Moment) {
+  @end_refusals(reader, guardian, Map(), now)
   @guardians.remove((reader, guardian))
   @invitations.remove(reader)  // If there's one, this guardian was the only one, and sent it.
+}
+
+// Records the end of each of this guardian's refusals that isn't among the stances that they keep.
+fn State.end_refusals(edit self, reader: Str, guardian: Str, kept: Map<Text, Stance>, now: Moment) {
+  own = @guardians.get((reader, guardian))?.relatives else return
+  lifted = own.keys().filter(id => own.get(id) == :refused and kept.get(id) != :refused)
+  put_for_each(edit @ended_refusals, reader, lifted, @refusal_ending(reader, now))
+}
+
+fn put_for_each(edit rows: EndedRefusals, reader: Str, relatives: [Text], ended: EndedRefusal) {
+  claim every key: (Text, Text) {
+    rows.row(key)
+      == if key.0 == reader and relatives.has(key.1) { some(ended) } else { (old rows).row(key) }
+  }
+
+  for id in relatives { rows.put((reader, id), ended) }
+}
+
+// What's recorded of a refusal that ends now.
+pub fn State.refusal_ending(self, reader: Str, now: Moment) -> EndedRefusal {
+  EndedRefusal { at: now, next_reading: @shared_readings.count_under(reader) }
 }

@@ -52,7 +52,7 @@ test "nobody changes a birth date, or closes another's account" {
 
 fn close_account(edit state: State) {
   state.accounts.remove("kit")
-  state.remove_guardian("kit", "ann")
+  state.guardians.remove(("kit", "ann"))
 }
 
 test "a child can't shed a guardian by closing their account" {
@@ -60,7 +60,7 @@ test "a child can't shed a guardian by closing their account" {
   expect is_allowed("kit", 18, close_account)
 
   var alone = kits_family()
-  alone.remove_guardian("kit", "ann")
+  alone.remove_guardian("kit", "ann", at_age(7))
   expect is_allowed("kit", 17, close_account, alone)
 }
 
@@ -81,7 +81,11 @@ test "only a guardian changes their own choices, and not after the handover" {
   expect is_allowed("ann", 17, limit_level)
   expect not is_allowed("ann", 18, limit_level)
   expect not is_allowed(each("kit", "bo"), 7, limit_level)
-  expect not is_allowed(each("kit", "bo"), 7, state => state.remove_guardian("kit", "ann"))
+  expect not is_allowed(
+    each("kit", "bo"),
+    7,
+    state => state.remove_guardian("kit", "ann", at_age(7)),
+  )
 }
 
 fn join(edit state: State, member: Str) {
@@ -120,6 +124,31 @@ test "an invitation to read along isn't dated back, and lasts at most 366 days" 
   expect is_allowed("ann", 7, state => invite_gran(edit state, earlier, now + 24h), before)
     == (now < until)
   expect is_allowed("ann", 7, limit_level, before)
+}
+
+fn refuse_gran(edit state: State) {
+  state.edit_guardian("kit", "ann", guardian => { guardian.relatives["gran"] = :refused })
+}
+
+test "a refusal's end is recorded, and the record isn't moved or removed" {
+  var before = kits_family()
+  share(edit before, 6, true)
+  refuse_gran(edit before)
+  now = at_age(7)
+  key: (Text, Text) = ("kit", "gran")
+  expect not is_allowed("ann", 7, state => invite_gran(edit state, now, now + 24h), before)
+  expect not is_allowed("ann", 7, state => state.guardians.remove(("kit", "ann")), before)
+
+  ended = EndedRefusal { at: each(now - 1ms, now), next_reading: each(0..=2) }
+  expect is_allowed("ann", 7, state => {
+    invite_gran(edit state, now, now + 24h)
+    state.ended_refusals.put(key, ended)
+  }, before) == (ended.at == now and ended.next_reading == 1)
+
+  before.edit_relatives("kit", "ann", at_age(6), relatives => relatives.clear())
+  member = each("ann", "kit", "gran")
+  expect not is_allowed(member, 7, state => state.ended_refusals.put(key, ended), before)
+  expect not is_allowed(member, 7, state => state.ended_refusals.remove(key), before)
 }
 
 fn share(edit state: State, age: Int, shows_time: Bool) {

@@ -18,6 +18,7 @@ pub State is saved_state.Stored {
       accounts,
       invitations,
       guardians,
+      ended_refusals,
       private_time,
       readings,
       shared_readings,
@@ -87,6 +88,27 @@ pub State is saved_state.Stored {
     kept_dated_rightly =
       tx.keeps_rule("a relative is invited from now on, and for a while", dated_rightly)
     proved require kept_dated_rightly
+
+    ends_are_recorded = guardians.all_changes(before.guardians, ((reader, _), was, is_now) => {
+      guardian = was else return true
+      has_left(after, tx, reader) or guardian.relatives.all((id, stance) => {
+        stance is not :refused
+          or is_now?.relatives.get(id) == :refused
+          or ended_refusals.get((reader, id)) == before.refusal_ending(reader, tx.now)
+      })
+    })
+
+    kept_ends_are_recorded = tx.keeps_rule("a refusal's end is recorded", ends_are_recorded)
+    proved require kept_ends_are_recorded
+
+    ends_stay = ended_refusals.all_changes(before.ended_refusals, ((reader, id), _, is_now) => {
+      ended = is_now else return has_left(after, tx, reader)
+      ended == before.refusal_ending(reader, tx.now)
+        and before.guardians.get((reader, tx.user_id))?.relatives.get(id) == :refused
+    })
+
+    kept_ends_stay = tx.keeps_rule("only the end of a later refusal replaces one", ends_stay)
+    proved require kept_ends_stay
 
     invited_rightly = invitations.all_changes(before.invitations, (reader, _, is_now) => {
       is_now is none or may_invite(after, tx, reader)
@@ -180,6 +202,7 @@ pub State is saved_state.Stored {
         and is_unchanged(accounts, before.accounts)
         and is_unchanged(invitations, before.invitations)
         and is_unchanged(guardians, before.guardians)
+        and is_unchanged(ended_refusals, before.ended_refusals)
         and is_unchanged(shared_readings, before.shared_readings)
     kept_no_trace =
       tx.keeps_rule("what's done in private changes nothing that others see", leaves_no_trace)

@@ -96,3 +96,12 @@ test "a child's limits, relatives and private reading are as the first release s
     expect logged_in("uncle").get("{home.account}/history").status() == 404
   })
 }
+
+test "a refusal that the first release saved hides the earlier reading once it ends" {
+  with_old_data(default_bands, () => {
+    (account, uncle) = (account_of("kit"), logged_in("uncle"))
+    expect logged_in("bo").delete("{account}/relatives/uncle").status() == 204
+    expect uncle.get("{account}/history").int_at("items.size") == 0
+    expect logged_in("gran").get("{account}/history").int_at("items.size") == 1
+  })
+}

@@ -7,6 +7,10 @@ pub data Window { from: Moment, until: Moment }
 // What one guardian has said about one relative.
 pub type Stance = invited(Window) | refused
 
+// When the last refusal of a relative ended, and the number that the next shared reading would get.
+// Their view goes by that number, since the time can't tell apart what happened in one millisecond.
+pub data EndedRefusal { at: Moment, next_reading: Int }
+
 // Returns when the relative began to read along, or none if they may not now. One guardian's
 // invitation is enough, unless the other refuses.
 pub fn reading_since(stances: [Stance], now: Moment) -> Moment? {

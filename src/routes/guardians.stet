@@ -86,7 +86,7 @@ fn accept(caller: SignedIn<Text>, request: Request, reader: Str) -> Response {
 fn step_down(caller: SignedIn<Text>, request: Request, reader: Str) -> Response {
   database.write(request, caller, (state, tx) => {
     access.visit_to_change(state, tx, reader).permit_guardian()
-    state.remove_guardian(reader, tx.user_id)
+    state.remove_guardian(reader, tx.user_id, tx.now)
     http.empty(204)
   })
 }

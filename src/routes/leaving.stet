@@ -44,6 +44,7 @@ fn delete_rows(edit state: State, tx: Tx, limit: Size) -> Bool {
     accounts: _,
     invitations: _,
     guardians: _,
+    ended_refusals: _,
     private_time: _,
     readings: _,
     shared_readings: _,
@@ -68,11 +69,31 @@ fn delete_rows(edit state: State, tx: Tx, limit: Size) -> Bool {
     .filter(((_, guardian)) => guardian == member)
     .first_items(limit)
     .map(((reader, _)) => reader)
-  for reader in guarded { state.remove_guardian(reader, member) }
+  spec before = state
+  for reader in guarded {
+    // Each account is as it was, or has lost this guardian and has the end of each of their
+    // refusals.
+    invariant every key: (Text, Text) {
+      identical(state.guardians.row(key), before.guardians.row(key))
+        or key.1 == member and state.guardians.row(key) is none
+    }
+
+    invariant every key: (Text, Text) {
+      if before.stance(key.0, member, key.1) == :refused
+          and state.guardians.row((key.0, member)) is none {
+        state.ended_refusals.row(key) == before.refusal_ending(key.0, tx.now)
+      } else {
+        state.ended_refusals.row(key) == before.ended_refusals.row(key)
+      }
+    }
+
+    state.remove_guardian(reader, member, tx.now)
+  }
 
   counts = [
     invited_by.size,
     guarded.size,
+    state.ended_refusals.remove_range(:under(member), limit).size,
     state.readings.remove_range(:under(member), limit).size,
     state.shared_readings.remove_range(:under(member), limit).size,
     state.bookmarks.remove_range(:under(member), limit).size,

@@ -63,12 +63,17 @@ test "the rest of a long history is deleted in the background, even after a cras
     _ = stock_catalog()
     home = family("2016-06-15")
     for _ in 0..=2 * batch_size { expect home.open("bears").status() == 201 }
+    expect home.bo.put("{home.account}/relatives/{signed_up("gran").name}/refusal", "").status()
+      == 204
     for guardian in [home.ann, home.bo] { expect delete_login(guardian) == 204 }
+    expect stored_rows("ended_refusals").size == 1
     expect delete_login(home.kit) == 204
 
     kill()
     start([])
     wait(1m)
-    expect stored_rows("readings").is_empty() and stored_rows("shared_readings").is_empty()
+    for name in ["readings", "shared_readings", "ended_refusals"] {
+      expect stored_rows(name).is_empty()
+    }
   })
 }

@@ -92,7 +92,7 @@ pub fn history_reply(
 ) -> Page<Seen> {
   // Each item is one of this reader's shared readings, and only their band today shows it. It has a
   // time only if the band then showed times too, and a relative gets none from before their
-  // invitation.
+  // invitation, or from before their last refusal ended.
   claim if succeeds {
     every item in result.items {
       any number: Int {
@@ -103,7 +103,10 @@ pub fn history_reply(
           and (caller.id == reader
             or state.guardians.has((reader, caller.id))
             or state.reading_along_since(reader, caller.id, now) is some(since)
-              and since <= reading.at)
+              and since <= reading.at
+              and if state.ended_refusals.row((reader, caller.id)) is some(ended) {
+                ended.next_reading <= number
+              })
       }
     }
   }
@@ -122,26 +125,30 @@ fn shared_page(rows: SharedReadings, visit: Visit, wanted: Wanted) -> Page<Seen>
   claim if succeeds {
     every item in result.items {
       any number: Int {
-        rows.row((visit.reader, number)) is some(reading) and visit.sees(reading) == item
+        rows.row((visit.reader, number)) is some(reading) and visit.sees(number, reading) == item
       }
     }
   }
 
   reader = visit.reader
-  (start, first) = match visit.role {
-    :relative(since) => (since.ms(), first_since(rows, reader, since))
-    :reader | :guardian => (0, 0)
-  }
-
+  (start, first) = start_of_view(rows, visit)
   visible = rows.count_under(reader) - first
   left = if count_in(wanted.from, start) is some(n) and 0 < n <= visible { n } else { visible }
   after_page = max(left - wanted.limit, 0)
   var items = List<Seen>()
   for number in reverse first + after_page..first + left {
-    if visit.sees(numbered(rows, reader, number)) is some(seen) { items.push(seen) }
+    if visit.sees(number, numbered(rows, reader, number)) is some(seen) { items.push(seen) }
   }
 
   Page { items, next: if after_page > 0 { "{start}-{after_page}" } else { none } }
+}
+
+// When this member's view starts, in milliseconds, and the number of its first reading.
+fn start_of_view(rows: SharedReadings, visit: Visit) -> (Int, Int) {
+  :relative(since) = visit.role else return (0, 0)
+  first = first_since(rows, visit.reader, since)
+  ended = visit.ended_refusal else return (since.ms(), first)
+  (max(since, ended.at).ms(), max(first, ended.next_reading))
 }
 
 // Returns none if this isn't a cursor. A count from another start would repeat or skip readings,

@@ -141,6 +141,7 @@ type Meanwhile =
   | ann_withdraws
   | bo_invites
   | bo_withdraws
+  | bo_refuses
   | day_passes
   | gran_replaces_bo
 
@@ -153,6 +154,7 @@ fn happen(home: Family, gran: TestClient, event: Meanwhile) {
     :ann_withdraws => home.ann.delete(invitation)
     :bo_invites => home.bo.put(invitation, `{"days":7}`)
     :bo_withdraws => home.bo.delete(invitation)
+    :bo_refuses => home.bo.put("{invitation}/refusal", "")
     :day_passes => return move_clock(day)
     :gran_replaces_bo => {
       _ = home.bo.delete("{home.account}/guardians/me")

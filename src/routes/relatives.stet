@@ -27,13 +27,11 @@ fn change_stance(
 ) -> Response {
   access.visit_to_change(state, tx, reader).permit_control(:read_along)
   relative = logins.outsider_named(state, tx, reader, name)
-  state.edit_guardian(reader, tx.user_id, guardian => {
+  state.edit_relatives(reader, tx.user_id, tx.now, own => {
     // This keeps old invitations and members who have left from filling the quota.
-    guardian.relatives.retain(
-      (id, stance) => not stance.has_expired(tx.now) and tx.members.get(id) is not none
-    )
-    stance = change(guardian.relatives.swap_remove(relative))
-    guardian.relatives[relative] = stance
+    own.retain((id, stance) => not stance.has_expired(tx.now) and tx.members.get(id) is not none)
+    stance = change(own.swap_remove(relative))
+    own[relative] = stance
   })
 
   http.empty(204)
@@ -69,7 +67,7 @@ fn withdraw(caller: SignedIn<Text>, request: Request, reader: Str, member: Str) 
   database.write(request, caller, (state, tx) => {
     access.visit_to_change(state, tx, reader).permit_control(:read_along)
     relative = logins.id_of(tx, member)
-    state.edit_guardian(reader, tx.user_id, own => { _ = own.relatives.swap_remove(relative) })
+    state.edit_relatives(reader, tx.user_id, tx.now, own => { _ = own.swap_remove(relative) })
     http.empty(204)
   })
 }

@@ -116,6 +116,23 @@ test "however a refusal ends, the relative sees only what's read afterward" {
   })
 }
 
+test "a refusal hides just what was read before it ended, even within one millisecond" {
+  how = each(RefusalEnd.all)
+  with_server(() => {
+    _ = stock_catalog()
+    (home, gran) = (family("2015-06-15"), signed_up("gran"))
+    expect home.ann.put("{home.account}/relatives/gran", `{"days":7}`).status() == 204
+    move_clock(1m)
+    expect home.bo.put("{home.account}/relatives/gran/refusal", "").status() == 204
+
+    move_clock(-30s)  // The store's time stands still until the clock has caught up.
+    hidden_at = home.open("castle").text_at("at")
+    end_refusal(home, how)
+    expect home.open("horse").text_at("at") == hidden_at
+    expect home.history(gran) == ["horse"]
+  })
+}
+
 test "a relative who was never refused loses nothing when the other guardian changes their mind" {
   with_server(() => {
     _ = stock_catalog()
