@@ -153,6 +153,36 @@ test "a relative who was never refused loses nothing when the other guardian cha
   })
 }
 
+// Bo refuses this many new members.
+fn fill_list(home: Family, count: Int) {
+  for n in 0..count {
+    member = signed_up("member{n}")
+    expect home.bo.put("{home.account}/relatives/{member.name}/refusal", "").status() == 204
+  }
+}
+
+test "a guardian whose list is full can still refuse someone whom the other household invites" {
+  with_server(() => {
+    _ = stock_catalog()
+    (home, gran, _) = (family("2015-06-15"), signed_up("gran"), signed_up("uncle"))
+    (relatives, history) = ("{home.account}/relatives", "{home.account}/history")
+    fill_list(home, 100)
+    expect home.ann.put("{relatives}/gran", `{"days":7}`).status() == 204
+    expect home.bo.put("{relatives}/gran/refusal", "").status() == 204
+    expect gran.get(history).status() == 404
+
+    expect home.bo.put("{relatives}/uncle/refusal", "").status() == 409
+    expect home.bo.put("{relatives}/uncle", `{"days":7}`).status() == 409
+    expect home.bo.put("{home.account}/limits", `{"max_level":3}`).status() == 204
+    expect home.bo.put("{home.account}/approvals/bears", "").status() == 204
+
+    expect home.ann.delete("{relatives}/gran").status() == 204
+    expect home.ann.put("{relatives}/gran", `{"days":7}`).status() == 204
+    expect gran.get(history).status() == 404
+    expect home.bo.delete("{relatives}/member0").status() == 204
+  })
+}
+
 test "an invitation ends with its guardian, or with the control" {
   with_server(() => {
     (home, gran) = (family("2014-03-02"), signed_up("gran"))
