@@ -1,4 +1,4 @@
-import server/scenarios { day, kill, move_clock, start }
+import server/scenarios { TestClient, day, kill, move_clock, start }
 import /src/scenes {
   Family, add_guardian, delete_login, each_text, family, invite_guardian, opened_account, signed_up,
   stock_catalog, with_server,
@@ -180,6 +180,46 @@ test "a guardian whose list is full can still refuse someone whom the other hous
     expect home.ann.put("{relatives}/gran", `{"days":7}`).status() == 204
     expect gran.get(history).status() == 404
     expect home.bo.delete("{relatives}/member0").status() == 204
+  })
+}
+
+// What a guardian can say about Gran. A short invitation has run out by the next day.
+type Said = withdraws | invites | invites_briefly | refuses
+
+fn say(home: Family, guardian: TestClient, said: Said) -> Int {
+  path = "{home.account}/relatives/gran"
+  reply = match said {
+    :withdraws => guardian.delete(path)
+    :invites => guardian.put(path, `{"days":7}`)
+    :invites_briefly => guardian.put(path, `{"days":1}`)
+    :refuses => guardian.put("{path}/refusal", "")
+  }
+
+  reply.status()
+}
+
+test "the quota stops only a request that adds someone, and never a refusal of who's invited" {
+  set_time_limit(2m)
+  (others, bo_said) = (each(99, 100, 101), each(Said.all))
+  with_server(() => {
+    (home, _, _) = (family("2015-06-15"), signed_up("gran"), signed_up("uncle"))
+    fill_list(home, others - 1)
+    expect home.ann.put("{home.account}/relatives/uncle", `{"days":7}`).status() == 204
+    expect home.bo.put("{home.account}/relatives/uncle/refusal", "").status() == 204
+    for ann_said in Said.all {
+      for request in Said.all {
+        // The first two steps put Gran on Bo's list, however long it is.
+        expect say(home, home.ann, :invites) == 204 and say(home, home.bo, :refuses) == 204
+        expect say(home, home.ann, ann_said) == 204 and say(home, home.bo, bo_said) == 204
+        move_clock(day)
+        expect home.bo.put("{home.account}/limits", `{}`).status() == 204
+
+        adds_her = request is not :withdraws and bo_said is :withdraws | :invites_briefly
+        is_stopped =
+          adds_her and others >= 100 and not (request is :refuses and ann_said is :invites)
+        expect say(home, home.bo, request) == if is_stopped { 409 } else { 204 }
+      }
+    }
   })
 }
 
