@@ -6,9 +6,9 @@
   age is being written just as midnight passes, a reader whose birthday it is can be shown as handed
   over until that write ends, and then not. Their guardians get 404 meanwhile, and then are let in
   again. No write is decided that way.
-- **Should a refusal count toward a guardian's quota of 100 relatives?** It does. So a guardian who
-  is at the quota has to take back an invitation or a refusal before they can refuse someone whom the
-  other household invites. Until they do, that person reads along.
+- **Should a guardian be able to refuse someone in a band without `read_along`?** They can't, and get
+  403 `control_ended`, since no invitation lets anyone in then. But if a change of bands brings the
+  control back, an invitation that hasn't run out works again at once, until it's refused.
 - **Should a refusal outlast the refused login?** It doesn't. Someone who deletes their login and
   joins again, even under the same name, can be invited afresh, and whoever refused them isn't told.
 - **What should happen when a reader's history is full?** At 200,000 readings, opening any title gets
@@ -37,7 +37,8 @@
    reached the handover age in force at that moment. So two readers with one birth date may differ.
 9. Every limit that I'm shown is one whose control I have today, and I can send my limits back as
    shown.
-10. A relative is never shown what was read while I refused them.
+10. A relative is never shown what was read while I refused them, and I can always refuse someone
+    whom the other household is inviting.
 
 ## Other rules
 The owner has settled these six, which SPEC.md leaves open:
@@ -95,3 +96,6 @@ The rest:
   in private. It doesn't name the title.
 - The quotas are 200,000 readings for a reader, and 2,000 approvals and 100 relatives for a guardian
   of one reader. A list in a guardian's limits or exceptions has up to 500 ids, and a body up to 64 KiB.
+- Refusing someone for whom the other guardian has a running invitation may take a list of relatives
+  past 100, and that refusal outlasts the invitation like any other. Any other request that would add
+  a person to a list of 100 or more gets 409. Being past the quota stops nothing else.

@@ -70,7 +70,7 @@ the account gets 404, and so does the operator.
 | `PUT /exceptions` | guardian | `{titles, topics, max_level}`. Replaces those that the caller accepts. Each holds while both do |
 | `GET /choices` | guardian | Both guardians' limits, approvals and exceptions, without those whose control the band lacks today |
 | `PUT /relatives/:name` | guardian | `{days}`. Invites a member to read along |
-| `PUT /relatives/:name/refusal` | guardian | Overrides the other guardian's invitation |
+| `PUT /relatives/:name/refusal` | guardian | Overrides the other guardian's invitation, even if the caller's list is full |
 | `DELETE /relatives/:name` | guardian | Takes back the caller's invitation or refusal. After a refusal, the relative sees only what's read from then on |
 | `GET /relatives` | family | |
 | `GET /history` | family, relative | The reading that's shared, newest first. A later page gets 409 `history_changed` if the caller's view now starts elsewhere, as when the earlier of two invitations ends |
@@ -144,9 +144,10 @@ if its time is hidden.
   no reading from before that point. Only the end of a later refusal replaces the record, and only
   closing the account removes it.
 
-It's only tested that a relative gets all the later reading and can't count the earlier, that the pages of a history repeat
-and skip nothing, that whoever joins can be invited, that an invitation or a refusal can be taken
-back, and that writes tell a stranger nothing.
+It's only tested that a relative gets all the later reading and can't count the earlier, that the
+pages of a history repeat and skip nothing, that whoever joins can be invited, that whoever is invited
+can be refused, that an invitation or a refusal can be taken back, and that writes tell a stranger
+nothing.
 
 **Growing up (4, 6, 8).** It's proved that:
 - A new account is handed over exactly when its reader reaches the handover age in force, whatever

@@ -180,6 +180,11 @@ fn State.stances_on(self, reader: Str, member: Str, now: Moment) -> List<Stance>
   @guardians_of(reader, now).filter_map(((_, guardian)) => guardian.relatives.get(member))
 }
 
+// Whether a guardian's invitation of this member is running, even if the other has refused them.
+pub fn State.is_invited(self, reader: Str, member: Str, now: Moment) -> Bool {
+  @stances_on(reader, member, now).any(stance => stance.open_since(now) is not none)
+}
+
 // When this member's invitation to read along began, or none if they may not now.
 pub fn State.reading_along_since(self, reader: Str, member: Str, now: Moment) -> Moment? {
   // If I've refused someone, they're out, whatever the other household says.

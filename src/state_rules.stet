@@ -251,8 +251,13 @@ fn guard_quotas(before: State, after: State, edit tx: Tx) {
 
   tx.guard_rule("approvals have a quota", few_approvals, message: "You have too many approvals.")
 
-  few_relatives = after.guardians.all_changes(before.guardians, (_, _, is_now) => {
-    (is_now?.relatives.size else 0) <= max_relatives
+  // Past the quota, a list takes only a refusal of someone whom the other guardian is inviting.
+  few_relatives = after.guardians.all_changes(before.guardians, ((reader, _), was, is_now) => {
+    relatives = is_now?.relatives else return true
+    relatives.size <= max_relatives or relatives.all((id, stance) => {
+      not read_along.adds_to_list(was?.relatives.get(id), stance, tx.now)
+        or stance is :refused and before.is_invited(reader, id, tx.now)
+    })
   })
 
   tx.guard_rule("relatives have a quota", few_relatives, message: "You have too many relatives.")

@@ -52,3 +52,10 @@ pub fn may_follow(earlier: Stance?, stance: Stance, now: Moment) -> Bool {
     earlier is some(:invited(running)) and running.from == window.from and now < running.until
   earlier == stance or (window.from == now or is_renewal) and window.until <= now + 24h * max_days
 }
+
+// Whether going from one stance on a relative to another adds them to a guardian's list. An
+// invitation that has run out may still be stored, but it's no longer on the list.
+pub fn adds_to_list(earlier: Stance?, stance: Stance, now: Moment) -> Bool {
+  listed = earlier else return true
+  listed != stance and listed.has_expired(now)
+}

@@ -198,6 +198,17 @@ fn say(home: Family, guardian: TestClient, said: Said) -> Int {
   reply.status()
 }
 
+test "a refusal that has ended counts toward no quota" {
+  with_server(() => {
+    (home, _) = (family("2015-06-15"), signed_up("gran"))
+    fill_list(home, 100)
+    expect say(home, home.bo, :invites) == 409
+    expect home.bo.delete("{home.account}/relatives/member0").status() == 204
+    expect say(home, home.bo, :invites) == 204
+    expect home.bo.get("{home.account}/relatives").int_at("relatives.size") == 100
+  })
+}
+
 test "the quota stops only a request that adds someone, and never a refusal of who's invited" {
   set_time_limit(2m)
   (others, bo_said) = (each(99, 100, 101), each(Said.all))
