@@ -1,53 +1,16 @@
-// Checks the built server on real sockets and files, with long lists of the longest ids. It's
-// run in an empty folder, with the program's path in PROGRAM, a free port in PORT, and its address
-// in URL.
+// Checks the built server on real sockets and files, with long lists of the longest ids.
 import exec
 import json { Json }
-import settings
 import time
 import unix
 import web
+import ./built { send, sign_in, start }
 
-const password = "a long password"
 const most_topics = 200
 const most_exceptions = 500
 
-data Login is Json { name: Text, password: Text }
-data Session is Json { id: Text, token: Text }
 data Title is Json { name: Text, level: Int, topics: List<Text> }
 data Exceptions is Json { titles: List<Text>, topics: List<Text> }
-
-// Starts the server, and waits until it says that it's ready.
-fn start() -> exec.Child {
-  program = settings.program("PROGRAM") else panic("PROGRAM isn't set")
-  options = exec.Start {
-    output: :pipe,
-    error: :inherit,
-    overrides: exec.any_environment(),
-    env: [
-      exec.Variable { name: "OPERATOR_NAME", value: "operator" },
-      exec.Variable { name: "OPERATOR_PASSWORD", value: password },
-    ],
-  }
-
-  :started(server) = exec.start(program, options) else panic("the server didn't start")
-  if Exec.stream(server, :output)?.next() is none { panic("the server didn't start") }
-  server
-}
-
-// Returns the member's id, and a client that's signed in as them.
-fn sign_in(route: Url, name: Str) -> (Text, web.Client) {
-  url = settings.url("URL") else panic("URL isn't set")
-  var api = web.Client { site: web.site(url) }
-  session = api.post_json<Session>(route, json.encode(Login { name, password }))
-  api.auth = web.bearer_from_secret(copy session.token, url)
-  (session.id, api)
-}
-
-// Fails unless the reply is a 2xx.
-fn send(api: web.Client, method: Str, path: Url, body: json.Whole) {
-  _ = api.request(path, web.Request { method, body: :json(body) })
-}
 
 fn count_items(api: web.Client, path: Url) -> Int {
   json.parse(api.get(path).body).at("items").items().count()
