@@ -1,0 +1,86 @@
+// Fills two readers' histories on the built server, and reads on. It's too slow for the gate, so
+// after `stet build`, run:
+//
+//     export DATA=$(mktemp -d) PROGRAM=tmp/main PORT=8099 URL=http://127.0.0.1:8099
+//     stet run slow/full_history.stet 2>&1 | tail
+import client
+import exec
+import json { Json }
+import tasks
+import time
+import web
+import /test/built { send, sign_in, start }
+
+const most_readings = 200_000
+
+data Item is Json { title: Text }
+data Page is Json { items: List<Item>, next: Text? }
+
+data Reader { api: web.Client, id: Text }
+
+// An eleven-year-old, whose guardian is Ann.
+fn new_reader(name: Str, ann: web.Client) -> Reader {
+  (id, api) = sign_in("/join", name)
+  born = time.date(Clock.now() - 24h * (365 * 11 + 100))
+  send(api, "POST", "/readers", json.object().put("name", name).put("born", "{born}").finish())
+  send(api, "PUT", "/readers/{id}/invitation", `{"member":"ann"}`)
+  send(ann, "POST", "/readers/{id}/guardians", `{}`)
+  Reader { api, id }
+}
+
+fn Reader.open(self, title: Str, times: Size = 1) {
+  _ = tasks.map_index(times, max_tasks: 64, _ => {
+    send(@api, "POST", "/readers/{@id}/readings", json.object().put("title", title).finish())
+  })
+}
+
+// Panics unless all the pages of one of the reader's lists have just these titles.
+fn Reader.check(self, viewer: web.Client, list: Str, expected: [Text]) {
+  var titles = List<Text>(), from = ""
+  loop {
+    page = json.decode<Page>(viewer.get("/readers/{@id}/{list}?limit=200&from={from}").body)
+    titles += page.items.map(item => item.title)
+    from = page.next else break
+  }
+
+  if titles != expected {
+    panic("{list} has {titles.size} titles, and not the right ones")
+  }
+}
+
+fn main() {
+  var server = start()
+  with Http = client.new_pool() {
+    (_, operator) = sign_in("/login", "operator")
+    for title in ["a", "b", "c"] {
+      send(operator, "PUT", "/titles/{title}", `{"name":"A title","level":1,"topics":[]}`)
+    }
+
+    (_, ann) = sign_in("/join", "ann")
+    (kit, lou) = (new_reader("kit", ann), new_reader("lou", ann))
+    send(kit.api, "PUT", "/readers/{kit.id}/bookmarks/a", `{"page":4}`)
+    kit.open("a")
+    kit.open("b", most_readings - 1)
+    kit.open("c")
+
+    lou.open("a")
+    send(lou.api, "PUT", "/readers/{lou.id}/private-time", `{"is_on":true}`)
+    lou.open("b", most_readings)
+
+    kits = [Text("c")] + List<Text>.filled(most_readings - 1, "b")
+    for restarts in [false, true] {
+      if restarts {
+        _ = exec.stop(server, :kill, 0s)
+        server = start()
+      }
+
+      kit.check(kit.api, "readings", kits)
+      kit.check(ann, "history", kits)
+      kit.check(kit.api, "bookmarks", ["a"])
+      lou.check(lou.api, "readings", List<Text>.filled(most_readings, "b"))
+      lou.check(ann, "history", ["a"])
+    }
+  }
+
+  Console.print("passed")
+}
