@@ -179,6 +179,13 @@ pub State is saved_state.Stored {
       tx.keeps_rule("a shared reading is a copy of the one that's being saved", is_copy)
     proved require kept_is_copy
 
+    // This isn't one of the quotas, which refuse a request. Whatever adds a reading has to make
+    // room.
+    makes_room = has_room(readings, before.readings, tx.user_id)
+      and has_room(shared_readings, before.shared_readings, tx.user_id)
+    kept_makes_room = tx.keeps_rule("no history grows past its limit", makes_room)
+    proved require kept_makes_room
+
     own_bookmarks = bookmarks.all_changes(before.bookmarks, ((reader, _), _, is_now) => {
       reader == tx.user_id and (is_now is none or is_now?.owner == reader)
     })
@@ -261,9 +268,6 @@ fn guard_quotas(before: State, after: State, edit tx: Tx) {
   })
 
   tx.guard_rule("relatives have a quota", few_relatives, message: "You have too many relatives.")
-
-  few_readings = after.readings.count_under(tx.user_id) <= max_readings
-  tx.guard_rule("readings have a quota", few_readings, message: "Your history is full.")
 }
 
 inline fn is_unchanged<K: store.SavedKey, V: Equal + Copy + Owned, In: store.Place<V>, By: store.Indexes<K, V>>(
@@ -271,6 +275,14 @@ inline fn is_unchanged<K: store.SavedKey, V: Equal + Copy + Owned, In: store.Pla
   before: store.Table<K, V, In, By>,
 ) -> Bool {
   table_now.all_changes(before, (_, _, _) => false)
+}
+
+inline fn has_room<V: Copy + Owned>(
+  rows: store.Table<(Text, Int), V>,
+  before: store.Table<(Text, Int), V>,
+  reader: Str,
+) -> Bool {
+  rows.count_under(reader) <= max(before.count_under(reader), max_readings)
 }
 
 // Whether a change is for this reader, who no longer has an account.

@@ -3,6 +3,7 @@ import error
 import json { Json }
 import server/http { Created, Reply, Request, Response, SignedIn }
 import server/private_rows { Private }
+import server/saved_state { Tx }
 import server/store
 import server/verbs { Verbs }
 import /src/access { Visit }
@@ -27,25 +28,36 @@ fn view_of(reading: Reading) -> ReadingView {
   ReadingView { title: reading.title, at: reading.at, is_private: reading.is_private }
 }
 
-// A reading is one moment on the server's clock, so it can't straddle a private period.
 fn open_title(caller: SignedIn<Text>, request: Request, reader: Str, sent: Opening) -> Response {
   database.write(request, caller, (state, tx) => {
-    visit = access.visit_to_change(state, tx, reader)
-    visit.permit_reader()
-    title = error.found(state.titles.get(sent.title))
-    if state.refusal(reader, sent.title, title, tx.now) is not none {
-      fail error.forbidden("that title may not be opened", code: "title_closed")
-    }
-
-    shared = history.to_share(visit.band, state.private_time.has(reader), sent.title, tx.now)
-    reading = Reading { title: sent.title, at: tx.now, is_private: shared is none }
-    state.readings.insert((reader, state.readings.count_under(reader)), Private(reader, reading))
-    if shared is some(row) {
-      state.shared_readings.insert((reader, state.shared_readings.count_under(reader)), row)
-    }
-
-    Created(view_of(reading)).respond()
+    Created(view_of(save_reading(edit state, tx, reader, sent.title))).respond()
   })
+}
+
+// A reading is one moment on the server's clock, so it can't straddle a private period.
+fn save_reading(edit state: State, tx: Tx, reader: Str, id: Slug) -> Reading {
+  // If my shelf says that I may open a title, I can, whatever is in my history.
+  claim if tx.user_id == reader
+      and (old state).accounts.has(reader)
+      and (old state).titles.row(id) is some(title) {
+    succeeds == ((old state).refusal(reader, id, title, tx.now) is none)
+  }
+
+  visit = access.visit_to_change(state, tx, reader)
+  visit.permit_reader()
+  title = error.found(state.titles.get(id))
+  if state.refusal(reader, id, title, tx.now) is not none {
+    fail error.forbidden("that title may not be opened", code: "title_closed")
+  }
+
+  shared = history.to_share(visit.band, state.private_time.has(reader), id, tx.now)
+  reading = Reading { title: id, at: tx.now, is_private: shared is none }
+  state.readings.insert((reader, state.readings.count_under(reader)), Private(reader, reading))
+  if shared is some(row) {
+    state.shared_readings.insert((reader, state.shared_readings.count_under(reader)), row)
+  }
+
+  reading
 }
 
 fn list_own(
