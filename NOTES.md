@@ -11,9 +11,6 @@
   control back, an invitation that hasn't run out works again at once, until it's refused.
 - **Should a refusal outlast the refused login?** It doesn't. Someone who deletes their login and
   joins again, even under the same name, can be invited afresh, and whoever refused them isn't told.
-- **What should happen when a reader's history is full?** At 200,000 readings, opening any title gets
-  409 for good, even after the handover, though the shelf says that it may be opened. The other answer
-  is to drop the oldest readings.
 - **Should a repeated request to open a title be decided again?** It isn't. For a day, a request with
   the same `idempotency-key` gets the first 201, even if a guardian has closed the title since. So an
   app has to use a new key each time that a title is opened.
@@ -39,6 +36,7 @@
    shown.
 10. A relative is never shown what was read while I refused them, and I can always refuse someone
     whom the other household is inviting.
+11. If my shelf says that I may open a title, I can open it, however much I've read.
 
 ## Other rules
 The owner has settled these six, which SPEC.md leaves open:
@@ -94,8 +92,13 @@ The rest:
   `OPERATOR_NAME`.
 - The server's log shows when each reader opened a title, moved a bookmark or set private time, even
   in private. It doesn't name the title.
-- The quotas are 200,000 readings for a reader, and 2,000 approvals and 100 relatives for a guardian
-  of one reader. A list in a guardian's limits or exceptions has up to 500 ids, and a body up to 64 KiB.
+- The reader's own list keeps its newest 200,000 readings, and the shared history keeps its own newest
+  200,000. A private reading never drops a shared one, so the shared history may hold a reading that
+  the reader's own list has dropped. The pages of either repeat nothing, and skip nothing that's still
+  kept. If all that was left has been dropped, the next page is empty.
+- The quotas are 2,000 approvals and 100 relatives for a guardian of one reader. A list in a
+  guardian's limits or exceptions has up to 500 ids, and a body up to 64 KiB. A member who has used
+  100,000 idempotency keys in a day gets 429 for a new one.
 - Refusing someone for whom the other guardian has a running invitation may take a list of relatives
   past 100, and that refusal outlasts the invitation like any other. Any other request that would add
   a person to a list of 100 or more gets 409. Being past the quota stops nothing else.

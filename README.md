@@ -73,8 +73,8 @@ the account gets 404, and so does the operator.
 | `PUT /relatives/:name/refusal` | guardian | Overrides the other guardian's invitation, even if the caller's list is full |
 | `DELETE /relatives/:name` | guardian | Takes back the caller's invitation or refusal. After a refusal, the relative sees only what's read from then on |
 | `GET /relatives` | family | |
-| `GET /history` | family, relative | The reading that's shared, newest first. A later page gets 409 `history_changed` if the caller's view now starts elsewhere, as when the earlier of two invitations ends |
-| `POST`, `GET /readings` | reader | `{title}`. Opens a title, or gets 403. Lists all of their reading |
+| `GET /history` | family, relative | The newest 200,000 readings that were shared, newest first. A later page gets 409 `history_changed` if the caller's view now starts elsewhere, as when the earlier of two invitations ends |
+| `POST`, `GET /readings` | reader | `{title}`. Opens a title, or gets 403. Lists their newest 200,000 readings, private or not |
 | `PUT`, `GET /private-time` | reader | `{is_on}` |
 | `PUT`, `DELETE /bookmarks/:title`, `GET /bookmarks` | reader | `{page}` |
 
@@ -101,21 +101,24 @@ again takes none back. Bands that were replaced before an account was opened hav
 
 The numbers are those of the rules in NOTES.md. "No route" covers routes that are added later.
 
-**What may be opened (1, 2, 9).** It's proved that:
+**What may be opened (1, 2, 9, 11).** It's proved that:
 - A title is open exactly if it fits the reader's band and no guardian's limit closes it. A limit
   doesn't count if its control has ended, its guardian approved the title, or all the guardians
   accepted an exception. Adding a second guardian never opens what the first one's choices close.
 - No route saves a reading unless its title is open at that moment. The shelf lists only open titles,
   and the verdict on one title says whether it's open. A request that repeats an `idempotency-key`
   saves nothing, and gets the first reply even if the title has closed since.
+- The handler accepts a reader's request for any title that's open, whatever is in their history. No
+  route takes a history past 200,000 readings, or drops a reading except the 200,000th before one that
+  it's adding to that same history, or when the account is closed.
 - No route lets one guardian change the other's choices, a guardian change any choice after the
   handover except by leaving, or a child close an account that has a guardian.
 - Guardians are shown only limits whose control they have today, and the check on controls accepts
   those. The choices that are left out make no difference to the decision.
 
 It's only tested that each route stores the choice that it was sent and drops no other, that an open
-title is on the shelf and can be read until the history is full, and that limits can really be sent
-back as shown.
+title is on the shelf, that the store saves a reading that the handler accepts, and that limits can
+really be sent back as shown. slow/full_history.stet fills real histories, and is run by hand.
 
 **Private reading and bookmarks (3, 5).** It's proved that:
 - No route adds to the shared history anything but a copy of the reading that it's saving, outside

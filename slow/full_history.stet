@@ -34,11 +34,16 @@ fn Reader.open(self, title: Str, times: Size = 1) {
   })
 }
 
-// Panics unless all the pages of one of the reader's lists have just these titles.
-fn Reader.check(self, viewer: web.Client, list: Str, expected: [Text]) {
-  var titles = List<Text>(), from = ""
+fn Reader.page(self, viewer: web.Client, list: Str, from: Str) -> Page {
+  json.decode<Page>(viewer.get("/readers/{@id}/{list}?limit=200&from={from}").body)
+}
+
+// Panics unless the pages of one of the reader's lists, from this cursor on, have just these
+// titles.
+fn Reader.check(self, viewer: web.Client, list: Str, expected: [Text], cursor: Str = "") {
+  var titles = List<Text>(), from = Text(cursor)
   loop {
-    page = json.decode<Page>(viewer.get("/readers/{@id}/{list}?limit=200&from={from}").body)
+    page = @page(viewer, list, from)
     titles += page.items.map(item => item.title)
     from = page.next else break
   }
@@ -59,8 +64,12 @@ fn main() {
     (_, ann) = sign_in("/join", "ann")
     (kit, lou) = (new_reader("kit", ann), new_reader("lou", ann))
     send(kit.api, "PUT", "/readers/{kit.id}/bookmarks/a", `{"page":4}`)
+    (_, gran) = sign_in("/join", "gran")
+    send(ann, "PUT", "/readers/{kit.id}/relatives/gran", `{"days":1}`)
     kit.open("a")
     kit.open("b", most_readings - 1)
+    own_cursor = kit.page(kit.api, "readings", "").next else panic("there's a second page")
+    grans_cursor = kit.page(gran, "history", "").next else panic("there's a second page")
     kit.open("c")
 
     lou.open("a")
@@ -76,6 +85,8 @@ fn main() {
 
       kit.check(kit.api, "readings", kits)
       kit.check(ann, "history", kits)
+      kit.check(kit.api, "readings", kits[201..], own_cursor)
+      kit.check(gran, "history", kits[201..], grans_cursor)
       kit.check(kit.api, "bookmarks", ["a"])
       lou.check(lou.api, "readings", List<Text>.filled(most_readings, "b"))
       lou.check(ann, "history", ["a"])

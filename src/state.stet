@@ -12,6 +12,7 @@ import ./core/choices { Choices, Exceptions, Refusal }
 import ./core/history { Reading, SharedReading }
 import ./core/read_along { EndedRefusal, Stance }
 import ./core/titles { PageNumber, Slug, Title, Topic }
+import ./numbered { max_readings }
 
 pub const operator_role = 1
 pub const max_guardians = 2
@@ -41,8 +42,6 @@ pub GuardianIndexes is store.Indexes<(Text, Text), Guardian> {
   }
 }
 
-pub type EndedRefusals = store.Table<(Text, Text), EndedRefusal>
-
 pub data Bookmark { page: PageNumber, at: Moment }
 
 pub type State {
@@ -57,7 +56,7 @@ pub type State {
     store.Table(),
 
   // Under the reader's id and the relative's, so that it outlasts the guardian who refused them.
-  pub ended_refusals: EndedRefusals = store.Table(),
+  pub ended_refusals: store.Table<(Text, Text), EndedRefusal> = store.Table(),
 
   // When each reader who is in private time turned it on.
   pub private_time: store.Table<Text, Moment> = store.Table(),
@@ -65,6 +64,10 @@ pub type State {
   // Each history numbers a reader's rows by itself, so no gap in a cursor counts the private ones.
   pub readings: store.Table<(Text, Int), Private<Reading>> = store.Table(),
   pub shared_readings: store.Table<(Text, Int), SharedReading> = store.Table(),
+
+  // The number of the first shared reading since an invitation began, once that reading has been
+  // dropped, since a relative's cursor counts from it. Under the reader's id and when it began.
+  pub dropped_starts: store.Table<(Text, Moment), Int> = store.Table(),
 
   // Under the reader's id and the title's.
   pub bookmarks: store.Table<(Text, Text), Private<Bookmark>> = store.Table(),
@@ -218,6 +221,34 @@ pub fn State.reading_along_since(self, reader: Str, member: Str, now: Moment) ->
   read_along.reading_since(@stances_on(reader, member, now), now)
 }
 
+// The number of the first shared reading at or after the start of an invitation, kept or not.
+pub fn State.first_shared_since(self, reader: Str, since: Moment) -> Int {
+  if @dropped_starts.get((reader, since)) is some(number) { return number }
+
+  var low = numbered.oldest(@shared_readings, reader)
+  var high = numbered.next(@shared_readings, reader)
+  while low < high {
+    middle = low + (high - low) / 2
+    if numbered.at(@shared_readings, reader, middle).at < since {
+      low = middle + 1
+    } else {
+      high = middle
+    }
+  }
+
+  low
+}
+
+// Adds to the shared history, which keeps its newest `limit` readings.
+pub fn State.share(edit self, reader: Str, take reading: SharedReading, limit: Int) {
+  (number, dropped) = numbered.append(edit @shared_readings, reader, reading, limit) else return
+  stances = @guardians.all().under(reader).values().flat_map(it => it.relatives.values())
+  starts = stances
+    .filter_map(stance => if stance is :invited(window) { some(window.from) } else { none })
+    .filter(from => from <= dropped.at and not @dropped_starts.has((reader, from)))
+  put_for_each(edit @dropped_starts, reader, starts, number)
+}
+
 pub fn State.edit_guardian(edit self, reader: Str, guardian: Str, change: fn(edit Guardian)) {
   if not @guardians.update((reader, guardian), change) { panic("a guardian has a row") }
 }
@@ -249,16 +280,23 @@ fn State.end_refusals(edit self, reader: Str, guardian: Str, kept: Map<Text, Sta
   put_for_each(edit @ended_refusals, reader, lifted, @refusal_ending(reader, now))
 }
 
-fn put_for_each(edit rows: EndedRefusals, reader: Str, relatives: [Text], ended: EndedRefusal) {
-  claim every key: (Text, Text) {
-    rows.row(key)
-      == if key.0 == reader and relatives.has(key.1) { some(ended) } else { (old rows).row(key) }
-  }
-
-  for id in relatives { rows.put((reader, id), ended) }
-}
-
 // What's recorded of a refusal that ends now.
 pub fn State.refusal_ending(self, reader: Str, now: Moment) -> EndedRefusal {
-  EndedRefusal { at: now, next_reading: @shared_readings.count_under(reader) }
+  EndedRefusal { at: now, next_reading: numbered.next(@shared_readings, reader) }
+}
+
+fn put_for_each<K: store.SavedKey, V: Equal + Copy + Owned>(
+  edit rows: store.Table<(Text, K), V>,
+  reader: Str,
+  keys: [K],
+  row: V,
+) {
+  claim every key: (Text, K) {
+    identical(
+      rows.row(key),
+      if key.0 == reader and keys.has(key.1) { some(row) } else { (old rows).row(key) },
+    )
+  }
+
+  for key in keys { rows.put((reader, key), row) }
 }

@@ -258,7 +258,7 @@ test "a reading is saved only if the band and both guardians allow its title" {
   expect may_read(before, "horse", 7)
 }
 
-test "only the reader adds to their history, up to the quota" {
+test "only the reader adds to their history, up to its limit" {
   expect not is_allowed("ann", 7, state => add_reading(edit state, 0))
 
   var nearly_full = kits_family()
@@ -271,6 +271,46 @@ test "only the reader adds to their history, up to the quota" {
     nearly_full,
   )
   expect not is_allowed("kit", 7, state => state.readings.remove(("kit", 2)), nearly_full)
+}
+
+test "a history drops only its oldest reading, and only for a new one of its own" {
+  var full = kits_family()
+  for number in 0..200_000 {
+    add_reading(edit full, number)
+    add_copy(edit full, number, "bears")
+  }
+
+  // Kit opens a title, and the rows with these numbers go.
+  cases: List<(Bool, Int, Int?, Bool)> = [
+    (false, 0, some(0), true),
+    (true, 0, none, true),
+    (false, 0, none, false),
+    (true, 0, some(0), false),
+    (false, 1, some(0), false),
+    (false, 0, some(1), false),
+  ]
+  for (is_private, own, shared, allowed) in cases {
+    expect is_allowed("kit", 12, state => {
+      add_reading(edit state, 200_000, age: 12, is_private: is_private)
+      if not is_private { add_copy(edit state, 200_000, "bears") }
+      state.readings.remove(("kit", own))
+      if shared is some(number) { state.shared_readings.remove(("kit", number)) }
+    }, full) == allowed
+  }
+
+  expect not is_allowed("kit", 12, state => state.readings.remove(("kit", 0)), full)
+  expect not is_allowed("kit", 12, state => state.shared_readings.remove(("kit", 0)), full)
+}
+
+test "where an invitation's readings start is recorded once, by the reader" {
+  key: (Text, Moment) = ("kit", at_age(7))
+  var before = kits_family()
+  expect is_allowed("kit", 12, state => state.dropped_starts.put(key, 1), before)
+  expect not is_allowed("ann", 12, state => state.dropped_starts.put(key, 1), before)
+
+  before.dropped_starts.put(key, 1)
+  expect not is_allowed("kit", 12, state => state.dropped_starts.put(key, 2), before)
+  expect not is_allowed("kit", 12, state => state.dropped_starts.remove(key), before)
 }
 
 fn takes_choices(approvals: Int, relatives: Int) -> Bool {

@@ -4,7 +4,6 @@ part of state
 
 const max_approvals = 2_000
 const max_relatives = 100
-const max_readings = 200_000
 
 pub State is saved_state.Stored {
   keeps_members = true
@@ -22,6 +21,7 @@ pub State is saved_state.Stored {
       private_time,
       readings,
       shared_readings,
+      dropped_starts,
       bookmarks,
     } = after
 
@@ -130,8 +130,12 @@ pub State is saved_state.Stored {
       tx.keeps_rule("only the reader starts or ends private time", own_private_time)
     proved require kept_own_private_time
 
-    own_readings = readings.all_changes(before.readings, ((reader, _), was, is_now) => {
-      if is_now is none { return has_left(after, tx, reader) }
+    own_readings = readings.all_changes(before.readings, ((reader, number), was, is_now) => {
+      if is_now is none {
+        return has_left(after, tx, reader)
+          or is_pushed_out(readings, before.readings, tx, reader, number)
+      }
+
       reader == tx.user_id and was is none and is_now?.owner == reader
     })
 
@@ -153,8 +157,10 @@ pub State is saved_state.Stored {
 
     never_private = shared_readings.all_changes(
       before.shared_readings,
-      ((reader, _), was, is_now) => {
+      ((reader, number), was, is_now) => {
         reading = is_now else return has_left(after, tx, reader)
+          or is_pushed_out(shared_readings, before.shared_readings, tx, reader, number)
+
         reader == tx.user_id and was is none and may_share(before, tx, reader, reading)
       },
     )
@@ -166,8 +172,8 @@ pub State is saved_state.Stored {
     // history numbers its own rows, since a gap would count the private ones.
     is_copy = shared_readings.all_changes(before.shared_readings, ((reader, number), _, is_now) => {
       shared = is_now else return true
-      newest = (reader, before.readings.count_under(reader))
-      number == before.shared_readings.count_under(reader)
+      newest = (reader, numbered.next(before.readings, reader))
+      number == numbered.next(before.shared_readings, reader)
         and not before.readings.has(newest)
         and readings.get(newest) is some(stored)
         and own_reading(before, tx, stored) is some(reading)
@@ -186,6 +192,13 @@ pub State is saved_state.Stored {
     kept_makes_room = tx.keeps_rule("no history grows past its limit", makes_room)
     proved require kept_makes_room
 
+    starts_stay = dropped_starts.all_changes(before.dropped_starts, ((reader, _), was, _) => {
+      reader == tx.user_id and was is none or has_left(after, tx, reader)
+    })
+
+    kept_starts_stay = tx.keeps_rule("where an invitation's readings start stays put", starts_stay)
+    proved require kept_starts_stay
+
     own_bookmarks = bookmarks.all_changes(before.bookmarks, ((reader, _), _, is_now) => {
       reader == tx.user_id and (is_now is none or is_now?.owner == reader)
     })
@@ -198,7 +211,9 @@ pub State is saved_state.Stored {
     is_all_open = is_unchanged(bookmarks, before.bookmarks)
       and is_unchanged(private_time, before.private_time)
       and readings.all_changes(before.readings, (_, _, is_now) => {
-        is_now is some(stored) and own_reading(before, tx, stored)?.is_private == false
+        // A reading is dropped only to make room for another, so it's that one that counts.
+        stored = is_now else return true
+        own_reading(before, tx, stored)?.is_private == false
       })
 
     leaves_no_trace = is_all_open
@@ -211,6 +226,7 @@ pub State is saved_state.Stored {
         and is_unchanged(guardians, before.guardians)
         and is_unchanged(ended_refusals, before.ended_refusals)
         and is_unchanged(shared_readings, before.shared_readings)
+        and is_unchanged(dropped_starts, before.dropped_starts)
     kept_no_trace =
       tx.keeps_rule("what's done in private changes nothing that others see", leaves_no_trace)
     proved require kept_no_trace
@@ -278,11 +294,26 @@ inline fn is_unchanged<K: store.SavedKey, V: Equal + Copy + Owned, In: store.Pla
 }
 
 inline fn has_room<V: Copy + Owned>(
-  rows: store.Table<(Text, Int), V>,
-  before: store.Table<(Text, Int), V>,
+  rows: numbered.Rows<V>,
+  before: numbered.Rows<V>,
   reader: Str,
 ) -> Bool {
   rows.count_under(reader) <= max(before.count_under(reader), max_readings)
+}
+
+// Whether the reader is adding a row to this same history, and this is the one that no longer fits.
+inline fn is_pushed_out<V: Copy + Owned>(
+  rows: numbered.Rows<V>,
+  before: numbered.Rows<V>,
+  tx: Tx,
+  reader: Str,
+  number: Int,
+) -> Bool {
+  added = numbered.next(before, reader)
+  reader == tx.user_id
+    and number == added - max_readings
+    and rows.has((reader, added))
+    and not before.has((reader, added))
 }
 
 // Whether a change is for this reader, who no longer has an account.

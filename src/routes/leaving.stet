@@ -48,6 +48,7 @@ fn delete_rows(edit state: State, tx: Tx, limit: Size) -> Bool {
     private_time: _,
     readings: _,
     shared_readings: _,
+    dropped_starts: _,
     bookmarks: _,
   } = state
 
@@ -96,6 +97,7 @@ fn delete_rows(edit state: State, tx: Tx, limit: Size) -> Bool {
     state.ended_refusals.remove_range(:under(member), limit).size,
     state.readings.remove_range(:under(member), limit).size,
     state.shared_readings.remove_range(:under(member), limit).size,
+    state.dropped_starts.remove_range(:under(member), limit).size,
     state.bookmarks.remove_range(:under(member), limit).size,
   ]
   counts.has(limit)

@@ -43,6 +43,7 @@ test "a long history is deleted in batches, and nobody else's is" {
     for number in 0..5 {
       reading = Reading { title: "bears", at: Moment.epoch(), is_private: false }
       state.readings.insert((reader, number), Private(reader, reading))
+      state.dropped_starts.insert((reader, Moment.from_ms(number)), number)
       state.shared_readings.insert((reader, number), SharedReading {
         title: "bears",
         at: Moment.epoch(),
@@ -54,6 +55,7 @@ test "a long history is deleted in batches, and nobody else's is" {
   tx = saved_state.fake_tx("kit", Moment.epoch())
   expect List.filled_by(3, _ => delete_rows(edit state, tx, 2)) == [true, true, false]
   expect state.readings.size() == 5 and state.readings.count_under("lou") == 5
+  expect state.dropped_starts.size() == 5 and state.dropped_starts.count_under("lou") == 5
   expect state.shared_readings.size() == 5 and state.shared_readings.count_under("lou") == 5
 }
 

@@ -4,12 +4,12 @@ import json { Json }
 import server/http { Created, Reply, Request, Response, SignedIn }
 import server/private_rows { Private }
 import server/saved_state { Tx }
-import server/store
 import server/verbs { Verbs }
 import /src/access { Visit }
 import /src/core/bands { has_view }
-import /src/core/history { Reading, Seen, SharedReading }
+import /src/core/history { Reading, Seen }
 import /src/core/titles { Slug }
+import /src/numbered { max_readings }
 import /src/state { State, database }
 import ./paging { Page, Wanted, page_of }
 
@@ -30,12 +30,13 @@ fn view_of(reading: Reading) -> ReadingView {
 
 fn open_title(caller: SignedIn<Text>, request: Request, reader: Str, sent: Opening) -> Response {
   database.write(request, caller, (state, tx) => {
-    Created(view_of(save_reading(edit state, tx, reader, sent.title))).respond()
+    Created(view_of(save_reading(edit state, tx, reader, sent.title, max_readings))).respond()
   })
 }
 
-// A reading is one moment on the server's clock, so it can't straddle a private period.
-fn save_reading(edit state: State, tx: Tx, reader: Str, id: Slug) -> Reading {
+// A reading is one moment on the server's clock, so it can't straddle a private period. Each
+// history keeps its own newest `limit`, so a private reading never drops a shared one.
+fn save_reading(edit state: State, tx: Tx, reader: Str, id: Slug, limit: Int) -> Reading {
   // If my shelf says that I may open a title, I can, whatever is in my history.
   claim if tx.user_id == reader
       and (old state).accounts.has(reader)
@@ -52,11 +53,8 @@ fn save_reading(edit state: State, tx: Tx, reader: Str, id: Slug) -> Reading {
 
   shared = history.to_share(visit.band, state.private_time.has(reader), id, tx.now)
   reading = Reading { title: id, at: tx.now, is_private: shared is none }
-  state.readings.insert((reader, state.readings.count_under(reader)), Private(reader, reading))
-  if shared is some(row) {
-    state.shared_readings.insert((reader, state.shared_readings.count_under(reader)), row)
-  }
-
+  _ = numbered.append(edit state.readings, reader, Private(reader, reading), limit)
+  if shared is some(row) { state.share(reader, row, limit) }
   reading
 }
 
@@ -125,40 +123,40 @@ pub fn history_reply(
 
   visit = access.visit(state, caller, reader, now)
   visit.permit_history()
-  shared_page(state.shared_readings, visit, wanted)
+  shared_page(state, visit, wanted)
 }
 
-type SharedReadings = store.Table<(Text, Int), SharedReading>
-
 // The cursor has the time at which this member's view of the history starts, and how many readings
-// are left from there. The store's own has a row's number, which would tell a relative how much was
-// read before they were invited.
-fn shared_page(rows: SharedReadings, visit: Visit, wanted: Wanted) -> Page<Seen> {
+// are left from there, with any that have been dropped. The store's own has a row's number, which
+// would tell a relative how much was read before they were invited.
+fn shared_page(state: State, visit: Visit, wanted: Wanted) -> Page<Seen> {
   claim if succeeds {
     every item in result.items {
       any number: Int {
-        rows.row((visit.reader, number)) is some(reading) and visit.sees(number, reading) == item
+        state.shared_readings.row((visit.reader, number)) is some(reading)
+          and visit.sees(number, reading) == item
       }
     }
   }
 
-  reader = visit.reader
-  (start, first) = start_of_view(rows, visit)
-  visible = rows.count_under(reader) - first
-  left = if count_in(wanted.from, start) is some(n) and 0 < n <= visible { n } else { visible }
-  after_page = max(left - wanted.limit, 0)
+  (rows, reader) = (state.shared_readings, visit.reader)
+  (start, first) = start_of_view(state, visit)
+  total = numbered.next(rows, reader) - first
+  dropped = max(numbered.oldest(rows, reader) - first, 0)
+  left = if count_in(wanted.from, start) is some(n) and 0 < n <= total { n } else { total }
+  after_page = max(left - wanted.limit, dropped)
   var items = List<Seen>()
   for number in reverse first + after_page..first + left {
-    if visit.sees(number, numbered(rows, reader, number)) is some(seen) { items.push(seen) }
+    if visit.sees(number, numbered.at(rows, reader, number)) is some(seen) { items.push(seen) }
   }
 
-  Page { items, next: if after_page > 0 { "{start}-{after_page}" } else { none } }
+  Page { items, next: if after_page > dropped { "{start}-{after_page}" } else { none } }
 }
 
 // When this member's view starts, in milliseconds, and the number of its first reading.
-fn start_of_view(rows: SharedReadings, visit: Visit) -> (Int, Int) {
+fn start_of_view(state: State, visit: Visit) -> (Int, Int) {
   :relative(since) = visit.role else return (0, 0)
-  first = first_since(rows, visit.reader, since)
+  first = state.first_shared_since(visit.reader, since)
   ended = visit.ended_refusal else return (since.ms(), first)
   (max(since, ended.at).ms(), max(first, ended.next_reading))
 }
@@ -173,22 +171,6 @@ fn count_in(cursor: Str, start: Int) -> Int? {
   }
 
   count
-}
-
-// A reader's shared readings are numbered from 0, in order of time.
-fn numbered(rows: SharedReadings, reader: Str, number: Int) -> SharedReading {
-  rows.get((reader, number)) else panic("a shared history has no gaps")
-}
-
-// The number of the first reading at or after `since`.
-fn first_since(rows: SharedReadings, reader: Str, since: Moment) -> Int {
-  var low = 0, high = rows.count_under(reader)
-  while low < high {
-    middle = low + (high - low) / 2
-    if numbered(rows, reader, middle).at < since { low = middle + 1 } else { high = middle }
-  }
-
-  low
 }
 
 pub data PrivateTime is Json { is_on: Bool }

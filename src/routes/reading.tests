@@ -1,5 +1,11 @@
 import tasks
+import server/saved_state
 import server/scenarios { TestClient, day, move_clock }
+import /src/core/ages { date }
+import /src/core/bands { born_on }
+import /src/core/read_along { Window }
+import /src/core/titles { Title }
+import /src/state { Guardian }
 import /src/scenes {
   Family, each_text, family, invite_guardian, signed_up, stock_catalog, with_server,
 }
@@ -191,4 +197,84 @@ test "whatever happens between two pages, the second goes on from the first, or 
       expect rest.status() == 409
     }
   })
+}
+
+// Kit is 11, and each history keeps only `limit` readings. Each step takes a second, so a reading's
+// time tells it from the others.
+type Library { state: State, limit: Int, now: Moment }
+
+fn Library.new(limit: Int) -> Library {
+  var state = State {}
+  now = date("2027-03-01").start_of_day()
+  state.titles.insert("bears", Title { name: "Bears", level: 1, topics: [] })
+  state.accounts.insert("kit", born_on("2015-06-15"))
+  for guardian in ["ann", "bo"] {
+    state.guardians.insert(("kit", guardian), Guardian { since: now })
+  }
+
+  Library { state, limit, now }
+}
+
+fn Library.open(edit self, is_private: Bool = false) -> Moment {
+  @now += 1s
+  if is_private { @state.private_time.put("kit", @now) } else { @state.private_time.remove("kit") }
+  save_reading(edit @state, saved_state.fake_tx("kit", @now), "kit", "bears", @limit).at
+}
+
+fn Library.invite_gran(edit self) {
+  @now += 1s
+  window = Window { from: @now, until: @now + day }
+  @state.edit_relatives("kit", "ann", @now, own => { own["gran"] = :invited(window) })
+}
+
+fn Library.refuse_gran_briefly(edit self) {
+  @now += 1s
+  @state.edit_relatives("kit", "bo", @now, own => { own["gran"] = :refused })
+  @state.edit_relatives("kit", "bo", @now, own => own.clear())
+}
+
+fn Library.page(self, member: Str, from: Str) -> Page<Seen> {
+  visit = access.visit_to_change(@state, saved_state.fake_tx(member, @now), "kit")
+  shared_page(@state, visit, Wanted { from, limit: 2 })
+}
+
+test "each history keeps its own newest readings" (are_private: List<Bool>) {
+  var library = Library(3), own = List<Moment>(), shared = List<Moment>()
+  for is_private in are_private {
+    at = library.open(is_private)
+    own.push(at)
+    if not is_private { shared.push(at) }
+
+    key = private_rows.read_as("kit")
+    expect library.state.readings.all().values().filter_map(it => it.read(key)?.at)
+      == own.last_items(3)
+    expect library.state.shared_readings.all().values().map(it => it.at) == shared.last_items(3)
+  }
+}
+
+test "as the oldest readings are dropped, pages repeat none and skip none that's kept" {
+  (earlier, later, between_pages) = (each(0, 1, 7), each(0..=7), each(0..=4))
+  (member, was_refused) = each(("ann", false), ("gran", false), ("gran", true))
+  var library = Library(5), shared = List<Moment>()
+  if was_refused { library.invite_gran() }
+  for _ in 0..earlier { shared.push(library.open()) }
+  if was_refused { library.refuse_gran_briefly() } else { library.invite_gran() }
+  for _ in 0..later { shared.push(library.open()) }
+
+  var unseen = shared[if member == "gran" { earlier } else { 0 }..].reversed(), from = ""
+  loop {
+    unseen.retain(at => shared.last_items(5).has(at))
+    page = library.page(member, from)
+    expect page.items.filter_map(item => item.at) == unseen.first_items(2)
+    expect (page.next is none) == (unseen.size <= 2)
+    from = page.next else break
+    unseen.remove_range(0, 2)
+
+    // A cursor tells Gran nothing of how much was read earlier.
+    if member == "gran" {
+      expect from.cut('-').1?.to_int() == shared[earlier..].count(at => at <= unseen[0])
+    }
+
+    for _ in 0..between_pages { shared.push(library.open()) }
+  }
 }
