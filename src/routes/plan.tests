@@ -1,5 +1,6 @@
+import tasks
 import time { Date }
-import server/scenarios { TestClient, day, kill, move_clock, start }
+import server/scenarios { TestClient, day, kill, move_clock, set_disk_fault, start, wait }
 import /src/core/ages { Age }
 import /src/core/bands { first_plan }
 import /src/scenes {
@@ -99,6 +100,36 @@ test "the default handover age has no bearing on an account that's opened after 
     listed = pat.get("{account}/transitions")
     expect each_text(listed, "transitions", "on") == ["2028-06-15"]
     expect listed.json_at("transitions.0.is_handover") == "true"
+  })
+}
+
+// Lee turns 18 at midnight, and has the guardian Ann.
+data Eve { operator: TestClient, lee: TestClient, ann: TestClient, account: Text }
+
+fn two_seconds_to_midnight() -> Eve {
+  (operator, lee, ann) = (stock_catalog(), signed_up("lee"), signed_up("ann"))
+  account = opened_account(lee, "2009-03-02")
+  add_guardian(account, lee, ann)
+  now = Moment.from_ms(scenarios.checkpoint().at)
+  move_clock(now.round_up(day) - now - 2s)
+  Eve { operator, lee, ann, account }
+}
+
+test "an account isn't shown as handed over while a higher age is being saved past midnight" {
+  with_server(() => {
+    Eve { operator, lee, ann, account } = two_seconds_to_midnight()
+    set_disk_fault(:slow(10s))
+    (_, during) = tasks.all(
+      () => save_plan(operator, plan_until(21)),
+      () => {
+        wait(4s)
+        tasks.map([ann, lee], client => client.get(account))
+      },
+    )
+
+    for reply in during + [ann.get(account), lee.get(account)] {
+      expect reply.status() == 200 and reply.json_at("is_handed_over") == "false"
+    }
   })
 }
 
