@@ -1,8 +1,10 @@
+import json
 import tasks
 import time { Date }
 import server/scenarios { TestClient, day, kill, move_clock, set_disk_fault, start, wait }
 import /src/core/ages { Age }
 import /src/core/bands { first_plan }
+import /src/privacy { Get }
 import /src/scenes {
   add_guardian, each_text, invite_guardian, logged_in, opened_account, plan_until, save_plan,
   signed_up, stock_catalog, with_server,
@@ -130,6 +132,73 @@ test "an account isn't shown as handed over while a higher age is being saved pa
     for reply in during + [ann.get(account), lee.get(account)] {
       expect reply.status() == 200 and reply.json_at("is_handed_over") == "false"
     }
+  })
+}
+
+// Every GET, as Ann and as Lee, and a write of Ann's, all at once. A reply is none if the server
+// gave no answer.
+fn Eve.ask_everything(self) -> List<(Int, Text)?> {
+  paths =
+    Get.all.map(it => it.path.replace("/readers/:reader", @account).replace(":title", "bears"))
+  calls = [@ann, @lee].flat_map(client => paths.map(path => client.new_request("GET", path, "")))
+  tasks.map(calls + [@ann.new_request("DELETE", "{@account}/invitation", "")], call => {
+    reply = call.send()
+    if reply.end is :status(status) and status < 500 { some((status, reply.body)) } else { none }
+  })
+}
+
+// What was said after midnight has to be what's said in the end.
+fn Eve.expect_to_stand(self, earlier: [(Int, Text)?]) {
+  for at, reply in @ask_everything() {
+    expect reply is not none
+    expect earlier[at] is none or earlier[at] == reply
+  }
+}
+
+test "whatever is asked while bands are saved past midnight, the answer stands" {
+  set_time_limit(2m)
+  (age, hangs_up) = (each<Age>(17, 18, 21), each(false, true))
+
+  // A request may take 30 s, so the longer save outlasts the one that began it.
+  (delay, asked_after) = each((10s, 4s), (100s, 4s), (100s, 40s), (100s, 90s))
+  with_server(() => {
+    eve = two_seconds_to_midnight()
+    operator = eve.operator.with_timeout(if hangs_up { 1s } else { 5m })
+    set_disk_fault(:slow(delay))
+    (_, during) = tasks.all(
+      () => operator.put("/bands", json.encode(plan_until(age))),
+      () => {
+        wait(asked_after)
+        set_disk_fault(:ok)
+        eve.ask_everything()
+      },
+    )
+
+    wait(delay)
+    expect eve.lee.get("/bands").int_at("handover_age") == age
+    if delay == 10s { expect during.all(reply => reply is not none) }
+    eve.expect_to_stand(during)
+  })
+}
+
+// A save that fails may still have reached the disk, and count after a restart.
+test "whatever fails while bands are saved past midnight, no answer is taken back" {
+  set_time_limit(5m)
+  restarts = each(false, true)
+  with_server(() => {
+    eve = two_seconds_to_midnight()
+    during = simulate(() => {
+      _ = eve.operator.put("/bands", json.encode(plan_until(21)))
+      wait(4s)
+      eve.ask_everything()
+    })
+
+    if restarts {
+      kill()
+      start([])
+    }
+
+    eve.expect_to_stand(during)
   })
 }
 
