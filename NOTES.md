@@ -1,11 +1,9 @@
 # Notes
 
 ## Open questions
-- **Should reads wait while new bands are being written to disk?** They don't: a change of bands
-  counts from when it's made, and reads go by the old bands until it's on disk. So if a higher handover
-  age is being written just as midnight passes, a reader whose birthday it is can be shown as handed
-  over until that write ends, and then not. Their guardians get 404 meanwhile, and then are let in
-  again. No write is decided that way.
+- **Is a reply "later" if its request began first?** Rule 12 takes it that it isn't. A guardian's write
+  that's made just before midnight can be acknowledged after a read has shown the handover, and a
+  repeated request gets its first reply.
 - **Should a guardian be able to refuse someone in a band without `read_along`?** They can't, and get
   403 `control_ended`, since no invitation lets anyone in then. But if a change of bands brings the
   control back, an invitation that hasn't run out works again at once, until it's refused.
@@ -37,6 +35,7 @@
 10. A relative is never shown what was read while I refused them, and I can always refuse someone
     whom the other household is inviting.
 11. If my shelf says that I may open a title, I can open it, however much I've read.
+12. Once any reply has shown my account as handed over, no later reply shows otherwise.
 
 ## Other rules
 The owner has settled these six, which SPEC.md leaves open:
@@ -59,6 +58,9 @@ The rest:
 - A child with no guardian has only their band's limits.
 - A change of bands applies at once, with no notice. It can bring back a control or a view, but never
   reading that was private, times that were hidden, or an account that was handed over.
+- A change of bands counts from when it's made. If midnight passes while it's being saved, reads of
+  any account wait for it, and get 504 if that takes 30 s. If the disk fails and leaves it unknown
+  whether the change was saved, they do so until the disk works again.
 - An account that an earlier release handed over stays so, even if rule 8 wouldn't have handed it
   over. Its reader can delete their login and open a new account.
 - A choice whose control has ended is kept until its guardian replaces it, as they do by sending back

@@ -152,19 +152,20 @@ pages of a history repeat and skip nothing, that whoever joins can be invited, t
 can be refused, that an invitation or a refusal can be taken back, and that writes tell a stranger
 nothing.
 
-**Growing up (4, 6, 8).** It's proved that:
+**Growing up (4, 6, 8, 12).** It's proved that:
 - A new account is handed over exactly when its reader reaches the handover age in force, whatever
   bands came before. After a change of bands, it's handed over exactly if it already was, or when the
   reader reaches the new age. Upgrading the saved bands changes no older account's handover.
 - No route takes back an account that's handed over. From then on, every GET under it gives 404 to
-  all but the reader. NOTES.md has an open question about reads while new bands are being saved.
+  all but the reader.
 - Growing older never closes a title by itself.
 - With the bands as they are, no control or view ends before the next transition, and those that end
   on that day are just the ones that it lists. Each control or view that will end, and the handover,
   is in the list of transitions for that day or an earlier one.
 
-It's only tested that the routes send those transitions, and that accounts keep their standing when
-the server starts on data that the first release wrote.
+It's only tested that no reply shows a handover that bands being saved then prevent, that the routes
+send those transitions, and that accounts keep their standing when the server starts on data that the
+first release wrote.
 
 **Where the proofs stop.** They take on trust sign-in, the library's store, and a clock that doesn't
 go back. If it's set back past a handover birthday, the guardians are let in again until that day

@@ -6,5 +6,8 @@ limits src/main.stet
   may read $BACKUP_SENT
   // `including` lets an operator link a subfolder to another disk, which they name in MORE_DATA.
   may edit ($DATA or data) including $MORE_DATA
+  // A read that took the time for itself could show a handover that's then undone. The others
+  // are listed for the library's sake, or are scripts.
+  only src/settled, src/main, src/routes/leaving, src/routes/logins, slow/, test/ may use Clock.now
   // That would let a change past the proofs in src/state_rules.stet.
   nobody may use saved_state.Tx.skip_proof

@@ -24,6 +24,7 @@ import ./routes/readers
 import ./routes/reading
 import ./routes/relatives
 import ./routes/shelf
+import ./settled { BandSaves }
 import ./state { database, operator_role }
 
 // A private row can only be read for its owner, whichever route tries. That takes this claim and
@@ -58,7 +59,7 @@ pub fn main() {
 
   // Check the settings first, since opening the data may upgrade it, and that can't be undone.
   http_config.validate(host)
-  with saved_state.Store = database.open() {
+  with saved_state.Store = database.open(), BandSaves = settled.Saves() {
     members.add_admin_from_env("OPERATOR_NAME", "OPERATOR_PASSWORD", database, role: operator_role)
     cores.each(config.core_count(port), _ => {
       http.serve(

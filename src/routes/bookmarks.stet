@@ -7,6 +7,7 @@ import server/private_rows { Private }
 import server/verbs { Verbs }
 import /src/access
 import /src/core/titles { PageNumber, Slug }
+import /src/settled
 import /src/state { Bookmark, State, database }
 import ./paging { Page, Wanted, page_of }
 
@@ -50,7 +51,7 @@ fn list_bookmarks(
   reader: Str,
   wanted: Wanted,
 ) -> Page<BookmarkView> {
-  now = Clock.now()
+  now = settled.now()
   database.read(request, state => bookmarks_reply(state, caller, reader, wanted, now))
 }
 

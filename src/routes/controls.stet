@@ -8,6 +8,7 @@ import /src/access { Visit }
 import /src/core/bands { Band }
 import /src/core/choices { Choices, Exceptions, Limits }
 import /src/core/titles { Slug }
+import /src/settled
 import /src/state { State, database }
 import ./catalog
 import ./logins
@@ -100,7 +101,7 @@ pub data ChoicesView is Json { guardians: List<HouseholdView> }
 
 // Each guardian sees the other's choices, so as to know what there is to agree on.
 fn show_choices(caller: SignedIn<Text>, request: Request, reader: Str) -> ChoicesView {
-  (now, everyone) = (Clock.now(), database.members())
+  (now, everyone) = (settled.now(), database.members())
   database.read(request, state => choices_reply(state, everyone, caller, reader, now))
 }
 

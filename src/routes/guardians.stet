@@ -5,6 +5,7 @@ import time { Date }
 import server/http { Request, Response, SignedIn }
 import server/verbs { Verbs }
 import /src/access
+import /src/settled
 import /src/state { Guardian, Invitation, State, database, max_guardians }
 import ./logins
 import ./paging { Page, Wanted, page_of }
@@ -53,7 +54,7 @@ fn list_invitations(
   request: Request,
   wanted: Wanted,
 ) -> Page<InvitationView> {
-  now = Clock.now()
+  now = settled.now()
   database.read(request, state => invitations_reply(state, caller, wanted, now))
 }
 

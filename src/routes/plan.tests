@@ -6,8 +6,8 @@ import /src/core/ages { Age }
 import /src/core/bands { first_plan }
 import /src/privacy { Get }
 import /src/scenes {
-  add_guardian, each_text, invite_guardian, logged_in, opened_account, plan_until, save_plan,
-  signed_up, stock_catalog, with_server,
+  add_guardian, each_text, family, invite_guardian, logged_in, opened_account, plan_until,
+  save_plan, signed_up, stock_catalog, with_server,
 }
 
 with scenarios
@@ -199,6 +199,50 @@ test "whatever fails while bands are saved past midnight, no answer is taken bac
     }
 
     eve.expect_to_stand(during)
+  })
+}
+
+test "reads wait for a save that may have reached a broken disk, and go on once it's mended" {
+  with_server(() => {
+    Eve { operator, ann, account, .. } = two_seconds_to_midnight()
+    set_disk_fault(:error)
+    expect operator.put("/bands", json.encode(plan_until(21))).text_at("error") == "unsure"
+    expect ann.get(account).status() == 200
+    wait(4s)
+    expect ann.with_timeout(1m).get(account).status() == 504
+
+    set_disk_fault(:ok)
+    expect ann.get(account).status() == 404
+    expect ann.get("/bands").int_at("handover_age") == 18
+  })
+}
+
+test "a save that was turned away holds up no read" {
+  with_server(() => {
+    Eve { operator, ann, account, .. } = two_seconds_to_midnight()
+    set_disk_fault(:full)
+    expect operator.put("/bands", json.encode(plan_until(21))).status() == 507
+    wait(4s)
+    expect ann.with_timeout(100ms).get(account).status() == 404
+  })
+}
+
+// A write sees a change of bands before it's on disk.
+test "a lower age that fails to be saved isn't shown as a handover" {
+  set_time_limit(5m)
+  with_server(() => {
+    (operator, home) = (stock_catalog(), family("2010-01-01"))
+    (_, written, read) = simulate(
+      () => tasks.all(
+        () => operator.put("/bands", json.encode(plan_until(17))),
+        () => home.ann.put("{home.account}/limits", `{}`),
+        () => home.bo.get(home.account),
+      )
+    )
+
+    if written.end is :status(404) or read.end is :status(404) {
+      expect home.ann.get(home.account).status() == 404
+    }
   })
 }
 

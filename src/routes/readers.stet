@@ -9,6 +9,7 @@ import /src/access
 import /src/core/bands { Account, Band }
 import /src/core/titles { Name }
 import /src/core/transitions { Transition }
+import /src/settled
 import /src/state { State, database }
 import ./logins
 import ./paging { Page, Wanted, page_of }
@@ -43,7 +44,7 @@ pub data AccountSummary is Json { id: Text, name: Text, role: Text, next_transit
 
 // The accounts of which the caller is a guardian or a relative.
 fn list_accounts(caller: SignedIn<Text>, request: Request, wanted: Wanted) -> Page<AccountSummary> {
-  now = Clock.now()
+  now = settled.now()
   database.read(request, state => accounts_reply(state, caller, wanted, now))
 }
 
@@ -97,7 +98,7 @@ pub data AccountView {
 pub AccountView is Json { writes_null = true }
 
 fn show_account(caller: SignedIn<Text>, request: Request, reader: Str) -> AccountView {
-  (now, everyone) = (Clock.now(), database.members())
+  (now, everyone) = (settled.now(), database.members())
   database.read(request, state => account_reply(state, everyone, caller, reader, now))
 }
 
@@ -131,7 +132,7 @@ pub fn account_reply(
 pub data TransitionsView is Json { transitions: List<Transition> }
 
 fn list_transitions(caller: SignedIn<Text>, request: Request, reader: Str) -> TransitionsView {
-  now = Clock.now()
+  now = settled.now()
   database.read(request, state => transitions_reply(state, caller, reader, now))
 }
 

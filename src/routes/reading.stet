@@ -10,6 +10,7 @@ import /src/core/bands { has_view }
 import /src/core/history { Reading, Seen }
 import /src/core/titles { Slug }
 import /src/numbered { max_readings }
+import /src/settled
 import /src/state { State, database }
 import ./paging { Page, Wanted, page_of }
 
@@ -64,7 +65,7 @@ fn list_own(
   reader: Str,
   wanted: Wanted,
 ) -> Page<ReadingView> {
-  now = Clock.now()
+  now = settled.now()
   database.read(request, state => readings_reply(state, caller, reader, wanted, now))
 }
 
@@ -89,7 +90,7 @@ fn list_shared(
   reader: Str,
   wanted: Wanted,
 ) -> Page<Seen> {
-  now = Clock.now()
+  now = settled.now()
   database.read(request, state => history_reply(state, caller, reader, wanted, now))
 }
 
@@ -201,7 +202,7 @@ fn set_private_time(
 }
 
 fn show_private_time(caller: SignedIn<Text>, request: Request, reader: Str) -> PrivateTime {
-  now = Clock.now()
+  now = settled.now()
   database.read(request, state => private_time_reply(state, caller, reader, now))
 }
 

@@ -7,6 +7,7 @@ import server/verbs { Verbs }
 import /src/access
 import /src/core/bands { has_control }
 import /src/core/read_along { Stance, Window, max_days }
+import /src/settled
 import /src/state { State, database }
 import ./logins
 
@@ -84,7 +85,7 @@ data StanceView is Json {
 pub data RelativesView is Json { relatives: List<StanceView> }
 
 fn list_relatives(caller: SignedIn<Text>, request: Request, reader: Str) -> RelativesView {
-  (now, everyone) = (Clock.now(), database.members())
+  (now, everyone) = (settled.now(), database.members())
   database.read(request, state => relatives_reply(state, everyone, caller, reader, now))
 }
 

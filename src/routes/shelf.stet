@@ -6,6 +6,7 @@ import server/verbs { Verbs }
 import /src/access
 import /src/core/choices { Refusal }
 import /src/core/titles { Slug }
+import /src/settled
 import /src/state { State, database }
 import ./catalog { TitleView, title_view }
 import ./paging { Page, Wanted, page_of }
@@ -21,7 +22,7 @@ fn list_shelf(
   reader: Str,
   wanted: Wanted,
 ) -> Page<TitleView> {
-  now = Clock.now()
+  now = settled.now()
   database.read(request, state => shelf_reply(state, caller, reader, wanted, now))
 }
 
@@ -54,7 +55,7 @@ pub data Verdict { may_open: Bool, refusal: Refusal? }
 pub Verdict is Json { writes_null = true }
 
 fn show_verdict(caller: SignedIn<Text>, request: Request, reader: Str, title: Slug) -> Verdict {
-  now = Clock.now()
+  now = settled.now()
   database.read(request, state => verdict_reply(state, caller, reader, title, now))
 }
 
