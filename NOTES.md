@@ -7,16 +7,6 @@
 - **Should a guardian be able to refuse someone in a band without `read_along`?** They can't, and get
   403 `control_ended`, since no invitation lets anyone in then. But if a change of bands brings the
   control back, an invitation that hasn't run out works again at once, until it's refused.
-- **Should a refusal outlast the refused login?** It doesn't. Someone who deletes their login and
-  joins again, even under the same name, can be invited afresh, and whoever refused them isn't told.
-- **Should a repeated request to open a title be decided again?** It isn't. For a day, a request with
-  the same `idempotency-key` gets the first 201, even if a guardian has closed the title since. So an
-  app has to use a new key each time that a title is opened.
-- **Should a hidden time also delay the title?** It doesn't, so a guardian who keeps asking for the
-  history can tell when each shared title was opened. The other answer is to show titles a day late.
-- **Should people be able to join under an email address?** They can't, since nothing here confirms
-  one. If they could be invited by it, a stranger could take a parent's address and be invited in
-  their place.
 
 ## Rules that must always hold
 1. My child can't open a title that their age band rules out.
@@ -38,7 +28,7 @@
 12. Once any reply has shown my account as handed over, no later reply shows otherwise.
 
 ## Other rules
-The owner has settled these six, which SPEC.md leaves open:
+The owner has settled these ten, which SPEC.md leaves open:
 - **A band is a ceiling.** Guardians can't lift its limits, even if both agree.
 - **A period is private** if the reader's band gives guardians no view of reading, or the reader has
   turned on private time, which a band may allow.
@@ -51,10 +41,18 @@ The owner has settled these six, which SPEC.md leaves open:
   one could read what's private.
 - **A birthday begins at midnight UTC,** by the server's clock, which is trusted. Someone born on
   February 29 has theirs on March 1 in other years.
+- **A refusal doesn't outlast the refused login.** Someone who deletes their login and joins again,
+  even under the same name, can be invited afresh, and whoever refused them isn't told.
+- **A repeated request gets its first reply.** For a day, a request with the same `idempotency-key`
+  gets the first 201, even if a guardian has closed the title since. So an app has to use a new key
+  each time that a title is opened.
+- **A hidden time doesn't delay the title,** so a guardian who keeps asking for the history can tell
+  when each shared title was opened.
+- **Nobody joins under an email address,** since nothing here confirms one. A new name can't have an @
+  after its first character. An older login with such a name still works, but can't be invited, so its
+  owner has to join under another.
 
 The rest:
-- A new login's name can't have an @ after its first character. An older login with such a name still
-  works, but can't be invited, so its owner has to join under another.
 - A child with no guardian has only their band's limits.
 - A change of bands applies at once, with no notice. It can bring back a control or a view, but never
   reading that was private, times that were hidden, or an account that was handed over.
