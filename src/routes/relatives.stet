@@ -103,12 +103,15 @@ pub fn relatives_reply(
   relatives = state.guardians_of(reader, now).flat_map(((guardian_id, guardian)) => {
     guardian.relatives.filter_map((id, stance) => {
       if stance.has_expired(now) { return none }
+
+      // Refusals can make a list of any length, so they skip the search of both guardians' lists.
+      is_refused = stance is :refused
       StanceView {
         member: try logins.name_of(everyone, id),
         guardian: try logins.name_of(everyone, guardian_id),
-        is_refused: stance is :refused,
+        is_refused,
         until: if stance is :invited(window) { window.until } else { none },
-        is_reading_along: state.reading_along_since(reader, id, now) is not none,
+        is_reading_along: not is_refused and state.reading_along_since(reader, id, now) is not none,
       }
     })
   })
