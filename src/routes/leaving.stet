@@ -70,6 +70,9 @@ fn delete_rows(edit state: State, tx: Tx, limit: Size) -> Bool {
     .filter(((_, guardian)) => guardian == member)
     .first_items(limit)
     .map(((reader, _)) => reader)
+
+  // Each refusal that ends adds a row, so a guardian with long lists leaves fewer accounts at once.
+  var room = 10 * limit
   spec before = state
   for reader in guarded {
     // Each account is as it was, or has lost this guardian and has the end of each of their
@@ -88,6 +91,8 @@ fn delete_rows(edit state: State, tx: Tx, limit: Size) -> Bool {
       }
     }
 
+    if room <= 0 { break }
+    room -= state.guardians.get((reader, member))?.relatives.size else 0
     state.remove_guardian(reader, member, tx.now)
   }
 
@@ -100,5 +105,5 @@ fn delete_rows(edit state: State, tx: Tx, limit: Size) -> Bool {
     state.dropped_starts.remove_range(:under(member), limit).size,
     state.bookmarks.remove_range(:under(member), limit).size,
   ]
-  counts.has(limit)
+  counts.has(limit) or room <= 0
 }

@@ -1,6 +1,7 @@
 import server/private_rows { Private }
 import server/scenarios { becomes_true, day, kill, move_clock, start, stored_rows, wait }
 import /src/core/history { Reading, SharedReading }
+import /src/state { Guardian }
 import /src/scenes { delete_login, family, invite_guardian, signed_up, stock_catalog, with_server }
 
 test "a guardian who leaves takes their limits and invitations along" with scenarios {
@@ -57,6 +58,17 @@ test "a long history is deleted in batches, and nobody else's is" {
   expect state.readings.size() == 5 and state.readings.count_under("lou") == 5
   expect state.dropped_starts.size() == 5 and state.dropped_starts.count_under("lou") == 5
   expect state.shared_readings.size() == 5 and state.shared_readings.count_under("lou") == 5
+}
+
+test "a guardian with long lists leaves in batches, and the end of each refusal is recorded" {
+  var state = State {}, guardian = Guardian { since: Moment.epoch() }
+  for n in 0..25 { guardian.relatives["member{n}"] = :refused }
+  for reader in ["kit", "lou", "max"] { state.guardians.insert((reader, "bo"), guardian) }
+
+  tx = saved_state.fake_tx("bo", Moment.epoch())
+  expect delete_rows(edit state, tx, 5) and state.ended_refusals.size() == 50
+  expect not delete_rows(edit state, tx, 5) and state.ended_refusals.size() == 75
+  expect state.guardians.size() == 0
 }
 
 test "the rest of a long history is deleted in the background, even after a crash" with scenarios {
