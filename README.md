@@ -108,17 +108,18 @@ The numbers are those of the rules in NOTES.md. "No route" covers routes that ar
 - No route saves a reading unless its title is open at that moment. The shelf lists only open titles,
   and the verdict on one title says whether it's open. A request that repeats an `idempotency-key`
   saves nothing, and gets the first reply even if the title has closed since.
-- The handler accepts a reader's request for any title that's open, whatever is in their history. No
-  route takes a history past 200,000 readings, or drops a reading except the 200,000th before one that
-  it's adding to that same history, or when the account is closed.
+- The function that saves a reading accepts any title that's open to the reader, whatever is in their
+  history. No route takes a history past 200,000 readings. Until the account is closed, a reading is
+  dropped only as the 200,000th after it is added to that same history.
 - No route lets one guardian change the other's choices, a guardian change any choice after the
   handover except by leaving, or a child close an account that has a guardian.
 - Guardians are shown only limits whose control they have today, and the check on controls accepts
   those. The choices that are left out make no difference to the decision.
 
 It's only tested that each route stores the choice that it was sent and drops no other, that an open
-title is on the shelf, that the store saves a reading that the handler accepts, and that limits can
-really be sent back as shown. slow/full_history.stet fills real histories, and is run by hand.
+title is on the shelf, that a reading that's accepted is then saved and answered with 201, and that
+limits can really be sent back as shown. slow/full_history.stet fills real histories, and is run by
+hand.
 
 **Private reading and bookmarks (3, 5).** It's proved that:
 - No route adds to the shared history anything but a copy of the reading that it's saving, outside
