@@ -1,12 +1,10 @@
 # Notes
 
 ## Open questions
-- **Is a reply "later" if its request began first?** Rule 12 takes it that it isn't. A guardian's write
-  that's made just before midnight can be acknowledged after a read has shown the handover, and a
-  repeated request gets its first reply.
-- **Should a guardian be able to refuse someone in a band without `read_along`?** They can't, and get
-  403 `control_ended`, since no invitation lets anyone in then. But if a change of bands brings the
-  control back, an invitation that hasn't run out works again at once, until it's refused.
+- **May a child work out who said no when a guardian leaves?** No reply names the household, but the
+  child sees who their guardians are, and a status follows a change of guardians at once. So if a
+  declined title opens as Bo steps down, or Bo is the only guardian, they can tell. Rule 13 takes it
+  that this is allowed, since the owner's cases ask for it.
 
 ## Rules that must always hold
 1. My child can't open a title that their age band rules out.
@@ -26,9 +24,14 @@
     whom the other household is inviting.
 11. If my shelf says that I may open a title, I can open it, however much I've read.
 12. Once any reply has shown my account as handed over, no later reply shows otherwise.
+13. My child's replies never say which household holds a title up or declined it. They'd be the same
+    if we had swapped our choices and answers.
+14. A waiting request is in some guardian's inbox, and the title opens once all who have it there
+    approve.
+15. Asking, declining and withdrawing never change what may be opened.
 
 ## Other rules
-The owner has settled these ten, which SPEC.md leaves open:
+The owner has settled these twelve, which SPEC.md leaves open:
 - **A band is a ceiling.** Guardians can't lift its limits, even if both agree.
 - **A period is private** if the reader's band gives guardians no view of reading, or the reader has
   turned on private time, which a band may allow.
@@ -51,6 +54,12 @@ The owner has settled these ten, which SPEC.md leaves open:
 - **Nobody joins under an email address,** since nothing here confirms one. A new name can't have an @
   after its first character. An older login with such a name still works, but can't be invited, so its
   owner has to join under another.
+- **A reply isn't "later" if its request began first,** in rule 12. A guardian's write that's made just
+  before midnight can be acknowledged after a read has shown the handover, and a repeated request gets
+  its first reply.
+- **A guardian can't refuse someone in a band without `read_along`.** They get 403 `control_ended`,
+  since no invitation lets anyone in then. If a change of bands brings the control back, an invitation
+  that hasn't run out works again at once, until it's refused.
 
 The rest:
 - A child with no guardian has only their band's limits.
@@ -76,7 +85,7 @@ The rest:
   ever removed from the catalog, and limits can name only the topics that are in it.
 - A lone guardian's exceptions hold by themselves, and stop when a second joins, until that one
   accepts them too.
-- A guardian who leaves takes along their limits, invitations and refusals.
+- A guardian who leaves takes along their limits, invitations, refusals and declines.
 - A relative needn't accept. They see the reader's name and the shared reading, for up to 366 days at
   a time. If both guardians invite them, either invitation is enough.
 - A relative's view starts when the earliest of their running invitations began, or when the last
@@ -96,7 +105,19 @@ The rest:
   200,000. A private reading never drops a shared one, so the shared history may hold a reading that
   the reader's own list has dropped. The pages of either repeat nothing, and skip nothing that's still
   kept. If all that was left has been dropped, the next page is empty.
-- The quotas are 2,000 approvals and 100 relatives for a guardian of one reader. A list in a
+- Both guardians see a request for a title, and its note, even if it's made in a private period.
+- A request ends 30 days after it was made or last got a new decline, even if that decline no longer
+  counts or its guardian has left. Its note stays in the stored data until the reader next makes a
+  request or closes their account.
+- A decline counts only while its guardian holds the title up. So it counts again if they take back
+  an approval, and declining again then doesn't restart the 30 days.
+- A reader can withdraw any request that isn't `declined`, and its declines go with it.
+- In a band without `approvals`, and after the handover, requests are kept but not listed, and their
+  30 days run on. If a change of bands brings the control back, they're listed again.
+- Asking, declining and withdrawing refuse a bad body first, then a stranger or a relative, then
+  anyone in a band without `approvals`, and then the wrong member of the family.
+- The quotas are 2,000 approvals and 100 relatives for a guardian of one reader, and 50 requests for a
+  reader. A guardian with 2,000 approvals has to take one back to say yes to a request. A list in a
   guardian's limits or exceptions has up to 500 ids, and a body up to 64 KiB. A member who has used
   100,000 idempotency keys in a day gets 429 for a new one.
 - Refusing someone for whom the other guardian has a running invitation may take a list of relatives
