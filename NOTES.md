@@ -105,6 +105,7 @@ The rest:
   200,000. A private reading never drops a shared one, so the shared history may hold a reading that
   the reader's own list has dropped. The pages of either repeat nothing, and skip nothing that's still
   kept. If all that was left has been dropped, the next page is empty.
+- `held_by` is in order of name, ignoring the case of A to Z.
 - Both guardians see a request for a title, and its note, even if it's made in a private period.
 - A request ends 30 days after it was made or last got a new decline, even if that decline no longer
   counts or its guardian has left. Its note stays in the stored data until the reader next makes a

@@ -49,7 +49,7 @@ fn reply_to(state: State, everyone: Members, caller: SignedIn<Text>, asked: Aske
     :account => json.encode(readers.account_reply(state, everyone, caller, reader, now))
     :transitions => json.encode(readers.transitions_reply(state, caller, reader, now))
     :shelf => json.encode(shelf.shelf_reply(state, caller, reader, wanted, now))
-    :verdict => json.encode(shelf.verdict_reply(state, caller, reader, title, now))
+    :verdict => json.encode(shelf.verdict_reply(state, everyone, caller, reader, title, now))
     :choices => json.encode(controls.choices_reply(state, everyone, caller, reader, now))
     :relatives => json.encode(relatives.relatives_reply(state, everyone, caller, reader, now))
     :history => json.encode(reading.history_reply(state, caller, reader, wanted, now))

@@ -10,6 +10,7 @@ import ./core/ages
 import ./core/bands { Account, Band, Policy }
 import ./core/choices { Choices, Exceptions, Refusal }
 import ./core/history { Reading, SharedReading }
+import ./core/holds { Households }
 import ./core/read_along { EndedRefusal, Stance }
 import ./core/titles { PageNumber, Slug, Title, Topic }
 import ./numbered { max_readings }
@@ -118,6 +119,15 @@ pub fn State.choices_for(self, reader: Str, now: Moment) -> List<Choices> {
   }
 
   @guardians_of(reader, now).map(((_, guardian)) => guardian.choices)
+}
+
+pub fn State.households(self, reader: Str, now: Moment) -> Households {
+  guardians = @guardians_of(reader, now)
+  Households {
+    band: @band(reader, now),
+    ids: guardians.map(((id, _)) => id),
+    choices: guardians.map(((_, guardian)) => guardian.choices),
+  }
 }
 
 // Whether every guardian of the reader has accepted an exception.

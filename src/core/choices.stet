@@ -83,6 +83,39 @@ pub fn refusal(band: Band?, guardians: [Choices], id: Slug, title: Title) -> Ref
   if is_blocked { :guardian_topic } else { none }
 }
 
+// Whether this guardian's own limits close a title, even one that the band rules out. `guardians`
+// has everyone's choices, with these among them.
+pub fn Choices.holds_up(self, band: Band?, guardians: [Choices], id: Slug, title: Title) -> Bool {
+  @closes_by_level(band, guardians, id, title)
+    or title.topics.any(topic => @closes_by_topic(band, guardians, id, topic))
+}
+
+pub fn Choices.closes_by_level(
+  self,
+  band: Band?,
+  guardians: [Choices],
+  id: Slug,
+  title: Title,
+) -> Bool {
+  has_control(band, :level)
+    and @objects_to_level(id, title.level)
+    and not guardians.all(each => each.accepted.titles.has(id))
+    and not guardians.all(each => each.accepted.max_level is some(top) and title.level <= top)
+}
+
+pub fn Choices.closes_by_topic(
+  self,
+  band: Band?,
+  guardians: [Choices],
+  id: Slug,
+  topic: Slug,
+) -> Bool {
+  has_control(band, :topics)
+    and @objects_to_topic(id, topic)
+    and not guardians.all(each => each.accepted.titles.has(id))
+    and not guardians.all(each => each.accepted.topics.has(topic))
+}
+
 fn Choices.objects_to_level(self, id: Slug, level: Level) -> Bool {
   is_over(level, @limits.max_level) and not @approved.has(id)
 }

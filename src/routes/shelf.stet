@@ -2,13 +2,16 @@
 import error
 import json { Json }
 import server/http { Request, SignedIn }
+import server/members { Members }
 import server/verbs { Verbs }
 import /src/access
 import /src/core/choices { Refusal }
+import /src/core/holds { Hold }
 import /src/core/titles { Slug }
 import /src/settled
 import /src/state { State, database }
 import ./catalog { TitleView, title_view }
+import ./logins
 import ./paging { Page, Wanted, page_of }
 
 pub fn add_routes(edit router: http.Router<Text>) {
@@ -51,16 +54,30 @@ pub fn shelf_reply(
   }))
 }
 
-pub data Verdict { may_open: Bool, refusal: Refusal? }
+pub data HoldView is Json { member: Text, level: Bool, topics: List<Slug> }
+
+// In order of name. Only a guardian may be sent these.
+pub fn hold_views(everyone: Members, holds: [Hold]) -> List<HoldView> {
+  views = holds.filter_map(hold => {
+    member = try logins.name_of(everyone, hold.guardian)
+    HoldView { member, level: hold.level, topics: hold.topics }
+  })
+
+  views.sorted_by(view => view.member.lower_ascii())
+}
+
+// `held_by` is left out for the reader.
+pub data Verdict { may_open: Bool, refusal: Refusal?, held_by: List<HoldView>?? }
 pub Verdict is Json { writes_null = true }
 
 fn show_verdict(caller: SignedIn<Text>, request: Request, reader: Str, title: Slug) -> Verdict {
-  now = settled.now()
-  database.read(request, state => verdict_reply(state, caller, reader, title, now))
+  (now, everyone) = (settled.now(), database.members())
+  database.read(request, state => verdict_reply(state, everyone, caller, reader, title, now))
 }
 
 pub fn verdict_reply(
   state: State,
+  everyone: Members,
   caller: SignedIn<Text>,
   reader: Str,
   title: Slug,
@@ -71,8 +88,15 @@ pub fn verdict_reply(
       and result.may_open == (state.refusal(reader, title, stored, now) is none)
   }
 
-  access.visit(state, caller, reader, now).permit_family()
+  visit = access.visit(state, caller, reader, now)
+  visit.permit_family()
   found = error.found(state.titles.get(title))
   refusal = state.refusal(reader, title, found, now)
-  Verdict { may_open: refusal is none, refusal }
+  var verdict = Verdict { may_open: refusal is none, refusal, held_by: none }
+  if visit.role is :guardian {
+    holds = state.households(reader, now).holds(title, found)
+    verdict.held_by = some(some(hold_views(everyone, holds)))
+  }
+
+  verdict
 }
