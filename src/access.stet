@@ -143,6 +143,14 @@ pub fn Visit.permit_control(self, control: Control) {
   }
 }
 
+// Requests last as long as the approvals that answer them.
+pub fn Visit.permit_requests(self) {
+  @permit_family()
+  if not has_control(@band, :approvals) {
+    fail error.forbidden("the reader has outgrown requests", code: "control_ended")
+  }
+}
+
 pub fn Visit.permit_reader(self) {
   if @role is not :reader {
     fail error.forbidden("that's for the reader", code: "not_reader")

@@ -23,6 +23,7 @@ import ./routes/plan
 import ./routes/readers
 import ./routes/reading
 import ./routes/relatives
+import ./routes/requests
 import ./routes/shelf
 import ./settled { BandSaves }
 import ./state { database, operator_role }
@@ -39,6 +40,7 @@ fn add_routes(edit router: http.Router<Text>) {
   guardians.add_routes(edit router)
   controls.add_routes(edit router)
   shelf.add_routes(edit router)
+  requests.add_routes(edit router)
   reading.add_routes(edit router)
   bookmarks.add_routes(edit router)
   relatives.add_routes(edit router)

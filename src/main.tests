@@ -27,6 +27,8 @@ fn set_up_family(name: Str) -> Customer {
   expect ann.put("{account}/approvals/horse", "").status() == 204
   expect ann.put("{account}/exceptions", `{"titles":["horse"],"topics":["war"]}`).status() == 204
   expect kit.get("{account}/shelf/bears").status() == 200
+  note = json.object().put("note", "Please, from {name}").finish()
+  expect kit.put("{account}/requests/vampire", note).status() == 204
   (gran, uncle) = (signed_up("{name}-gran"), signed_up("{name}-uncle"))
   for relative in [gran.name, uncle.name] {
     expect ann.put("{account}/relatives/{relative}", `{"days":7}`).status() == 204

@@ -13,6 +13,7 @@ import ./routes/paging { Wanted }
 import ./routes/readers
 import ./routes/reading
 import ./routes/relatives
+import ./routes/requests
 import ./routes/shelf
 import ./state { State }
 
@@ -26,6 +27,7 @@ pub table Get  | path: Str {
   transitions  | "/readers/:reader/transitions"
   shelf        | "/readers/:reader/shelf"
   verdict      | "/readers/:reader/shelf/:title"
+  requests     | "/readers/:reader/requests"
   choices      | "/readers/:reader/choices"
   relatives    | "/readers/:reader/relatives"
   history      | "/readers/:reader/history"
@@ -50,6 +52,7 @@ fn reply_to(state: State, everyone: Members, caller: SignedIn<Text>, asked: Aske
     :transitions => json.encode(readers.transitions_reply(state, caller, reader, now))
     :shelf => json.encode(shelf.shelf_reply(state, caller, reader, wanted, now))
     :verdict => json.encode(shelf.verdict_reply(state, everyone, caller, reader, title, now))
+    :requests => json.encode(requests.requests_reply(state, everyone, caller, reader, wanted, now))
     :choices => json.encode(controls.choices_reply(state, everyone, caller, reader, now))
     :relatives => json.encode(relatives.relatives_reply(state, everyone, caller, reader, now))
     :history => json.encode(reading.history_reply(state, caller, reader, wanted, now))

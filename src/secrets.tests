@@ -9,11 +9,18 @@ with scenarios
 
 data Watched { home: Family, operator: TestClient, gran: TestClient }
 
+// Kit asks for a title that Ann blocks, so that the others have a request to try their routes on.
+fn ask_for_vampire(home: Family) {
+  expect home.ann.put("{home.account}/limits", `{"blocked_topics":["horror"]}`).status() == 204
+  expect home.kit.put("{home.account}/requests/vampire", `{"note":"Please"}`).status() == 204
+}
+
 // Kit is ten, and has read one title in the open while Gran reads along.
 fn watched_family() -> Watched {
   (operator, home, gran) = (stock_catalog(), family("2016-06-15"), signed_up("gran"))
   expect home.bo.put("{home.account}/relatives/gran", `{"days":7}`).status() == 204
   expect home.open("bears").status() == 201
+  ask_for_vampire(home)
   Watched { home, operator, gran }
 }
 
@@ -136,6 +143,7 @@ test "a relative can't tell what was read before they were invited, or how much"
   two_worlds.run(with_server, worlds => {
     _ = stock_catalog()
     (home, gran) = (family("2016-06-15"), signed_up("gran"))
+    ask_for_vampire(home)
     _ = worlds.secretly(owner: home.kit, outsiders: [gran], () => home.open("castle"))
     wait(1m)
     expect home.bo.put("{home.account}/relatives/gran", `{"days":7}`).status() == 204

@@ -12,6 +12,7 @@ import ./core/choices { Choices, Exceptions, Refusal }
 import ./core/history { Reading, SharedReading }
 import ./core/holds { Households }
 import ./core/read_along { EndedRefusal, Stance }
+import ./core/requests { TitleRequest }
 import ./core/titles { PageNumber, Slug, Title, Topic }
 import ./numbered { max_readings }
 
@@ -72,6 +73,9 @@ pub type State {
 
   // Under the reader's id and the title's.
   pub bookmarks: store.Table<(Text, Text), Private<Bookmark>> = store.Table(),
+
+  // The same. A request that has ended stays here until its reader makes another.
+  pub requests: store.Table<(Text, Text), TitleRequest> = store.Table(),
 }
 
 pub State is store.Tables
@@ -173,6 +177,12 @@ pub fn State.refusal(self, reader: Str, id: Slug, title: Title, now: Moment) -> 
   }
 
   choices.refusal(@band(reader, now), @choices_for(reader, now), id, title)
+}
+
+// The reader's request for a title, unless it has ended.
+pub fn State.request(self, reader: Str, title: Str, now: Moment) -> TitleRequest? {
+  asked = try @requests.get((reader, title))
+  if asked.has_ended(now) { none } else { asked }
 }
 
 // What this guardian of the reader has stored about a member, if anything.

@@ -4,6 +4,7 @@ part of state
 
 const max_approvals = 2_000
 const max_relatives = 100
+const max_requests = 50
 
 pub State is saved_state.Stored {
   keeps_members = true
@@ -23,6 +24,7 @@ pub State is saved_state.Stored {
       shared_readings,
       dropped_starts,
       bookmarks,
+      requests,
     } = after
 
     // Limits and bookmarks refer to the catalog, so nothing is ever removed from it.
@@ -227,6 +229,7 @@ pub State is saved_state.Stored {
         and is_unchanged(ended_refusals, before.ended_refusals)
         and is_unchanged(shared_readings, before.shared_readings)
         and is_unchanged(dropped_starts, before.dropped_starts)
+        and is_unchanged(requests, before.requests)
     kept_no_trace =
       tx.keeps_rule("what's done in private changes nothing that others see", leaves_no_trace)
     proved require kept_no_trace
@@ -284,6 +287,12 @@ fn guard_quotas(before: State, after: State, edit tx: Tx) {
   })
 
   tx.guard_rule("relatives have a quota", few_relatives, message: "You have too many relatives.")
+
+  few_requests = after.requests.all_changes(before.requests, ((reader, _), _, _) => {
+    after.requests.count_under(reader) <= max_requests
+  })
+
+  tx.guard_rule("requests have a quota", few_requests, message: "You have too many requests.")
 }
 
 inline fn is_unchanged<K: store.SavedKey, V: Equal + Copy + Owned, In: store.Place<V>, By: store.Indexes<K, V>>(

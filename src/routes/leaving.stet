@@ -50,6 +50,7 @@ fn delete_rows(edit state: State, tx: Tx, limit: Size) -> Bool {
     shared_readings: _,
     dropped_starts: _,
     bookmarks: _,
+    requests: _,
   } = state
 
   member = tx.user_id
@@ -61,6 +62,7 @@ fn delete_rows(edit state: State, tx: Tx, limit: Size) -> Bool {
   state.invitations.remove(member)
   state.private_time.remove(member)
   _ = state.guardians.remove_range(:under(member))
+  _ = state.requests.remove_range(:under(member))
 
   invited_by = state.invitations.all_with_key(it => it.invitee, member).limit(limit).keys()
   for reader in invited_by { state.invitations.remove(reader) }

@@ -38,6 +38,19 @@ test "a reader can delete everything, but not while they have guardians" with sc
   })
 }
 
+test "a reader's requests go with their account" with scenarios {
+  with_server(() => {
+    _ = stock_catalog()
+    home = family("2019-06-15")
+    expect home.bo.put("{home.account}/limits", `{"max_level":1}`).status() == 204
+    expect home.kit.put("{home.account}/requests/horse", "").status() == 204
+    for guardian in [home.ann, home.bo] { expect delete_login(guardian) == 204 }
+    expect stored_rows("requests").size == 1
+    expect delete_login(home.kit) == 204
+    expect stored_rows("requests").is_empty()
+  })
+}
+
 test "a long history is deleted in batches, and nobody else's is" {
   var state = State {}
   for reader in ["kit", "lou"] {

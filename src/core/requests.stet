@@ -1,0 +1,30 @@
+// A reader's request for a title that's closed to them.
+import json { Json }
+import ./choices
+import ./holds { Households }
+import ./titles { Slug, Title }
+
+pub type Note = Text where it.size <= 400, "must be at most 400 bytes"
+
+pub const lifetime = 24h * 30
+
+// `at` is when it was made.
+pub data TitleRequest { note: Note?, at: Moment, ends: Moment }
+
+pub fn TitleRequest.new(take note: Note?, now: Moment) -> TitleRequest {
+  TitleRequest { note, at: now, ends: now + lifetime }
+}
+
+pub fn TitleRequest.has_ended(self, now: Moment) -> Bool { @ends <= now }
+
+pub type Status = open | beyond_band | waiting
+pub Status is Json
+
+// It's never stored, so it follows every change at once.
+pub fn TitleRequest.status(self, homes: Households, id: Slug, title: Title) -> Status {
+  match choices.refusal(homes.band, homes.choices, id, title) {
+    none => :open
+    some(:band_level | :band_topic) => :beyond_band
+    some(:guardian_level | :guardian_topic) => :waiting
+  }
+}

@@ -1,0 +1,163 @@
+// A reader asks for a closed title. A guardian says yes by approving it, in controls.stet.
+import error
+import json { Json }
+import server/http { Request, Response, SignedIn }
+import server/members { Members }
+import server/saved_state { Tx }
+import server/verbs { Verbs }
+import /src/access
+import /src/core/bands { has_control }
+import /src/core/holds { Households }
+import /src/core/requests { Note, Status, TitleRequest }
+import /src/core/titles { Slug, Title }
+import /src/settled
+import /src/state { State, database }
+import ./paging { Page, Wanted }
+import ./shelf { HoldView, hold_views }
+
+// A write takes any text for its title, since `control_ended` comes before any check on that.
+pub fn add_routes(edit router: http.Router<Text>) {
+  router.write("PUT /readers/:reader/requests/:title", ask)
+  router.read("GET /readers/:reader/requests", list_requests)
+}
+
+data Asking is Json { note: Note? = none }
+
+// The body may be left out.
+fn ask(
+  caller: SignedIn<Text>,
+  request: Request,
+  reader: Str,
+  title: Str,
+  body: http.Body,
+  sent: http.Later<Asking>,
+) -> Response {
+  note = if body.bytes.is_empty() { none } else { sent.read().note }
+  database.write(request, caller, (state, tx) => {
+    save_request(edit state, tx, reader, title, note)
+    http.empty(204)
+  })
+}
+
+fn save_request(edit state: State, tx: Tx, reader: Str, title: Str, note: Note?) {
+  visit = access.visit_to_change(state, tx, reader)
+  visit.permit_requests()
+  visit.permit_reader()
+  id = error.found(Slug.of(title))
+  found = error.found(state.titles.get(id))
+  if state.request(reader, id, tx.now) is not none { return }
+
+  refusal = state.refusal(reader, id, found, tx.now)
+    else fail error.conflict("that title is already open", code: "already_open")
+  if refusal is :band_level | :band_topic {
+    fail error.conflict("the age band rules that title out", code: "beyond_band")
+  }
+
+  // This keeps the requests that have ended from filling the quota.
+  for key in state.requests.keys_in(:under(reader)) {
+    if state.request(key.0, key.1, tx.now) is none { state.requests.remove(key) }
+  }
+
+  state.requests.put((reader, id), TitleRequest(note, tx.now))
+}
+
+// `held_by` is left out for the reader.
+pub data RequestView {
+  title: Slug,
+  name: Text,
+  note: Note?,
+  at: Moment,
+  status: Status,
+  held_by: List<HoldView>??,
+}
+
+pub RequestView is Json { writes_null = true }
+
+fn list_requests(
+  caller: SignedIn<Text>,
+  request: Request,
+  reader: Str,
+  wanted: Wanted,
+) -> Page<RequestView> {
+  (now, everyone) = (settled.now(), database.members())
+  database.read(request, state => requests_reply(state, everyone, caller, reader, wanted, now))
+}
+
+pub fn requests_reply(
+  state: State,
+  everyone: Members,
+  caller: SignedIn<Text>,
+  reader: Str,
+  wanted: Wanted,
+  now: Moment,
+) -> Page<RequestView> {
+  visit = access.visit(state, caller, reader, now)
+  visit.permit_family()
+  homes = state.households(reader, now)
+  (places, next) = one_page(reader, places_of(state, reader, now), wanted)
+  items = places.map(place => {
+    if visit.role is :guardian {
+      guardians_view(state, everyone, homes, place)
+    } else {
+      readers_view(state, homes, place)
+    }
+  })
+
+  Page { items, next }
+}
+
+fn readers_view(state: State, homes: Households, place: Place) -> RequestView {
+  (asked, title) = rows_at(state, place)
+  RequestView {
+    title: place.title,
+    name: title.name,
+    note: asked.note,
+    at: asked.at,
+    status: asked.status(homes, place.title, title),
+    held_by: none,
+  }
+}
+
+fn guardians_view(state: State, everyone: Members, homes: Households, place: Place) -> RequestView {
+  (_, title) = rows_at(state, place)
+  held_by = hold_views(everyone, homes.holds(place.title, title))
+  RequestView { ..readers_view(state, homes, place), held_by: some(some(held_by)) }
+}
+
+// Where a request stands in a list. The fields are in the order that lists go by.
+data Place { at: Moment, reader: Text, title: Slug }
+Place is Ordered
+
+// The reader's requests that are listed today.
+fn places_of(state: State, reader: Str, now: Moment) -> List<Place> {
+  if not has_control(state.band(reader, now), :approvals) { return [] }
+  state.requests.all().under(reader).to_list().filter_map((((_, id), asked)) => {
+    if asked.has_ended(now) { return none }
+    Place { at: asked.at, reader, title: Slug.of(id) else panic("a title's id is a slug") }
+  })
+}
+
+fn rows_at(state: State, place: Place) -> (TitleRequest, Title) {
+  asked = state.requests.get((place.reader, place.title)) else panic("a listed request has a row")
+  (asked, state.titles.get(place.title) else panic("nothing is removed from the catalog"))
+}
+
+// The places on the wanted page of a list, and the next page's cursor, which has the last of them.
+fn one_page(list: Str, places: [Place], wanted: Wanted) -> (List<Place>, Text?) {
+  start = place_in(wanted.from, list)
+  var page = places.filter(place => if start is some(last) { last < place } else { true })
+  page.sort()
+  if page.size <= wanted.limit { return (page, none) }
+
+  page.truncate(wanted.limit)
+  last = page[wanted.limit - 1]
+  cursor = "{list}.{last.at.ms()}.{last.reader}.{last.title}"
+  (page, cursor)
+}
+
+// Returns none if this isn't one of the list's cursors, which gets the first page, as elsewhere.
+fn place_in(cursor: Str, list: Str) -> Place? {
+  [name, ms, reader, title] = cursor.split('.').list() else return none
+  if name != list { return none }
+  Place { at: try Moment.checked_from_ms(try ms.to_int()), reader, title: try Slug.of(title) }
+}
