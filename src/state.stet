@@ -291,6 +291,14 @@ pub fn State.remove_guardian(edit self, reader: Str, guardian: Str, now: Moment)
   @end_refusals(reader, guardian, Map(), now)
   @guardians.remove((reader, guardian))
   @invitations.remove(reader)  // If there's one, this guardian was the only one, and sent it.
+  @drop_declines(reader, guardian)
+}
+
+fn State.drop_declines(edit self, reader: Str, guardian: Str) {
+  for key in @requests.keys_in(:under(reader)) {
+    var asked = @requests.get(key) else panic("a listed key has a row")
+    if asked.declined_by.swap_remove(guardian) { @requests.put(key, asked) }
+  }
 }
 
 // Records the end of each of this guardian's refusals that isn't among the stances that they keep.

@@ -8,8 +8,8 @@ pub type Note = Text where it.size <= 400, "must be at most 400 bytes"
 
 pub const lifetime = 24h * 30
 
-// `at` is when it was made.
-pub data TitleRequest { note: Note?, at: Moment, ends: Moment }
+// `at` is when it was made. `declined_by` has guardians' ids, whether or not their declines count.
+pub data TitleRequest { note: Note?, at: Moment, ends: Moment, declined_by: Set<Text> = Set() }
 
 pub fn TitleRequest.new(take note: Note?, now: Moment) -> TitleRequest {
   TitleRequest { note, at: now, ends: now + lifetime }
@@ -17,7 +17,14 @@ pub fn TitleRequest.new(take note: Note?, now: Moment) -> TitleRequest {
 
 pub fn TitleRequest.has_ended(self, now: Moment) -> Bool { @ends <= now }
 
-pub type Status = open | beyond_band | waiting
+// Only a new decline restarts the request's time.
+pub fn TitleRequest.decline(edit self, guardian: Str, now: Moment) {
+  if @declined_by.has(guardian) { return }
+  @declined_by.add(guardian)
+  @ends = now + lifetime
+}
+
+pub type Status = open | beyond_band | declined | waiting
 pub Status is Json
 
 // It's never stored, so it follows every change at once.
@@ -25,6 +32,9 @@ pub fn TitleRequest.status(self, homes: Households, id: Slug, title: Title) -> S
   match choices.refusal(homes.band, homes.choices, id, title) {
     none => :open
     some(:band_level | :band_topic) => :beyond_band
-    some(:guardian_level | :guardian_topic) => :waiting
+    some(:guardian_level | :guardian_topic) => {
+      is_declined = homes.holders(id, title).any(guardian => @declined_by.has(guardian))
+      if is_declined { :declined } else { :waiting }
+    }
   }
 }

@@ -73,7 +73,8 @@ fn delete_rows(edit state: State, tx: Tx, limit: Size) -> Bool {
     .first_items(limit)
     .map(((reader, _)) => reader)
 
-  // Each refusal that ends adds a row, so a guardian with long lists leaves fewer accounts at once.
+  // Each refusal that ends adds a row, and each request may lose a decline. So a guardian with long
+  // lists leaves fewer accounts at once.
   var room = 10 * limit
   spec before = state
   for reader in guarded {
@@ -95,6 +96,7 @@ fn delete_rows(edit state: State, tx: Tx, limit: Size) -> Bool {
 
     if room <= 0 { break }
     room -= state.guardians.get((reader, member))?.relatives.size else 0
+    room -= state.requests.count_under(reader)
     state.remove_guardian(reader, member, tx.now)
   }
 

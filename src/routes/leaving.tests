@@ -1,6 +1,7 @@
 import server/private_rows { Private }
 import server/scenarios { becomes_true, day, kill, move_clock, start, stored_rows, wait }
 import /src/core/history { Reading, SharedReading }
+import /src/core/requests { TitleRequest }
 import /src/state { Guardian }
 import /src/scenes { delete_login, family, invite_guardian, signed_up, stock_catalog, with_server }
 
@@ -82,6 +83,20 @@ test "a guardian with long lists leaves in batches, and the end of each refusal 
   expect delete_rows(edit state, tx, 5) and state.ended_refusals.size() == 50
   expect not delete_rows(edit state, tx, 5) and state.ended_refusals.size() == 75
   expect state.guardians.size() == 0
+}
+
+test "a guardian of many requests leaves in batches, and takes along only their own declines" {
+  var state = State {}, asked = TitleRequest(none, Moment.epoch())
+  asked.declined_by = Set.of(["bo", "ann"])
+  for reader in ["kit", "lou", "max"] {
+    state.guardians.insert((reader, "bo"), Guardian { since: Moment.epoch() })
+    for n in 0..25 { state.requests.insert((reader, "t{n}"), asked) }
+  }
+
+  tx = saved_state.fake_tx("bo", Moment.epoch())
+  expect delete_rows(edit state, tx, 5) and state.guardians.size() == 1
+  expect not delete_rows(edit state, tx, 5) and state.requests.size() == 75
+  expect state.requests.all().values().all(it => it.declined_by.keys() == ["ann"])
 }
 
 test "the rest of a long history is deleted in the background, even after a crash" with scenarios {

@@ -18,6 +18,8 @@ import ./shelf { HoldView, hold_views }
 // A write takes any text for its title, since `control_ended` comes before any check on that.
 pub fn add_routes(edit router: http.Router<Text>) {
   router.write("PUT /readers/:reader/requests/:title", ask)
+  router.write("DELETE /readers/:reader/requests/:title", withdraw)
+  router.write("PUT /readers/:reader/requests/:title/decline", decline)
   router.read("GET /readers/:reader/requests", list_requests)
 }
 
@@ -59,6 +61,46 @@ fn save_request(edit state: State, tx: Tx, reader: Str, title: Str, note: Note?)
   }
 
   state.requests.put((reader, id), TitleRequest(note, tx.now))
+}
+
+fn withdraw(caller: SignedIn<Text>, request: Request, reader: Str, title: Str) -> Response {
+  database.write(request, caller, (state, tx) => {
+    visit = access.visit_to_change(state, tx, reader)
+    visit.permit_requests()
+    visit.permit_reader()
+    if Slug.of(title) is some(id) and state.request(reader, id, tx.now) is some(asked) {
+      homes = state.households(reader, tx.now)
+      if asked.status(homes, id, requested_title(state, id)) is :declined {
+        fail error.conflict("a request that's declined can't be withdrawn", code: "declined")
+      }
+
+      state.requests.remove((reader, id))
+    }
+
+    http.empty(204)
+  })
+}
+
+fn decline(caller: SignedIn<Text>, request: Request, reader: Str, title: Str) -> Response {
+  database.write(request, caller, (state, tx) => {
+    visit = access.visit_to_change(state, tx, reader)
+    visit.permit_requests()
+    visit.permit_guardian()
+    id = error.found(Slug.of(title))
+    var asked = error.found(state.request(reader, id, tx.now))
+    holders = state.households(reader, tx.now).holders(id, requested_title(state, id))
+    if not holders.has(tx.user_id) {
+      fail error.conflict("your limits don't close that title", code: "not_holding")
+    }
+
+    asked.decline(tx.user_id, tx.now)
+    state.requests.put((reader, id), asked)
+    http.empty(204)
+  })
+}
+
+fn requested_title(state: State, id: Slug) -> Title {
+  state.titles.get(id) else panic("nothing is removed from the catalog")
 }
 
 // `held_by` is left out for the reader.
@@ -119,8 +161,8 @@ fn readers_view(state: State, homes: Households, place: Place) -> RequestView {
 }
 
 fn guardians_view(state: State, everyone: Members, homes: Households, place: Place) -> RequestView {
-  (_, title) = rows_at(state, place)
-  held_by = hold_views(everyone, homes.holds(place.title, title))
+  (asked, title) = rows_at(state, place)
+  held_by = hold_views(everyone, homes.holds(place.title, title), asked)
   RequestView { ..readers_view(state, homes, place), held_by: some(some(held_by)) }
 }
 
@@ -139,7 +181,7 @@ fn places_of(state: State, reader: Str, now: Moment) -> List<Place> {
 
 fn rows_at(state: State, place: Place) -> (TitleRequest, Title) {
   asked = state.requests.get((place.reader, place.title)) else panic("a listed request has a row")
-  (asked, state.titles.get(place.title) else panic("nothing is removed from the catalog"))
+  (asked, requested_title(state, place.title))
 }
 
 // The places on the wanted page of a list, and the next page's cursor, which has the last of them.

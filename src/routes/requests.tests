@@ -1,5 +1,6 @@
 // The numbered cases are the owner's.
-import server/scenarios { Reply, TestClient, day, move_clock }
+import server/scenarios { Reply, TestClient, day, kill, move_clock, start }
+import /src/core/bands { Plan, first_plan }
 import /src/scenes {
   Family, add_guardian, each_text, family, logged_in, opened_account, plan_until, save_plan,
   signed_up, stock_catalog, with_server,
@@ -22,13 +23,29 @@ fn two_households() -> Family {
   put_title(operator, "moor", "The Moor", 3, ["ghosts"])
   put_title(operator, "trench", "The Trench", 4, ["war"])
   put_title(operator, "tome", "A Tome", 10, [])
-  expect home.ann.put("{home.account}/limits", strict_limits).status() == 204
-  expect home.bo.put("{home.account}/limits", `{"blocked_topics":["ghosts","war"]}`).status() == 204
+  home.set_limits()
   home
+}
+
+fn Family.set_limits(self) {
+  expect @ann.put("{@account}/limits", strict_limits).status() == 204
+  expect @bo.put("{@account}/limits", `{"blocked_topics":["ghosts","war"]}`).status() == 204
 }
 
 fn Family.ask(self, title: Str, body: Str = "") -> Reply {
   @kit.put("{@account}/requests/{title}", body)
+}
+
+fn Family.withdraw(self, title: Str) -> Reply { @kit.delete("{@account}/requests/{title}") }
+
+fn Family.decline(self, guardian: TestClient, title: Str) -> Reply {
+  guardian.put("{@account}/requests/{title}/decline", "")
+}
+
+// Lets days pass, and signs everyone in again.
+fn Family.after(self, days: Int) -> Family {
+  move_clock(day * days)
+  Family { ..self, kit: logged_in(@kit.name), ann: logged_in(@ann.name), bo: logged_in(@bo.name) }
 }
 
 fn Family.requests(self, viewer: TestClient) -> Reply { viewer.get("{@account}/requests") }
@@ -70,8 +87,8 @@ test "case 1: a request waits for each guardian who holds its title up" {
     shared = `{"title":"castle","name":"The Haunted Castle","note":"For book club","at":`
       + at
       + `,"status":"waiting"`
-    held_by = `,"held_by":[{"member":"ann","level":true,"topics":["ghosts"]},`
-      + `{"member":"bo","level":false,"topics":["ghosts"]}]`
+    held_by = `,"held_by":[{"member":"ann","level":true,"topics":["ghosts"],"has_declined":false},`
+      + `{"member":"bo","level":false,"topics":["ghosts"],"has_declined":false}]`
     expect home.requests(home.kit).body == `{"items":[` + shared + `}],"next":null}`
     expect home.requests(home.ann).json_at("items.0") == shared + held_by + `}`
 
@@ -100,21 +117,118 @@ test "case 2: only the reader asks, and only for a title that a guardian could o
     castle = "{home.account}/requests/castle"
     expect home.ann.put("{home.account}/relatives/gran", `{"days":7}`).status() == 204
     expect refusal(home.ann.put(castle, "")) == "403 not_reader"
-    for reply in [home.requests(gran), gran.put(castle, "")] {
-      expect refusal(reply) == "403 not_family"
+    expect refusal(home.ann.delete(castle)) == "403 not_reader"
+    expect refusal(home.decline(home.kit, "castle")) == "403 not_guardian"
+    for title in ["castle", "nope", "No.Slug"] {
+      expect home.decline(home.ann, title).status() == 404 and home.withdraw(title).status() == 204
     }
 
-    for reply in [home.requests(eve), eve.put(castle, "")] { expect reply.status() == 404 }
+    for (outsider, refused) in [(gran, "403 not_family"), (eve, "404 not_found")] {
+      for reply in [
+        home.requests(outsider),
+        outsider.put(castle, ""),
+        outsider.delete(castle),
+        home.decline(outsider, "castle"),
+      ] {
+        expect refusal(reply) == refused
+      }
+    }
+
     expect home.statuses() == []
 
     tome = "{home.account}/shelf/tome"
     expect home.ann.get(tome).text_at("refusal") == "band_level"
-    expect home.ann.get(tome).json_at("held_by") == `[{"member":"ann","level":true,"topics":[]}]`
+    expect home.ann.get(tome).json_at("held_by")
+      == `[{"member":"ann","level":true,"topics":[],"has_declined":false}]`
     expect home.kit.get(tome).body == `{"may_open":false,"refusal":"band_level"}`
 
     expect home.ask("castle", json.object().put("note", "é".repeat(200)).finish()).status() == 204
     expect home.ask("moor", `{}`).status() == 204
     expect home.requests(home.kit).json_at("items.1.note") == "null"
+  })
+}
+
+test "case 3: a decline stays for 30 days, and Kit's replies are the same whoever made it" {
+  is_swapped = each(false, true)
+  with_server(() => {
+    var home = two_households()
+    if is_swapped {
+      home = Family { ..home, ann: home.bo, bo: home.ann }
+      home.set_limits()
+    }
+
+    expect home.ask("trench").status() == 204
+    move_clock(1s)
+    expect home.ask("moor").status() == 204
+    waiting = home.requests(home.kit).body
+
+    home = home.after(10)
+    expect refusal(home.decline(home.ann, "trench")) == "409 not_holding"
+    expect home.decline(home.bo, "trench").status() == 204
+    expect refusal(home.withdraw("trench")) == "409 declined"
+    expect home.ask("trench", `{"note":"Please"}`).status() == 204
+    expect home.statuses() == ["trench declined", "moor waiting"]
+    expect home.requests(home.kit).body.replace("declined", "waiting") == waiting
+    verdict = "{home.account}/shelf/trench"
+    expect home.ann.get(verdict).json_at("held_by.0.has_declined") == "true"
+
+    home = home.after(10)
+    expect home.decline(home.bo, "trench").status() == 204
+    kill()
+    start([])
+
+    home = home.after(11)
+    expect home.statuses() == ["trench declined"]
+    expect home.decline(home.bo, "moor").status() == 404
+
+    home = home.after(10)
+    expect home.statuses() == []
+    expect home.ann.get(verdict).json_at("held_by.0.has_declined") == "false"
+    expect home.ask("trench").status() == 204
+    expect home.statuses() == ["trench waiting"]
+  })
+}
+
+test "case 4: a decline counts while its guardian holds the title up, and goes when they leave" {
+  with_server(() => {
+    home = two_households()
+    expect home.ask("castle").status() == 204 and home.decline(home.ann, "castle").status() == 204
+    expect home.statuses() == ["castle declined"]
+    expect each_text(home.requests(home.bo), "items.0.held_by", "has_declined") == ["true", "false"]
+
+    home.approve(home.ann, "castle")
+    expect home.statuses() == ["castle waiting"]
+    expect refusal(home.decline(home.ann, "castle")) == "409 not_holding"
+    expect home.decline(home.bo, "castle").status() == 204
+    expect home.statuses() == ["castle declined"]
+
+    expect home.bo.delete("{home.account}/guardians/me").status() == 204
+    expect home.statuses() == ["castle open"]
+    add_guardian(home.account, home.ann, home.bo)
+    expect home.bo.put("{home.account}/limits", `{"blocked_topics":["ghosts"]}`).status() == 204
+    expect home.statuses() == ["castle waiting"]
+    expect home.requests(home.bo).json_at("items.0.held_by.0.has_declined") == "false"
+
+    for _ in 0..2 { expect home.withdraw("castle").status() == 204 }
+    expect home.statuses() == [] and home.requests(home.ann).int_at("items.size") == 0
+  })
+}
+
+test "each new decline restarts the 30 days, even if it stops counting or its guardian leaves" {
+  with_server(() => {
+    var home = two_households()
+    expect home.ask("castle").status() == 204 and home.decline(home.ann, "castle").status() == 204
+    home = home.after(20)
+    expect home.decline(home.bo, "castle").status() == 204
+    expect home.bo.delete("{home.account}/guardians/me").status() == 204
+    home.approve(home.ann, "castle")
+
+    home = home.after(29)
+    expect home.statuses() == ["castle open"]
+    expect home.ann.delete("{home.account}/approvals/castle").status() == 204
+    expect home.statuses() == ["castle declined"]
+    expect home.decline(home.ann, "castle").status() == 204
+    expect home.after(1).statuses() == []
   })
 }
 
@@ -130,7 +244,7 @@ test "case 5: a request in private time is shown, and follows exceptions and the
 
     expect home.bo.put(exceptions, ghosts).status() == 204
     expect home.requests(home.bo).json_at("items.0.held_by")
-      == `[{"member":"ann","level":true,"topics":[]}]`
+      == `[{"member":"ann","level":true,"topics":[],"has_declined":false}]`
 
     put_title(operator, "castle", "The Haunted Castle", 10, ["ghosts"])
     expect home.statuses() == ["castle beyond_band"]
@@ -159,12 +273,22 @@ test "case 6: requests follow a birthday, and stop with the approvals" {
     expect lee.statuses() == ["castle open"]
     expect teen.statuses() == [] and teen.requests(ann).int_at("items.size") == 0
     for title in ["nope", "No.Slug", "trench"] {
-      expect refusal(teen.ask(title)) == "403 control_ended"
+      for reply in [teen.ask(title), teen.withdraw(title), teen.decline(ann, title)] {
+        expect refusal(reply) == "403 control_ended"
+      }
     }
 
-    save_plan(logged_in("operator"), plan_until(16))
-    expect teen.requests(ann).status() == 404
-    expect teen.statuses() == [] and refusal(teen.ask("nope")) == "403 control_ended"
+    // The request was kept, in case the control comes back.
+    operator = logged_in("operator")
+    save_plan(operator, Plan { bands: copy first_plan.bands[..4], handover_age: 18 })
+    expect teen.statuses() == ["trench waiting"]
+
+    save_plan(operator, plan_until(16))
+    expect teen.requests(ann).status() == 404 and teen.decline(ann, "trench").status() == 404
+    expect teen.statuses() == []
+    for reply in [teen.ask("nope"), teen.withdraw("trench"), teen.decline(teen.kit, "trench")] {
+      expect refusal(reply) == "403 control_ended"
+    }
   })
 }
 

@@ -7,6 +7,7 @@ import server/verbs { Verbs }
 import /src/access
 import /src/core/choices { Refusal }
 import /src/core/holds { Hold }
+import /src/core/requests { TitleRequest }
 import /src/core/titles { Slug }
 import /src/settled
 import /src/state { State, database }
@@ -54,13 +55,14 @@ pub fn shelf_reply(
   }))
 }
 
-pub data HoldView is Json { member: Text, level: Bool, topics: List<Slug> }
+pub data HoldView is Json { member: Text, level: Bool, topics: List<Slug>, has_declined: Bool }
 
 // In order of name. Only a guardian may be sent these.
-pub fn hold_views(everyone: Members, holds: [Hold]) -> List<HoldView> {
+pub fn hold_views(everyone: Members, holds: [Hold], asked: TitleRequest?) -> List<HoldView> {
   views = holds.filter_map(hold => {
     member = try logins.name_of(everyone, hold.guardian)
-    HoldView { member, level: hold.level, topics: hold.topics }
+    has_declined = asked?.declined_by.has(hold.guardian) else false
+    HoldView { member, level: hold.level, topics: hold.topics, has_declined }
   })
 
   views.sorted_by(view => view.member.lower_ascii())
@@ -95,7 +97,7 @@ pub fn verdict_reply(
   var verdict = Verdict { may_open: refusal is none, refusal, held_by: none }
   if visit.role is :guardian {
     holds = state.households(reader, now).holds(title, found)
-    verdict.held_by = some(some(hold_views(everyone, holds)))
+    verdict.held_by = some(some(hold_views(everyone, holds, state.request(reader, title, now))))
   }
 
   verdict

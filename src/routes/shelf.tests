@@ -38,8 +38,8 @@ test "a guardian is told who holds a title up and why, and the reader isn't" {
     expect home.bo.put(limits, `{"blocked_topics":["war","horror","ghosts"]}`).status() == 204
     for guardian in [home.ann, home.bo] {
       expect guardian.get(verdict).json_at("held_by")
-        == `[{"member":"ann","level":true,"topics":[]},`
-          + `{"member":"bo","level":false,"topics":["ghosts","war"]}]`
+        == `[{"member":"ann","level":true,"topics":[],"has_declined":false},`
+          + `{"member":"bo","level":false,"topics":["ghosts","war"],"has_declined":false}]`
     }
 
     expect home.kit.get(verdict).body == `{"may_open":false,"refusal":"guardian_level"}`
