@@ -28,9 +28,14 @@ fn set_up_family(name: Str) -> Customer {
   expect ann.put("{account}/exceptions", `{"titles":["horse"],"topics":["war"]}`).status() == 204
   expect kit.get("{account}/shelf/bears").status() == 200
   note = json.object().put("note", "Please, from {name}").finish()
-  expect kit.put("{account}/requests/vampire", note).status() == 204
+  expect operator.put("/titles/siege", `{"name":"Siege","level":4,"topics":[]}`).status() == 204
+  expect kit.put("{account}/requests/siege", note).status() == 204
+  expect kit.delete("{account}/requests/siege").status() == 204
+  for title in ["siege", "vampire"] {
+    expect kit.put("{account}/requests/{title}", note).status() == 204
+  }
+
   expect ann.put("{account}/requests/vampire/decline", "").status() == 204
-  expect kit.delete("{account}/requests/bears").status() == 204
   (gran, uncle) = (signed_up("{name}-gran"), signed_up("{name}-uncle"))
   for relative in [gran.name, uncle.name] {
     expect ann.put("{account}/relatives/{relative}", `{"days":7}`).status() == 204

@@ -23,6 +23,7 @@ pub table Get  | path: Str {
   titles       | "/titles"
   accounts     | "/readers"
   invitations  | "/invitations"
+  inbox        | "/inbox"
   account      | "/readers/:reader"
   transitions  | "/readers/:reader/transitions"
   shelf        | "/readers/:reader/shelf"
@@ -48,6 +49,7 @@ fn reply_to(state: State, everyone: Members, caller: SignedIn<Text>, asked: Aske
     :titles => json.encode(catalog.titles_reply(state, wanted))
     :accounts => json.encode(readers.accounts_reply(state, caller, wanted, now))
     :invitations => json.encode(guardians.invitations_reply(state, caller, wanted, now))
+    :inbox => json.encode(requests.inbox_reply(state, everyone, caller, wanted, now))
     :account => json.encode(readers.account_reply(state, everyone, caller, reader, now))
     :transitions => json.encode(readers.transitions_reply(state, caller, reader, now))
     :shelf => json.encode(shelf.shelf_reply(state, caller, reader, wanted, now))
@@ -89,7 +91,9 @@ pub fn private_tables_change_no_reply(
 }
 
 // Whether a GET is under /readers/:reader.
-fn Get.is_of_one_account(self) -> Bool { self is not :topics | :titles | :accounts | :invitations }
+fn Get.is_of_one_account(self) -> Bool {
+  self is not :topics | :titles | :accounts | :invitations | :inbox
+}
 
 // A stranger is told of an account just what they'd be told if it didn't exist. So is a guardian or
 // a relative after the handover, and a relative who has been refused or whose invitation is over.

@@ -1,5 +1,6 @@
 // A reader asks for a closed title. A guardian says yes by approving it, in controls.stet.
 import error
+import format
 import json { Json }
 import server/http { Request, Response, SignedIn }
 import server/members { Members }
@@ -21,6 +22,7 @@ pub fn add_routes(edit router: http.Router<Text>) {
   router.write("DELETE /readers/:reader/requests/:title", withdraw)
   router.write("PUT /readers/:reader/requests/:title/decline", decline)
   router.read("GET /readers/:reader/requests", list_requests)
+  router.read("GET /inbox", list_inbox)
 }
 
 data Asking is Json { note: Note? = none }
@@ -146,6 +148,50 @@ pub fn requests_reply(
   })
 
   Page { items, next }
+}
+
+pub data InboxItem is Json { reader: Text, reader_name: Text, request: format.Flat<RequestView> }
+
+fn list_inbox(caller: SignedIn<Text>, request: Request, wanted: Wanted) -> Page<InboxItem> {
+  (now, everyone) = (settled.now(), database.members())
+  database.read(request, state => inbox_reply(state, everyone, caller, wanted, now))
+}
+
+pub fn inbox_reply(
+  state: State,
+  everyone: Members,
+  caller: SignedIn<Text>,
+  wanted: Wanted,
+  now: Moment,
+) -> Page<InboxItem> {
+  (places, next) = one_page("inbox", inbox_of(state, caller.id, now), wanted)
+  items = places.map(place => {
+    visit = access.visit(state, caller, place.reader, now)
+    view = guardians_view(state, everyone, state.households(place.reader, now), place)
+    InboxItem { reader: place.reader, reader_name: visit.account.name, request: format.Flat(view) }
+  })
+
+  Page { items, next }
+}
+
+fn inbox_of(state: State, member: Str, now: Moment) -> List<Place> {
+  naming = state.guardians.all_with_key(it => it.named, member).keys()
+  naming
+    .filter(((_, guardian)) => guardian == member)
+    .flat_map(((reader, _)) => waiting_for(state, member, reader, now))
+}
+
+// One reader's waiting requests that this member holds up.
+fn waiting_for(state: State, member: Str, reader: Str, now: Moment) -> List<Place> {
+  places = places_of(state, reader, now)
+  if places.is_empty() { return [] }
+
+  homes = state.households(reader, now)
+  places.filter(place => {
+    (asked, title) = rows_at(state, place)
+    homes.holders(place.title, title).has(member)
+      and asked.status(homes, place.title, title) is :waiting
+  })
 }
 
 fn readers_view(state: State, homes: Households, place: Place) -> RequestView {

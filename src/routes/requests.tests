@@ -1,5 +1,5 @@
 // The numbered cases are the owner's.
-import server/scenarios { Reply, TestClient, day, kill, move_clock, start }
+import server/scenarios { Reply, TestClient, day, kill, move_clock, start, stored_rows }
 import /src/core/bands { Plan, first_plan }
 import /src/scenes {
   Family, add_guardian, each_text, family, logged_in, opened_account, plan_until, save_plan,
@@ -62,6 +62,11 @@ fn Family.statuses(self) -> List<Text> {
 // Who holds up the oldest request.
 fn Family.holders(self) -> List<Text> { each_text(@requests(@ann), "items.0.held_by", "member") }
 
+fn inbox(member: TestClient) -> List<Text> { each_text(member.get("/inbox"), "items", "title") }
+
+// The titles in Ann's inbox and in Bo's.
+fn Family.inboxes(self) -> List<Text> { [@ann, @bo].map(guardian => inbox(guardian).join(" ")) }
+
 fn Family.approve(self, guardian: TestClient, title: Str) {
   expect guardian.put("{@account}/approvals/{title}", "").status() == 204
 }
@@ -91,17 +96,26 @@ test "case 1: a request waits for each guardian who holds its title up" {
       + `{"member":"bo","level":false,"topics":["ghosts"],"has_declined":false}]`
     expect home.requests(home.kit).body == `{"items":[` + shared + `}],"next":null}`
     expect home.requests(home.ann).json_at("items.0") == shared + held_by + `}`
+    reader =
+      `{"reader":"` + home.account.trim_prefix("/readers/") + `","reader_name":"kit the reader",`
+    for guardian in [home.ann, home.bo] {
+      expect guardian.get("/inbox").body
+        == `{"items":[` + reader + shared[1..] + held_by + `}],"next":null}`
+    }
 
     home.approve(home.ann, "castle")
     expect home.statuses() == ["castle waiting"] and home.holders() == ["bo"]
+    expect home.inboxes() == ["", "castle"]
 
     home.approve(home.bo, "castle")
     expect home.statuses() == ["castle open"] and home.holders() == []
+    expect home.inboxes() == ["", ""]
     expect home.open("castle").status() == 201
     expect home.ask("castle").status() == 204
 
     expect home.bo.delete("{home.account}/approvals/castle").status() == 204
     expect home.statuses() == ["castle waiting"] and home.holders() == ["bo"]
+    expect home.inboxes() == ["", "castle"]
   })
 }
 
@@ -145,6 +159,7 @@ test "case 2: only the reader asks, and only for a title that a guardian could o
     expect home.ask("castle", json.object().put("note", "é".repeat(200)).finish()).status() == 204
     expect home.ask("moor", `{}`).status() == 204
     expect home.requests(home.kit).json_at("items.1.note") == "null"
+    for member in [home.kit, gran, eve, logged_in("operator")] { expect inbox(member) == [] }
   })
 }
 
@@ -168,6 +183,7 @@ test "case 3: a decline stays for 30 days, and Kit's replies are the same whoeve
     expect refusal(home.withdraw("trench")) == "409 declined"
     expect home.ask("trench", `{"note":"Please"}`).status() == 204
     expect home.statuses() == ["trench declined", "moor waiting"]
+    expect home.inboxes() == ["moor", "moor"]
     expect home.requests(home.kit).body.replace("declined", "waiting") == waiting
     verdict = "{home.account}/shelf/trench"
     expect home.ann.get(verdict).json_at("held_by.0.has_declined") == "true"
@@ -178,7 +194,7 @@ test "case 3: a decline stays for 30 days, and Kit's replies are the same whoeve
     start([])
 
     home = home.after(11)
-    expect home.statuses() == ["trench declined"]
+    expect home.statuses() == ["trench declined"] and home.inboxes() == ["", ""]
     expect home.decline(home.bo, "moor").status() == 404
 
     home = home.after(10)
@@ -193,11 +209,11 @@ test "case 4: a decline counts while its guardian holds the title up, and goes w
   with_server(() => {
     home = two_households()
     expect home.ask("castle").status() == 204 and home.decline(home.ann, "castle").status() == 204
-    expect home.statuses() == ["castle declined"]
+    expect home.statuses() == ["castle declined"] and home.inboxes() == ["", ""]
     expect each_text(home.requests(home.bo), "items.0.held_by", "has_declined") == ["true", "false"]
 
     home.approve(home.ann, "castle")
-    expect home.statuses() == ["castle waiting"]
+    expect home.statuses() == ["castle waiting"] and home.inboxes() == ["", "castle"]
     expect refusal(home.decline(home.ann, "castle")) == "409 not_holding"
     expect home.decline(home.bo, "castle").status() == 204
     expect home.statuses() == ["castle declined"]
@@ -211,6 +227,7 @@ test "case 4: a decline counts while its guardian holds the title up, and goes w
 
     for _ in 0..2 { expect home.withdraw("castle").status() == 204 }
     expect home.statuses() == [] and home.requests(home.ann).int_at("items.size") == 0
+    expect home.inboxes() == ["", ""]
   })
 }
 
@@ -237,6 +254,7 @@ test "case 5: a request in private time is shown, and follows exceptions and the
     (home, operator) = (two_households(), logged_in("operator"))
     expect home.set_private_time(true).status() == 204
     expect home.ask("castle").status() == 204
+    expect home.inboxes() == ["castle", "castle"]
     (exceptions, ghosts) = ("{home.account}/exceptions", `{"topics":["ghosts"]}`)
     before = home.requests(home.ann).body
     expect home.ann.put(exceptions, ghosts).status() == 204
@@ -247,9 +265,9 @@ test "case 5: a request in private time is shown, and follows exceptions and the
       == `[{"member":"ann","level":true,"topics":[],"has_declined":false}]`
 
     put_title(operator, "castle", "The Haunted Castle", 10, ["ghosts"])
-    expect home.statuses() == ["castle beyond_band"]
+    expect home.statuses() == ["castle beyond_band"] and home.inboxes() == ["", ""]
     put_title(operator, "castle", "The Haunted Castle", 6, ["ghosts"])
-    expect home.statuses() == ["castle waiting"]
+    expect home.statuses() == ["castle waiting"] and home.inboxes() == ["castle", ""]
   })
 }
 
@@ -268,8 +286,10 @@ test "case 6: requests follow a birthday, and stop with the approvals" {
     lee = ward_of(ann, "lee", "2014-03-02", `{"max_level":5}`)
     teen = ward_of(ann, "max", "2011-03-02", `{"blocked_topics":["war"]}`)
     expect lee.ask("castle").status() == 204 and teen.ask("trench").status() == 204
+    expect inbox(ann) == ["castle", "trench"]
 
     move_clock(day)
+    expect inbox(ann) == []
     expect lee.statuses() == ["castle open"]
     expect teen.statuses() == [] and teen.requests(ann).int_at("items.size") == 0
     for title in ["nope", "No.Slug", "trench"] {
@@ -281,15 +301,68 @@ test "case 6: requests follow a birthday, and stop with the approvals" {
     // The request was kept, in case the control comes back.
     operator = logged_in("operator")
     save_plan(operator, Plan { bands: copy first_plan.bands[..4], handover_age: 18 })
-    expect teen.statuses() == ["trench waiting"]
+    expect teen.statuses() == ["trench waiting"] and inbox(ann) == ["trench"]
 
     save_plan(operator, plan_until(16))
     expect teen.requests(ann).status() == 404 and teen.decline(ann, "trench").status() == 404
-    expect teen.statuses() == []
+    expect teen.statuses() == [] and inbox(ann) == []
     for reply in [teen.ask("nope"), teen.withdraw("trench"), teen.decline(teen.kit, "trench")] {
       expect refusal(reply) == "403 control_ended"
     }
   })
+}
+
+test "case 7: an inbox has all of a guardian's readers, and a reader has 50 requests" {
+  set_time_limit(2m)
+  with_server(() => {
+    var home = two_households()
+    jo = ward_of(home.ann, "jo", "2017-12-01", strict_limits)
+
+    // Reading along with Kit puts nothing in Jo's inbox.
+    expect home.bo.put("{home.account}/relatives/jo", `{"days":7}`).status() == 204
+    for (reader, title) in [(home, "moor"), (jo, "castle"), (home, "castle")] {
+      expect reader.ask(title).status() == 204
+      move_clock(1s)
+    }
+
+    expect paged(home.ann, "/inbox", 1, "title") == [["moor"], ["castle"], ["castle"]]
+    expect paged(home.ann, "/inbox", 1, "reader_name")
+      == [["kit the reader"], ["jo the reader"], ["kit the reader"]]
+    expect inbox(home.bo) == ["moor", "castle"] and inbox(jo.kit) == []
+
+    operator = logged_in("operator")
+    for n in 0..48 {
+      put_title(operator, "t{n}", "A Title", 6, [])
+      expect home.ask("t{n}").status() == 204
+    }
+
+    // A request that's open counts too.
+    home.approve(home.ann, "t0")
+    expect home.ask("trench").status() == 409 and home.ask("moor").status() == 204
+    expect refusal(home.ask("bears")) == "409 already_open"
+    expect home.withdraw("moor").status() == 204 and home.ask("trench").status() == 204
+    expect home.ask("moor").status() == 409
+
+    // Those that have ended don't.
+    home = home.after(30)
+    expect home.ask("moor").status() == 204 and stored_rows("requests").size == 2
+  })
+}
+
+test "ties go by reader and then title, and a page goes on after a request that has gone" {
+  places = [
+    (1, "lou", "a"),
+    (1, "kit", "b"),
+    (2, "kit", "c"),
+    (1, "kit", "a-b"),
+    (0, "max", "z"),
+  ].map(((ms, reader, title)) => Place { at: Moment.from_ms(ms), reader, title })
+  (first, next) = one_page("inbox", places, Wanted { limit: 2 })
+  expect first == [places[4], places[3]]
+
+  wanted = Wanted { from: next else "", limit: 3 }
+  expect one_page("inbox", places[..each(3, 5)], wanted)
+    == ([places[1], places[0], places[2]], none)
 }
 
 test "a request ends after 30 days, and asking again before then changes nothing" {
