@@ -3,7 +3,7 @@
 // that each route stores what it was sent, and drops nothing else.
 import json
 import server/scenarios { day, kill, move_clock, start }
-import ./scenes { Family, add_guardian, family, signed_up, stock_catalog, with_server }
+import ./scenes { Family, add_guardian, each_text, family, signed_up, stock_catalog, with_server }
 
 with scenarios
 
@@ -24,6 +24,9 @@ type Step =
   | accept(Parent, title: Book?, level: Book?, topic: Book?)
   | say(Parent, Relative, Said)
   | rejoin(Parent)
+  | ask(Book)
+  | decline(Parent, Book)
+  | withdraw(Book)
   | private_time(Bool)
   | next_day
   | crash
@@ -35,6 +38,7 @@ data Household {
   topic: Book? = none,
   approved: Set<Book> = Set(),
   accepted: (Book?, Book?, Book?) = (none, none, none),
+  declined: Set<Book> = Set(),
   refused: Set<Relative> = Set(),
 
   // How many readings had been shared when the invitation began, and the day on which it ends.
@@ -44,6 +48,7 @@ data Household {
 data Model {
   homes: List<Household> = [Household {}, Household {}],
   shared: List<Text> = [],
+  asked: List<Book> = [],  // oldest first
 
   // How many readings had been shared when each relative was last kept out by a refusal.
   refused_through: Map<Relative, Size> = Map(),
@@ -63,6 +68,43 @@ fn Model.may_open(self, book: Book) -> Bool {
       or (takes_level or (home.level?.level else 10) >= book.level)
         and (takes_topic or home.topic != book)
   })
+}
+
+// Whether this household's level limit closes a book, and whether its blocked topic does.
+fn Model.objections(self, own: Household, book: Book) -> (Bool, Bool) {
+  if own.approved.has(book) or @homes.all(home => home.accepted.0 == book) { return (false, false) }
+  takes_level = @is_teen() or @homes.all(home => (home.accepted.1?.level else 0) >= book.level)
+  takes_topic = @homes.all(home => home.accepted.2 == book)
+  (
+    not takes_level and (own.level?.level else 10) < book.level,
+    not takes_topic and own.topic == book,
+  )
+}
+
+fn Model.holds_up(self, own: Household, book: Book) -> Bool {
+  @objections(own, book) != (false, false)
+}
+
+fn Model.status(self, book: Book) -> Text {
+  if @may_open(book) { return "open" }
+  is_declined = @homes.any(home => home.declined.has(book) and @holds_up(home, book))
+  if is_declined { "declined" } else { "waiting" }
+}
+
+fn Model.held_by(self, book: Book) -> Text {
+  entries = Parent.all.filter_map(parent => {
+    own = @homes[Int(parent)]
+    if not @holds_up(own, book) { return none }
+    (level, topic) = @objections(own, book)
+    entry = json.object()
+      .put("member", parent.name)
+      .put("level", level)
+      .put("topics", topics_of(if topic { book } else { none }))
+      .put("has_declined", own.declined.has(book))
+    Text(entry.finish())
+  })
+
+  "[{entries.join(",")}]"
 }
 
 fn Model.is_refused(self, relative: Relative) -> Bool {
@@ -132,6 +174,31 @@ fn take_step(edit model: Model, home: Family, step: Step) {
       add_guardian(home.account, clients[1 - Int(parent)], clients[Int(parent)])
       model.homes[Int(parent)] = Household {}
     }
+    :ask(book) => {
+      is_taken = model.asked.has(book) or not model.may_open(book)
+      expect home.kit.put("{home.account}/requests/{book.name}", "").status()
+        == if is_taken { 204 } else { 409 }
+      if is_taken { model.asked.push_unique(book) }
+    }
+    :decline(parent, book) => {
+      reply = clients[Int(parent)].put("{home.account}/requests/{book.name}/decline", "")
+      if not model.asked.has(book) {
+        expect reply.status() == 404
+      } else if not model.holds_up(model.homes[Int(parent)], book) {
+        expect reply.status() == 409
+      } else {
+        expect reply.status() == 204
+        model.homes[Int(parent)].declined.add(book)
+      }
+    }
+    :withdraw(book) => {
+      is_declined = model.status(book) == "declined"
+      expect home.kit.delete("{home.account}/requests/{book.name}").status()
+        == if is_declined { 409 } else { 204 }
+      if is_declined { return }
+      model.asked.retain(it => it != book)
+      for edit own in model.homes { _ = own.declined.swap_remove(book) }
+    }
     :private_time(is_on) => {
       expect home.set_private_time(is_on).status() == 204
       model.is_private = is_on
@@ -149,7 +216,24 @@ fn take_step(edit model: Model, home: Family, step: Step) {
   }
 }
 
-// After each step, Kit tries every book, and everyone looks at the history.
+fn compare_requests(model: Model, home: Family) {
+  list = home.kit.get("{home.account}/requests")
+  expect each_text(list, "items", "title") == model.asked.map(book => Text(book.name))
+  expect each_text(list, "items", "status") == model.asked.map(book => model.status(book))
+  for at, guardian in [home.ann, home.bo] {
+    waiting = model.asked.filter(
+      it => model.status(it) == "waiting" and model.holds_up(model.homes[at], it)
+    )
+    expect each_text(guardian.get("/inbox"), "items", "title") == waiting.map(it => Text(it.name))
+  }
+
+  shown = home.bo.get("{home.account}/requests")
+  for at, book in model.asked {
+    expect shown.json_at("items.{at}.held_by") == model.held_by(book)
+  }
+}
+
+// After each step, Kit tries every book, and everyone looks at the requests and the history.
 fn compare(steps: [Step]) {
   with_server(() => {
     _ = stock_catalog()
@@ -166,6 +250,7 @@ fn compare(steps: [Step]) {
         if model.may_open(book) and not model.is_private { model.shared.push(book.name) }
       }
 
+      compare_requests(model, home)
       for guardian in [home.ann, home.bo] {
         expect home.history(guardian) == model.shared.reversed()
       }
@@ -193,6 +278,32 @@ test "whatever the other household does, a relative sees nothing from before a r
   set_time_limit(5m)
   options = Said.all.map(said => Step.say(:bo, :gran, said)) + [Step.rejoin(:bo)]
   compare([:say(:ann, :gran, :invites), each(options), each(options), each(options)])
+}
+
+// Both households hold the horse up, and Ann has declined it.
+test "whatever follows a decline, requests agree with the model" {
+  set_time_limit(5m)
+  options: List<Step> = [
+    :approve(:ann, :horse, true),
+    :limit(:ann, none, :horse),
+    :accept(:ann, :horse, none, none),
+    :accept(:ann, none, :horse, :horse),
+    :decline(:bo, :horse),
+    :rejoin(:ann),
+    :withdraw(:horse),
+  ]
+  compare([
+    :limit(:ann, :castle, none),
+    :limit(:bo, :castle, :horse),
+    :accept(:bo, :horse, :horse, none),
+    :ask(:horse),
+    :ask(:vampire),
+    :decline(:ann, :horse),
+    each(options),
+    each(options),
+    :ask(:horse),
+    :approve(:ann, :horse, false),
+  ])
 }
 
 // Drawn steps seldom line up like this.

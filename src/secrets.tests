@@ -1,6 +1,6 @@
-// Each scene here runs twice, and the two runs differ only in a secret of Kit's. Then the others
+// Each scene here runs twice, and the two runs differ only in someone's secret. Then the others
 // try every route, and the test fails if they're sent anything different, even a count or a cursor.
-import server/scenarios { TestClient, anonymous, wait }
+import server/scenarios { Reply, TestClient, anonymous, wait }
 import server/two_worlds { Worlds }
 import ./core/bands { Band, Control, Plan, View, first_plan }
 import ./scenes { Family, family, save_plan, signed_up, stock_catalog, with_server }
@@ -149,5 +149,35 @@ test "a relative can't tell what was read before they were invited, or how much"
     expect home.bo.put("{home.account}/relatives/gran", `{"days":7}`).status() == 204
     expect home.open("bears").status() == 201
     read_on(edit worlds, home)
+  })
+}
+
+// One household limits the level, and the other blocks two topics, approves one title and declines
+// another.
+fn choose_and_answer(home: Family, by_level: TestClient, by_topic: TestClient) -> Reply {
+  (limits, requests) = ("{home.account}/limits", "{home.account}/requests")
+  expect by_level.put(limits, `{"max_level":4}`).status() == 204
+  expect by_topic.put(limits, `{"blocked_topics":["ghosts","war"]}`).status() == 204
+  for title in ["castle", "horse", "vampire"] {
+    expect home.kit.put("{requests}/{title}", "").status() == 204
+  }
+
+  expect by_topic.put("{home.account}/approvals/horse", "").status() == 204
+  by_topic.put("{requests}/castle/decline", "")
+}
+
+test "the reader can't tell which household holds a title up, or declined it" {
+  set_time_limit(5m)
+  two_worlds.run(with_server, worlds => {
+    Watched { home, gran, .. } = watched_family()
+    _ = worlds.secretly_either(
+      owner: home.ann,
+      outsiders: [home.kit, gran],
+      () => choose_and_answer(home, home.ann, home.bo),
+      () => choose_and_answer(home, home.bo, home.ann),
+    )
+
+    expect home.kit.delete("{home.account}/requests/castle").status() == 409
+    worlds.also_get(["{home.account}/requests?limit=1", "{home.account}/shelf/castle"])
   })
 }

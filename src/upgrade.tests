@@ -105,3 +105,13 @@ test "a refusal that the first release saved hides the earlier reading once it e
     expect logged_in("gran").get("{account}/history").int_at("items.size") == 1
   })
 }
+
+test "a reader whom the first release saved has no requests, and can make one" {
+  with_old_data(default_bands, () => {
+    (account, kit, ann) = (account_of("kit"), logged_in("kit"), logged_in("ann"))
+    expect kit.get("{account}/requests").int_at("items.size") == 0
+    expect ann.put("{account}/limits", `{"max_level":1}`).status() == 204
+    expect kit.put("{account}/requests/vampire", "").status() == 204
+    expect each_text(ann.get("/inbox"), "items", "title") == ["vampire"]
+  })
+}

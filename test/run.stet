@@ -8,6 +8,7 @@ import ./built { send, sign_in, start }
 
 const most_topics = 200
 const most_exceptions = 500
+const most_requests = 50
 
 data Title is Json { name: Text, level: Int, topics: List<Text> }
 data Exceptions is Json { titles: List<Text>, topics: List<Text> }
@@ -38,6 +39,15 @@ fn main() {
 
   send(ann, "PUT", "/readers/{id}/limits", json.object().put("blocked_topics", topics).finish())
   if count_items(kit, "/readers/{id}/shelf") != 0 { panic("a blocked title is on the shelf") }
+  for title in titles[..most_requests] {
+    note = json.object().put("note", "a".repeat(400)).finish()
+    send(kit, "PUT", "/readers/{id}/requests/{title}", note)
+  }
+
+  send(kit, "DELETE", "/readers/{id}/requests/{titles[0]}", `{}`)
+  _ = kit.request("/readers/{id}/requests/{titles[0]}", web.Request { method: "PUT" })
+  send(ann, "PUT", "/readers/{id}/requests/{titles[0]}/decline", `{}`)
+  if count_items(ann, "/inbox") != most_requests - 1 { panic("the inbox is wrong") }
   send(ann, "PUT", "/readers/{id}/exceptions", json.encode(Exceptions { titles, topics }))
   if count_items(kit, "/readers/{id}/shelf") != 50 { panic("an exception doesn't hold") }
   send(kit, "POST", "/readers/{id}/readings", json.object().put("title", titles[0]).finish())
@@ -48,6 +58,7 @@ fn main() {
   server = start()
   if count_items(kit, "/readers/{id}/bookmarks") != 1 { panic("the bookmark is lost") }
   if count_items(ann, "/readers/{id}/history") != 1 { panic("the reading is lost") }
+  if count_items(ann, "/readers/{id}/requests") != most_requests { panic("a request is lost") }
 
   // On Windows, :term is a kill.
   stopped = exec.stop(server, :term, 10s)

@@ -1,4 +1,5 @@
 // The numbered cases are the owner's.
+import tasks
 import server/scenarios { Reply, TestClient, day, kill, move_clock, start, stored_rows }
 import /src/core/bands { Plan, first_plan }
 import /src/scenes {
@@ -400,5 +401,42 @@ test "the list is paged oldest first, and another list's cursor gets the first p
     for from in [others, "junk", "a.b.c.d"] {
       expect home.ann.get("{list}?from={from}").body == home.requests(home.ann).body
     }
+  })
+}
+
+test "a withdrawal that races two declines wipes out neither" {
+  with_server(() => {
+    home = two_households()
+    expect home.ask("castle").status() == 204
+    statuses = simulate(
+      only: [],
+      () => tasks.all(
+        () => home.withdraw("castle").status(),
+        () => home.decline(home.ann, "castle").status(),
+        () => home.decline(home.bo, "castle").status(),
+      ),
+    )
+
+    if statuses.0 == 204 {
+      expect statuses == (204, 404, 404) and home.statuses() == []
+    } else {
+      expect statuses == (409, 204, 204)
+      expect each_text(home.requests(home.bo), "items.0.held_by", "has_declined")
+        == ["true", "true"]
+    }
+  })
+}
+
+test "whatever fails, a request and a decline that were acknowledged are kept" {
+  set_time_limit(5m)
+  with_server(() => {
+    home = two_households()
+    (asked, declined) = simulate(() => {
+      (home.ask("castle").end is :status(204), home.decline(home.bo, "castle").end is :status(204))
+    })
+
+    if asked { expect home.statuses().size == 1 }
+    if declined { expect home.statuses() == ["castle declined"] }
+    expect not home.shelf().has("castle")
   })
 }
