@@ -185,6 +185,13 @@ pub fn State.request(self, reader: Str, title: Str, now: Moment) -> TitleRequest
   if asked.has_ended(now) { none } else { asked }
 }
 
+pub fn State.is_declined(self, reader: Str, id: Str, now: Moment) -> Bool {
+  @request(reader, id, now) is some(asked)
+    and Slug.of(id) is some(slug)
+    and @titles.get(id) is some(title)
+    and asked.status(@households(reader, now), slug, title) is :declined
+}
+
 // What this guardian of the reader has stored about a member, if anything.
 pub spec fn State.stance(self, reader: Str, guardian: Str, member: Str) -> Stance? {
   (try @guardians.row((reader, guardian))).relatives.get(member)
@@ -261,6 +268,11 @@ pub fn State.first_shared_since(self, reader: Str, since: Moment) -> Int {
 
 // Adds to the shared history, which keeps its newest `limit` readings.
 pub fn State.share(edit self, reader: Str, take reading: SharedReading, limit: Int) {
+  claim every key: (Text, Moment) {
+    @dropped_starts.row(key) == (old @dropped_starts).row(key)
+      or key.0 == reader and (old @dropped_starts).row(key) is none
+  }
+
   (number, dropped) = numbered.append(edit @shared_readings, reader, reading, limit) else return
   stances = @guardians.all().under(reader).values().flat_map(it => it.relatives.values())
   starts = stances
@@ -291,14 +303,37 @@ pub fn State.remove_guardian(edit self, reader: Str, guardian: Str, now: Moment)
   @end_refusals(reader, guardian, Map(), now)
   @guardians.remove((reader, guardian))
   @invitations.remove(reader)  // If there's one, this guardian was the only one, and sent it.
-  @drop_declines(reader, guardian)
+  drop_declines(edit @requests, reader, guardian)
 }
 
-fn State.drop_declines(edit self, reader: Str, guardian: Str) {
-  for key in @requests.keys_in(:under(reader)) {
-    var asked = @requests.get(key) else panic("a listed key has a row")
-    if asked.declined_by.swap_remove(guardian) { @requests.put(key, asked) }
+fn drop_declines(edit rows: store.Table<(Text, Text), TitleRequest>, reader: Str, guardian: Str) {
+  claim every key: (Text, Text) {
+    if key.0 == reader {
+      lost_decline(rows.row(key), (old rows).row(key), guardian)
+    } else {
+      identical(rows.row(key), (old rows).row(key))
+    }
   }
+
+  keys = rows.keys_in(:under(reader))
+  for done, key in keys {
+    invariant every other: (Text, Text) {
+      if keys[..done].has(other) {
+        lost_decline(rows.row(other), (old rows).row(other), guardian)
+      } else {
+        identical(rows.row(other), (old rows).row(other))
+      }
+    }
+
+    var asked = rows.get(key) else panic("a listed key has a row")
+    if asked.declined_by.swap_remove(guardian) { rows.put(key, asked) }
+  }
+}
+
+// Whether a request, if there was one, is as it was but without this guardian's decline.
+pub spec fn lost_decline(is_now: TitleRequest?, was: TitleRequest?, guardian: Str) -> Bool {
+  earlier = was else return is_now is none
+  is_now is some(asked) and asked.drops_decline(earlier, guardian)
 }
 
 // Records the end of each of this guardian's refusals that isn't among the stances that they keep.

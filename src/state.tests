@@ -313,6 +313,68 @@ test "where an invitation's readings start is recorded once, by the reader" {
   expect not is_allowed("kit", 12, state => state.dropped_starts.remove(key), before)
 }
 
+const horse_key: (Text, Text) = ("kit", "horse")
+
+// Kit asked for the horse a day before turning 7, and both guardians hold it up.
+fn with_request(declined_by: [Text]) -> State {
+  var state = kits_family(), asked = TitleRequest(none, at_age(7) - 24h)
+  state.titles.insert("horse", Title { name: "Horse", level: 5, topics: [] })
+  join(edit state, "bo")
+  for id in ["ann", "bo"] {
+    state.edit_guardian("kit", id, guardian => { guardian.choices.limits.max_level = 1 })
+  }
+
+  asked.declined_by = Set.of(declined_by)
+  state.requests.insert(horse_key, asked)
+  state
+}
+
+fn may_edit_request(member: Str, before: State, change: fn(edit TitleRequest)) -> Bool {
+  is_allowed(member, 7, state => { _ = state.requests.update(horse_key, change) }, before)
+}
+
+test "only the reader makes or ends a request, and not one that's declined" {
+  (member, fresh) = (each("kit", "ann"), TitleRequest(none, at_age(7)))
+  expect is_allowed(member, 7, state => state.requests.put(horse_key, fresh)) == (member == "kit")
+  expect not is_allowed(member, 7, state => state.requests.put(horse_key, fresh), with_request([]))
+  expect not is_allowed("kit", 8, state => state.requests.put(horse_key, fresh))
+
+  expect is_allowed(member, 7, state => state.requests.remove(horse_key), with_request([]))
+    == (member == "kit")
+  expect not is_allowed(member, 7, state => state.requests.remove(horse_key), with_request(["bo"]))
+  expect is_allowed("kit", 8, state => state.requests.remove(horse_key), with_request(["bo"]))
+}
+
+test "a guardian adds only their own decline, and only a new one restarts the 30 days" {
+  (before, now) = (with_request(["bo"]), at_age(7))
+  member = each("ann", "bo", "kit", "eve")
+  expect may_edit_request(member, before, asked => asked.decline("ann", now)) == (member == "ann")
+  expect not may_edit_request(member, before, asked => { asked.declined_by.add("ann") })
+  expect not may_edit_request(member, before, asked => { asked.declined_by = Set() })
+  expect not may_edit_request(member, before, asked => { asked.ends = now + 24h * 30 })
+  expect not may_edit_request(member, before, asked => {
+    asked.decline(member, now)
+    asked.note = "Never mind"
+  })
+}
+
+test "a guardian who leaves takes their own declines along, and no other" {
+  before = with_request(["ann", "bo"])
+  expect is_allowed("bo", 7, state => state.remove_guardian("kit", "bo", at_age(7)), before)
+  expect not is_allowed("bo", 7, state => state.guardians.remove(("kit", "bo")), before)
+  expect not is_allowed("bo", 7, state => {
+    state.remove_guardian("kit", "bo", at_age(7))
+    drop_declines(edit state.requests, "kit", "ann")
+  }, before)
+}
+
+test "a decline can't also change what may be opened" {
+  expect not is_allowed("ann", 7, state => {
+    _ = state.requests.update(horse_key, asked => asked.decline("ann", at_age(7)))
+    state.edit_guardian("kit", "ann", guardian => { guardian.choices.limits.max_level = 0 })
+  }, with_request([]))
+}
+
 fn takes_choices(approvals: Int, relatives: Int) -> Bool {
   is_allowed("ann", 7, state => state.edit_guardian("kit", "ann", guardian => {
     for n in 0..approvals { guardian.choices.approved.add("t{n}") }

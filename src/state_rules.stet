@@ -210,16 +210,7 @@ pub State is saved_state.Stored {
 
     // Private reading, private time and bookmarks leave no trace, such as a count or a time of last
     // use, in any table that others see.
-    is_all_open = is_unchanged(bookmarks, before.bookmarks)
-      and is_unchanged(private_time, before.private_time)
-      and readings.all_changes(before.readings, (_, _, is_now) => {
-        // A reading is dropped only to make room for another, so it's that one that counts.
-        stored = is_now else return true
-        own_reading(before, tx, stored)?.is_private == false
-      })
-
-    leaves_no_trace = is_all_open
-      or has_left(after, tx, tx.user_id)
+    shows_nothing = has_left(after, tx, tx.user_id)
       or policy == before.policy
         and is_unchanged(topics, before.topics)
         and is_unchanged(titles, before.titles)
@@ -230,10 +221,19 @@ pub State is saved_state.Stored {
         and is_unchanged(shared_readings, before.shared_readings)
         and is_unchanged(dropped_starts, before.dropped_starts)
         and is_unchanged(requests, before.requests)
+    leaves_no_trace = bookmarks.all_changes(before.bookmarks, (_, _, _) => shows_nothing)
+      and private_time.all_changes(before.private_time, (_, _, _) => shows_nothing)
+      and readings.all_changes(before.readings, (_, _, is_now) => {
+        // A reading is dropped only to make room for another, so it's that one that counts.
+        stored = is_now else return true
+        shows_nothing or own_reading(before, tx, stored)?.is_private == false
+      })
+
     kept_no_trace =
       tx.keeps_rule("what's done in private changes nothing that others see", leaves_no_trace)
     proved require kept_no_trace
 
+    keep_requests(before, after, edit tx)
     guard_quotas(before, after, edit tx)
 
     // This says rule 4 without the help of `with_plan`. It's proved, and never run.
@@ -243,6 +243,71 @@ pub State is saved_state.Stored {
       }
     }
   }
+}
+
+inline fn keep_requests(before: State, after: State, edit tx: Tx) {
+  // Otherwise a guardian could reword a request, or take back the other's no.
+  own_part = after.requests.all_changes(before.requests, ((reader, id), was, is_now) => {
+    asked = is_now else return reader == tx.user_id
+    if reader == tx.user_id {
+      return before.request(reader, id, tx.now) is none and asked.is_made_at(tx.now)
+    }
+
+    earlier = was else return false
+    if has_stepped_down(before, after, tx, reader) {
+      return asked.drops_decline(earlier, tx.user_id)
+    }
+
+    before.guardians.has((reader, tx.user_id)) and asked.adds_decline(earlier, tx.user_id, tx.now)
+  })
+
+  kept_own_part =
+    tx.keeps_rule("only the reader makes or ends a request, and a guardian declines it", own_part)
+  proved require kept_own_part
+
+  no_stays = after.requests.all_changes(before.requests, ((reader, id), _, is_now) => {
+    is_now is not none or has_left(after, tx, reader) or not before.is_declined(reader, id, tx.now)
+  })
+
+  kept_no_stays = tx.keeps_rule("a request that's declined isn't withdrawn", no_stays)
+  proved require kept_no_stays
+
+  declines_go = after.guardians.all_changes(before.guardians, ((reader, guardian), _, is_now) => {
+    is_now is not none or has_left(after, tx, reader) or has_no_declines(after, reader, guardian)
+  })
+
+  kept_declines_go = tx.keeps_rule("a guardian who leaves takes their declines along", declines_go)
+  proved require kept_declines_go
+
+  // These are all that `State.refusal` reads.
+  opens_the_same = after.policy == before.policy
+    and is_unchanged(after.titles, before.titles)
+    and is_unchanged(after.accounts, before.accounts)
+    and is_unchanged(after.guardians, before.guardians)
+  opens_nothing = opens_the_same
+    or after.requests.all_changes(before.requests, ((reader, _), _, _) => {
+      has_left(after, tx, reader) or has_stepped_down(before, after, tx, reader)
+    })
+
+  kept_opens_nothing = tx.keeps_rule(
+    "asking, declining and withdrawing don't change what may be opened",
+    opens_nothing,
+  )
+  proved require kept_opens_nothing
+}
+
+fn has_no_declines(state: State, reader: Str, guardian: Str) -> Bool {
+  claim result == every id: Text {
+    if state.requests.row((reader, id)) is some(asked) { not asked.declined_by.has(guardian) }
+  }
+
+  keys = state.requests.keys_in(:under(reader))
+  not keys.any(key => state.requests.get(key) is some(asked) and asked.declined_by.has(guardian))
+}
+
+// Whether a change is for a guardian of this reader, who no longer is one.
+fn has_stepped_down(before: State, after: State, tx: Tx, reader: Str) -> Bool {
+  before.guardians.has((reader, tx.user_id)) and not after.guardians.has((reader, tx.user_id))
 }
 
 // No account claims to be opened under a plan that's still to come.

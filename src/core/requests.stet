@@ -24,6 +24,29 @@ pub fn TitleRequest.decline(edit self, guardian: Str, now: Moment) {
   @ends = now + lifetime
 }
 
+// These three are for the rules on the data, and say what a change may do to a request.
+pub fn TitleRequest.is_made_at(self, now: Moment) -> Bool {
+  @at == now and @ends == now + 24h * 30 and @declined_by.is_empty()
+}
+
+pub fn TitleRequest.adds_decline(self, earlier: TitleRequest, guardian: Str, now: Moment) -> Bool {
+  @is_same_but_for(earlier, guardian)
+    and now < earlier.ends
+    and @declined_by.has(guardian)
+    and @ends == if earlier.declined_by.has(guardian) { earlier.ends } else { now + 24h * 30 }
+}
+
+pub fn TitleRequest.drops_decline(self, earlier: TitleRequest, guardian: Str) -> Bool {
+  @is_same_but_for(earlier, guardian) and not @declined_by.has(guardian) and @ends == earlier.ends
+}
+
+fn TitleRequest.is_same_but_for(self, earlier: TitleRequest, guardian: Str) -> Bool {
+  @note == earlier.note
+    and @at == earlier.at
+    and @declined_by.all(id => id == guardian or earlier.declined_by.has(id))
+    and earlier.declined_by.all(id => id == guardian or @declined_by.has(id))
+}
+
 pub type Status = open | beyond_band | declined | waiting
 pub Status is Json
 

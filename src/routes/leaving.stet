@@ -6,7 +6,7 @@ import server/http { Request, Response, SignedIn }
 import server/members
 import server/saved_state { Tx }
 import server/verbs { Verbs }
-import /src/state { State, database }
+import /src/state { State, database, lost_decline }
 
 const batch_size = 1_000
 
@@ -91,6 +91,16 @@ fn delete_rows(edit state: State, tx: Tx, limit: Size) -> Bool {
         state.ended_refusals.row(key) == before.refusal_ending(key.0, tx.now)
       } else {
         state.ended_refusals.row(key) == before.ended_refusals.row(key)
+      }
+    }
+
+    // Just the accounts that have lost this guardian have lost their declines.
+    invariant every key: (Text, Text) {
+      if before.guardians.row((key.0, member)) is not none
+          and state.guardians.row((key.0, member)) is none {
+        lost_decline(state.requests.row(key), before.requests.row(key), member)
+      } else {
+        identical(state.requests.row(key), before.requests.row(key))
       }
     }
 

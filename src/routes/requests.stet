@@ -70,15 +70,11 @@ fn withdraw(caller: SignedIn<Text>, request: Request, reader: Str, title: Str) -
     visit = access.visit_to_change(state, tx, reader)
     visit.permit_requests()
     visit.permit_reader()
-    if Slug.of(title) is some(id) and state.request(reader, id, tx.now) is some(asked) {
-      homes = state.households(reader, tx.now)
-      if asked.status(homes, id, requested_title(state, id)) is :declined {
-        fail error.conflict("a request that's declined can't be withdrawn", code: "declined")
-      }
-
-      state.requests.remove((reader, id))
+    if state.is_declined(reader, title, tx.now) {
+      fail error.conflict("a request that's declined can't be withdrawn", code: "declined")
     }
 
+    state.requests.remove((reader, title))
     http.empty(204)
   })
 }

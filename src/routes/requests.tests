@@ -134,7 +134,7 @@ test "case 2: only the reader asks, and only for a title that a guardian could o
     expect refusal(home.ann.put(castle, "")) == "403 not_reader"
     expect refusal(home.ann.delete(castle)) == "403 not_reader"
     expect refusal(home.decline(home.kit, "castle")) == "403 not_guardian"
-    for title in ["castle", "nope", "No.Slug"] {
+    for title in [Text("castle"), "nope", "No.Slug", "a".repeat(4_000)] {
       expect home.decline(home.ann, title).status() == 404 and home.withdraw(title).status() == 204
     }
 
