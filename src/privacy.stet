@@ -4,7 +4,7 @@ import error
 import json { Json }
 import server/http { SignedIn }
 import server/members { Members }
-import ./core/titles { Slug }
+import ./core/titles { Slug, Title }
 import ./routes/bookmarks
 import ./routes/catalog
 import ./routes/controls
@@ -150,4 +150,52 @@ pub proof fn only_own_bookmarks_are_listed(state: State, caller: SignedIn<Text>,
   ) returns page {
     every item in page.items { state.bookmarks.has((caller.id, item.title)) }
   }
+}
+
+// The reader is never told who holds a title up.
+pub proof fn reader_gets_no_holds(
+  state: State,
+  everyone: Members,
+  caller: SignedIn<Text>,
+  asked: Asked,
+) {
+  claim if shelf.verdict_reply(
+    state, everyone, caller, caller.id, asked.title, asked.now,
+  ) returns verdict {
+    verdict.held_by is none
+  }
+
+  claim if requests.requests_reply(
+    state, everyone, caller, caller.id, asked.wanted, asked.now,
+  ) returns page {
+    every item in page.items { item.held_by is none }
+  }
+}
+
+// An inbox has nothing of a child whom its owner doesn't guard now.
+pub proof fn inbox_is_of_own_readers(
+  state: State,
+  everyone: Members,
+  caller: SignedIn<Text>,
+  asked: Asked,
+) {
+  claim if requests.inbox_reply(state, everyone, caller, asked.wanted, asked.now) returns page {
+    every item in page.items {
+      state.is_child(item.reader, asked.now) and state.guardians.has((item.reader, caller.id))
+    }
+  }
+}
+
+// Replacing every request with any others makes no difference to what may be opened.
+pub fn requests_open_nothing(
+  edit state: State,
+  other: State,
+  asked: Asked,
+  title: Title,
+) -> ProofOnly<Bool> {
+  claim result
+
+  before = state.refusal(asked.reader, asked.title, title, asked.now)
+  state.requests = copy other.requests
+  proof_only(before == state.refusal(asked.reader, asked.title, title, asked.now))
 }

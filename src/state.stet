@@ -39,6 +39,8 @@ pub data GuardianIndexes { named: store.Index<Text> }
 
 pub GuardianIndexes is store.Indexes<(Text, Text), Guardian> {
   fn add_keys(edit self, key: (Text, Text), guardian: Guardian) {
+    claim @named.has(key.1)
+
     @named.add(key.1)
     for relative, _ in guardian.relatives { @named.add(relative) }
   }
@@ -126,6 +128,18 @@ pub fn State.choices_for(self, reader: Str, now: Moment) -> List<Choices> {
 }
 
 pub fn State.households(self, reader: Str, now: Moment) -> Households {
+  claim result.band == @band(reader, now)
+
+  // Each guardian of a child is there with their own choices, and nobody else is.
+  claim every id: Text {
+    if @is_child(reader, now) and @guardians.row((reader, id)) is not none { result.ids.has(id) }
+  }
+
+  claim every i in 0..result.ids.size {
+    @guardians.row((reader, result.ids[i])) is some(row)
+      and identical(row.choices, result.choices[i])
+  }
+
   guardians = @guardians_of(reader, now)
   Households {
     band: @band(reader, now),
@@ -181,6 +195,8 @@ pub fn State.refusal(self, reader: Str, id: Slug, title: Title, now: Moment) -> 
 
 // The reader's request for a title, unless it has ended.
 pub fn State.request(self, reader: Str, title: Str, now: Moment) -> TitleRequest? {
+  claim (result is not none) == (@requests.row((reader, title)) is some(row) and now < row.ends)
+
   asked = try @requests.get((reader, title))
   if asked.has_ended(now) { none } else { asked }
 }

@@ -64,6 +64,9 @@ pub fn refusal(band: Band?, guardians: [Choices], id: Slug, title: Title) -> Ref
         and every own in guardians { is_respected(own, current, guardians, id, title) })
   }
 
+  claim (result is some(:band_level | :band_topic))
+    == (band is some(current) and not fits_band(current, title))
+
   current = try band
   if is_over(title.level, current.max_level) { return :band_level }
   if title.topics.any(topic => current.blocked_topics.has(topic)) { return :band_topic }
@@ -86,6 +89,8 @@ pub fn refusal(band: Band?, guardians: [Choices], id: Slug, title: Title) -> Ref
 // Whether this guardian's own limits close a title, even one that the band rules out. `guardians`
 // has everyone's choices, with these among them.
 pub fn Choices.holds_up(self, band: Band?, guardians: [Choices], id: Slug, title: Title) -> Bool {
+  claim result == (band is some(current) and not is_respected(self, current, guardians, id, title))
+
   @closes_by_level(band, guardians, id, title)
     or title.topics.any(topic => @closes_by_topic(band, guardians, id, topic))
 }
@@ -130,7 +135,7 @@ pub spec fn fits_band(band: Band, title: Title) -> Bool {
 }
 
 // Whether opening the title goes against none of the limits that one guardian still has.
-spec fn is_respected(
+pub spec fn is_respected(
   own: Choices,
   band: Band,
   guardians: [Choices],

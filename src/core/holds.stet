@@ -13,6 +13,13 @@ pub data Hold { guardian: Text, level: Bool, topics: List<Slug> }
 
 // One for each guardian who holds the title up.
 pub fn Households.holds(self, id: Slug, title: Title) -> List<Hold> {
+  claim every hold in result { @is_held_by(hold.guardian, id, title) }
+  claim every guardian: Text {
+    if @is_held_by(guardian, id, title) {
+      any hold in result { hold.guardian == guardian }
+    }
+  }
+
   @holders(id, title).map(guardian => {
     own = @choices[@ids.find(guardian) else panic("a holder is a guardian")]
     var topics = title.topics.filter(topic => own.closes_by_topic(@band, @choices, id, topic))
@@ -24,10 +31,36 @@ pub fn Households.holds(self, id: Slug, title: Title) -> List<Hold> {
 
 // The ids of the guardians whose own limits close the title.
 pub fn Households.holders(self, id: Slug, title: Title) -> List<Text> {
+  claim every guardian: Text { result.has(guardian) == @is_held_by(guardian, id, title) }
+
   var found = List<Text>()
   for at, own in @choices {
+    invariant every guardian: Text {
+      found.has(guardian) == any i in 0..at { @ids[i] == guardian and @is_held_at(i, id, title) }
+    }
+
     if own.holds_up(@band, @choices, id, title) { found.push(@ids[at]) }
   }
 
   found
+}
+
+pub spec fn Households.is_held_by(self, guardian: Str, id: Slug, title: Title) -> Bool {
+  any i in 0..@ids.size { @ids[i] == guardian and @is_held_at(i, id, title) }
+}
+
+pub spec fn Households.is_held_at(self, i: Int, id: Slug, title: Title) -> Bool {
+  0 <= i < @choices.size
+    and @band is some(band)
+    and not choices.is_respected(@choices[i], band, @choices, id, title)
+}
+
+// A title that's within the band and closed is held up by one of the guardians.
+pub proof fn closed_is_held(homes: Households, id: Slug, title: Title) {
+  require choices.refusal(homes.band, homes.choices, id, title)
+    is some(:guardian_level | :guardian_topic)
+  claim any guardian: Text { homes.is_held_by(guardian, id, title) }
+
+  prove any i in 0..homes.ids.size { homes.is_held_at(i, id, title) }
+  prove any i in 0..homes.ids.size { homes.is_held_by(homes.ids[i], id, title) }
 }

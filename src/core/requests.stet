@@ -1,6 +1,7 @@
 // A reader's request for a title that's closed to them.
 import json { Json }
-import ./choices
+import ./bands { Band }
+import ./choices { Choices }
 import ./holds { Households }
 import ./titles { Slug, Title }
 
@@ -52,12 +53,92 @@ pub Status is Json
 
 // It's never stored, so it follows every change at once.
 pub fn TitleRequest.status(self, homes: Households, id: Slug, title: Title) -> Status {
+  claim (result is :open) == (choices.refusal(homes.band, homes.choices, id, title) is none)
+  claim (result is :beyond_band)
+    == (homes.band is some(band) and not choices.fits_band(band, title))
+  claim if result is :declined | :waiting {
+    (result is :declined) == any guardian: Text {
+      @declined_by.has(guardian) and homes.is_held_by(guardian, id, title)
+    }
+  }
+
+  // A request never waits for nobody.
+  claim if result is :waiting {
+    any guardian: Text { homes.is_held_by(guardian, id, title) }
+  }
+
   match choices.refusal(homes.band, homes.choices, id, title) {
     none => :open
     some(:band_level | :band_topic) => :beyond_band
     some(:guardian_level | :guardian_topic) => {
+      proof holds.closed_is_held(homes, id, title)
       is_declined = homes.holders(id, title).any(guardian => @declined_by.has(guardian))
       if is_declined { :declined } else { :waiting }
     }
   }
+}
+
+// Once everyone whom a request waits for has approved its title, that's open.
+pub proof fn approving_opens(
+  asked: TitleRequest,
+  homes: Households,
+  later: [Choices],
+  id: Slug,
+  title: Title,
+) {
+  require later.size == homes.choices.size
+  require every i in 0..later.size {
+    identical(later[i].limits, homes.choices[i].limits)
+      and identical(later[i].accepted, homes.choices[i].accepted)
+      and later[i].approved.has(id)
+        == (homes.choices[i].approved.has(id) or homes.is_held_by(homes.ids[i], id, title))
+  }
+
+  claim if asked.status(homes, id, title) is :waiting {
+    choices.refusal(homes.band, later, id, title) is none
+  }
+
+  band = homes.band else return
+  prove if every each in homes.choices { each.accepted.titles.has(id) } {
+    every each in later { each.accepted.titles.has(id) }
+  }
+
+  prove if every each in homes.choices {
+    each.accepted.max_level is some(top) and title.level <= top
+  } {
+    every each in later { each.accepted.max_level is some(top) and title.level <= top }
+  }
+
+  prove every topic in title.topics {
+    if every each in homes.choices { each.accepted.topics.has(topic) } {
+      every each in later { each.accepted.topics.has(topic) }
+    }
+  }
+
+  prove every i in 0..later.size {
+    later[i].approved.has(id)
+      or choices.is_respected(homes.choices[i], band, homes.choices, id, title)
+  }
+
+  prove every i in 0..later.size { choices.is_respected(later[i], band, later, id, title) }
+}
+
+// My child is told the same of a title and of their request if we swap our choices and answers.
+pub proof fn swapping_shows_nothing(
+  band: Band?,
+  me: Text,
+  them: Text,
+  mine: Choices,
+  theirs: Choices,
+  asked: TitleRequest,
+  swapped: TitleRequest,
+  id: Slug,
+  title: Title,
+) {
+  require swapped.declined_by.has(me) == asked.declined_by.has(them)
+  require swapped.declined_by.has(them) == asked.declined_by.has(me)
+  claim choices.refusal(band, [mine, theirs], id, title)
+    == choices.refusal(band, [theirs, mine], id, title)
+  claim asked.status(Households { band, ids: [me, them], choices: [mine, theirs] }, id, title)
+    == swapped.status(Households { band, ids: [me, them], choices: [theirs, mine] }, id, title)
 }

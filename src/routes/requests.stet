@@ -171,23 +171,94 @@ pub fn inbox_reply(
 }
 
 fn inbox_of(state: State, member: Str, now: Moment) -> List<Place> {
+  claim every place in result {
+    state.guardians.has((place.reader, member))
+      and waits_for(state, member, place.reader, place.title, now)
+  }
+
+  claim every reader: Text {
+    every id: Slug {
+      if state.guardians.has((reader, member)) and waits_for(state, member, reader, id, now) {
+        any place in result { place.reader == reader and place.title == id }
+      }
+    }
+  }
+
   naming = state.guardians.all_with_key(it => it.named, member).keys()
-  naming
-    .filter(((_, guardian)) => guardian == member)
-    .flat_map(((reader, _)) => waiting_for(state, member, reader, now))
+  prove every reader: Text {
+    if state.guardians.has((reader, member)) { naming.has((reader, member)) }
+  }
+
+  var found = List<Place>()
+  for done, (reader, guardian) in naming {
+    invariant every place in found {
+      state.guardians.has((place.reader, member))
+        and waits_for(state, member, place.reader, place.title, now)
+    }
+
+    invariant every child: Text {
+      every id: Slug {
+        if naming[..done].has((child, member)) and waits_for(state, member, child, id, now) {
+          any place in found { place.reader == child and place.title == id }
+        }
+      }
+    }
+
+    if guardian == member { found += waiting_for(state, member, reader, now) }
+  }
+
+  found
+}
+
+// Whether there's a request that's listed today, is waiting, and is held up by this member.
+spec fn waits_for(state: State, member: Str, reader: Str, id: Slug, now: Moment) -> Bool {
+  homes = state.households(reader, now)
+  is_listed(state, reader, id, now)
+    and state.requests.row((reader, id)) is some(asked)
+    and state.titles.row(id) is some(title)
+    and asked.status(homes, id, title) is :waiting
+    and homes.is_held_by(member, id, title)
+}
+
+spec fn is_listed(state: State, reader: Str, id: Str, now: Moment) -> Bool {
+  state.band(reader, now) is some(band)
+    and band.controls.has(:approvals)
+    and state.requests.row((reader, id)) is some(asked)
+    and now < asked.ends
 }
 
 // One reader's waiting requests that this member holds up.
 fn waiting_for(state: State, member: Str, reader: Str, now: Moment) -> List<Place> {
+  claim every place in result {
+    place.reader == reader and waits_for(state, member, reader, place.title, now)
+  }
+
+  claim every id: Slug {
+    if waits_for(state, member, reader, id, now) {
+      any place in result { place.title == id }
+    }
+  }
+
   places = places_of(state, reader, now)
   if places.is_empty() { return [] }
 
   homes = state.households(reader, now)
-  places.filter(place => {
+  var found = List<Place>()
+  for done, place in places {
+    invariant every kept in found {
+      kept.reader == reader and waits_for(state, member, reader, kept.title, now)
+    }
+
+    invariant every seen in places[..done] {
+      if waits_for(state, member, reader, seen.title, now) { found.has(seen) }
+    }
+
     (asked, title) = rows_at(state, place)
-    homes.holders(place.title, title).has(member)
-      and asked.status(homes, place.title, title) is :waiting
-  })
+    is_held = homes.holders(place.title, title).has(member)
+    if is_held and asked.status(homes, place.title, title) is :waiting { found.push(place) }
+  }
+
+  found
 }
 
 fn readers_view(state: State, homes: Households, place: Place) -> RequestView {
@@ -214,6 +285,16 @@ Place is Ordered
 
 // The reader's requests that are listed today.
 fn places_of(state: State, reader: Str, now: Moment) -> List<Place> {
+  claim every place in result {
+    place.reader == reader and is_listed(state, reader, place.title, now)
+  }
+
+  claim every id: Slug {
+    if is_listed(state, reader, id, now) {
+      any place in result { place.title == id }
+    }
+  }
+
   if not has_control(state.band(reader, now), :approvals) { return [] }
   state.requests.all().under(reader).to_list().filter_map((((_, id), asked)) => {
     if asked.has_ended(now) { return none }
@@ -228,6 +309,8 @@ fn rows_at(state: State, place: Place) -> (TitleRequest, Title) {
 
 // The places on the wanted page of a list, and the next page's cursor, which has the last of them.
 fn one_page(list: Str, places: [Place], wanted: Wanted) -> (List<Place>, Text?) {
+  claim every place in result.0 { places.has(place) }
+
   start = place_in(wanted.from, list)
   var page = places.filter(place => if start is some(last) { last < place } else { true })
   page.sort()
