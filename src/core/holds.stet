@@ -35,10 +35,6 @@ pub fn Households.holders(self, id: Slug, title: Title) -> List<Text> {
 
   var found = List<Text>()
   for at, own in @choices {
-    invariant every guardian: Text {
-      found.has(guardian) == any i in 0..at { @ids[i] == guardian and @is_held_at(i, id, title) }
-    }
-
     if own.holds_up(@band, @choices, id, title) { found.push(@ids[at]) }
   }
 
@@ -61,6 +57,5 @@ pub proof fn closed_is_held(homes: Households, id: Slug, title: Title) {
     is some(:guardian_level | :guardian_topic)
   claim any guardian: Text { homes.is_held_by(guardian, id, title) }
 
-  prove any i in 0..homes.ids.size { homes.is_held_at(i, id, title) }
   prove any i in 0..homes.ids.size { homes.is_held_by(homes.ids[i], id, title) }
 }

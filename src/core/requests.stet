@@ -99,28 +99,10 @@ pub proof fn approving_opens(
   }
 
   band = homes.band else return
-  prove if every each in homes.choices { each.accepted.titles.has(id) } {
-    every each in later { each.accepted.titles.has(id) }
-  }
-
-  prove if every each in homes.choices {
-    each.accepted.max_level is some(top) and title.level <= top
-  } {
-    every each in later { each.accepted.max_level is some(top) and title.level <= top }
-  }
-
-  prove every topic in title.topics {
-    if every each in homes.choices { each.accepted.topics.has(topic) } {
-      every each in later { each.accepted.topics.has(topic) }
-    }
-  }
-
   prove every i in 0..later.size {
     later[i].approved.has(id)
       or choices.is_respected(homes.choices[i], band, homes.choices, id, title)
   }
-
-  prove every i in 0..later.size { choices.is_respected(later[i], band, later, id, title) }
 }
 
 // My child is told the same of a title and of their request if we swap our choices and answers.

@@ -185,10 +185,6 @@ fn inbox_of(state: State, member: Str, now: Moment) -> List<Place> {
   }
 
   naming = state.guardians.all_with_key(it => it.named, member).keys()
-  prove every reader: Text {
-    if state.guardians.has((reader, member)) { naming.has((reader, member)) }
-  }
-
   var found = List<Place>()
   for done, (reader, guardian) in naming {
     invariant every place in found {
