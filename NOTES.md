@@ -112,6 +112,8 @@ The rest:
   request or closes their account.
 - A decline counts only while its guardian holds the title up. So it counts again if they take back
   an approval, and declining again then doesn't restart the 30 days.
+- A guardian of very many readers who deletes their login leaves those accounts over a moment or two.
+  Until then their limits and declines hold, though `held_by` and the inboxes don't show them.
 - A reader can withdraw any request that isn't `declined`, and its declines go with it.
 - In a band without `approvals`, and after the handover, requests are kept but not listed, and their
   30 days run on. If a change of bands brings the control back, they're listed again.

@@ -29,6 +29,8 @@ call $ann POST $account/guardians
 
 call $ann PUT $account/limits '{"blocked_topics":["ghosts"]}'
 call $kit GET $account/shelf/castle    # {"may_open":false,"refusal":"guardian_topic"}
+call $kit PUT $account/requests/castle '{"note":"For book club"}'
+call $ann GET /inbox                   # the requests that wait for her
 call $ann PUT $account/approvals/castle
 call $kit POST $account/readings '{"title":"castle"}'
 call $ann GET $account/history
@@ -53,6 +55,7 @@ and `from`, which is the `next` of the page before. A write may have an `idempot
 | `POST /readers` | member | `{name, born}`. Opens the caller's own account, whose id is their login's |
 | `GET /readers` | member | The accounts of which the caller is a guardian or a relative |
 | `GET /invitations` | member | The accounts that have invited the caller to be a guardian |
+| `GET /inbox` | member | The `waiting` requests that the caller holds up, oldest first, each with `held_by`, `reader` and `reader_name` |
 
 These are under `/readers/:id`. The family is the reader and the guardians. Anyone with no part in
 the account gets 404, and so does the operator.
@@ -61,7 +64,11 @@ the account gets 404, and so does the operator.
 |-|-|-|
 | `GET` | family | The band, the guardians and the next transition |
 | `GET /transitions` | family | Each birthday to come, with its `controls_ending` and `views_ending` |
-| `GET /shelf`, `/shelf/:title` | family | What may be opened, or why one title may not |
+| `GET /shelf`, `/shelf/:title` | family | What may be opened, or why one title may not. A guardian also gets that title's `held_by` |
+| `PUT /requests/:title` | reader | An optional `{note}` of up to 400 bytes. Asks for a closed title, or gets 409 `already_open` or `beyond_band`. Asking again changes nothing |
+| `DELETE /requests/:title` | reader | Withdraws a request, or gets 409 `declined` |
+| `PUT /requests/:title/decline` | guardian | Says no, or gets 409 `not_holding`. To say yes, approve the title |
+| `GET /requests` | family | `{title, name, note, at, status}`, oldest first. A guardian also gets `held_by` |
 | `PUT`, `DELETE /invitation` | guardian, or a reader with none | `{member}`, a login's name. The invitee declines by `DELETE` |
 | `POST /guardians` | invitee | Accepts |
 | `DELETE /guardians/me` | guardian | Steps down |
@@ -77,6 +84,23 @@ the account gets 404, and so does the operator.
 | `POST`, `GET /readings` | reader | `{title}`. Opens a title, or gets 403. Lists their newest 200,000 readings, private or not |
 | `PUT`, `GET /private-time` | reader | `{is_on}` |
 | `PUT`, `DELETE /bookmarks/:title`, `GET /bookmarks` | reader | `{page}` |
+
+## Requests
+
+A guardian *holds a title up* while their own limits close it, given today's controls, their own
+approval and the exceptions that all guardians accept. `held_by` lists them as
+`{member, level, topics, has_declined}`, where `level` says whether their level limit closes it, and
+`topics` has their blocked topics that do. The reader never gets it.
+
+A request's `status` is the first of these that applies now:
+1. `open`: the title may be opened.
+2. `beyond_band`: the band rules it out.
+3. `declined`: a guardian who holds it up has declined it.
+4. `waiting`.
+
+A reader may have 50 requests. Each ends 30 days after it was made or last got a new decline. In a
+band without `approvals`, and after the handover, none is listed, and asking, declining or withdrawing
+gets 403 `control_ended`.
 
 ## Age bands
 
@@ -120,6 +144,24 @@ It's only tested that each route stores the choice that it was sent and drops no
 title is on the shelf, that a reading that's accepted is then saved and answered with 201, and that
 limits can really be sent back as shown. slow/full_history.stet fills real histories, and is run by
 hand.
+
+**Requests (13, 14, 15).** It's proved that:
+- The reader gets no `held_by`, in a verdict or in their list. The functions that decide a title's
+  refusal and a request's status give the same answers if two guardians swap their choices and declines.
+- Those found to hold a title up are exactly the guardians whose own limits close it, and a status is
+  decided as the list above says.
+- A waiting request is held up by some guardian, and its title is open once all of those have approved
+  it. The requests that are gathered for an inbox are exactly the waiting ones that its owner holds up,
+  and no page of it has a child whom they don't guard now.
+- What may be opened doesn't depend on the stored requests. No route that changes a request also
+  changes the bands, a title, an account or a guardian's choices, unless its caller is leaving.
+- No route lets anyone but the reader make or remove a request, or lets the reader remove one that's
+  `declined`, except by closing the account. A guardian can only add their own decline, which restarts
+  the 30 days just if it's new. It goes when they leave, and no sooner unless the request does.
+
+It's only tested that the rest of the reader's replies are the same after a swap, that each reply has
+the right fields, such as `level`, `topics` and `has_declined`, that the pages are in order and skip
+nothing, and that asking, declining and withdrawing are saved or refused when they should be.
 
 **Private reading and bookmarks (3, 5).** It's proved that:
 - No route adds to the shared history anything but a copy of the reading that it's saving, outside
