@@ -1,10 +1,13 @@
 # Notes
 
 ## Open questions
-- **May a child work out who said no when a guardian leaves?** No reply names the household, but the
-  child sees who their guardians are, and a status follows a change of guardians at once. So if a
-  declined title opens as Bo steps down, or Bo is the only guardian, they can tell. Rule 13 takes it
-  that this is allowed, since the owner's cases ask for it.
+- **Should `was_opened` count an opening in a private period?** The ticket that added it says that it's
+  true once the reader has opened the title, but that would show a guardian private reading. Rule 3
+  outranks it, so only a shared opening counts. False therefore means "not that you may know of", and
+  a guardian may take back an approval that was used in private.
+- **Should `was_opened` outlast the view of titles?** The ticket says that it stays true, but a view
+  that ends takes the older reading with it. So it's false for every request while the band has
+  `approvals` and lacks `titles`, and comes back with the view. No default band is like that.
 
 ## Rules that must always hold
 1. My child can't open a title that their age band rules out.
@@ -29,9 +32,11 @@
 14. A waiting request is in some guardian's inbox, and the title opens once all who have it there
     approve.
 15. Asking, declining and withdrawing never change what may be opened.
+16. `was_opened` is never true unless my child opened that title after making that request.
+17. Opening a title never changes a request's status, its place in a list, or when it ends.
 
 ## Other rules
-The owner has settled these twelve, which SPEC.md leaves open:
+The owner has settled these thirteen, which SPEC.md leaves open:
 - **A band is a ceiling.** Guardians can't lift its limits, even if both agree.
 - **A period is private** if the reader's band gives guardians no view of reading, or the reader has
   turned on private time, which a band may allow.
@@ -60,6 +65,8 @@ The owner has settled these twelve, which SPEC.md leaves open:
 - **A guardian can't refuse someone in a band without `read_along`.** They get 403 `control_ended`,
   since no invitation lets anyone in then. If a change of bands brings the control back, an invitation
   that hasn't run out works again at once, until it's refused.
+- **A child may be able to work out who said no** when a guardian leaves, or when they have only one.
+  No reply names the household, which is all that rule 13 asks.
 
 The rest:
 - A child with no guardian has only their band's limits.
@@ -107,6 +114,10 @@ The rest:
   kept. If all that was left has been dropped, the next page is empty.
 - `held_by` is in order of name, ignoring the case of A to Z.
 - Both guardians see a request for a title, and its note, even if it's made in a private period.
+- `was_opened` is shown in a band that hides times too, though it tells a guardian that the opening
+  came after the request. It stays true when the shared history drops that reading.
+- For a request that was saved before there was `was_opened`, an earlier release's opening counts if
+  the shared history still had it at the upgrade, with a later time than the request's.
 - A request ends 30 days after it was made or last got a new decline, even if that decline no longer
   counts or its guardian has left. Its note stays in the stored data until the reader next makes a
   request or closes their account.
