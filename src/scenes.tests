@@ -3,7 +3,7 @@
 import json
 import server/scenarios { Reply, TestClient, anonymous, as_user }
 import ./core/ages { Age }
-import ./core/bands { Plan, first_plan }
+import ./core/bands { Band, Control, Plan, View, first_plan }
 import ./main
 
 pub fn with_server(scene: fn()) {
@@ -96,6 +96,12 @@ pub fn delete_login(client: TestClient) -> Int {
 
 pub fn save_plan(operator: TestClient, plan: Plan) {
   expect operator.put("/bands", json.encode(plan)).status() == 204
+}
+
+// The same band for every age, with every control and these views.
+pub fn plan_showing(views: [View]) -> Plan {
+  band = Band { name: "All", from_age: 0, controls: copy Control.all, views: copy views }
+  Plan { bands: [band], handover_age: 18 }
 }
 
 // The default bands that begin before this age.

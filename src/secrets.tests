@@ -2,8 +2,8 @@
 // try every route, and the test fails if they're sent anything different, even a count or a cursor.
 import server/scenarios { Reply, TestClient, anonymous, wait }
 import server/two_worlds { Worlds }
-import ./core/bands { Band, Control, Plan, View, first_plan }
-import ./scenes { Family, family, save_plan, signed_up, stock_catalog, with_server }
+import ./core/bands { View }
+import ./scenes { Family, family, plan_showing, save_plan, signed_up, stock_catalog, with_server }
 
 with scenarios
 
@@ -28,12 +28,6 @@ fn watched_family() -> Watched {
 fn read_on(edit worlds: Worlds, home: Family) {
   expect home.open("horse").json_at("is_private") == "false"
   worlds.also_get(["{home.account}/history?limit=1"])
-}
-
-// The same band for every age, with every control and these views.
-fn plan_showing(views: [View]) -> Plan {
-  band = Band { name: "All", from_age: 0, controls: copy Control.all, views: copy views }
-  Plan { bands: [band], handover_age: 18 }
 }
 
 test "nobody else can tell that anything was read in private time" {

@@ -282,6 +282,14 @@ pub fn State.first_shared_since(self, reader: Str, since: Moment) -> Int {
   low
 }
 
+// Records on the reader's request for a title, if there's one, that this shared reading opened it.
+pub fn State.mark_opened(edit self, reader: Str, title: Str, number: Int) {
+  asked = @requests.get((reader, title)) else return
+  if asked.opening is none {
+    @requests.put((reader, title), TitleRequest { ..asked, opening: number })
+  }
+}
+
 // Adds to the shared history, which keeps its newest `limit` readings.
 pub fn State.share(edit self, reader: Str, take reading: SharedReading, limit: Int) {
   claim every key: (Text, Moment) {
@@ -289,6 +297,7 @@ pub fn State.share(edit self, reader: Str, take reading: SharedReading, limit: I
       or key.0 == reader and (old @dropped_starts).row(key) is none
   }
 
+  @mark_opened(reader, reading.title, numbered.next(@shared_readings, reader))
   (number, dropped) = numbered.append(edit @shared_readings, reader, reading, limit) else return
   stances = @guardians.all().under(reader).values().flat_map(it => it.relatives.values())
   starts = stances

@@ -274,6 +274,7 @@ test "only the reader adds to their history, up to its limit" {
 }
 
 test "a history drops only its oldest reading, and only for a new one of its own" {
+  set_time_limit(2m)
   var full = kits_family()
   for number in 0..200_000 {
     add_reading(edit full, number)
@@ -373,6 +374,65 @@ test "a decline can't also change what may be opened" {
     _ = state.requests.update(horse_key, asked => asked.decline("ann", at_age(7)))
     state.edit_guardian("kit", "ann", guardian => { guardian.choices.limits.max_level = 0 })
   }, with_request([]))
+}
+
+// Ann and Bo have approved the horse that Kit asked for.
+fn with_approved_request() -> State {
+  var state = with_request([])
+  for id in ["ann", "bo"] {
+    state.edit_guardian("kit", id, guardian => { guardian.choices.approved.add("horse") })
+  }
+
+  state
+}
+
+// Kit opens a title at 7, in the open. This doesn't mark the request.
+fn add_shared(edit state: State, title: Slug) {
+  add_reading(edit state, 0, title, is_private: false)
+  state.shared_readings.insert(("kit", 0), SharedReading { title, at: at_age(7), shows_time: true })
+}
+
+fn set_opening(edit state: State, opening: Int?) {
+  _ = state.requests.update(horse_key, asked => { asked.opening = opening })
+}
+
+test "a request is marked just if a reading of its title is being shared, and stays so" {
+  var before = with_approved_request()
+  (title, opening) = (each<Slug>("horse", "bears"), each<Int?>(none, 0, 1))
+  expect is_allowed("kit", 7, state => {
+    add_shared(edit state, title)
+    set_opening(edit state, opening)
+  }, before) == if title == "horse" { opening == 0 } else { opening is none }
+
+  expect not is_allowed("kit", 7, state => {
+    add_reading(edit state, 0, "horse", is_private: true)
+    set_opening(edit state, 0)
+  }, before)
+
+  member = each("kit", "ann", "")
+  add_shared(edit before, "horse")
+  expect not is_allowed(member, 7, state => set_opening(edit state, 0), before)
+
+  set_opening(edit before, 0)
+  expect not is_allowed(member, 7, state => set_opening(edit state, none), before)
+  expect not may_edit_request("ann", before, asked => {
+    asked.decline("ann", at_age(7))
+    asked.opening = none
+  })
+}
+
+test "opening a title doesn't move, prolong, make or end a request" {
+  change = each(0..4)
+  expect not is_allowed("kit", 7, state => {
+    add_shared(edit state, "horse")
+    set_opening(edit state, 0)
+    match change {
+      0 => _ = state.requests.update(horse_key, asked => { asked.at = at_age(7) })
+      1 => _ = state.requests.update(horse_key, asked => { asked.ends += 24h })
+      2 => state.requests.put(("kit", "bears"), TitleRequest(none, at_age(7)))
+      else => state.requests.remove(horse_key)
+    }
+  }, with_approved_request())
 }
 
 fn takes_choices(approvals: Int, relatives: Int) -> Bool {

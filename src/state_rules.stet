@@ -234,6 +234,7 @@ pub State is saved_state.Stored {
     proved require kept_no_trace
 
     keep_requests(before, after, edit tx)
+    keep_openings(before, after, edit tx)
     guard_quotas(before, after, edit tx)
 
     // This says rule 4 without the help of `with_plan`. It's proved, and never run.
@@ -249,6 +250,7 @@ inline fn keep_requests(before: State, after: State, edit tx: Tx) {
   // Otherwise a guardian could reword a request, or take back the other's no.
   own_part = after.requests.all_changes(before.requests, ((reader, id), was, is_now) => {
     asked = is_now else return reader == tx.user_id
+    if adds_opening(was, is_now) { return true }  // `keep_openings` says when it may.
     if reader == tx.user_id {
       return before.request(reader, id, tx.now) is none and asked.is_made_at(tx.now)
     }
@@ -279,12 +281,7 @@ inline fn keep_requests(before: State, after: State, edit tx: Tx) {
   kept_declines_go = tx.keeps_rule("a guardian who leaves takes their declines along", declines_go)
   proved require kept_declines_go
 
-  // These are all that `State.refusal` reads.
-  opens_the_same = after.policy == before.policy
-    and is_unchanged(after.titles, before.titles)
-    and is_unchanged(after.accounts, before.accounts)
-    and is_unchanged(after.guardians, before.guardians)
-  opens_nothing = opens_the_same
+  opens_nothing = opens_the_same(before, after)
     or after.requests.all_changes(before.requests, ((reader, _), _, _) => {
       has_left(after, tx, reader) or has_stepped_down(before, after, tx, reader)
     })
@@ -294,6 +291,52 @@ inline fn keep_requests(before: State, after: State, edit tx: Tx) {
     opens_nothing,
   )
   proved require kept_opens_nothing
+}
+
+inline fn keep_openings(before: State, after: State, edit tx: Tx) {
+  truly_opened = after.requests.all_changes(before.requests, ((reader, id), was, is_now) => {
+    number = is_now?.opening else return true
+    was?.opening == number
+      or after.shared_readings.get((reader, number)) is some(reading)
+        and reading.title == id
+        and not before.shared_readings.has((reader, number))
+  })
+
+  kept_truly_opened =
+    tx.keeps_rule("only a later, shared reading of its title marks a request", truly_opened)
+  proved require kept_truly_opened
+
+  none_missed = after.shared_readings.all_changes(
+    before.shared_readings,
+    ((reader, _), _, is_now) => {
+      reading = is_now else return true
+      asked = after.requests.get((reader, reading.title)) else return true
+      asked.opening is not none
+    },
+  )
+  kept_none_missed = tx.keeps_rule("a shared reading marks the request for its title", none_missed)
+  proved require kept_none_missed
+
+  // A request's status, its place and its end follow from the rest of its row and these tables.
+  only_marks = opens_the_same(before, after)
+    and after.requests.all_changes(before.requests, (_, was, is_now) => adds_opening(was, is_now))
+  leaves_requests =
+    only_marks or after.readings.all_changes(before.readings, (_, _, is_now) => is_now is none)
+  kept_leaves_requests =
+    tx.keeps_rule("opening a title changes nothing else about a request", leaves_requests)
+  proved require kept_leaves_requests
+}
+
+fn adds_opening(was: TitleRequest?, is_now: TitleRequest?) -> Bool {
+  was is some(earlier) and is_now is some(asked) and asked.adds_opening(earlier)
+}
+
+// These are all that `State.refusal` reads.
+inline fn opens_the_same(before: State, after: State) -> Bool {
+  after.policy == before.policy
+    and is_unchanged(after.titles, before.titles)
+    and is_unchanged(after.accounts, before.accounts)
+    and is_unchanged(after.guardians, before.guardians)
 }
 
 fn has_no_declines(state: State, reader: Str, guardian: Str) -> Bool {

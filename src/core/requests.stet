@@ -1,6 +1,6 @@
 // A reader's request for a title that's closed to them.
 import json { Json }
-import ./bands { Band }
+import ./bands { Band, has_view }
 import ./choices { Choices }
 import ./holds { Households }
 import ./titles { Slug, Title }
@@ -10,7 +10,15 @@ pub type Note = Text where it.size <= 400, "must be at most 400 bytes"
 pub const lifetime = 24h * 30
 
 // `at` is when it was made. `declined_by` has guardians' ids, whether or not their declines count.
-pub data TitleRequest { note: Note?, at: Moment, ends: Moment, declined_by: Set<Text> = Set() }
+pub data TitleRequest {
+  note: Note?,
+  at: Moment,
+  ends: Moment,
+  declined_by: Set<Text> = Set(),
+
+  // The number of the first shared reading of its title since it was made, kept or not.
+  opening: Int? = none,
+}
 
 pub fn TitleRequest.new(take note: Note?, now: Moment) -> TitleRequest {
   TitleRequest { note, at: now, ends: now + lifetime }
@@ -25,9 +33,18 @@ pub fn TitleRequest.decline(edit self, guardian: Str, now: Moment) {
   @ends = now + lifetime
 }
 
-// These three are for the rules on the data, and say what a change may do to a request.
+// What guardians are told. A view that ends takes the older reading with it.
+pub fn TitleRequest.is_seen_opened(self, band: Band?) -> Bool {
+  @opening is not none and has_view(band, :titles)
+}
+
+// These four are for the rules on the data, and say what a change may do to a request.
 pub fn TitleRequest.is_made_at(self, now: Moment) -> Bool {
-  @at == now and @ends == now + 24h * 30 and @declined_by.is_empty()
+  @at == now and @ends == now + 24h * 30 and @declined_by.is_empty() and @opening is none
+}
+
+pub fn TitleRequest.adds_opening(self, earlier: TitleRequest) -> Bool {
+  @opening is not none and TitleRequest { ..self, opening: none } == earlier
 }
 
 pub fn TitleRequest.adds_decline(self, earlier: TitleRequest, guardian: Str, now: Moment) -> Bool {
@@ -44,6 +61,7 @@ pub fn TitleRequest.drops_decline(self, earlier: TitleRequest, guardian: Str) ->
 fn TitleRequest.is_same_but_for(self, earlier: TitleRequest, guardian: Str) -> Bool {
   @note == earlier.note
     and @at == earlier.at
+    and @opening == earlier.opening
     and @declined_by.all(id => id == guardian or earlier.declined_by.has(id))
     and earlier.declined_by.all(id => id == guardian or @declined_by.has(id))
 }

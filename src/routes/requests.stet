@@ -101,7 +101,7 @@ fn requested_title(state: State, id: Slug) -> Title {
   state.titles.get(id) else panic("nothing is removed from the catalog")
 }
 
-// `held_by` is left out for the reader.
+// `held_by` and `was_opened` are left out for the reader.
 pub data RequestView {
   title: Slug,
   name: Text,
@@ -109,6 +109,7 @@ pub data RequestView {
   at: Moment,
   status: Status,
   held_by: List<HoldView>??,
+  was_opened: Bool??,
 }
 
 pub RequestView is Json { writes_null = true }
@@ -266,13 +267,18 @@ fn readers_view(state: State, homes: Households, place: Place) -> RequestView {
     at: asked.at,
     status: asked.status(homes, place.title, title),
     held_by: none,
+    was_opened: none,
   }
 }
 
 fn guardians_view(state: State, everyone: Members, homes: Households, place: Place) -> RequestView {
   (asked, title) = rows_at(state, place)
   held_by = hold_views(everyone, homes.holds(place.title, title), asked)
-  RequestView { ..readers_view(state, homes, place), held_by: some(some(held_by)) }
+  RequestView {
+    ..readers_view(state, homes, place),
+    held_by: some(some(held_by)),
+    was_opened: some(some(asked.is_seen_opened(homes.band))),
+  }
 }
 
 // Where a request stands in a list. The fields are in the order that lists go by.

@@ -3,8 +3,8 @@ import tasks
 import server/scenarios { Reply, TestClient, day, kill, move_clock, start, stored_rows }
 import /src/core/bands { Plan, first_plan }
 import /src/scenes {
-  Family, add_guardian, each_text, family, logged_in, opened_account, plan_until, save_plan,
-  signed_up, stock_catalog, with_server,
+  Family, add_guardian, each_text, family, logged_in, opened_account, plan_showing, plan_until,
+  save_plan, signed_up, stock_catalog, with_server,
 }
 
 with scenarios
@@ -95,13 +95,14 @@ test "case 1: a request waits for each guardian who holds its title up" {
       + `,"status":"waiting"`
     held_by = `,"held_by":[{"member":"ann","level":true,"topics":["ghosts"],"has_declined":false},`
       + `{"member":"bo","level":false,"topics":["ghosts"],"has_declined":false}]`
+    for_guardians = held_by + `,"was_opened":false`
     expect home.requests(home.kit).body == `{"items":[` + shared + `}],"next":null}`
-    expect home.requests(home.ann).json_at("items.0") == shared + held_by + `}`
+    expect home.requests(home.ann).json_at("items.0") == shared + for_guardians + `}`
     reader =
       `{"reader":"` + home.account.trim_prefix("/readers/") + `","reader_name":"kit the reader",`
     for guardian in [home.ann, home.bo] {
       expect guardian.get("/inbox").body
-        == `{"items":[` + reader + shared[1..] + held_by + `}],"next":null}`
+        == `{"items":[` + reader + shared[1..] + for_guardians + `}],"next":null}`
     }
 
     home.approve(home.ann, "castle")
@@ -438,5 +439,158 @@ test "whatever fails, a request and a decline that were acknowledged are kept" {
     if asked { expect home.statuses().size == 1 }
     if declined { expect home.statuses() == ["castle declined"] }
     expect not home.shelf().has("castle")
+  })
+}
+
+// Kit is 11. Ann's highest level is 5, and Bo blocks war.
+fn one_limit_each() -> Family {
+  home = two_households()
+  put_title(logged_in("operator"), "castle", "The Castle", 6, [])
+  expect home.ann.put("{home.account}/limits", `{"max_level":5}`).status() == 204
+  expect home.bo.put("{home.account}/limits", `{"blocked_topics":["war"]}`).status() == 204
+  home
+}
+
+fn Family.take_back(self, guardian: TestClient, title: Str) {
+  expect guardian.delete("{@account}/approvals/{title}").status() == 204
+}
+
+fn was_opened(list: Reply) -> List<Text> { each_text(list, "items", "was_opened") }
+
+// The status and `was_opened` of Kit's only request, as in "open true". It checks that both
+// guardians are told the same, and that Kit gets just the reader's fields.
+fn Family.told(self) -> Text {
+  (list, own) = (@requests(@ann), @requests(@kit).json_at("items.0"))
+  expect list.int_at("items.size") == 1 and @requests(@bo).body == list.body
+  expect json.parse(own).root().entries().map(it => Text(it.name))
+    == ["title", "name", "note", "at", "status"]
+  "{list.text_at("items.0.status")} {list.json_at("items.0.was_opened")}"
+}
+
+test "was_opened, case 1: only an opening of that title counts" {
+  with_server(() => {
+    home = one_limit_each()
+    expect home.ask("castle").status() == 204
+    expect home.told() == "waiting false" and was_opened(home.ann.get("/inbox")) == ["false"]
+    expect home.open("castle").status() == 403 and home.told() == "waiting false"
+
+    home.approve(home.ann, "castle")
+    expect home.kit.put("{home.account}/bookmarks/castle", `{"page":4}`).status() == 204
+    expect home.open("bears").status() == 201 and home.told() == "open false"
+    expect home.open("castle").status() == 201 and home.told() == "open true"
+  })
+}
+
+test "was_opened, case 2: it stays true when the title closes, and after a restart" {
+  with_server(() => {
+    home = one_limit_each()
+    expect home.ask("castle").status() == 204
+    home.approve(home.ann, "castle")
+    expect home.open("castle").status() == 201
+    home.take_back(home.ann, "castle")
+    expect home.told() == "waiting true" and was_opened(home.ann.get("/inbox")) == ["true"]
+    expect home.decline(home.ann, "castle").status() == 204 and home.told() == "declined true"
+
+    kill()
+    start([])
+    expect home.told() == "declined true"
+
+    put_title(logged_in("operator"), "castle", "The Castle", 10, [])
+    expect home.told() == "beyond_band true"
+    expect home.ann.delete("{home.account}/guardians/me").status() == 204
+    expect was_opened(home.requests(home.bo)) == ["true"]
+  })
+}
+
+test "was_opened, case 3: an opening from before the request doesn't count" {
+  with_server(() => {
+    home = one_limit_each()
+    home.approve(home.ann, "castle")
+    expect home.open("castle").status() == 201
+    home.take_back(home.ann, "castle")
+    expect home.ask("castle").status() == 204 and home.told() == "waiting false"
+    home.approve(home.ann, "castle")
+    expect home.told() == "open false"
+    expect home.open("castle").status() == 201 and home.told() == "open true"
+  })
+}
+
+test "was_opened, case 4: asking again keeps it, and asking anew starts as false" {
+  with_server(() => {
+    home = one_limit_each()
+    expect home.ask("trench").status() == 204
+    home.approve(home.bo, "trench")
+    expect home.open("trench").status() == 201
+    expect home.ask("trench").status() == 204 and home.told() == "open true"
+
+    home.take_back(home.bo, "trench")
+    expect home.withdraw("trench").status() == 204 and home.ask("trench").status() == 204
+    expect home.told() == "waiting false"
+  })
+}
+
+test "was_opened, case 5: an opening doesn't put off the end, and the next request is false" {
+  with_server(() => {
+    var home = one_limit_each()
+    expect home.ask("castle").status() == 204
+    home.approve(home.ann, "castle")
+    home = home.after(29)
+    expect home.open("castle").status() == 201 and home.told() == "open true"
+
+    home = home.after(2)
+    expect was_opened(home.requests(home.ann)) == []
+    home.take_back(home.ann, "castle")
+    expect home.ask("castle").status() == 204 and home.told() == "waiting false"
+  })
+}
+
+test "was_opened, case 6: another reader's opening doesn't count" {
+  with_server(() => {
+    home = one_limit_each()
+    jo = ward_of(home.ann, "jo", "2018-12-01", `{"max_level":5}`)
+    for reader in [home, jo] {
+      expect reader.ask("castle").status() == 204
+      reader.approve(home.ann, "castle")
+    }
+
+    expect jo.open("castle").status() == 201
+    expect jo.told() == "open true" and home.told() == "open false"
+
+    for reader in [home, jo] { reader.take_back(home.ann, "castle") }
+    expect was_opened(home.ann.get("/inbox")) == ["false", "true"]
+  })
+}
+
+test "an opening in private time doesn't count, then or later, and hides no earlier one" {
+  with_server(() => {
+    home = one_limit_each()
+    expect home.ask("castle").status() == 204
+    home.approve(home.ann, "castle")
+    expect home.set_private_time(true).status() == 204
+    expect home.open("castle").status() == 201 and home.told() == "open false"
+    expect home.set_private_time(false).status() == 204 and home.told() == "open false"
+
+    expect home.open("castle").status() == 201 and home.told() == "open true"
+    expect home.set_private_time(true).status() == 204
+    expect home.open("castle").status() == 201 and home.told() == "open true"
+  })
+}
+
+test "was_opened needs the view of titles, both at the opening and now, but not that of times" {
+  with_server(() => {
+    (home, operator) = (one_limit_each(), logged_in("operator"))
+    expect home.ask("castle").status() == 204
+    home.approve(home.ann, "castle")
+    save_plan(operator, plan_showing([]))
+    expect home.open("castle").status() == 201 and home.told() == "open false"
+    save_plan(operator, plan_showing([:titles]))
+    expect home.told() == "open false"
+    expect home.open("castle").status() == 201 and home.told() == "open true"
+
+    home.take_back(home.ann, "castle")
+    save_plan(operator, plan_showing([]))
+    expect home.told() == "waiting false" and was_opened(home.ann.get("/inbox")) == ["false"]
+    save_plan(operator, first_plan)
+    expect home.told() == "waiting true"
   })
 }
