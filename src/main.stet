@@ -12,6 +12,7 @@ import server/members
 import server/private_rows
 import server/saved_state
 import ./access
+import ./old_openings
 import ./privacy
 import ./routes/bookmarks
 import ./routes/catalog
@@ -62,6 +63,7 @@ pub fn main() {
   // Check the settings first, since opening the data may upgrade it, and that can't be undone.
   http_config.validate(host)
   with saved_state.Store = database.open(), BandSaves = settled.Saves() {
+    old_openings.mark_once()
     members.add_admin_from_env("OPERATOR_NAME", "OPERATOR_PASSWORD", database, role: operator_role)
     cores.each(config.core_count(port), _ => {
       http.serve(

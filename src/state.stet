@@ -78,6 +78,9 @@ pub type State {
 
   // The same. A request that has ended stays here until its reader makes another.
   pub requests: store.Table<(Text, Text), TitleRequest> = store.Table(),
+
+  // Whether old_openings.stet has done its work.
+  pub has_marked_old_openings: Bool = false,
 }
 
 pub State is store.Tables

@@ -411,6 +411,7 @@ test "a request is marked just if a reading of its title is being shared, and st
 
   member = each("kit", "ann", "")
   add_shared(edit before, "horse")
+  before.has_marked_old_openings = true
   expect not is_allowed(member, 7, state => set_opening(edit state, 0), before)
 
   set_opening(edit before, 0)
@@ -419,6 +420,15 @@ test "a request is marked just if a reading of its title is being shared, and st
     asked.decline("ann", at_age(7))
     asked.opening = none
   })
+}
+
+test "an earlier release's reading marks a request only if its time is later" {
+  var before = with_approved_request()
+  (title, asked_at) = (each<Slug>("horse", "bears"), at_age(7) + each(-1ms, 0ms, 1ms))
+  add_shared(edit before, title)
+  before.requests.put(horse_key, TitleRequest(none, asked_at))
+  expect is_allowed("", 7, state => set_opening(edit state, 0), before)
+    == (title == "horse" and asked_at < at_age(7))
 }
 
 test "opening a title doesn't move, prolong, make or end a request" {

@@ -25,6 +25,7 @@ pub State is saved_state.Stored {
       dropped_starts,
       bookmarks,
       requests,
+      has_marked_old_openings,
     } = after
 
     // Limits and bookmarks refer to the catalog, so nothing is ever removed from it.
@@ -221,6 +222,7 @@ pub State is saved_state.Stored {
         and is_unchanged(shared_readings, before.shared_readings)
         and is_unchanged(dropped_starts, before.dropped_starts)
         and is_unchanged(requests, before.requests)
+        and has_marked_old_openings == before.has_marked_old_openings
     leaves_no_trace = bookmarks.all_changes(before.bookmarks, (_, _, _) => shows_nothing)
       and private_time.all_changes(before.private_time, (_, _, _) => shows_nothing)
       and readings.all_changes(before.readings, (_, _, is_now) => {
@@ -294,12 +296,15 @@ inline fn keep_requests(before: State, after: State, edit tx: Tx) {
 }
 
 inline fn keep_openings(before: State, after: State, edit tx: Tx) {
+  // A reading is later if it's being saved now. Times are compared only for an earlier release's.
   truly_opened = after.requests.all_changes(before.requests, ((reader, id), was, is_now) => {
-    number = is_now?.opening else return true
+    asked = is_now else return true
+    number = asked.opening else return true
     was?.opening == number
       or after.shared_readings.get((reader, number)) is some(reading)
         and reading.title == id
-        and not before.shared_readings.has((reader, number))
+        and (not before.shared_readings.has((reader, number))
+          or not before.has_marked_old_openings and asked.at < reading.at)
   })
 
   kept_truly_opened =

@@ -1,6 +1,6 @@
-// These scenes start the server on data folders that the first release wrote on 2027-03-01.
-// fixtures/first-release.sh has the steps that filled them.
-import server/scenarios { day, kill, move_clock, start, write_file }
+// These scenes start the server on data folders that earlier releases wrote on 2027-03-01. The
+// scripts in fixtures/ have the steps that filled them.
+import server/scenarios { becomes_true, day, kill, move_clock, start, write_file }
 import ./main
 import ./scenes {
   Family, add_guardian, each_text, logged_in, opened_account, plan_until, save_plan, signed_up,
@@ -12,6 +12,10 @@ const default_bands = embed "../fixtures/first-release/default-bands/"
 
 // The same, after the handover age was lowered to 16 and then raised to 21.
 const changed_bands = embed "../fixtures/first-release/changed-bands/"
+
+// Kit asked for the castle, the trench, the horse and the vampire, and then opened the castle. The
+// horse was opened before that, and the vampire in private.
+const before_was_opened = embed "../fixtures/before-was-opened/"
 
 fn with_old_data(files: [(Str, [u8])], scene: fn()) {
   scenarios.run(main.main, autostart: false, () => {
@@ -25,6 +29,15 @@ fn with_old_data(files: [(Str, [u8])], scene: fn()) {
 fn account_of(name: Str) -> Text {
   reply = scenarios.anonymous().post("/login", "name={name}&password={name}+password", :form)
   "/readers/{reply.text_at("id")}"
+}
+
+fn saved_family() -> Family {
+  Family {
+    kit: logged_in("kit"),
+    account: account_of("kit"),
+    ann: logged_in("ann"),
+    bo: logged_in("bo"),
+  }
 }
 
 // Ann was the guardian of Joe, who is 18 tomorrow, Lee, who is 16 today, and Max, who is 16
@@ -78,13 +91,7 @@ test "the first release's bands hand over only the accounts that it saved" {
 
 test "a child's limits, relatives and private reading are as the first release saved them" {
   with_old_data(each(default_bands, changed_bands), () => {
-    home = Family {
-      kit: logged_in("kit"),
-      account: account_of("kit"),
-      ann: logged_in("ann"),
-      bo: logged_in("bo"),
-    }
-
+    home = saved_family()
     expect home.shelf() == ["bears", "castle", "horse"]
     expect home.open("horse").json_at("is_private") == "true"
     expect each_text(home.kit.get("{home.account}/readings"), "items", "title")
@@ -113,5 +120,58 @@ test "a reader whom the first release saved has no requests, and can make one" {
     expect ann.put("{account}/limits", `{"max_level":1}`).status() == 204
     expect kit.put("{account}/requests/vampire", "").status() == 204
     expect each_text(ann.get("/inbox"), "items", "title") == ["vampire"]
+  })
+}
+
+fn expect_opened(home: Family, expected: [Text]) {
+  for guardian in [home.ann, home.bo] {
+    list = guardian.get("{home.account}/requests")
+    expect each_text(list, "items", "title") == ["castle", "trench", "horse", "vampire"]
+    expect each_text(list, "items", "was_opened") == expected
+  }
+}
+
+test "was_opened, case 7: an earlier release's openings count, if they were later and shared" {
+  with_old_data(before_was_opened, () => {
+    home = saved_family()
+    expect_opened(home, ["true", "false", "false", "false"])
+    expect home.open("trench").status() == 201
+    kill()
+    start([])
+    expect_opened(home, ["true", "true", "false", "false"])
+  })
+}
+
+fn is_serving() -> Bool { scenarios.anonymous().get("/healthz").end is :status(200) }
+
+test "whatever fails as the server first starts, an earlier release's openings are marked" {
+  set_time_limit(5m)
+
+  // A power failure would undo `write_file`, so the disk has these from the beginning.
+  paths = before_was_opened.map(((name, _)) => Text("data/{name}"))
+  files = List.filled_by(paths.size, at => (paths[at][..], before_was_opened[at].1))
+  scenarios.run(main.main, autostart: false, files: files, () => {
+    move_clock(1h)
+    simulate(() => {
+      start([])
+
+      // Here, a scene's first start doesn't wait for the server to listen.
+      _ = becomes_true(1m, is_serving)
+    })
+
+    expect_opened(saved_family(), ["true", "false", "false", "false"])
+  })
+}
+
+test "only the first start goes by times, so a clock that's set back later marks nothing" {
+  with_old_data(before_was_opened, () => {
+    home = saved_family()
+    expect home.ann.delete("{home.account}/approvals/castle").status() == 204
+    expect home.kit.delete("{home.account}/requests/castle").status() == 204
+    move_clock(-2h)
+    expect home.kit.put("{home.account}/requests/castle", "").status() == 204
+    kill()
+    start([])
+    expect_opened(home, ["false", "false", "false", "false"])
   })
 }

@@ -51,6 +51,7 @@ fn delete_rows(edit state: State, tx: Tx, limit: Size) -> Bool {
     dropped_starts: _,
     bookmarks: _,
     requests: _,
+    has_marked_old_openings: _,
   } = state
 
   member = tx.user_id
