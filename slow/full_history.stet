@@ -28,6 +28,15 @@ fn new_reader(name: Str, ann: web.Client) -> Reader {
   Reader { api, id }
 }
 
+// The reader asks for each title, and Ann approves it.
+fn Reader.ask_for_all(self, ann: web.Client) {
+  send(ann, "PUT", "/readers/{@id}/limits", `{"max_level":0}`)
+  for title in ["a", "b", "c"] {
+    send(@api, "PUT", "/readers/{@id}/requests/{title}", `{}`)
+    send(ann, "PUT", "/readers/{@id}/approvals/{title}", `{}`)
+  }
+}
+
 fn Reader.open(self, title: Str, times: Size = 1) {
   _ = tasks.map_index(times, max_tasks: 64, _ => {
     send(@api, "POST", "/readers/{@id}/readings", json.object().put("title", title).finish())
@@ -53,6 +62,14 @@ fn Reader.check(self, viewer: web.Client, list: Str, expected: [Text], cursor: S
   }
 }
 
+// Panics unless Ann's list of the reader's requests has these values of `was_opened`.
+fn Reader.check_opened(self, ann: web.Client, expected: [Bool]) {
+  list = json.parse(ann.get("/readers/{@id}/requests").body)
+  if list.at("items").items().map(item => item.at("was_opened").bool()) != expected {
+    panic("was_opened is wrong")
+  }
+}
+
 fn main() {
   var server = start()
   with Http = client.new_pool() {
@@ -66,6 +83,8 @@ fn main() {
     send(kit.api, "PUT", "/readers/{kit.id}/bookmarks/a", `{"page":4}`)
     (_, gran) = sign_in("/join", "gran")
     send(ann, "PUT", "/readers/{kit.id}/relatives/gran", `{"days":1}`)
+    kit.ask_for_all(ann)
+    lou.ask_for_all(ann)
     kit.open("a")
     kit.open("b", most_readings - 1)
     own_cursor = kit.page(kit.api, "readings", "").next else panic("there's a second page")
@@ -90,6 +109,8 @@ fn main() {
       kit.check(kit.api, "bookmarks", ["a"])
       lou.check(lou.api, "readings", List<Text>.filled(most_readings, "b"))
       lou.check(ann, "history", ["a"])
+      kit.check_opened(ann, [true, true, true])
+      lou.check_opened(ann, [true, false, false])
     }
   }
 

@@ -50,6 +50,9 @@ data Model {
   shared: List<Text> = [],
   asked: List<Book> = [],  // oldest first
 
+  // How many readings had been shared when each request was made.
+  asked_after: Map<Book, Size> = Map(),
+
   // How many readings had been shared when each relative was last kept out by a refusal.
   refused_through: Map<Relative, Size> = Map(),
   is_private: Bool = false,
@@ -105,6 +108,11 @@ fn Model.held_by(self, book: Book) -> Text {
   })
 
   "[{entries.join(",")}]"
+}
+
+fn Model.was_opened(self, book: Book) -> Text {
+  since = @asked_after.get(book) else panic("it was asked for")
+  "{@shared[since..].has(book.name)}"
 }
 
 fn Model.is_refused(self, relative: Relative) -> Bool {
@@ -178,7 +186,10 @@ fn take_step(edit model: Model, home: Family, step: Step) {
       is_taken = model.asked.has(book) or not model.may_open(book)
       expect home.kit.put("{home.account}/requests/{book.name}", "").status()
         == if is_taken { 204 } else { 409 }
-      if is_taken { model.asked.push_unique(book) }
+      if is_taken and not model.asked.has(book) {
+        model.asked.push(book)
+        model.asked_after[book] = model.shared.size
+      }
     }
     :decline(parent, book) => {
       reply = clients[Int(parent)].put("{home.account}/requests/{book.name}/decline", "")
@@ -224,7 +235,11 @@ fn compare_requests(model: Model, home: Family) {
     waiting = model.asked.filter(
       it => model.status(it) == "waiting" and model.holds_up(model.homes[at], it)
     )
-    expect each_text(guardian.get("/inbox"), "items", "title") == waiting.map(it => Text(it.name))
+    inbox = guardian.get("/inbox")
+    expect each_text(inbox, "items", "title") == waiting.map(it => Text(it.name))
+    expect each_text(inbox, "items", "was_opened") == waiting.map(it => model.was_opened(it))
+    expect each_text(guardian.get("{home.account}/requests"), "items", "was_opened")
+      == model.asked.map(it => model.was_opened(it))
   }
 
   shown = home.bo.get("{home.account}/requests")
@@ -303,6 +318,26 @@ test "whatever follows a decline, requests agree with the model" {
     each(options),
     :ask(:horse),
     :approve(:ann, :horse, false),
+  ])
+}
+
+// Kit opens the horse after each step, if it's open.
+test "whatever follows a request, was_opened agrees with the model" {
+  set_time_limit(5m)
+  options: List<Step> = [
+    :approve(:ann, :horse, true),
+    :approve(:ann, :horse, false),
+    :private_time(true),
+    :withdraw(:horse),
+  ]
+  compare([
+    :limit(:ann, none, :horse),
+    :ask(:horse),
+    each(options),
+    each(options),
+    each(options),
+    :ask(:horse),
+    :private_time(false),
   ])
 }
 

@@ -46,6 +46,24 @@ test "nobody else can tell that anything was read in private time" {
   })
 }
 
+test "nobody else can tell that a title that was asked for was opened in private time" {
+  set_time_limit(5m)
+  two_worlds.run(with_server, worlds => {
+    Watched { home, .. } = watched_family()
+    approval = "{home.account}/approvals/vampire"
+    expect home.ann.put(approval, "").status() == 204
+    _ = worlds.secretly(owner: home.kit, outsiders: [home.ann], () => {
+      _ = home.set_private_time(true)
+      opened = home.open("vampire")
+      _ = home.set_private_time(false)
+      opened
+    })
+
+    // This puts the request back in Ann's inbox.
+    expect home.ann.delete(approval).status() == 204
+  })
+}
+
 test "nobody else can tell that private time is on, even once the band stops allowing it" {
   set_time_limit(5m)
   two_worlds.run(with_server, worlds => {

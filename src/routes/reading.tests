@@ -4,6 +4,7 @@ import server/scenarios { TestClient, day, move_clock }
 import /src/core/ages { date }
 import /src/core/bands { born_on }
 import /src/core/read_along { Window }
+import /src/core/requests { TitleRequest }
 import /src/core/titles { Title }
 import /src/state { Guardian }
 import /src/scenes {
@@ -250,6 +251,18 @@ test "each history keeps its own newest readings" (are_private: List<Bool>) {
       == own.last_items(3)
     expect library.state.shared_readings.all().values().map(it => it.at) == shared.last_items(3)
   }
+}
+
+test "a request stays marked once its reading is dropped, and a tie in time goes by order" {
+  key: (Text, Text) = ("kit", "bears")
+  var library = Library(3)
+  library.state.requests.insert(key, TitleRequest(none, library.open()))
+  expect library.state.requests.get(key)?.opening is none
+
+  _ = save_reading(edit library.state, saved_state.fake_tx("kit", library.now), "kit", "bears", 3)
+  for _ in 0..4 { _ = library.open() }
+  expect not library.state.shared_readings.has(("kit", 1))
+  expect library.state.requests.get(key)?.opening == 1
 }
 
 test "as the oldest readings are dropped, pages repeat none and skip none that's kept" {

@@ -594,3 +594,41 @@ test "was_opened needs the view of titles, both at the opening and now, but not 
     expect home.told() == "waiting true"
   })
 }
+
+test "an opening leaves each request's status, place and end as they were" {
+  with_server(() => {
+    var home = one_limit_each()
+    for title in ["castle", "trench"] {
+      expect home.ask(title).status() == 204
+      move_clock(1s)
+    }
+
+    expect home.decline(home.ann, "castle").status() == 204
+    home.approve(home.ann, "castle")
+    home = home.after(29)
+    before = home.requests(home.kit).body
+    expect home.open("castle").status() == 201 and home.requests(home.kit).body == before
+    home.take_back(home.ann, "castle")
+    expect home.statuses() == ["castle declined", "trench waiting"]
+    expect home.after(1).statuses() == []
+  })
+}
+
+test "an opening that races a decline or a new request counts just for the request that it follows" {
+  asks_anew = each(false, true)
+  with_server(() => {
+    home = one_limit_each()
+    expect home.ask("castle").status() == 204
+    home.approve(home.ann, "castle")
+    (opened, _) = simulate(only: [], () => tasks.all(() => home.open("castle").status(), () => {
+      home.take_back(home.ann, "castle")
+      if asks_anew {
+        expect home.withdraw("castle").status() == 204 and home.ask("castle").status() == 204
+      } else {
+        expect home.decline(home.ann, "castle").status() == 204
+      }
+    }))
+
+    expect home.told() == if asks_anew { "waiting false" } else { "declined {opened == 201}" }
+  })
+}
