@@ -2,7 +2,7 @@
 // openings up in the shared history, which has none that were private.
 import server/rules
 import ./core/history { SharedReading }
-import ./state { State, database }
+import ./state { State, database, mark_opened }
 
 const batch_size = 1_000
 
@@ -43,7 +43,7 @@ fn mark(edit state: State, reader: Str, number: Int) {
     panic("nothing else runs before the server starts")
   }
 
-  state.mark_opened(reader, reading.title, number)
+  mark_opened(edit state.requests, reader, reading.title, number)
 }
 
 // A reading with the request's own time may have come first, so it doesn't count.

@@ -152,7 +152,7 @@ pub proof fn only_own_bookmarks_are_listed(state: State, caller: SignedIn<Text>,
   }
 }
 
-// The reader is never told who holds a title up.
+// The reader is never told who holds a title up, and gets no `was_opened`.
 pub proof fn reader_gets_no_holds(
   state: State,
   everyone: Members,
@@ -168,7 +168,7 @@ pub proof fn reader_gets_no_holds(
   claim if requests.requests_reply(
     state, everyone, caller, caller.id, asked.wanted, asked.now,
   ) returns page {
-    every item in page.items { item.held_by is none }
+    every item in page.items { item.held_by is none and item.was_opened is none }
   }
 }
 
@@ -182,6 +182,30 @@ pub proof fn inbox_is_of_own_readers(
   claim if requests.inbox_reply(state, everyone, caller, asked.wanted, asked.now) returns page {
     every item in page.items {
       state.is_child(item.reader, asked.now) and state.guardians.has((item.reader, caller.id))
+    }
+  }
+}
+
+// Each guardian is told that a title was opened just if its request is marked, and the band shows
+// titles today. The rules on the data say when a request is marked.
+pub proof fn was_opened_is_the_mark(
+  state: State,
+  everyone: Members,
+  caller: SignedIn<Text>,
+  asked: Asked,
+) {
+  claim if caller.id != asked.reader
+      and requests.requests_reply(
+        state, everyone, caller, asked.reader, asked.wanted, asked.now,
+      ) returns page {
+    every item in page.items {
+      item.shows_mark(state, asked.reader, state.band(asked.reader, asked.now))
+    }
+  }
+
+  claim if requests.inbox_reply(state, everyone, caller, asked.wanted, asked.now) returns page {
+    every item in page.items {
+      item.request.value.shows_mark(state, item.reader, state.band(item.reader, asked.now))
     }
   }
 }

@@ -286,21 +286,43 @@ pub fn State.first_shared_since(self, reader: Str, since: Moment) -> Int {
 }
 
 // Records on the reader's request for a title, if there's one, that this shared reading opened it.
-pub fn State.mark_opened(edit self, reader: Str, title: Str, number: Int) {
-  asked = @requests.get((reader, title)) else return
+pub fn mark_opened(
+  edit rows: store.Table<(Text, Text), TitleRequest>,
+  reader: Str,
+  title: Str,
+  number: Int,
+) {
+  claim every key: (Text, Text) {
+    if key.0 == reader
+        and key.1 == title
+        and (old rows).row(key) is some(was)
+        and was.opening is none {
+      identical(rows.row(key), some(TitleRequest { ..was, opening: number }))
+    } else {
+      identical(rows.row(key), (old rows).row(key))
+    }
+  }
+
+  asked = rows.get((reader, title)) else return
   if asked.opening is none {
-    @requests.put((reader, title), TitleRequest { ..asked, opening: number })
+    rows.put((reader, title), TitleRequest { ..asked, opening: number })
   }
 }
 
 // Adds to the shared history, which keeps its newest `limit` readings.
 pub fn State.share(edit self, reader: Str, take reading: SharedReading, limit: Int) {
+  claim every key: (Text, Int) {
+    if @shared_readings.row(key) is some(row) {
+      identical(some(row), (old @shared_readings).row(key)) or row == old reading
+    }
+  }
+
   claim every key: (Text, Moment) {
     @dropped_starts.row(key) == (old @dropped_starts).row(key)
       or key.0 == reader and (old @dropped_starts).row(key) is none
   }
 
-  @mark_opened(reader, reading.title, numbered.next(@shared_readings, reader))
+  mark_opened(edit @requests, reader, reading.title, numbered.next(@shared_readings, reader))
   (number, dropped) = numbered.append(edit @shared_readings, reader, reading, limit) else return
   stances = @guardians.all().under(reader).values().flat_map(it => it.relatives.values())
   starts = stances

@@ -451,7 +451,7 @@ fn may_invite(state: State, tx: Tx, reader: Str) -> Bool {
 }
 
 // The rules look inside a private row as a handler does, so only if the change is for its owner.
-fn own_reading(state: State, tx: Tx, stored: Private<Reading>) -> Reading? {
+pub fn own_reading(state: State, tx: Tx, stored: Private<Reading>) -> Reading? {
   key = access.visit_to_change(state, tx, stored.owner).private_key() catch _ { return none }
   stored.read(key)
 }

@@ -11,7 +11,7 @@ import /src/core/history { Reading, Seen }
 import /src/core/titles { Slug }
 import /src/numbered { max_readings }
 import /src/settled
-import /src/state { State, database }
+import /src/state { State, database, own_reading }
 import ./paging { Page, Wanted, page_of }
 
 pub fn add_routes(edit router: http.Router<Text>) {
@@ -45,6 +45,33 @@ fn save_reading(edit state: State, tx: Tx, reader: Str, id: Slug, limit: Int) ->
     succeeds == ((old state).refusal(reader, id, title, tx.now) is none)
   }
 
+  // The rest are what the rules on the data need, and keep their proofs short.
+  claim if succeeds { result.title == id and result.at == tx.now }
+  claim identical(state.bookmarks, (old state).bookmarks)
+    and identical(state.private_time, (old state).private_time)
+  claim every key: (Text, Int) {
+    if succeeds and state.readings.row(key) is some(row) {
+      identical(some(row), (old state).readings.row(key))
+        or own_reading(old state, tx, row) == result
+    }
+  }
+
+  claim if succeeds and result.is_private {
+    identical(state, State { ..old state, readings: state.readings })
+  }
+
+  claim every key: (Text, Int) {
+    if succeeds and state.shared_readings.row(key) is some(row) {
+      identical(some(row), (old state).shared_readings.row(key))
+        or row.title == result.title and not result.is_private
+    }
+  }
+
+  claim every key: (Text, Moment) {
+    state.dropped_starts.row(key) == (old state).dropped_starts.row(key)
+      or key.0 == tx.user_id and key.0 == reader and (old state).dropped_starts.row(key) is none
+  }
+
   visit = access.visit_to_change(state, tx, reader)
   visit.permit_reader()
   title = error.found(state.titles.get(id))
@@ -54,7 +81,9 @@ fn save_reading(edit state: State, tx: Tx, reader: Str, id: Slug, limit: Int) ->
 
   shared = history.to_share(visit.band, state.private_time.has(reader), id, tx.now)
   reading = Reading { title: id, at: tx.now, is_private: shared is none }
-  _ = numbered.append(edit state.readings, reader, Private(reader, reading), limit)
+  stored = Private(reader, reading)
+  prove own_reading(state, tx, stored) == reading  // This keeps the search short.
+  _ = numbered.append(edit state.readings, reader, stored, limit)
   if shared is some(row) { state.share(reader, row, limit) }
   reading
 }

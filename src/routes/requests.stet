@@ -7,7 +7,7 @@ import server/members { Members }
 import server/saved_state { Tx }
 import server/verbs { Verbs }
 import /src/access
-import /src/core/bands { has_control }
+import /src/core/bands { Band, has_control }
 import /src/core/holds { Households }
 import /src/core/requests { Note, Status, TitleRequest }
 import /src/core/titles { Slug, Title }
@@ -114,6 +114,14 @@ pub data RequestView {
 
 pub RequestView is Json { writes_null = true }
 
+// Whether `was_opened` is there, and is true just if the request is marked and the band shows
+// titles.
+pub spec fn RequestView.shows_mark(self, state: State, reader: Str, band: Band?) -> Bool {
+  state.requests.row((reader, @title)) is some(asked)
+    and @was_opened is some(some(shown))
+    and shown == (asked.opening is not none and band is some(it) and it.views.has(:titles))
+}
+
 fn list_requests(
   caller: SignedIn<Text>,
   request: Request,
@@ -162,13 +170,24 @@ pub fn inbox_reply(
   now: Moment,
 ) -> Page<InboxItem> {
   (places, next) = one_page("inbox", inbox_of(state, caller.id, now), wanted)
-  items = places.map(place => {
-    visit = access.visit(state, caller, place.reader, now)
-    view = guardians_view(state, everyone, state.households(place.reader, now), place)
-    InboxItem { reader: place.reader, reader_name: visit.account.name, request: format.Flat(view) }
-  })
+  Page { items: places.map(place => inbox_item(state, everyone, caller, place, now)), next }
+}
 
-  Page { items, next }
+fn inbox_item(
+  state: State,
+  everyone: Members,
+  caller: SignedIn<Text>,
+  place: Place,
+  now: Moment,
+) -> InboxItem {
+  claim if succeeds {
+    result.reader == place.reader
+      and result.request.value.shows_mark(state, place.reader, state.band(place.reader, now))
+  }
+
+  visit = access.visit(state, caller, place.reader, now)
+  view = guardians_view(state, everyone, state.households(place.reader, now), place)
+  InboxItem { reader: place.reader, reader_name: visit.account.name, request: format.Flat(view) }
 }
 
 fn inbox_of(state: State, member: Str, now: Moment) -> List<Place> {
@@ -272,6 +291,8 @@ fn readers_view(state: State, homes: Households, place: Place) -> RequestView {
 }
 
 fn guardians_view(state: State, everyone: Members, homes: Households, place: Place) -> RequestView {
+  claim result.title == place.title and result.shows_mark(state, place.reader, homes.band)
+
   (asked, title) = rows_at(state, place)
   held_by = hold_views(everyone, homes.holds(place.title, title), asked)
   RequestView {

@@ -620,14 +620,20 @@ test "an opening that races a decline or a new request counts just for the reque
     home = one_limit_each()
     expect home.ask("castle").status() == 204
     home.approve(home.ann, "castle")
-    (opened, _) = simulate(only: [], () => tasks.all(() => home.open("castle").status(), () => {
-      home.take_back(home.ann, "castle")
-      if asks_anew {
-        expect home.withdraw("castle").status() == 204 and home.ask("castle").status() == 204
-      } else {
-        expect home.decline(home.ann, "castle").status() == 204
-      }
-    }))
+    (opened, _) = simulate(
+      only: [],
+      () => tasks.all(
+        () => home.open("castle").status(),
+        () => {
+          home.take_back(home.ann, "castle")
+          if asks_anew {
+            expect home.withdraw("castle").status() == 204 and home.ask("castle").status() == 204
+          } else {
+            expect home.decline(home.ann, "castle").status() == 204
+          }
+        },
+      ),
+    )
 
     expect home.told() == if asks_anew { "waiting false" } else { "declined {opened == 201}" }
   })
