@@ -55,7 +55,7 @@ and `from`, which is the `next` of the page before. A write may have an `idempot
 | `POST /readers` | member | `{name, born}`. Opens the caller's own account, whose id is their login's |
 | `GET /readers` | member | The accounts of which the caller is a guardian or a relative |
 | `GET /invitations` | member | The accounts that have invited the caller to be a guardian |
-| `GET /inbox` | member | The `waiting` requests that the caller holds up, oldest first, each with `held_by`, `reader` and `reader_name` |
+| `GET /inbox` | member | The `waiting` requests that the caller holds up, oldest first, each with `held_by`, `was_opened`, `reader` and `reader_name` |
 
 These are under `/readers/:id`. The family is the reader and the guardians. Anyone with no part in
 the account gets 404, and so does the operator.
@@ -68,7 +68,7 @@ the account gets 404, and so does the operator.
 | `PUT /requests/:title` | reader | An optional `{note}` of up to 400 bytes. Asks for a closed title, or gets 409 `already_open` or `beyond_band`. Asking again changes nothing |
 | `DELETE /requests/:title` | reader | Withdraws a request, or gets 409 `declined` |
 | `PUT /requests/:title/decline` | guardian | Says no, or gets 409 `not_holding`. To say yes, approve the title |
-| `GET /requests` | family | `{title, name, note, at, status}`, oldest first. A guardian also gets `held_by` |
+| `GET /requests` | family | `{title, name, note, at, status}`, oldest first. A guardian also gets `held_by` and `was_opened` |
 | `PUT`, `DELETE /invitation` | guardian, or a reader with none | `{member}`, a login's name. The invitee declines by `DELETE` |
 | `POST /guardians` | invitee | Accepts |
 | `DELETE /guardians/me` | guardian | Steps down |
@@ -97,6 +97,11 @@ A request's `status` is the first of these that applies now:
 2. `beyond_band`: the band rules it out.
 3. `declined`: a guardian who holds it up has declined it.
 4. `waiting`.
+
+A guardian also gets `was_opened`, which is true once the reader has opened the title since making
+the request, whatever its status becomes. Like the history, it leaves out private reading, and shows
+nothing while the band lacks the view `titles`. On data from before there was `was_opened`, the first
+start looks up the earlier openings before it serves. Earlier releases then refuse that data.
 
 A reader may have 50 requests. Each ends 30 days after it was made or last got a new decline. In a
 band without `approvals`, and after the handover, none is listed, and asking, declining or withdrawing
@@ -163,6 +168,19 @@ It's only tested that the rest of the reader's replies are the same after a swap
 the right fields, such as `level`, `topics` and `has_declined`, that the pages are in order and skip
 nothing, and that asking, declining and withdrawing are saved or refused when they should be.
 
+**Whether a title was opened (16, 17).** It's proved that:
+- In both lists, a guardian's `was_opened` is true exactly if the request is marked as opened and the
+  band shows titles today. The reader's list doesn't have it.
+- A new request is unmarked. Nothing marks one but a shared reading of that title by that reader,
+  which is being saved then or, at the upgrade, has a later time than the request.
+- No route saves a shared reading and leaves the request for its title unmarked, or takes the mark
+  from a request that still lasts.
+- No route that saves a reading makes or removes a request, or changes anything in one but its mark.
+  Nor does it change the bands, a title, an account or a guardian's choices, which decide a status.
+
+It's only tested that an opening outside a private period is shared, and that the upgrade finds every
+earlier opening and happens once.
+
 **Private reading and bookmarks (3, 5).** It's proved that:
 - No route adds to the shared history anything but a copy of the reading that it's saving, outside
   private time, in a band that shows it.
@@ -177,8 +195,8 @@ nothing, and that asking, declining and withdrawing are saved or refused when th
 
 It's only tested that the replies to writes give none of that away, that nothing else in a reply
 gives away a hidden time, and that a reader's own lists are complete. Nothing checks how long a reply
-takes. Someone who keeps asking for the history can see roughly when a shared title is added, even
-if its time is hidden.
+takes. Even if a shared title's time is hidden, someone who keeps asking for the history can see
+roughly when it's added, and `was_opened` says that it came after the request.
 
 **Strangers and relatives (7, 10).** It's proved that:
 - A relative is let in exactly while the band has `read_along`, some guardian's invitation is running
