@@ -161,8 +161,9 @@ hand.
 - What may be opened doesn't depend on the stored requests. No route that changes a request also
   changes the bands, a title, an account or a guardian's choices, unless its caller is leaving.
 - No route lets anyone but the reader make or remove a request, or lets the reader remove one that's
-  `declined`, except by closing the account. A guardian can only add their own decline, which restarts
-  the 30 days just if it's new. It goes when they leave, and no sooner unless the request does.
+  `declined`, except by closing the account. Apart from the mark that's described below, a guardian
+  can only add their own decline, which restarts the 30 days just if it's new. It goes when they leave,
+  and no sooner unless the request does.
 
 It's only tested that the rest of the reader's replies are the same after a swap, that each reply has
 the right fields, such as `level`, `topics` and `has_declined`, that the pages are in order and skip
