@@ -130,6 +130,10 @@ again takes none back. Bands that were replaced before an account was opened hav
 
 The numbers are those of the rules in NOTES.md. "No route" covers routes that are added later.
 
+The proofs go by what's stored. It's only tested that a write stores what it was sent, and leaves the
+caller's other settings alone. That includes setting a limit, refusing a relative, inviting one for a
+number of days, turning on private time and saving a bookmark.
+
 **What may be opened (1, 2, 9, 11).** It's proved that:
 - A title is open exactly if it fits the reader's band and no guardian's limit closes it. A limit
   doesn't count if its control has ended, its guardian approved the title, or all the guardians
@@ -140,36 +144,35 @@ The numbers are those of the rules in NOTES.md. "No route" covers routes that ar
 - The function that saves a reading accepts any title that's open to the reader, whatever is in their
   history. No route takes a history past 200,000 readings. Until the account is closed, a reading is
   dropped only as the 200,000th after it is added to that same history.
-- No route lets one guardian change the other's choices, a guardian change any choice after the
-  handover except by leaving, or a child close an account that has a guardian.
-- Guardians are shown only limits whose control they have today, and the check on controls accepts
-  those. The choices that are left out make no difference to the decision.
+- No route lets one guardian change the other's choices, or lets a child close an account that has a
+  guardian. After the handover, a guardian can't change their own choices either, except by leaving.
+- Guardians are shown only limits whose control they have today. A choice whose control has ended
+  makes no difference to what may be opened.
 
-It's only tested that each route stores the choice that it was sent and drops no other, that an open
-title is on the shelf, that a reading that's accepted is then saved and answered with 201, and that
-limits can really be sent back as shown. slow/full_history.stet fills real histories, and is run by
-hand.
+It's only tested that guardians are shown every choice that still counts, that limits can be sent back
+as shown, that an open title is on the shelf, and that a reading that's accepted is then saved and
+answered with 201. slow/full_history.stet fills real histories, and is run by hand.
 
 **Requests (13, 14, 15).** It's proved that:
 - The reader gets no `held_by`, in a verdict or in their list. The functions that decide a title's
   refusal and a request's status give the same answers if two guardians swap their choices and declines.
-- Those found to hold a title up are exactly the guardians whose own limits close it, and a status is
-  decided as the list above says.
+- The functions that decide who holds a title up, and a request's status, do as "Requests" says above.
 - A waiting request is held up by some guardian, and its title is open once all of those have approved
   it. The requests that are gathered for an inbox are exactly the waiting ones that its owner holds up,
   and no page of it has a child whom they don't guard now.
 - What may be opened doesn't depend on the stored requests. No route that changes a request also
   changes the bands, a title, an account or a guardian's choices, unless its caller is leaving.
-- No route lets anyone but the reader make or remove a request, or lets the reader remove one that's
-  `declined`, except by closing the account. Apart from the mark that's described below, a guardian
-  can only add their own decline, which restarts the 30 days just if it's new. It goes when they leave,
-  and no sooner unless the request does.
+- No route lets anyone but the reader make or remove a request. A guardian can't reword one, or add or
+  remove the other's decline. A decline restarts the 30 days only if it's new, and stays until its
+  guardian leaves or the request is gone.
 
-It's only tested that the rest of the reader's replies are the same after a swap, that each reply has
-the right fields, such as `level`, `topics` and `has_declined`, that the pages are in order and skip
-nothing, and that asking, declining and withdrawing are saved or refused when they should be.
+It's only tested that a `declined` request can't be withdrawn, and that asking, declining and
+withdrawing are otherwise refused when they should be. It's also only tested that each reply has the
+right `status` and `held_by`, that the rest of the reader's replies are the same after a swap, and that
+the pages are in order and skip nothing.
 
-**Whether a title was opened (16, 17).** It's proved that:
+**Whether a title was opened (16, 17).** A shared reading puts a mark on the stored request for its
+title. It's proved that:
 - In both lists, a guardian's `was_opened` is true exactly if the request is marked as opened and the
   band shows titles today. The reader's list doesn't have it.
 - A new request is unmarked. Nothing marks one but a shared reading of that title by that reader,
@@ -205,14 +208,14 @@ roughly when it's added, and `was_opened` says that it came after the request.
 - Of the GETs under an account, a relative gets only the history, and in it only the reading since
   their invitation began. Anyone with no part in the account gets 404 from all of them, as if it
   didn't exist. It's in their lists only as an invitation to be its guardian.
-- No route ends a refusal without recording how far the shared history had got, and the relative gets
-  no reading from before that point. Only the end of a later refusal replaces the record, and only
-  closing the account removes it.
+- Whenever a refusal ends, a point in the shared history is recorded, and the relative gets no reading
+  from before it. Only the end of a later refusal moves that point, and only closing the account
+  removes it.
 
-It's only tested that a relative gets all the later reading and can't count the earlier, that the
-pages of a history repeat and skip nothing, that whoever joins can be invited, that whoever is invited
-can be refused, that an invitation or a refusal can be taken back, and that writes tell a stranger
-nothing.
+It's only tested that this point comes after all that was read during the refusal. It's also only
+tested that a relative gets all the later reading and can't count the earlier, that the pages of a
+history repeat and skip nothing, that whoever joins can be invited, that whoever is invited can be
+refused, that an invitation or a refusal can be taken back, and that writes tell a stranger nothing.
 
 **Growing up (4, 6, 8, 12).** It's proved that:
 - A new account is handed over exactly when its reader reaches the handover age in force, whatever
@@ -231,9 +234,14 @@ first release wrote.
 
 **Where the proofs stop.** They take on trust sign-in, the library's store, and a clock that doesn't
 go back. If it's set back past a handover birthday, the guardians are let in again until that day
-comes round. The proofs cover calls that don't panic. Those about a GET are about the function that makes
-its reply, and it's only tested that the handler passes it the request and sends what it returns. A
-test fails if there's a GET that src/privacy.stet doesn't list, other than `/bands` and `/healthz`.
+comes round.
+
+Which band fits a birth date on a given day is proved, but it's only tested that the routes look up
+that band for the reader today.
+
+The proofs cover calls that don't panic. Those about a GET are about the function that makes its reply,
+and it's only tested that the handler passes it the request and sends what it returns. A test fails if
+there's a GET that src/privacy.stet doesn't list, other than `/bands` and `/healthz`.
 
 That acknowledged changes survive crashes and disk faults is only tested. The quotas, the limit of
 two guardians, and that only the operator edits the catalog and bands are checked on every change.
