@@ -17,6 +17,9 @@ const changed_bands = embed "../fixtures/first-release/changed-bands/"
 // horse was opened before that, and the vampire in private.
 const before_was_opened = embed "../fixtures/before-was-opened/"
 
+// The server was started with `operator` and then with `olive`, and both kept the role.
+const two_operators = embed "../fixtures/two-operators/"
+
 fn with_old_data(files: [(Str, [u8])], scene: fn()) {
   scenarios.run(main.main, autostart: false, () => {
     for (name, contents) in files { write_file("data/{name}", contents) }
@@ -173,5 +176,18 @@ test "only the first start goes by times, so a clock that's set back later marks
     kill()
     start([])
     expect_opened(home, ["false", "false", "false", "false"])
+  })
+}
+
+test "of two operators whom an earlier release saved, the one who is named replaces the other" {
+  (named, other) = each(("olive", "operator"), ("operator", "olive"))
+  with_old_data(two_operators, () => {
+    // This first start named nobody.
+    for name in [named, other] { save_plan(logged_in(name), plan_until(18)) }
+
+    start(["OPERATOR_NAME={named}", "OPERATOR_PASSWORD={named} password"])
+    save_plan(logged_in(named), plan_until(18))
+    former = logged_in(other)
+    expect former.put("/bands", former.get("/bands").body).status() == 403
   })
 }
