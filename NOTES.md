@@ -34,6 +34,7 @@
 15. Asking, declining and withdrawing never change what may be opened.
 16. `was_opened` is never true unless my child opened that title after making that request.
 17. Opening a title never changes a request's status, its place in a list, or when it ends.
+18. An operator who has been replaced can never change the bands or the catalog again.
 
 ## Other rules
 The owner has settled these thirteen, which SPEC.md leaves open:
@@ -104,8 +105,8 @@ The rest:
 - A guardian can't be invited or refused as a relative. An invitation or a refusal from before they
   became one stays listed until it's taken back, and counts again if they step down.
 - A child can't delete their login while they have a guardian, and a guardian can't delete it.
-- An operator who deletes their login isn't added again at the next start. That takes a new
-  `OPERATOR_NAME`.
+- If an earlier release left several operators, they all keep the role until `OPERATOR_NAME` names
+  one of them or a new one.
 - The server's log shows when each reader opened a title, moved a bookmark or set private time, even
   in private. It doesn't name the title.
 - The reader's own list keeps its newest 200,000 readings, and the shared history keeps its own newest

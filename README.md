@@ -37,6 +37,13 @@ call $ann GET $account/history
 call $ann GET $account/transitions     # what ends on each birthday to come
 ```
 
+**To replace the operator,** restart with an `OPERATOR_NAME` that no login has had, and the new
+operator's `OPERATOR_PASSWORD`. Before anything is served, every other operator becomes an ordinary
+member for good, and keeps their login and their part in any account. Then check that the new operator
+can save a topic. If the name is unset or an ordinary member's, or the login can't be added, as with too
+short a password, the server still starts and nobody's role changes. `OPERATOR_PASSWORD` is only used to
+add the login, so change a password with `PUT /me/password`.
+
 ## Routes
 
 Bodies are JSON, and an error is `{"error": code, "message": …}`. A list of `items` takes `limit`,
@@ -47,7 +54,7 @@ and `from`, which is the `next` of the page before. A write may have an `idempot
 | `POST /join`, `POST /login` | anyone | `{name, password}`. Replies with `id` and a bearer `token`. A new name can't be an email address |
 | `POST /logout` | member | |
 | `PUT /me/password` | member | `{old_password, new_password}`. Replies with a new `token` |
-| `DELETE /me` | member | `{password}`. Deletes the login and its data |
+| `DELETE /me` | member | `{password}`. Deletes the login and its data. The operator gets 409 `is_operator` |
 | `PUT /topics/:topic` | operator | `{name}` |
 | `PUT /titles/:title` | operator | `{name, level, topics}` |
 | `PUT /bands` | operator | `{bands, handover_age}` (below) |
@@ -231,6 +238,9 @@ refused, that an invitation or a refusal can be taken back, and that writes tell
 It's only tested that no reply shows a handover that bands being saved then prevent, that the routes
 send those transitions, and that accounts keep their standing when the server starts on data that the
 first release wrote.
+
+**Logins (18).** It's only tested that a start leaves one operator, and never gives the role back. The
+compiler checks that only src/operator.stet sets a role.
 
 **Where the proofs stop.** They take on trust sign-in, the library's store, and a clock that doesn't
 go back. If it's set back past a handover birthday, the guardians are let in again until that day

@@ -11,3 +11,5 @@ limits src/main.stet
   only src/settled, src/main, src/routes/leaving, src/routes/logins, slow/, test/ may use Clock.now
   // That would let a change past the proofs in src/state_rules.stet.
   nobody may use saved_state.Tx.skip_proof
+  // Nothing else may give the role back to an operator who was replaced.
+  only src/operator may use members.set_role, members.add_admin_from_env, members.add_admin_from_env_with

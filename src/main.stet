@@ -13,6 +13,7 @@ import server/private_rows
 import server/saved_state
 import ./access
 import ./old_openings
+import ./operator
 import ./privacy
 import ./routes/bookmarks
 import ./routes/catalog
@@ -64,7 +65,7 @@ pub fn main() {
   http_config.validate(host)
   with saved_state.Store = database.open(), BandSaves = settled.Saves() {
     old_openings.mark_once()
-    members.add_admin_from_env("OPERATOR_NAME", "OPERATOR_PASSWORD", database, role: operator_role)
+    operator.appoint()
     cores.each(config.core_count(port), _ => {
       http.serve(
         host,

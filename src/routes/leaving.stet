@@ -6,7 +6,7 @@ import server/http { Request, Response, SignedIn }
 import server/members
 import server/saved_state { Tx }
 import server/verbs { Verbs }
-import /src/state { State, database, lost_decline }
+import /src/state { State, database, lost_decline, operator_role }
 
 const batch_size = 1_000
 
@@ -26,6 +26,10 @@ data Confirmation is Json { password: account.Password }
 fn leave(caller: SignedIn<Text>, request: Request, sent: Confirmation) -> Response {
   members.confirm_password(request, caller, sent.password, database)
   database.write(request, caller, (state, tx) => {
+    if tx.role >= operator_role {
+      fail error.conflict("another operator has to replace you first", code: "is_operator")
+    }
+
     // This ends the account at once. Any rows that are left are deleted in the background.
     _ = delete_rows(edit state, tx, batch_size)
     members.remove_account(edit tx, caller.id, members.as_self(), database)
