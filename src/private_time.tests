@@ -1,10 +1,14 @@
 // What a change of bands does to private time.
-import server/scenarios { TestClient, kill, start }
-import ./core/bands { Plan, first_plan }
+import json
+import tasks
+import time { Date }
+import server/scenarios { TestClient, day, kill, move_clock, start }
+import ./core/bands { Band, Plan, View, first_plan }
 import ./scenes {
-  add_guardian, each_text, family, opened_account, plan_showing, save_plan, signed_up,
+  add_guardian, each_text, family, logged_in, opened_account, plan_showing, save_plan, signed_up,
   stock_catalog, with_server,
 }
+import ./core/ages { Age }
 
 with scenarios
 
@@ -61,6 +65,147 @@ test "a reader whose band gains `all_reading` has no private time to turn on" {
     expect home.open("bears").status() == 201
     expect pip.client.post("{pip.account}/readings", `{"title":"bears"}`).status() == 201
     expect each_text(home.ann.get("{pip.account}/history"), "items", "title") == ["bears"]
+    expect home.history(home.ann).is_empty()
+  })
+}
+
+// These are close together, and the readers are born in early March, so that steps often cross a
+// birthday that matters.
+type LowAge = Int where 9 <= it <= 12
+type MiddleAge = Int where 9 <= it <= 14
+type HighAge = Int where 11 <= it <= 16
+type BirthYear = Int where 2015 <= it <= 2017
+type BirthDay = Int where 1 <= it <= 2
+
+// Once they're sorted, a save's ages are when `all_reading` ends, when `titles` does, and the
+// handover.
+type Step =
+  | save(LowAge, MiddleAge, HighAge)
+  | join(BirthYear, BirthDay)
+  | turn(who: u8, is_on: Bool)
+  | next_day
+  | next_year
+  | crash
+
+type Steps = List<Step> where it.size <= 14
+
+data Ages { all_reading_ends: Age, titles_ends: Age, handover: Age }
+type Stage = watched | may_hide | hidden | handed_over
+
+fn Ages.plan(self) -> Plan {
+  bands = List.filled_by(@handover, age => {
+    views: List<View> = if age < @all_reading_ends {
+      [:titles, :all_reading]
+    } else if age < @titles_ends {
+      [:titles]
+    } else {
+      []
+    }
+
+    Band { name: "Age {age}", from_age: age, controls: [], views }
+  })
+
+  Plan { bands, handover_age: @handover }
+}
+
+fn Ages.stage(self, born: Date) -> Stage {
+  today = time.date(Moment.from_ms(scenarios.checkpoint().at))
+  had_birthday = (today.month, today.day) >= (born.month, born.day)
+  age = today.year - born.year - if had_birthday { 0 } else { 1 }
+  if age >= @handover { return :handed_over }
+  if age >= @titles_ends { return :hidden }
+  if age >= @all_reading_ends { :may_hide } else { :watched }
+}
+
+data Modeled { reader: Reader, born: Date, stage: Stage, is_on: Bool = false }
+
+// The model visits every reader at each change of bands, as the server can't.
+fn compare(steps: [Step]) {
+  with_server(() => {
+    var operator = stock_catalog(), readers = List<Modeled>()
+    var ages = Ages { all_reading_ends: 10, titles_ends: 16, handover: 18 }
+    for step in steps {
+      match step {
+        :save(a, b, c) => {
+          sorted = [a, b, c].sorted()
+          ages = Ages { all_reading_ends: sorted[0], titles_ends: sorted[1], handover: sorted[2] }
+          save_plan(operator, ages.plan())
+          for edit it in readers {
+            if it.stage is :hidden and ages.stage(it.born) is :may_hide { it.is_on = true }
+          }
+        }
+        :join(year, day_in_march) => {
+          born = Date { year, month: 3, day: day_in_march }
+          reader = new_reader("reader{readers.size}", "{born}")
+          readers.push(Modeled { reader, born, stage: ages.stage(born) })
+        }
+        :turn(who, is_on) => {
+          at = Int(who) % readers.size
+          edit it = readers[at]
+          is_refused = is_on and not it.is_on and it.stage is :watched
+          sent = json.object().put("is_on", is_on).finish()
+          expect it.reader.client.put("{it.reader.account}/private-time", sent).status()
+            == if is_refused { 403 } else { 204 }
+          if not is_refused { it.is_on = is_on }
+        }
+        :next_day => move_clock(day)
+        :next_year => {
+          move_clock(day * 365)  // A token that isn't used doesn't last that long.
+          operator = logged_in("operator")
+          for edit it in readers { it.reader.client = logged_in(it.reader.client.name) }
+        }
+        :crash => {
+          kill()
+          start([])
+        }
+      }
+
+      for edit it in readers {
+        if it.stage is not :handed_over { it.stage = ages.stage(it.born) }
+        expect it.reader.is_on() == it.is_on
+        opened = it.reader.client.post("{it.reader.account}/readings", `{"title":"bears"}`)
+        expect opened.json_at("is_private") == "{it.is_on or it.stage is :hidden | :handed_over}"
+      }
+    }
+  })
+}
+
+// Readers who are 10 today, 11 tomorrow and 12 today, in a band without `titles`.
+const hidden_readers: List<Step> = [:join(2017, 1), :join(2016, 2), :join(2015, 1), :save(9, 9, 14)]
+const show_titles = Step.save(9, 14, 14)
+
+test "private time agrees with a plain model, whatever bands are saved" (steps: Steps) {
+  set_time_limit(5m)
+  compare(hidden_readers + steps + [show_titles])
+}
+
+// Drawn steps seldom line up like this.
+test "whatever comes before a change that shows titles, private time agrees with the model" {
+  set_time_limit(5m)
+  options: List<Step> = [
+    :save(9, 9, 14),
+    show_titles,
+    :save(12, 12, 14),
+    :save(9, 9, 11),
+    :turn(1, false),
+    :next_day,
+  ]
+  compare(hidden_readers + [each(options), each(options), each(options), show_titles])
+}
+
+test "a title that's opened as the bands change is private, whatever fails" {
+  set_time_limit(5m)
+  with_server(() => {
+    (operator, home) = (stock_catalog(), family("2010-06-15"))
+    _ = simulate(
+      () => tasks.all(
+        () => operator.put("/bands", json.encode(titles_at_16())),
+        () => [home.open("bears"), home.open("castle")],
+      )
+    )
+
+    expect home.open("horse").json_at("is_private") == "true"
+    save_plan(operator, titles_at_16())
     expect home.history(home.ann).is_empty()
   })
 }

@@ -7,7 +7,7 @@ import server/saved_state { Tx }
 import server/store
 import ./access
 import ./core/ages
-import ./core/bands { Account, Band, Policy }
+import ./core/bands { Account, Band, Policy, has_view }
 import ./core/choices { Choices, Exceptions, Refusal }
 import ./core/history { Reading, SharedReading }
 import ./core/holds { Households }

@@ -239,10 +239,14 @@ pub State is saved_state.Stored {
     keep_openings(before, after, edit tx)
     guard_quotas(before, after, edit tx)
 
-    // This says rule 4 without the help of `with_plan`. It's proved, and never run.
+    // These say rules 4 and 19 without the help of `with_plan`. They're proved, and never run.
     if not tx.skips_proof {
       proved require if before.is_valid() {
         after.is_valid() and takes_none_back(before, after, tx.now)
+      }
+
+      proved require if before.is_valid() and policy != before.policy {
+        keeps_reading_private(before, after, tx.now)
       }
     }
   }
@@ -380,6 +384,21 @@ spec fn takes_none_back(before: State, after: State, now: Moment) -> Bool {
       }
     }
   }
+}
+
+// Whether each reader whose reading was private still has it so, if their band allows private time.
+spec fn keeps_reading_private(before: State, after: State, now: Moment) -> Bool {
+  every reader: Text {
+    if before.accounts.has(reader)
+        and before.reads_in_private(reader, now)
+        and not has_view(after.band(reader, now), :all_reading) {
+      after.reads_in_private(reader, now)
+    }
+  }
+}
+
+spec fn State.reads_in_private(self, reader: Str, now: Moment) -> Bool {
+  @private_time.has(reader) or not has_view(@band(reader, now), :titles)
 }
 
 // A request may break these, and then gets 409 with the message.
