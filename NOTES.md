@@ -35,6 +35,7 @@
 16. `was_opened` is never true unless my child opened that title after making that request.
 17. Opening a title never changes a request's status, its place in a list, or when it ends.
 18. An operator who has been replaced can never change the bands or the catalog again.
+19. If my reading is private, a change of bands that still allows me private time leaves it private.
 
 ## Other rules
 The owner has settled these thirteen, which SPEC.md leaves open:
@@ -85,7 +86,8 @@ The rest:
 - When a view ends, it ends for the older reading too. Until then, a guardian also sees the shared
   reading from before they joined.
 - Private time stays on until the reader turns it off, even if their band stops allowing it.
-  Guardians aren't told that it's on.
+  Guardians aren't told that it's on. They can work out that a change of bands turned it on, but not
+  whether it still is. A change that an earlier release saved turns on nobody's.
 - A reading is the moment that a title is opened, by the server's clock, so an app can't upload
   reading that was done offline.
 - A reader has one bookmark in each title, and keeps it even if the title is closed to them.

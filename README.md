@@ -133,13 +133,20 @@ and without `titles` all reading is private. These apply until the operator sets
 Lowering `handover_age` at once hands over the accounts whose readers have reached it, and raising it
 again takes none back. Bands that were replaced before an account was opened have no bearing on it.
 
+If a change of bands moves a reader from a band without `titles` to one that has `titles` and lacks
+`all_reading`, their private time is on from then until they turn it off. Guardians aren't told.
+
+**Operators, take care with `all_reading`.** A band that has it has no private time to turn on. If you
+move readers into it from a band without `titles`, their guardians see the next title that they open,
+with no warning to the reader, unless their private time was already on.
+
 ## What's proved, and what's tested
 
 The numbers are those of the rules in NOTES.md. "No route" covers routes that are added later.
 
 The proofs go by what's stored. It's only tested that a write stores what it was sent, and leaves the
 caller's other settings alone. That includes setting a limit, refusing a relative, inviting one for a
-number of days, turning on private time and saving a bookmark.
+number of days, turning private time on or off and saving a bookmark.
 
 **What may be opened (1, 2, 9, 11).** It's proved that:
 - A title is open exactly if it fits the reader's band and no guardian's limit closes it. A limit
@@ -192,11 +199,13 @@ title. It's proved that:
 It's only tested that an opening outside a private period is shared, and that the upgrade finds every
 earlier opening and happens once.
 
-**Private reading and bookmarks (3, 5).** It's proved that:
+**Private reading and bookmarks (3, 5, 19).** It's proved that:
 - No route adds to the shared history anything but a copy of the reading that it's saving, outside
   private time, in a band that shows it.
-- A change to private reading, private time or a bookmark changes no table that others see, unless
-  the reader is closing their account.
+- Whichever route changes the bands, reading that was private stays so unless the reader's new band has
+  `all_reading`. Private time comes on for just the readers that "Age bands" says, and goes off for none.
+- A reader's change to private reading, private time or a bookmark changes no table that others see,
+  unless they're closing their account.
 - No reply to a GET, and no refusal of one, depends on anyone's full history, private time or
   bookmarks, except when a reader asks for their own. Then it lists nobody else's titles, and shows
   nobody else's private time.

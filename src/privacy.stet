@@ -86,6 +86,8 @@ pub fn private_tables_change_no_reply(
   before = outcome_of(state, everyone, caller, asked)
   state.readings = copy other.readings
   state.private_time = copy other.private_time
+  state.moved_readers = copy other.moved_readers
+  state.private_time_ends = copy other.private_time_ends
   state.bookmarks = copy other.bookmarks
   proof_only(identical(before, outcome_of(state, everyone, caller, asked)))
 }
@@ -140,7 +142,7 @@ pub proof fn reader_keeps_access(
 // a reader too. `Private` hides neither private time nor a bookmark's title, which is in its key.
 pub proof fn own_private_time_is_shown(state: State, caller: SignedIn<Text>, asked: Asked) {
   claim if reading.private_time_reply(state, caller, asked.reader, asked.now) returns shown {
-    shown.is_on == state.private_time.has(caller.id)
+    shown.is_on == state.is_in_private_time(caller.id)
   }
 }
 

@@ -2,11 +2,11 @@
 import json
 import tasks
 import time { Date }
-import server/scenarios { TestClient, day, kill, move_clock, start }
+import server/scenarios { TestClient, day, kill, move_clock, start, stored_rows }
 import ./core/bands { Band, Plan, View, first_plan }
 import ./scenes {
-  add_guardian, each_text, family, logged_in, opened_account, plan_showing, save_plan, signed_up,
-  stock_catalog, with_server,
+  add_guardian, delete_login, each_text, family, logged_in, opened_account, plan_showing, save_plan,
+  signed_up, stock_catalog, with_server,
 }
 import ./core/ages { Age }
 
@@ -66,6 +66,17 @@ test "a reader whose band gains `all_reading` has no private time to turn on" {
     expect pip.client.post("{pip.account}/readings", `{"title":"bears"}`).status() == 201
     expect each_text(home.ann.get("{pip.account}/history"), "items", "title") == ["bears"]
     expect home.history(home.ann).is_empty()
+  })
+}
+
+test "the record that a reader ended private time goes with their account" {
+  with_server(() => {
+    kit = new_reader("kit", "2010-06-15")
+    save_plan(logged_in("operator"), titles_at_16())
+    expect kit.client.put("{kit.account}/private-time", `{"is_on":false}`).status() == 204
+    expect stored_rows("private_time_ends").size == 1
+    expect delete_login(kit.client) == 204
+    expect stored_rows("private_time_ends").is_empty()
   })
 }
 

@@ -171,6 +171,21 @@ test "private reading is never shared" {
   expect not is_allowed("ann", 12, state => state.private_time.remove("kit"), private)
 }
 
+test "private time that new bands started hides reading too, and only the reader ends it" {
+  moved = MovedReaders { on: time.date(at_age(11)), from_age: 11, until_age: 12, past: [] }
+  expect not is_allowed("operator", 11, state => state.moved_readers.insert(1, moved))
+
+  var private = kits_family()
+  private.moved_readers.insert(1, moved)
+  private.policy = private.policy.with_plan(first_plan, moved.on)
+  expect not is_allowed("kit", 12, state => share(edit state, 12, true), private)
+
+  member = each("kit", "ann", "operator")
+  expect not is_allowed(member, 12, state => state.moved_readers.remove(1), private)
+  expect is_allowed(member, 12, state => state.private_time_ends.put("kit", 2), private)
+    == (member == "kit")
+}
+
 fn add_copy(edit state: State, number: Int, title: Slug) {
   reading = SharedReading { title, at: at_age(12), shows_time: true }
   state.shared_readings.insert(("kit", number), reading)
@@ -188,12 +203,13 @@ test "the shared history gets only a copy of what's being read in the open, with
   }, before) == (number == 0 and title == "bears" and not is_private)
 }
 
-type PrivateAct = reading | private_time | bookmark
+type PrivateAct = reading | private_time | end_private_time | bookmark
 
 fn act_in_private(edit state: State, act: PrivateAct) {
   match act {
     :reading => add_reading(edit state, 0, age: 12)
     :private_time => state.private_time.insert("kit", at_age(12))
+    :end_private_time => state.private_time_ends.insert("kit", 1)
     :bookmark => state.bookmarks.remove(("kit", "bears"))
   }
 }

@@ -20,6 +20,8 @@ pub State is saved_state.Stored {
       guardians,
       ended_refusals,
       private_time,
+      moved_readers,
+      private_time_ends,
       readings,
       shared_readings,
       dropped_starts,
@@ -127,10 +129,22 @@ pub State is saved_state.Stored {
 
     tx.guard_rule("a reader has at most two guardians", at_most_two)
 
-    own_private_time =
-      private_time.all_changes(before.private_time, (reader, _, _) => reader == tx.user_id)
-    kept_own_private_time =
-      tx.keeps_rule("only the reader starts or ends private time", own_private_time)
+    own_private_time = private_time.all_changes(
+      before.private_time,
+      (reader, _, _) => reader == tx.user_id,
+    )
+      and private_time_ends.all_changes(
+        before.private_time_ends,
+        (reader, _, _) => reader == tx.user_id,
+      )
+      and moved_readers.all_changes(
+        before.moved_readers,
+        (_, was, _) => was is none and policy != before.policy,
+      )
+    kept_own_private_time = tx.keeps_rule(
+      "only the reader ends private time, and they or new bands start it",
+      own_private_time,
+    )
     proved require kept_own_private_time
 
     own_readings = readings.all_changes(before.readings, ((reader, number), was, is_now) => {
@@ -225,6 +239,7 @@ pub State is saved_state.Stored {
         and has_marked_old_openings == before.has_marked_old_openings
     leaves_no_trace = bookmarks.all_changes(before.bookmarks, (_, _, _) => shows_nothing)
       and private_time.all_changes(before.private_time, (_, _, _) => shows_nothing)
+      and private_time_ends.all_changes(before.private_time_ends, (_, _, _) => shows_nothing)
       and readings.all_changes(before.readings, (_, _, is_now) => {
         // A reading is dropped only to make room for another, so it's that one that counts.
         stored = is_now else return true
@@ -247,6 +262,7 @@ pub State is saved_state.Stored {
 
       proved require if before.is_valid() and policy != before.policy {
         keeps_reading_private(before, after, tx.now)
+          and starts_just_for_moved(before, after, tx.now)
       }
     }
   }
@@ -362,10 +378,11 @@ fn has_stepped_down(before: State, after: State, tx: Tx, reader: Str) -> Bool {
   before.guardians.has((reader, tx.user_id)) and not after.guardians.has((reader, tx.user_id))
 }
 
-// No account claims to be opened under a plan that's still to come.
+// No account was opened, and no private time ended, under a plan that's still to come.
 spec fn State.is_valid(self) -> Bool {
   every reader: Text {
-    if @accounts.row(reader) is some(account) { account.opened_under <= @policy.plan_number }
+    (if @accounts.row(reader) is some(account) { account.opened_under <= @policy.plan_number })
+      and (if @private_time_ends.row(reader) is some(number) { number <= @policy.plan_number })
   }
 }
 
@@ -398,7 +415,16 @@ spec fn keeps_reading_private(before: State, after: State, now: Moment) -> Bool 
 }
 
 spec fn State.reads_in_private(self, reader: Str, now: Moment) -> Bool {
-  @private_time.has(reader) or not has_view(@band(reader, now), :titles)
+  @has_private_time(reader) or not has_view(@band(reader, now), :titles)
+}
+
+// Whether private time is on for the readers whose move starts it, and as it was for all the rest.
+spec fn starts_just_for_moved(before: State, after: State, now: Moment) -> Bool {
+  every reader: Text {
+    after.has_private_time(reader)
+      == (before.has_private_time(reader)
+        or bands.starts_private_time(before.band(reader, now), after.band(reader, now)))
+  }
 }
 
 // A request may break these, and then gets 409 with the message.
@@ -478,7 +504,7 @@ pub fn own_reading(state: State, tx: Tx, stored: Private<Reading>) -> Reading? {
 fn may_share(state: State, tx: Tx, reader: Str, reading: SharedReading) -> Bool {
   band = state.band(reader, tx.now) else return false
   reading.at == tx.now
-    and not state.private_time.has(reader)
+    and not state.is_in_private_time(reader)
     and band.views.has(:titles)
     and (band.views.has(:times) or not reading.shows_time)
 }

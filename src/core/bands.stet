@@ -192,3 +192,44 @@ pub fn Policy.with_plan(self, take plan: Plan, today: Date) -> Policy {
   past.push(PastPlan { number: @plan_number, handed_over_through: reached })
   Policy { plan, plan_number: @plan_number + 1, past }
 }
+
+// The age at which guardians lose a view, which may be the handover's.
+fn Plan.end_of_view(self, view: View) -> Age {
+  claim result <= @handover_age
+  claim result == @handover_age or any band in @bands { band.from_age == result }
+  claim every band in @bands { band.views.has(view) == (band.from_age < result) }
+
+  @bands.first_where(band => not band.views.has(view))?.from_age else @handover_age
+}
+
+// The readers whose private time a change of bands turned on. They were of these ages on that day,
+// and no plan in `past` had handed them over. This takes the same room however many there are.
+pub data MovedReaders { on: Date, from_age: Age, until_age: Age, past: List<PastPlan> }
+
+// Whether they include an account that was open by then.
+pub fn MovedReaders.has(self, account: Account) -> Bool {
+  (@from_age == 0 or has_reached(account.born, @from_age, @on))
+    and not has_reached(account.born, @until_age, @on)
+    and not @past.any(earlier => earlier.handed_over(account))
+}
+
+// Whether a move from one band to another would show reading that was private, and that private
+// time can hide.
+pub spec fn starts_private_time(was: Band?, is_now: Band?) -> Bool {
+  not has_view(was, :titles) and has_view(is_now, :titles) and not has_view(is_now, :all_reading)
+}
+
+// The readers whom saving this plan today would move in that way, or none if there can't be any.
+pub fn Policy.moved_by(self, plan: Plan, today: Date) -> MovedReaders? {
+  claim every account: Account {
+    if account.opened_under <= @plan_number {
+      (result is some(moved) and moved.has(account))
+        == starts_private_time(@band(account, today), @with_plan(plan, today).band(account, today))
+    }
+  }
+
+  from_age = max(@plan.end_of_view(:titles), plan.end_of_view(:all_reading))
+  until_age = min(@plan.handover_age, plan.end_of_view(:titles))
+  if from_age >= until_age { return none }
+  MovedReaders { on: today, from_age, until_age, past: @past }
+}

@@ -50,6 +50,8 @@ fn delete_rows(edit state: State, tx: Tx, limit: Size) -> Bool {
     guardians: _,
     ended_refusals: _,
     private_time: _,
+    moved_readers: _,
+    private_time_ends: _,
     readings: _,
     shared_readings: _,
     dropped_starts: _,
@@ -66,6 +68,7 @@ fn delete_rows(edit state: State, tx: Tx, limit: Size) -> Bool {
   state.accounts.remove(member)
   state.invitations.remove(member)
   state.private_time.remove(member)
+  state.private_time_ends.remove(member)
   _ = state.guardians.remove_range(:under(member))
   _ = state.requests.remove_range(:under(member))
 

@@ -1,5 +1,4 @@
 // The operator's age bands and handover age, which every member may read.
-import time
 import server/http { Request, Response, SignedIn, Staff }
 import server/verbs { Verbs }
 import /src/core/bands { Plan }
@@ -17,7 +16,7 @@ pub fn add_routes(edit router: http.Router<Text>) {
 fn put_plan(caller: Staff<Text>, request: Request, plan: Plan) -> Response {
   settled.save_bands(() => database.write(request, caller, (state, tx) => {
     for band in plan.bands { catalog.check_topics(state, band.blocked_topics) }
-    state.policy = state.policy.with_plan(plan, time.date(tx.now))
+    state.replace_plan(plan, tx.now)
     http.empty(204)
   }))
 }

@@ -49,6 +49,7 @@ fn save_reading(edit state: State, tx: Tx, reader: Str, id: Slug, limit: Int) ->
   claim if succeeds { result.title == id and result.at == tx.now }
   claim identical(state.bookmarks, (old state).bookmarks)
     and identical(state.private_time, (old state).private_time)
+    and identical(state.private_time_ends, (old state).private_time_ends)
   claim every key: (Text, Int) {
     if succeeds and state.readings.row(key) is some(row) {
       identical(some(row), (old state).readings.row(key))
@@ -79,7 +80,7 @@ fn save_reading(edit state: State, tx: Tx, reader: Str, id: Slug, limit: Int) ->
     fail error.forbidden("that title may not be opened", code: "title_closed")
   }
 
-  shared = history.to_share(visit.band, state.private_time.has(reader), id, tx.now)
+  shared = history.to_share(visit.band, state.is_in_private_time(reader), id, tx.now)
   reading = Reading { title: id, at: tx.now, is_private: shared is none }
   stored = Private(reader, reading)
   prove own_reading(state, tx, stored) == reading  // This keeps the search short.
@@ -218,7 +219,10 @@ fn set_private_time(
     visit.permit_reader()
     if not sent.is_on {
       state.private_time.remove(reader)
-    } else if not state.private_time.has(reader) {
+      if state.is_in_private_time(reader) {
+        state.private_time_ends.put(reader, state.policy.plan_number)
+      }
+    } else if not state.is_in_private_time(reader) {
       if has_view(visit.band, :all_reading) {
         fail error.forbidden("this age band has no private time", code: "too_young")
       }
@@ -242,5 +246,5 @@ pub fn private_time_reply(
   now: Moment,
 ) -> PrivateTime {
   access.visit(state, caller, reader, now).permit_reader()
-  PrivateTime { is_on: state.private_time.has(reader) }
+  PrivateTime { is_on: state.is_in_private_time(reader) }
 }

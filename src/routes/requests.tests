@@ -585,6 +585,10 @@ test "was_opened needs the view of titles, both at the opening and now, but not 
     expect home.open("castle").status() == 201 and home.told() == "open false"
     save_plan(operator, plan_showing([:titles]))
     expect home.told() == "open false"
+
+    // That change of bands turned on private time.
+    expect home.open("castle").status() == 201 and home.told() == "open false"
+    expect home.set_private_time(false).status() == 204
     expect home.open("castle").status() == 201 and home.told() == "open true"
 
     home.take_back(home.ann, "castle")
