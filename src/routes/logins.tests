@@ -1,7 +1,8 @@
 import json
-import server/scenarios { Reply, anonymous, as_user }
+import server/scenarios { Reply, anonymous, as_user, kill, start }
 import /src/scenes {
-  add_guardian, invite_guardian, logged_in, opened_account, signed_up, with_server,
+  add_guardian, delete_login, family, invite_guardian, logged_in, opened_account, signed_up,
+  with_server,
 }
 
 with scenarios
@@ -58,5 +59,29 @@ test "whoever can join can be invited and refused by their name" {
     }
 
     expect joined > 150
+  })
+}
+
+test "nobody joins under the name of a deleted login" {
+  with_server(() => {
+    home = family("2015-06-15")
+    for name in ["gran", "Émile"] { expect delete_login(signed_up(name)) == 204 }
+    in_use = join_as("ann")
+    expect in_use.text_at("error") == "taken"
+    for restarts in [false, true] {
+      if restarts {
+        kill()
+        start([])
+      }
+
+      for name in ["gran", "GRAN", "éMILE"] {
+        reply = join_as(name)
+        expect reply.status() == 409 and reply.body == in_use.body
+      }
+    }
+
+    invited = home.ann.put("{home.account}/relatives/gran", `{"days":7}`)
+    expect invited.status() == 404 and invited.text_at("error") == "no_member"
+    expect join_as("gran2").status() == 200
   })
 }
