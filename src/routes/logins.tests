@@ -1,5 +1,6 @@
 import json
-import server/scenarios { Reply, anonymous, as_user, kill, start }
+import tasks
+import server/scenarios { Reply, TestClient, anonymous, as_user, kill, start }
 import /src/scenes {
   add_guardian, delete_login, family, invite_guardian, logged_in, opened_account, signed_up,
   with_server,
@@ -83,5 +84,66 @@ test "nobody joins under the name of a deleted login" {
     invited = home.ann.put("{home.account}/relatives/gran", `{"days":7}`)
     expect invited.status() == 404 and invited.text_at("error") == "no_member"
     expect join_as("gran2").status() == 200
+  })
+}
+
+// What each route that looks a name up says to this one.
+fn answers_for(name: Str, account: Str, guardian: TestClient) -> List<(Int, Text)> {
+  relative = "{account}/relatives/{name.percent_encode()}"
+  replies = [
+    guardian.put(relative, `{"days":7}`),
+    guardian.put("{relative}/refusal", ""),
+    guardian.delete(relative),
+    invite_guardian(account, guardian, name),
+    anonymous().post("/login", "name={name}&password={name}+password", :form),
+  ]
+  replies.map(reply => (reply.status(), reply.body))
+}
+
+// Ways of ignoring case disagree about which names in each group are the same.
+const look_alikes: List<List<Text>> = [
+  ["gran", "GRAN", "gr\u{430}n"],
+  ["Émile", "éMILE", "E\u{301}mile", "emile"],
+  ["groß", "GROẞ", "gross"],
+  ["İpek", "ipek", "Ipek", "ıpek"],
+  ["ΟΔΟΣ", "οδος", "οδοσ"],
+  ["\u{212a}aſ", "kas"],
+]
+
+test "a deleted name is taken just as one in use is, and otherwise as unknown as any" {
+  set_time_limit(2m)
+  names = each(look_alikes)
+  (first, second) = (each(names), each(names))
+  with_server(() => {
+    (kit, ann) = (signed_up("kit"), signed_up("ann"))
+    account = opened_account(kit, "2020-06-15")
+    add_guardian(account, kit, ann)
+    _ = signed_up("here-{first}")
+    expect delete_login(signed_up("gone-{first}")) == 204
+
+    (in_use, deleted) = (join_as("here-{second}"), join_as("gone-{second}"))
+    expect deleted.status() == in_use.status()
+    if in_use.status() != 200 { expect deleted.body == in_use.body }
+
+    // This is the other way to add a login.
+    start(["OPERATOR_NAME=gone-{second}"])
+    expect answers_for("gone-{first}", account, ann) == answers_for("nobody", account, ann)
+    expect logged_in("operator").put("/topics/war", `{"name":"War"}`).status() == 204
+  })
+}
+
+test "whatever fails as a login is deleted, its name is never free" {
+  set_time_limit(5m)
+  with_server(() => {
+    gran = signed_up("gran")
+    (_, joins) = simulate(
+      () => tasks.all(
+        () => gran.call("DELETE", "/me", `{"password":"gran password"}`),
+        () => [join_as("gran"), join_as("Gran")],
+      )
+    )
+
+    expect joins.all(reply => reply.end is not :status(200))
+    expect join_as("gran").status() == 409
   })
 }
