@@ -36,6 +36,7 @@
 17. Opening a title never changes a request's status, its place in a list, or when it ends.
 18. An operator who has been replaced can never change the bands or the catalog again.
 19. If my reading is private, a change of bands that still allows me private time leaves it private.
+20. Once I've deleted my login, an invitation to my name never reaches anyone else.
 
 ## Other rules
 The owner has settled these thirteen, which SPEC.md leaves open:
@@ -52,7 +53,7 @@ The owner has settled these thirteen, which SPEC.md leaves open:
 - **A birthday begins at midnight UTC,** by the server's clock, which is trusted. Someone born on
   February 29 has theirs on March 1 in other years.
 - **A refusal doesn't outlast the refused login.** Someone who deletes their login and joins again,
-  even under the same name, can be invited afresh, and whoever refused them isn't told.
+  which takes another name, can be invited afresh, and whoever refused them isn't told.
 - **A repeated request gets its first reply.** For a day, a request with the same `idempotency-key`
   gets the first 201, even if a guardian has closed the title since. So an app has to use a new key
   each time that a title is opened.

@@ -54,7 +54,7 @@ and `from`, which is the `next` of the page before. A write may have an `idempot
 | `POST /join`, `POST /login` | anyone | `{name, password}`. Replies with `id` and a bearer `token`. A new name can't be an email address |
 | `POST /logout` | member | |
 | `PUT /me/password` | member | `{old_password, new_password}`. Replies with a new `token` |
-| `DELETE /me` | member | `{password}`. Deletes the login and its data. The operator gets 409 `is_operator` |
+| `DELETE /me` | member | `{password}`. Deletes the login and its data, but not its name. The operator gets 409 `is_operator` |
 | `PUT /topics/:topic` | operator | `{name}` |
 | `PUT /titles/:title` | operator | `{name, level, topics}` |
 | `PUT /bands` | operator | `{bands, handover_age}` (below) |
@@ -91,6 +91,17 @@ the account gets 404, and so does the operator.
 | `POST`, `GET /readings` | reader | `{title}`. Opens a title, or gets 403. Lists their newest 200,000 readings, private or not |
 | `PUT`, `GET /private-time` | reader | `{is_on}` |
 | `PUT`, `DELETE /bookmarks/:title`, `GET /bookmarks` | reader | `{page}` |
+
+## Logins
+
+Names that differ only in case are the same name. Names that only look alike, such as `ann` and `аnn`
+with a Cyrillic а, are different members, so get a name from its owner before you invite it.
+
+A deleted login's name is kept for good, as it was typed, under a new id from which the time of the
+deletion can be read. Its password, its old id and its reading account aren't kept with it. Joining
+under that name gets the same 409 `taken` as for one in use, even for its former owner, and inviting it
+gets 404 `no_member`. `OPERATOR_NAME` can't take it either. Earlier releases kept no names, so those
+that were deleted under them are still free.
 
 ## Requests
 
@@ -248,8 +259,9 @@ It's only tested that no reply shows a handover that bands being saved then prev
 send those transitions, and that accounts keep their standing when the server starts on data that the
 first release wrote.
 
-**Logins (18).** It's only tested that a start leaves one operator, and never gives the role back. The
-compiler checks that only src/operator.stet sets a role.
+**Logins (18, 20).** It's only tested that a start leaves one operator and never gives the role back,
+and that a deleted name stays taken. The compiler checks that only src/operator.stet sets a role, and
+that only src/routes/logins.stet removes a login.
 
 **Where the proofs stop.** They take on trust sign-in, the library's store, and a clock that doesn't
 go back. If it's set back past a handover birthday, the guardians are let in again until that day

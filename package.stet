@@ -13,3 +13,7 @@ limits src/main.stet
   nobody may use saved_state.Tx.skip_proof
   // Nothing else may give the role back to an operator who was replaced.
   only src/operator may use members.set_role, members.add_admin_from_env, members.add_admin_from_env_with
+  // Elsewhere, these could free a name, or mistake a deleted login's placeholder for a member.
+  only src/routes/logins may use members.remove_account
+  only src/routes/logins, src/operator may use members.Members.by_name
+  nobody may use members.delete_account, members.change_name, members.set_name

@@ -7,6 +7,7 @@ import server/members
 import server/saved_state { Tx }
 import server/verbs { Verbs }
 import /src/state { State, database, lost_decline, operator_role }
+import ./logins
 
 const batch_size = 1_000
 
@@ -32,7 +33,7 @@ fn leave(caller: SignedIn<Text>, request: Request, sent: Confirmation) -> Respon
 
     // This ends the account at once. Any rows that are left are deleted in the background.
     _ = delete_rows(edit state, tx, batch_size)
-    members.remove_account(edit tx, caller.id, members.as_self(), database)
+    logins.delete_own(edit tx)
     http.empty(204)
   })
 }

@@ -49,8 +49,20 @@ fn change_password(caller: SignedIn<Text>, request: Request, sent: NewPassword) 
   })
 }
 
+// Deletes the caller's login. A placeholder with no password takes its name, so the library refuses
+// that name just as it does one in use, to the operator too.
+pub fn delete_own(edit tx: Tx) {
+  member = tx.members.get(tx.user_id) else panic("the caller is a member")
+  members.remove_account(edit tx, member.id, members.as_self(), database)
+  _ = members.add_account(edit tx, member.name, members.no_password(), database)
+}
+
+// To the library, a member with no password is `invited`. Here, only placeholders have none.
+fn is_placeholder(member: members.Member) -> Bool { member.invited }
+
 pub fn id_of(tx: Tx, name: Str) -> Text {
-  tx.members.by_name(name)?.id else fail error.new(404, "nobody has that name", code: "no_member")
+  if tx.members.by_name(name) is some(member) and not is_placeholder(member) { return member.id }
+  fail error.new(404, "nobody has that name", code: "no_member")
 }
 
 // The id of a member who could be invited, since they aren't this reader or one of their guardians.

@@ -1,6 +1,6 @@
 import json
 import tasks
-import server/scenarios { Reply, TestClient, anonymous, as_user, kill, start }
+import server/scenarios { Reply, TestClient, anonymous, as_user, day, kill, start, wait }
 import /src/scenes {
   add_guardian, delete_login, family, invite_guardian, logged_in, opened_account, signed_up,
   with_server,
@@ -84,6 +84,9 @@ test "nobody joins under the name of a deleted login" {
     invited = home.ann.put("{home.account}/relatives/gran", `{"days":7}`)
     expect invited.status() == 404 and invited.text_at("error") == "no_member"
     expect join_as("gran2").status() == 200
+
+    wait(day * 4_000)
+    expect join_as("gran").status() == 409
   })
 }
 
