@@ -1,9 +1,11 @@
 import json
 import tasks
-import server/scenarios { Reply, TestClient, anonymous, as_user, day, kill, start, wait }
+import server/scenarios {
+  Reply, TestClient, anonymous, as_user, day, kill, move_clock, power_loss, start, wait,
+}
 import /src/scenes {
   add_guardian, delete_login, family, invite_guardian, logged_in, opened_account, signed_up,
-  with_server,
+  stock_catalog, with_server,
 }
 
 with scenarios
@@ -148,5 +150,58 @@ test "whatever fails as a login is deleted, its name is never free" {
 
     expect joins.all(reply => reply.end is not :status(200))
     expect join_as("gran").status() == 409
+  })
+}
+
+test "a token lasts for 90 days after its last use" {
+  set_time_limit(2m)
+  crashes = each(false, true)
+  with_server(() => {
+    _ = stock_catalog()
+    home = family("2015-06-15")
+    for today in 1..=400 {
+      move_clock(day)
+      wait(2s)
+      if today % 20 == 0 { expect home.open("bears").status() == 201 }
+      if today == 88 { expect home.ann.get(home.account).status() == 200 }
+      if today == 92 { expect home.bo.get(home.account).status() == 401 }
+      if today == 110 {
+        if crashes { power_loss() }
+        start([])
+      }
+
+      // A read counts as a use.
+      if today == 88 + 89 { expect home.ann.get(home.account).status() == 200 }
+      if today == 88 + 89 + 91 { expect home.ann.get(home.account).status() == 401 }
+    }
+
+    passwords = `{"old_password":"kit password","new_password":"known only to kit"}`
+    expect home.kit.put("/me/password", passwords).status() == 200
+    expect home.open("bears").status() == 401
+  })
+}
+
+type TokenSource = joining | login | new_password
+
+test "a token that's kept in use ends 3,650 days after its login" {
+  set_time_limit(2m)
+  source = each(TokenSource.all)
+  with_server(() => {
+    joined = signed_up("kit")
+    passwords = `{"old_password":"kit password","new_password":"known only to kit"}`
+    kit = match source {
+      :joining => joined
+      :login => logged_in("kit")
+      :new_password => as_user("kit").with_login(joined.put("/me/password", passwords))
+    }
+
+    // This comes to day 3,649.
+    for _ in 0..41 {
+      move_clock(day * 89)
+      expect kit.get("/bands").status() == 200
+    }
+
+    move_clock(day + 1m)
+    expect kit.get("/bands").status() == 401
   })
 }
