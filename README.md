@@ -94,6 +94,11 @@ the account gets 404, and so does the operator.
 
 ## Logins
 
+A token ends 90 days after its last use, or 3,650 days after its login. Logging out ends it at once, and
+a new password or deleting the login ends all of that member's. A member has up to 20, and one more ends
+the one that was used least recently. A use is saved within about a minute, so after a crash in that
+time the 90 days count from the use before. A token from an earlier release may still end on day 30.
+
 Names that differ only in case are the same name. Names that only look alike, such as `ann` and `аnn`
 with a Cyrillic а, are different members, so get a name from its owner before you invite it.
 
@@ -260,8 +265,8 @@ send those transitions, and that accounts keep their standing when the server st
 first release wrote.
 
 **Logins (18, 20).** It's only tested that a start leaves one operator and never gives the role back,
-and that a deleted name stays taken. The compiler checks that only src/operator.stet sets a role, and
-that only src/routes/logins.stet removes a login.
+that a deleted name stays taken, and when a token ends. The compiler checks that only src/operator.stet
+sets a role, and that only src/routes/logins.stet removes a login.
 
 **Where the proofs stop.** They take on trust sign-in, the library's store, and a clock that doesn't
 go back. If it's set back past a handover birthday, the guardians are let in again until that day

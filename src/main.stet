@@ -60,10 +60,11 @@ pub fn main() {
   host = settings.host("HOST") else "127.0.0.1"
   port = settings.port("PORT") else 8080
   http_config = http.Config { max_body: 65_536, staff_role: operator_role }
+  store_options = saved_state.Options { members: logins.options }
 
   // Check the settings first, since opening the data may upgrade it, and that can't be undone.
   http_config.validate(host)
-  with saved_state.Store = database.open(), BandSaves = settled.Saves() {
+  with saved_state.Store = database.open(store_options), BandSaves = settled.Saves() {
     old_openings.mark_once()
     operator.appoint()
     cores.each(config.core_count(port), _ => {

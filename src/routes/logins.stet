@@ -8,6 +8,9 @@ import server/saved_state { Tx }
 import server/verbs { Verbs }
 import /src/state { State, database }
 
+// A lost password can't be reset, so a token that's in use lasts as long as the library allows.
+pub const options = members.Options { idle_timeout: 24h * 90, lifetime: 24h * 3_650 }
+
 pub fn add_routes(edit router: http.Router<Text>) {
   router.write("POST /logout", log_out)
 

@@ -199,6 +199,7 @@ test "a token that's kept in use ends 3,650 days after its login" {
     for _ in 0..41 {
       move_clock(day * 89)
       expect kit.get("/bands").status() == 200
+      start([])  // A clean stop saves that use.
     }
 
     move_clock(day + 1m)

@@ -280,7 +280,7 @@ test "an account is handed over exactly if its reader has reached an age in forc
         }
         :next_day => move_clock(day)
         :next_year => {
-          move_clock(day * 365)  // Sessions don't last that long.
+          move_clock(day * 365)  // A token that isn't used doesn't last that long.
           operator = logged_in("operator")
           for edit account in accounts { account.reader = logged_in(account.reader.name) }
         }
