@@ -11,14 +11,14 @@ data Login is Json { name: Text, password: Text }
 data Session is Json { id: Text, token: Text }
 
 // Starts the server, and waits until it says that it's ready.
-pub fn start() -> exec.Child {
+pub fn start(operator: Str = "operator", more: List<exec.Variable> = []) -> exec.Child {
   program = settings.program("PROGRAM") else panic("PROGRAM isn't set")
   options = exec.Start {
     output: :pipe,
     error: :inherit,
     overrides: exec.any_environment(),
-    env: [
-      exec.Variable { name: "OPERATOR_NAME", value: "operator" },
+    env: more + [
+      exec.Variable { name: "OPERATOR_NAME", value: operator },
       exec.Variable { name: "OPERATOR_PASSWORD", value: password },
     ],
   }
