@@ -72,33 +72,72 @@ fn fill(operator: web.Client, stranger: Reader) {
   })
 }
 
+fn with_key(api: web.Client, key: Str) -> web.Client {
+  web.Client { ..api, headers: [("idempotency-key", key)] }
+}
+
+fn Reader.set_private_time(self, is_on: Bool, key: Str) -> Int {
+  body = json.object().put("is_on", is_on).finish()
+  status_of(with_key(@api, key), "PUT", "/readers/{@id}/private-time", body)
+}
+
+fn Reader.refuse(self, guardian: web.Client, name: Str) -> Int {
+  status_of(guardian, "PUT", "/readers/{@id}/relatives/{name}/refusal")
+}
+
+fn must_work(what: Literal, status: Int) {
+  if status != 204 { panic("with memory full, {what} got {status}") }
+}
+
 fn main() {
   var server = start_small("operator")
   with Http = client.new_pool() {
     (_, operator) = sign_in("/login", "operator")
-    (kit, stranger) = (new_reader("kit", 11), new_reader("stranger", 11))
-    ann = kit.add_guardian(kit.api, "ann")
-    bo = kit.add_guardian(ann, "bo")
-    (_, gran) = sign_in("/join", "gran")
-    send(bo, "PUT", "/readers/{kit.id}/relatives/gran", `{"days":7}`)
+    (kit, lee, stranger) = (new_reader("kit", 11), new_reader("lee", 16), new_reader("sam", 11))
+    (ann, eve) = (kit.add_guardian(kit.api, "ann"), stranger.add_guardian(stranger.api, "eve"))
+    (bo, noa) = (kit.add_guardian(ann, "bo"), new_reader("noa", 16))
+    relatives = ["gran", "uncle"].map(name => {
+      (_, relative) = sign_in("/join", name)
+      send(bo, "PUT", "/readers/{kit.id}/relatives/{name}", `{"days":7}`)
+      relative
+    })
 
+    send(
+      stranger.add_guardian(eve, "fay"),
+      "PUT",
+      "/readers/{stranger.id}/relatives/gran",
+      `{"days":7}`,
+    )
+    (_, leaver) = sign_in("/join", "n".repeat(64))
+    send(with_key(kit.api, "early"), "PUT", "/readers/{kit.id}/private-time", `{"is_on":false}`)
+
+    // The strangers then try to use up the room that's kept for these writes.
     fill(operator, stranger)
-    statuses = [
-      status_of(ann, "PUT", "/readers/{kit.id}/relatives/gran/refusal"),
-      status_of(kit.api, "PUT", "/readers/{kit.id}/private-time", `{"is_on":true}`),
-    ]
-    if statuses.any(status => status != 204) {
-      panic("with memory full, the writes got {statuses}")
+    for n in 0..3_000 {
+      must_work("a stranger's refusal", stranger.refuse(with_key(eve, "{n}"), "gran"))
+      must_work("a stranger's private time", stranger.set_private_time(true, "on{n}"))
+      _ = stranger.set_private_time(false, "off{n}")
     }
+
+    must_work("a refusal", kit.refuse(ann, "gran"))
+    must_work("a refusal with a key", kit.refuse(with_key(ann, "uncle"), "uncle"))
+    must_work("private time", kit.set_private_time(true, "late"))
+    must_work("a repeat, which changes nothing,", kit.set_private_time(false, "early"))
+    must_work("leaving", status_of(leaver, "DELETE", "/me", `{"password":"a long password"}`))
+    plan: json.Whole = `{"handover_age":18,"bands":[{"name":"All","from_age":0,"controls":["read_along"],"views":["titles"]}]}`
+    must_work("a change of bands", status_of(operator, "PUT", "/bands", plan))
+    must_work("ending the private time that it began", noa.set_private_time(false, "off"))
 
     for restarts in [false, true] {
       if restarts {
         _ = exec.stop(server, :kill, 0s)
-        server = start_small("operator")
+        server = start_small("olive")
       }
 
-      if not kit.is_hidden_from(gran) { panic("the refusal doesn't hold") }
-      if not kit.is_private() { panic("private time is off") }
+      if not relatives.all(it => kit.is_hidden_from(it)) { panic("a refusal doesn't hold") }
+      if not kit.is_private() or not lee.is_private() { panic("private time is off") }
     }
+
+    if status_of(operator, "PUT", "/bands", plan) != 403 { panic("the operator wasn't replaced") }
   }
 }
