@@ -1,6 +1,11 @@
 # Notes
 
 ## Open questions
+- **Is the library's reserve enough for rule 10?** With memory full, refusals and private time use a
+  reserve of about 2% of the limit, and get 507 once that's gone too. They can't drain it by being
+  repeated, but it's shared with the operator's edits, with logging in, and with other removals that
+  have an idempotency key. Thousands of those could use it up at 128 MiB. Closing that gap would mean
+  refusing those while memory is full, or moving the histories to disk.
 - **Should `was_opened` count an opening in a private period?** The ticket that added it says that it's
   true once the reader has opened the title, but that would show a guardian private reading. Rule 3
   outranks it, so only a shared opening counts. False therefore means "not that you may know of", and
@@ -25,7 +30,8 @@
    shown.
 10. A relative is never shown what was read while I refused them, and I can always refuse someone
     whom the other household is inviting.
-11. If my shelf says that I may open a title, I can open it, however much I've read.
+11. If my shelf says that I may open a title, I can open it, however much I've read, unless the
+    server's memory is full.
 12. Once any reply has shown my account as handed over, no later reply shows otherwise.
 13. My child's replies never say which household holds a title up or declined it. They'd be the same
     if we had swapped our choices and answers.

@@ -37,6 +37,14 @@ call $ann GET $account/history
 call $ann GET $account/transitions     # what ends on each birthday to come
 ```
 
+**Memory** is limited by `STET_MEMORY`, or else by the container or the machine, and is full at 75% of
+that. At `128M`, that's about 350,000 shared openings in all. To raise the limit, restart with more, as
+in `STET_MEMORY=2G`, and do so when the log warns that half is used. Once it's full, a write that adds
+data may get 507, and that includes opening a title. Turning private time on or off still works, and so
+does refusing someone for whom the other guardian has a running invitation. Those use a reserve that
+ends at about 77%, and that logins and the operator's edits share. From 70%, a new `idempotency-key` on
+private time or a refusal isn't remembered, so a repeat of that request is done again.
+
 **To replace the operator,** restart with an `OPERATOR_NAME` that no login has had, and the new
 operator's `OPERATOR_PASSWORD`. Before anything is served, every other operator becomes an ordinary
 member for good, and keeps their login and their part in any account. Then check that the new operator
@@ -279,5 +287,6 @@ The proofs cover calls that don't panic. Those about a GET are about the functio
 and it's only tested that the handler passes it the request and sends what it returns. A test fails if
 there's a GET that src/privacy.stet doesn't list, other than `/bands` and `/healthz`.
 
-That acknowledged changes survive crashes and disk faults is only tested. The quotas, the limit of
-two guardians, and that only the operator edits the catalog and bands are checked on every change.
+That acknowledged changes survive crashes and disk faults is only tested, and so is what works when
+memory is full. The quotas, the limit of two guardians, and that only the operator edits the catalog and
+bands are checked on every change.

@@ -111,14 +111,18 @@ fn main() {
     (_, leaver) = sign_in("/join", "n".repeat(64))
     send(with_key(kit.api, "early"), "PUT", "/readers/{kit.id}/private-time", `{"is_on":false}`)
 
-    // The strangers then try to use up the room that's kept for these writes.
+    // The strangers then try to use up the room that's kept for these writes. It takes several,
+    // since the library stops a member with 1,000 keys sooner.
+    crowd = List.filled_by(10, n => new_reader("stranger{n}", 11))
     fill(operator, stranger)
-    for n in 0..3_000 {
+    for n in 0..8_000 {
+      other = crowd[n % crowd.size]
       must_work("a stranger's refusal", stranger.refuse(with_key(eve, "{n}"), "gran"))
-      must_work("a stranger's private time", stranger.set_private_time(true, "on{n}"))
-      _ = stranger.set_private_time(false, "off{n}")
+      must_work("a stranger's private time", other.set_private_time(true, "on{n}"))
+      must_work("the end of it", other.set_private_time(false, "off{n}"))
     }
 
+    if kit.refuse(with_key(eve, "kit"), "gran") != 404 { panic("a stranger found the account") }
     must_work("a refusal", kit.refuse(ann, "gran"))
     must_work("a refusal with a key", kit.refuse(with_key(ann, "uncle"), "uncle"))
     must_work("private time", kit.set_private_time(true, "late"))

@@ -12,6 +12,7 @@ import /src/core/titles { Slug }
 import /src/numbered { max_readings }
 import /src/settled
 import /src/state { State, database, own_reading }
+import /src/urgent
 import ./paging { Page, Wanted, page_of }
 
 pub fn add_routes(edit router: http.Router<Text>) {
@@ -214,9 +215,10 @@ fn set_private_time(
   reader: Str,
   sent: PrivateTime,
 ) -> Response {
-  database.write(request, caller, (state, tx) => {
+  urgent.write(request, caller, (state, tx) => {
     visit = access.visit_to_change(state, tx, reader)
     visit.permit_reader()
+    tx.allow_when_full()
     if not sent.is_on {
       state.private_time.remove(reader)
       if state.is_in_private_time(reader) {

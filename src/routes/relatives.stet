@@ -9,6 +9,7 @@ import /src/core/bands { has_control }
 import /src/core/read_along { Stance, Window, max_days }
 import /src/settled
 import /src/state { State, database }
+import /src/urgent
 import ./logins
 
 pub fn add_routes(edit router: http.Router<Text>) {
@@ -58,8 +59,10 @@ fn invite(
 }
 
 fn refuse(caller: SignedIn<Text>, request: Request, reader: Str, member: Str) -> Response {
-  database.write(request, caller, (state, tx) => {
-    change_stance(edit state, tx, reader, member, _ => Stance.refused)
+  urgent.write(request, caller, (state, tx) => {
+    response = change_stance(edit state, tx, reader, member, _ => Stance.refused)
+    if state.is_invited(reader, logins.id_of(tx, member), tx.now) { tx.allow_when_full() }
+    response
   })
 }
 
