@@ -1,4 +1,4 @@
-import server/scenarios { TestClient, anonymous, as_user, start }
+import server/scenarios { TestClient, anonymous, as_user, start, wait }
 import ./scenes {
   add_guardian, delete_login, family, logged_in, opened_account, signed_up, with_server,
 }
@@ -123,5 +123,21 @@ test "whatever fails as an operator is replaced, exactly one is left" {
     is_replaced = reply.status() == 200
     expect edits_by(former) == if is_replaced { refused } else { saved }
     if is_replaced { expect edits_by(as_user("olive").with_login(reply)) == saved }
+  })
+}
+
+test "an operator is found on a later page of members, and then leaves under an email address" {
+  set_time_limit(5m)
+  with_server(() => {
+    for n in 0..page_size {
+      _ = signed_up("member{n}")
+      wait(10s)  // One address may join 600 times an hour.
+    }
+
+    start_naming("oscar@example.com")
+    oscar = logged_in("oscar@example.com")
+    expect edits_by(oscar) == saved
+    start_naming("olive")
+    expect edits_by(oscar) == refused and delete_login(oscar) == 204
   })
 }
