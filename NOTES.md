@@ -6,13 +6,6 @@
   repeated, but it's shared with the operator's edits, with logging in, and with other removals that
   have an idempotency key. Thousands of those could use it up at 128 MiB. Closing that gap would mean
   refusing those while memory is full, or moving the histories to disk.
-- **Should `was_opened` count an opening in a private period?** The ticket that added it says that it's
-  true once the reader has opened the title, but that would show a guardian private reading. Rule 3
-  outranks it, so only a shared opening counts. False therefore means "not that you may know of", and
-  a guardian may take back an approval that was used in private.
-- **Should `was_opened` outlast the view of titles?** The ticket says that it stays true, but a view
-  that ends takes the older reading with it. So it's false for every request while the band has
-  `approvals` and lacks `titles`, and comes back with the view. No default band is like that.
 
 ## Rules that must always hold
 1. My child can't open a title that their age band rules out.
@@ -45,7 +38,7 @@
 20. Once I've deleted my login, an invitation to my name never reaches anyone else.
 
 ## Other rules
-The owner has settled these thirteen, which SPEC.md leaves open:
+The owner has settled these, which SPEC.md leaves open:
 - **A band is a ceiling.** Guardians can't lift its limits, even if both agree.
 - **A period is private** if the reader's band gives guardians no view of reading, or the reader has
   turned on private time, which a band may allow.
@@ -76,6 +69,25 @@ The owner has settled these thirteen, which SPEC.md leaves open:
   that hasn't run out works again at once, until it's refused.
 - **A child may be able to work out who said no** when a guardian leaves, or when they have only one.
   No reply names the household, which is all that rule 13 asks.
+- **A clock that's set back undoes a handover** until that birthday comes round again. Rules 4 and 12
+  trust the clock.
+- **An approval outlasts a correction of the catalog.** Approvals and exceptions for a title stay if the
+  operator changes its level or topics, and guardians aren't told.
+- **A lone guardian's exceptions hold by themselves,** so one that was only proposed takes effect when
+  the other guardian leaves. They stop when a second joins, until that one accepts them too.
+- **The server's log shows when a reader read in private.** It shows when each reader opened a title,
+  moved a bookmark or set private time. It doesn't name the title.
+- **`was_opened` counts only a shared opening,** since rule 3 comes first. False means "not that you may
+  know of", and a guardian may take back an approval that was used in private.
+- **`was_opened` doesn't outlast the view of titles.** It's false for every request while the band has
+  `approvals` and lacks `titles`, and comes back with the view.
+- **A child can push readings out of the guardians' history,** by opening 200,000 more in the open.
+- **A refusal ends when its guardian leaves.** The other guardian's invitation then works at once. If the
+  refused person is made a guardian, they see what was read meanwhile, since rule 10 covers only relatives.
+- **Both guardians see a request for a title, and its note,** even if it's made in a private period.
+- **A refusal that ended under an earlier release hides nothing,** if that release kept no record of it.
+- **A child can take `was_opened` away** by withdrawing the request. The opening stays in the history.
+- **An invitation to be a guardian never runs out.**
 
 The rest:
 - A child with no guardian has only their band's limits.
@@ -98,10 +110,7 @@ The rest:
 - A reading is the moment that a title is opened, by the server's clock, so an app can't upload
   reading that was done offline.
 - A reader has one bookmark in each title, and keeps it even if the title is closed to them.
-- Approvals and exceptions for a title stay if the operator changes its level or topics. Nothing is
-  ever removed from the catalog, and limits can name only the topics that are in it.
-- A lone guardian's exceptions hold by themselves, and stop when a second joins, until that one
-  accepts them too.
+- Nothing is ever removed from the catalog, and limits can name only the topics that are in it.
 - A guardian who leaves takes along their limits, invitations, refusals and declines.
 - A relative needn't accept. They see the reader's name and the shared reading, for up to 366 days at
   a time. If both guardians invite them, either invitation is enough.
@@ -109,21 +118,17 @@ The rest:
   refusal of them ended, whichever is later. Renewing an invitation doesn't move it. They aren't told
   how much was read before.
 - A refusal ends when its guardian takes it back, replaces it with an invitation, steps down or
-  deletes their login. It's then not listed, and counts toward no quota. One that ended under an
-  earlier release, which kept no record of it, has no bearing.
+  deletes their login. It's then not listed, and counts toward no quota.
 - A guardian can't be invited or refused as a relative. An invitation or a refusal from before they
   became one stays listed until it's taken back, and counts again if they step down.
 - A child can't delete their login while they have a guardian, and a guardian can't delete it.
 - If an earlier release left several operators, they all keep the role until `OPERATOR_NAME` names
   one of them or a new one.
-- The server's log shows when each reader opened a title, moved a bookmark or set private time, even
-  in private. It doesn't name the title.
 - The reader's own list keeps its newest 200,000 readings, and the shared history keeps its own newest
   200,000. A private reading never drops a shared one, so the shared history may hold a reading that
   the reader's own list has dropped. The pages of either repeat nothing, and skip nothing that's still
   kept. If all that was left has been dropped, the next page is empty.
 - `held_by` is in order of name, ignoring the case of A to Z.
-- Both guardians see a request for a title, and its note, even if it's made in a private period.
 - `was_opened` is shown in a band that hides times too, though it tells a guardian that the opening
   came after the request. It stays true when the shared history drops that reading.
 - For a request that was saved before there was `was_opened`, an earlier release's opening counts if

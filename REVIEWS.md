@@ -1,5 +1,8 @@
 # Reviews
 
+The owner has since decided all fifteen points below. Points 1 and 7 to 10 were fixed, apart from
+look-alike names and the invitation that never runs out. NOTES.md lists the rest as settled.
+
 ## 2027-01-07, at 2bf2433
 
 **No bug found.**
