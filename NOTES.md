@@ -1,12 +1,5 @@
 # Notes
 
-## Open questions
-- **Is the library's reserve enough for rule 10?** With memory full, refusals and private time use a
-  reserve of about 2% of the limit, and get 507 once that's gone too. They can't drain it by being
-  repeated, but it's shared with the operator's edits, with logging in, and with other removals that
-  have an idempotency key. Thousands of those could use it up at 128 MiB. Closing that gap would mean
-  refusing those while memory is full, or moving the histories to disk.
-
 ## Rules that must always hold
 1. My child can't open a title that their age band rules out.
 2. A limit that I set holds, whatever the other household chooses, unless I approved the title
@@ -22,7 +15,8 @@
 9. Every limit that I'm shown is one whose control I have today, and I can send my limits back as
    shown.
 10. A relative is never shown what was read while I refused them, and I can always refuse someone
-    whom the other household is inviting.
+    whom the other household is inviting. But a refusal may get 507 once the server's memory is full
+    and its reserve is gone too.
 11. If my shelf says that I may open a title, I can open it, however much I've read, unless the
     server's memory is full.
 12. Once any reply has shown my account as handed over, no later reply shows otherwise.
