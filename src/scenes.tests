@@ -20,6 +20,11 @@ pub fn logged_in(name: Str) -> TestClient {
     .with_login(anonymous().post("/login", "name={name}&password={name}+password", :form))
 }
 
+pub fn put_title(operator: TestClient, id: Str, name: Str, level: Int, topics: List<Text>) {
+  sent = json.object().put("name", name).put("level", level).put("topics", topics).finish()
+  expect operator.put("/titles/{id}", sent).status() == 204
+}
+
 // Fills the catalog, and returns the operator.
 pub fn stock_catalog() -> TestClient {
   operator = logged_in("operator")
@@ -37,6 +42,15 @@ pub fn stock_catalog() -> TestClient {
     expect operator.put("/titles/{id}", title).status() == 204
   }
 
+  operator
+}
+
+// A smaller catalog, whose titles have no topics. Returns the operator.
+pub fn stock_two_titles() -> TestClient {
+  operator = logged_in("operator")
+  expect operator.put("/topics/war", `{"name":"War"}`).status() == 204
+  put_title(operator, "bears", "Three Bears", 2, [])
+  put_title(operator, "castle", "The Castle", 6, [])
   operator
 }
 

@@ -3,7 +3,8 @@ import server/scenarios { TestClient, day, move_clock }
 import /src/core/bands { Band, Control, Plan, first_plan }
 import /src/core/titles { Level }
 import /src/scenes {
-  Family, add_guardian, each_text, family, logged_in, save_plan, stock_catalog, with_server,
+  Family, add_guardian, each_text, family, logged_in, put_title, save_plan, stock_catalog,
+  stock_two_titles, with_server,
 }
 
 with scenarios
@@ -28,6 +29,21 @@ test "the stricter limit holds until its guardian approves the title" {
     expect home.kit.put("{approvals}/castle", "").status() == 403
     expect home.ann.put("{approvals}/unknown", "").status() == 404
     expect home.ann.put(limits, `{"blocked_topics":["ghost"]}`).contains("unknown_topic")
+  })
+}
+
+test "an approval outlasts a correction of the catalog, but doesn't lift the band's limit" {
+  with_server(() => {
+    (operator, home) = (stock_two_titles(), family("2015-06-15"))
+    limits = `{"max_level":5,"blocked_topics":["war"]}`
+    expect home.ann.put("{home.account}/limits", limits).status() == 204
+    expect home.ann.put("{home.account}/approvals/castle", "").status() == 204
+    put_title(operator, "castle", "The Castle", 9, ["war"])
+    expect home.open("castle").status() == 201
+
+    put_title(operator, "castle", "The Castle", 10, ["war"])
+    expect home.ann.get("{home.account}/shelf/castle").body
+      == `{"may_open":false,"refusal":"band_level","held_by":[]}`
   })
 }
 

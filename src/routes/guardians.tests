@@ -51,6 +51,21 @@ test "there are at most two guardians, and one who steps down loses access" {
   })
 }
 
+test "an invitation to be a guardian never runs out" {
+  with_server(() => {
+    Family { account, ann, bo, .. } = family("2015-06-15")
+    expect bo.delete("{account}/guardians/me").status() == 204
+    expect invite_guardian(account, ann, "bo").status() == 204
+    for _ in 0..10 {
+      move_clock(day * 80)
+      expect each_text(bo.get("/invitations"), "items", "name") == ["kit the reader"]
+    }
+
+    expect bo.post("{account}/guardians", "").status() == 204
+    expect bo.get(account).status() == 200
+  })
+}
+
 test "an invitation that's replaced while it's being accepted gives no third guardian" {
   with_server(() => {
     Family { account, ann, bo, .. } = family("2020-06-15")

@@ -8,7 +8,8 @@ import /src/core/requests { TitleRequest }
 import /src/core/titles { Title }
 import /src/state { Guardian }
 import /src/scenes {
-  Family, each_text, family, invite_guardian, signed_up, stock_catalog, with_server,
+  Family, each_text, family, invite_guardian, signed_up, stock_catalog, stock_two_titles,
+  with_server,
 }
 
 with scenarios
@@ -25,6 +26,24 @@ test "only the reader opens a title, and only one that's on the shelf" {
     expect home.history(home.bo) == ["bears"]
     expect home.bo.get("{home.account}/history").text_at("items.0.at").starts_with("2027-03-01")
     expect home.set_private_time(true).contains("too_young")
+  })
+}
+
+test "a repeated opening gets its first reply and saves nothing, even once the title is closed" {
+  with_server(() => {
+    _ = stock_two_titles()
+    home = family("2015-06-15")
+    (readings, castle) = ("{home.account}/readings", `{"title":"castle"}`)
+    retrying = home.kit.with_header("idempotency-key", "one")
+    first = retrying.post(readings, castle)
+    expect first.status() == 201
+    expect home.ann.put("{home.account}/limits", `{"max_level":5}`).status() == 204
+
+    repeated = retrying.post(readings, castle)
+    expect repeated.status() == 201 and repeated.body == first.body
+    refused = home.kit.with_header("idempotency-key", "two").post(readings, castle)
+    expect refused.status() == 403 and refused.text_at("error") == "title_closed"
+    expect home.history(home.ann) == ["castle"]
   })
 }
 

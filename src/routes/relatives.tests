@@ -1,7 +1,8 @@
 import server/scenarios { TestClient, day, kill, move_clock, start }
+import /src/core/bands { Band, Plan, first_plan }
 import /src/scenes {
-  Family, add_guardian, delete_login, each_text, family, invite_guardian, opened_account, signed_up,
-  stock_catalog, with_server,
+  Family, add_guardian, delete_login, each_text, family, invite_guardian, logged_in, opened_account,
+  save_plan, signed_up, stock_catalog, stock_two_titles, with_server,
 }
 
 with scenarios
@@ -133,6 +134,24 @@ test "a refusal hides just what was read before it ended, even within one millis
   })
 }
 
+test "someone who was refused sees that time's shared reading only while they're a guardian" {
+  with_server(() => {
+    (_, home, gran) = (stock_two_titles(), family("2015-06-15"), signed_up("gran"))
+    expect home.bo.put("{home.account}/relatives/gran", `{"days":30}`).status() == 204
+    expect home.ann.put("{home.account}/relatives/gran/refusal", "").status() == 204
+    expect home.open("bears").status() == 201
+    expect home.set_private_time(true).status() == 204
+    expect home.open("castle").status() == 201
+
+    expect home.ann.delete("{home.account}/guardians/me").status() == 204
+    expect gran.get("{home.account}/history").status() == 200 and home.history(gran).is_empty()
+    add_guardian(home.account, home.bo, gran)
+    expect home.history(gran) == ["bears"]
+    expect gran.delete("{home.account}/guardians/me").status() == 204
+    expect gran.get("{home.account}/history").status() == 200 and home.history(gran).is_empty()
+  })
+}
+
 test "a relative who was never refused loses nothing when the other guardian changes their mind" {
   with_server(() => {
     _ = stock_catalog()
@@ -209,6 +228,20 @@ test "a refusal that has ended counts toward no quota" {
   })
 }
 
+test "a refusal of a login that's been deleted isn't listed, and counts toward no quota" {
+  with_server(() => {
+    (_, home, _) = (stock_two_titles(), family("2015-06-15"), signed_up("gran"))
+    relatives = "{home.account}/relatives"
+    fill_list(home, 100)
+    expect say(home, home.bo, :invites) == 409
+
+    expect delete_login(logged_in("member0")) == 204
+    expect home.bo.get(relatives).int_at("relatives.size") == 99
+    expect say(home, home.bo, :invites) == 204
+    expect home.bo.get(relatives).int_at("relatives.size") == 100
+  })
+}
+
 test "the quota stops only a request that adds someone, and never a refusal of who's invited" {
   set_time_limit(2m)
   (others, bo_said) = (each(99, 100, 101), each(Said.all))
@@ -247,6 +280,30 @@ test "an invitation ends with its guardian, or with the control" {
     move_clock(day)
     expect gran.get(history).status() == 404
     expect home.ann.put(invitation, `{"days":7}`).contains("control_ended")
+  })
+}
+
+test "an invitation works again when its control comes back, and can be refused only then" {
+  with_server(() => {
+    (operator, home, gran) = (stock_two_titles(), family("2015-06-15"), signed_up("gran"))
+    (relatives, history) = ("{home.account}/relatives", "{home.account}/history")
+    expect home.bo.put("{relatives}/gran", `{"days":30}`).status() == 204
+    expect home.open("bears").status() == 201
+
+    bands = first_plan.bands.map(band => {
+      Band { ..band, controls: band.controls.filter(control => control is not :read_along) }
+    })
+
+    save_plan(operator, Plan { ..first_plan, bands })
+    expect gran.get(history).status() == 404
+    expect home.ann.get(relatives).int_at("relatives.size") == 0
+    refused = home.ann.put("{relatives}/gran/refusal", "")
+    expect refused.status() == 403 and refused.text_at("error") == "control_ended"
+
+    save_plan(operator, first_plan)
+    expect home.history(gran) == ["bears"]
+    expect home.ann.put("{relatives}/gran/refusal", "").status() == 204
+    expect gran.get(history).status() == 404
   })
 }
 

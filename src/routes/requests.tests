@@ -4,15 +4,10 @@ import server/scenarios { Reply, TestClient, day, kill, move_clock, start, store
 import /src/core/bands { Plan, first_plan }
 import /src/scenes {
   Family, add_guardian, each_text, family, logged_in, opened_account, plan_showing, plan_until,
-  save_plan, signed_up, stock_catalog, with_server,
+  put_title, save_plan, signed_up, stock_catalog, with_server,
 }
 
 with scenarios
-
-fn put_title(operator: TestClient, id: Str, name: Str, level: Int, topics: List<Text>) {
-  sent = json.object().put("name", name).put("level", level).put("topics", topics).finish()
-  expect operator.put("/titles/{id}", sent).status() == 204
-}
 
 const strict_limits = `{"max_level":5,"blocked_topics":["ghosts"]}`
 
