@@ -1,4 +1,5 @@
-// Who may do what with a reader's account. Handlers reach an account only through these functions.
+// Who may do what with a reader's account. A handler that's given a reader's id goes through these
+// functions. Opening an account and deleting a login don't, since they act only for the caller.
 // Everything is worked out from the date on each request, so no job has to run for access to end.
 import error
 import time

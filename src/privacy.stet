@@ -221,7 +221,7 @@ pub fn requests_open_nothing(
 ) -> ProofOnly<Bool> {
   claim result
 
-  before = state.refusal(asked.reader, asked.title, title, asked.now)
+  before = state.why_closed(asked.reader, asked.title, title, asked.now)
   state.requests = copy other.requests
-  proof_only(before == state.refusal(asked.reader, asked.title, title, asked.now))
+  proof_only(before == state.why_closed(asked.reader, asked.title, title, asked.now))
 }

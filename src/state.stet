@@ -8,7 +8,7 @@ import server/store
 import ./access
 import ./core/ages
 import ./core/bands { Account, Band, MovedReaders, Plan, Policy, has_view }
-import ./core/choices { Choices, Exceptions, Refusal }
+import ./core/choices { Choices, ClosedReason, Exceptions }
 import ./core/history { Reading, SharedReading }
 import ./core/holds { Households }
 import ./core/read_along { EndedRefusal, Stance }
@@ -157,22 +157,6 @@ pub fn State.guardians_of(self, reader: Str, now: Moment) -> List<(Text, Guardia
   @guardians.all().under(reader).to_list().map((((_, id), guardian)) => (id, guardian))
 }
 
-pub fn State.choices_for(self, reader: Str, now: Moment) -> List<Choices> {
-  // No guardian of a child is left out.
-  claim every id: Text {
-    if @is_child(reader, now) and @guardians.row((reader, id)) is some(guardian) {
-      result.has(guardian.choices)
-    }
-  }
-
-  // Nor does anyone else have a say.
-  claim every found in result {
-    any id: Text { @guardians.row((reader, id))?.choices == found }
-  }
-
-  @guardians_of(reader, now).map(((_, guardian)) => guardian.choices)
-}
-
 pub fn State.households(self, reader: Str, now: Moment) -> Households {
   claim result.band == @band(reader, now)
 
@@ -223,7 +207,7 @@ spec fn State.is_allowed_by(
 }
 
 // Why the reader may not open a title now, or none if they may.
-pub fn State.refusal(self, reader: Str, id: Slug, title: Title, now: Moment) -> Refusal? {
+pub fn State.why_closed(self, reader: Str, id: Slug, title: Title, now: Moment) -> ClosedReason? {
   claim if not @is_child(reader, now) { result is none }
 
   // For a child, the band and every guardian who is stored have to allow it, and that's enough.
@@ -236,7 +220,7 @@ pub fn State.refusal(self, reader: Str, id: Slug, title: Title, now: Moment) -> 
       })
   }
 
-  choices.refusal(@band(reader, now), @choices_for(reader, now), id, title)
+  @households(reader, now).why_closed(id, title)
 }
 
 // The reader's request for a title, unless it has ended.

@@ -165,7 +165,7 @@ pub State is saved_state.Stored {
       own_reading(before, tx, stored) is some(reading)
         and reading.at == tx.now
         and before.titles.get(reading.title) is some(title)
-        and before.refusal(reader, reading.title, title, tx.now) is none
+        and before.why_closed(reader, reading.title, title, tx.now) is none
     })
 
     kept_only_open_titles =
@@ -356,7 +356,7 @@ fn adds_opening(was: TitleRequest?, is_now: TitleRequest?) -> Bool {
   was is some(earlier) and is_now is some(asked) and asked.adds_opening(earlier)
 }
 
-// These are all that `State.refusal` reads.
+// These are all that `State.why_closed` reads.
 inline fn opens_the_same(before: State, after: State) -> Bool {
   after.policy == before.policy
     and is_unchanged(after.titles, before.titles)

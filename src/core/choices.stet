@@ -50,13 +50,13 @@ pub fn Choices.in_force(self, band: Band?) -> Choices {
   kept
 }
 
-pub type Refusal = band_level | band_topic | guardian_level | guardian_topic
-pub Refusal is Json
+pub type ClosedReason = band_level | band_topic | guardian_level | guardian_topic
+pub ClosedReason is Json
 
 fn is_over(level: Level, limit: Level?) -> Bool { limit is some(highest) and level > highest }
 
 // Why a title may not be opened, or none if it may. `band` is none after the handover.
-pub fn refusal(band: Band?, guardians: [Choices], id: Slug, title: Title) -> Refusal? {
+pub fn why_closed(band: Band?, guardians: [Choices], id: Slug, title: Title) -> ClosedReason? {
   claim if band is none { result is none }
   claim if band is some(current) {
     (result is none)
@@ -70,17 +70,15 @@ pub fn refusal(band: Band?, guardians: [Choices], id: Slug, title: Title) -> Ref
   current = try band
   if is_over(title.level, current.max_level) { return :band_level }
   if title.topics.any(topic => current.blocked_topics.has(topic)) { return :band_topic }
-  if guardians.all(each => each.accepted.titles.has(id)) { return none }
 
-  limits_level = current.controls.has(:level)
-    and not guardians.all(each => each.accepted.max_level is some(top) and title.level <= top)
-  if limits_level and guardians.any(each => each.objects_to_level(id, title.level)) {
+  // What follows would say so too, but only after going through every topic.
+  if is_excepted(guardians, id) { return none }
+  if guardians.any(own => own.closes_by_level(band, guardians, id, title)) {
     return :guardian_level
   }
 
-  is_blocked = current.controls.has(:topics) and title.topics.any(topic => {
-    guardians.any(each => each.objects_to_topic(id, topic))
-      and not guardians.all(each => each.accepted.topics.has(topic))
+  is_blocked = title.topics.any(topic => {
+    guardians.any(own => own.closes_by_topic(band, guardians, id, topic))
   })
 
   if is_blocked { :guardian_topic } else { none }
@@ -103,8 +101,8 @@ pub fn Choices.closes_by_level(
   title: Title,
 ) -> Bool {
   has_control(band, :level)
-    and @objects_to_level(id, title.level)
-    and not guardians.all(each => each.accepted.titles.has(id))
+    and is_over(title.level, @limits.max_level)
+    and not @lets_past(guardians, id)
     and not guardians.all(each => each.accepted.max_level is some(top) and title.level <= top)
 }
 
@@ -116,17 +114,18 @@ pub fn Choices.closes_by_topic(
   topic: Slug,
 ) -> Bool {
   has_control(band, :topics)
-    and @objects_to_topic(id, topic)
-    and not guardians.all(each => each.accepted.titles.has(id))
+    and @limits.blocked_topics.has(topic)
+    and not @lets_past(guardians, id)
     and not guardians.all(each => each.accepted.topics.has(topic))
 }
 
-fn Choices.objects_to_level(self, id: Slug, level: Level) -> Bool {
-  is_over(level, @limits.max_level) and not @approved.has(id)
+// Whether none of this guardian's limits applies to a title.
+fn Choices.lets_past(self, guardians: [Choices], id: Slug) -> Bool {
+  @approved.has(id) or is_excepted(guardians, id)
 }
 
-fn Choices.objects_to_topic(self, id: Slug, topic: Slug) -> Bool {
-  @limits.blocked_topics.has(topic) and not @approved.has(id)
+fn is_excepted(guardians: [Choices], id: Slug) -> Bool {
+  guardians.all(each => each.accepted.titles.has(id))
 }
 
 pub spec fn fits_band(band: Band, title: Title) -> Bool {
@@ -163,9 +162,9 @@ pub proof fn nobody_overrules_me(
   id: Slug,
   title: Title,
 ) {
-  claim if refusal(band, [mine], id, title) is not none {
-    refusal(band, [mine, theirs], id, title) is not none
-      and refusal(band, [theirs, mine], id, title) is not none
+  claim if why_closed(band, [mine], id, title) is not none {
+    why_closed(band, [mine, theirs], id, title) is not none
+      and why_closed(band, [theirs, mine], id, title) is not none
   }
 }
 
@@ -177,9 +176,9 @@ pub proof fn hidden_choices_do_nothing(
   id: Slug,
   title: Title,
 ) {
-  claim refusal(band, [mine.in_force(band)], id, title) == refusal(band, [mine], id, title)
-  claim refusal(band, [mine.in_force(band), theirs.in_force(band)], id, title)
-    == refusal(band, [mine, theirs], id, title)
+  claim why_closed(band, [mine.in_force(band)], id, title) == why_closed(band, [mine], id, title)
+  claim why_closed(band, [mine.in_force(band), theirs.in_force(band)], id, title)
+    == why_closed(band, [mine, theirs], id, title)
 }
 
 // A book that's open today is still open on any later day, if only time has passed.
@@ -193,7 +192,7 @@ pub proof fn growing_closes_nothing(
   title: Title,
 ) {
   require day_key(today) <= day_key(later)
-  claim if refusal(policy.band(account, today), guardians, id, title) is none {
-    refusal(policy.band(account, later), guardians, id, title) is none
+  claim if why_closed(policy.band(account, today), guardians, id, title) is none {
+    why_closed(policy.band(account, later), guardians, id, title) is none
   }
 }

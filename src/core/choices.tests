@@ -4,8 +4,8 @@ const horse = Title { name: "A Horse at War", level: 5, topics: ["animals", "war
 const no_war = Choices { limits: Limits { blocked_topics: Set.of(["war"]) } }
 const easy_only = Choices { limits: Limits { max_level: 4 } }
 
-fn at_age(age: Int, guardians: [Choices]) -> Refusal? {
-  refusal(first_plan.bands.last_where(band => band.from_age <= age), guardians, "horse", horse)
+fn at_age(age: Int, guardians: [Choices]) -> ClosedReason? {
+  why_closed(first_plan.bands.last_where(band => band.from_age <= age), guardians, "horse", horse)
 }
 
 fn approving(own: Choices) -> Choices { Choices { ..own, approved: Set.of(["horse"]) } }
@@ -46,12 +46,12 @@ test "guardians can't lift a band's limits" {
   keen = accepting(approving(Choices {}), `{"titles":["horse"],"topics":["war"],"max_level":9}`)
   expect at_age(4, [keen, keen]) == :band_level
   peaceful = Band { ..first_plan.bands[1], blocked_topics: ["war"] }
-  expect refusal(peaceful, [keen, keen], "horse", horse) == :band_topic
+  expect why_closed(peaceful, [keen, keen], "horse", horse) == :band_topic
 }
 
 test "a limit ends with its control" {
   expect at_age(13, [easy_only]) is none
   expect at_age(13, [no_war]) == :guardian_topic
   expect at_age(16, [no_war]) is none
-  expect refusal(none, [no_war, easy_only], "horse", horse) is none
+  expect why_closed(none, [no_war, easy_only], "horse", horse) is none
 }

@@ -1,12 +1,16 @@
-// Which guardians hold a title up.
+// One reader's households, and which of their guardians hold a title up.
 import ./bands { Band }
-import ./choices { Choices }
+import ./choices { Choices, ClosedReason }
 import ./titles { Slug, Title }
 
 // All that decides what one reader may open: their band, and each guardian's id and choices, in the
 // same order.
 pub data Households { band: Band?, ids: List<Text>, choices: List<Choices> }
   where ids.size == choices.size
+
+pub fn Households.why_closed(self, id: Slug, title: Title) -> ClosedReason? {
+  choices.why_closed(@band, @choices, id, title)
+}
 
 // Whether one guardian's level limit closes a title, and which of their blocked topics do.
 pub data Hold { guardian: Text, level: Bool, topics: List<Slug> }
@@ -53,8 +57,7 @@ pub spec fn Households.is_held_at(self, i: Int, id: Slug, title: Title) -> Bool 
 
 // A title that's within the band and closed is held up by one of the guardians.
 pub proof fn closed_is_held(homes: Households, id: Slug, title: Title) {
-  require choices.refusal(homes.band, homes.choices, id, title)
-    is some(:guardian_level | :guardian_topic)
+  require homes.why_closed(id, title) is some(:guardian_level | :guardian_topic)
   claim any guardian: Text { homes.is_held_by(guardian, id, title) }
 
   prove any i in 0..homes.ids.size { homes.is_held_by(homes.ids[i], id, title) }

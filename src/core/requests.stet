@@ -71,7 +71,7 @@ pub Status is Json
 
 // It's never stored, so it follows every change at once.
 pub fn TitleRequest.status(self, homes: Households, id: Slug, title: Title) -> Status {
-  claim (result is :open) == (choices.refusal(homes.band, homes.choices, id, title) is none)
+  claim (result is :open) == (homes.why_closed(id, title) is none)
   claim (result is :beyond_band)
     == (homes.band is some(band) and not choices.fits_band(band, title))
   claim if result is :declined | :waiting {
@@ -85,7 +85,7 @@ pub fn TitleRequest.status(self, homes: Households, id: Slug, title: Title) -> S
     any guardian: Text { homes.is_held_by(guardian, id, title) }
   }
 
-  match choices.refusal(homes.band, homes.choices, id, title) {
+  match homes.why_closed(id, title) {
     none => :open
     some(:band_level | :band_topic) => :beyond_band
     some(:guardian_level | :guardian_topic) => {
@@ -113,7 +113,7 @@ pub proof fn approving_opens(
   }
 
   claim if asked.status(homes, id, title) is :waiting {
-    choices.refusal(homes.band, later, id, title) is none
+    choices.why_closed(homes.band, later, id, title) is none
   }
 
   band = homes.band else return
@@ -137,8 +137,8 @@ pub proof fn swapping_shows_nothing(
 ) {
   require swapped.declined_by.has(me) == asked.declined_by.has(them)
   require swapped.declined_by.has(them) == asked.declined_by.has(me)
-  claim choices.refusal(band, [mine, theirs], id, title)
-    == choices.refusal(band, [theirs, mine], id, title)
+  claim choices.why_closed(band, [mine, theirs], id, title)
+    == choices.why_closed(band, [theirs, mine], id, title)
   claim asked.status(Households { band, ids: [me, them], choices: [mine, theirs] }, id, title)
     == swapped.status(Households { band, ids: [me, them], choices: [theirs, mine] }, id, title)
 }

@@ -17,7 +17,7 @@ pub fn add_routes(edit router: http.Router<Text>) {
   router.read("GET /readers/:reader/bookmarks", list_bookmarks)
 }
 
-data Place is Json { page: PageNumber }
+data NewBookmark is Json { page: PageNumber }
 
 // The title needn't be on the shelf, so a limit that's set while it's open loses nobody's place.
 fn put_bookmark(
@@ -25,12 +25,12 @@ fn put_bookmark(
   request: Request,
   reader: Str,
   title: Slug,
-  place: Place,
+  sent: NewBookmark,
 ) -> Response {
   database.write(request, caller, (state, tx) => {
     access.visit_to_change(state, tx, reader).permit_reader()
     _ = error.found(state.titles.get(title))
-    state.bookmarks.put((reader, title), Private(reader, Bookmark { page: place.page, at: tx.now }))
+    state.bookmarks.put((reader, title), Private(reader, Bookmark { page: sent.page, at: tx.now }))
     http.empty(204)
   })
 }

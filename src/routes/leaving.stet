@@ -13,9 +13,9 @@ const batch_size = 1_000
 
 pub fn add_routes(edit router: http.Router<Text>) {
   router.with(members.slow, group => group.write("DELETE /me", leave))
-  database.background(edit router, operator => {
+  database.background(edit router, store_access => {
     members.clean_up_removed(
-      operator,
+      store_access,
       database,
       (state, tx, _) => delete_rows(edit state, tx, batch_size),
     )

@@ -43,7 +43,7 @@ fn save_reading(edit state: State, tx: Tx, reader: Str, id: Slug, limit: Int) ->
   claim if tx.user_id == reader
       and (old state).accounts.has(reader)
       and (old state).titles.row(id) is some(title) {
-    succeeds == ((old state).refusal(reader, id, title, tx.now) is none)
+    succeeds == ((old state).why_closed(reader, id, title, tx.now) is none)
   }
 
   // The rest are what the rules on the data need, and keep their proofs short.
@@ -77,7 +77,7 @@ fn save_reading(edit state: State, tx: Tx, reader: Str, id: Slug, limit: Int) ->
   visit = access.visit_to_change(state, tx, reader)
   visit.permit_reader()
   title = error.found(state.titles.get(id))
-  if state.refusal(reader, id, title, tx.now) is not none {
+  if state.why_closed(reader, id, title, tx.now) is not none {
     fail error.forbidden("that title may not be opened", code: "title_closed")
   }
 

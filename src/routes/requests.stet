@@ -51,9 +51,9 @@ fn save_request(edit state: State, tx: Tx, reader: Str, title: Str, note: Note?)
   found = error.found(state.titles.get(id))
   if state.request(reader, id, tx.now) is not none { return }
 
-  refusal = state.refusal(reader, id, found, tx.now)
+  reason = state.why_closed(reader, id, found, tx.now)
     else fail error.conflict("that title is already open", code: "already_open")
-  if refusal is :band_level | :band_topic {
+  if reason is :band_level | :band_topic {
     fail error.conflict("the age band rules that title out", code: "beyond_band")
   }
 

@@ -5,7 +5,7 @@ import server/http { Request, SignedIn }
 import server/members { Members }
 import server/verbs { Verbs }
 import /src/access
-import /src/core/choices { Refusal }
+import /src/core/choices { ClosedReason }
 import /src/core/holds { Hold }
 import /src/core/requests { TitleRequest }
 import /src/core/titles { Slug }
@@ -41,17 +41,17 @@ pub fn shelf_reply(
   claim if succeeds {
     every item in result.items {
       state.titles.row(item.id) is some(title)
-        and state.refusal(reader, item.id, title, now) is none
+        and state.why_closed(reader, item.id, title, now) is none
     }
   }
 
-  visit = access.visit(state, caller, reader, now)
-  visit.permit_family()
-  guardians = state.choices_for(reader, now)
+  access.visit(state, caller, reader, now).permit_family()
+
+  // `State.why_closed` would copy the guardians' choices again for each title.
+  homes = state.households(reader, now)
   page_of(state.titles.all().page(wanted.from, wanted.limit, (key, title) => {
     id = Slug.of(key) else panic("a title's id is a slug")
-    is_open = choices.refusal(visit.band, guardians, id, title) is none
-    if is_open { some(title_view(id, title)) } else { none }
+    if homes.why_closed(id, title) is none { some(title_view(id, title)) } else { none }
   }))
 }
 
@@ -69,7 +69,7 @@ pub fn hold_views(everyone: Members, holds: [Hold], asked: TitleRequest?) -> Lis
 }
 
 // `held_by` is left out for the reader.
-pub data Verdict { may_open: Bool, refusal: Refusal?, held_by: List<HoldView>?? }
+pub data Verdict { may_open: Bool, refusal: ClosedReason?, held_by: List<HoldView>?? }
 pub Verdict is Json { writes_null = true }
 
 fn show_verdict(caller: SignedIn<Text>, request: Request, reader: Str, title: Slug) -> Verdict {
@@ -87,16 +87,17 @@ pub fn verdict_reply(
 ) -> Verdict {
   claim if succeeds {
     state.titles.row(title) is some(stored)
-      and result.may_open == (state.refusal(reader, title, stored, now) is none)
+      and result.may_open == (state.why_closed(reader, title, stored, now) is none)
   }
 
   visit = access.visit(state, caller, reader, now)
   visit.permit_family()
   found = error.found(state.titles.get(title))
-  refusal = state.refusal(reader, title, found, now)
+  homes = state.households(reader, now)
+  refusal = homes.why_closed(title, found)
   var verdict = Verdict { may_open: refusal is none, refusal, held_by: none }
   if visit.role is :guardian {
-    holds = state.households(reader, now).holds(title, found)
+    holds = homes.holds(title, found)
     verdict.held_by = some(some(hold_views(everyone, holds, state.request(reader, title, now))))
   }
 
