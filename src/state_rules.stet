@@ -10,246 +10,37 @@ pub State is saved_state.Stored {
   keeps_members = true
 
   fn rules(before: State, after: State, edit tx: Tx) {
-    // A new table won't compile until it's listed here.
+    // A new table won't compile until it's listed here. If others see it, add it to
+    // `keep_privacy` too.
     State {
-      policy,
-      topics,
-      titles,
-      accounts,
-      invitations,
-      guardians,
-      ended_refusals,
-      private_time,
-      moved_readers,
-      private_time_ends,
-      readings,
-      shared_readings,
-      dropped_starts,
-      bookmarks,
-      requests,
-      has_marked_old_openings,
+      policy: _,
+      topics: _,
+      titles: _,
+      accounts: _,
+      invitations: _,
+      guardians: _,
+      ended_refusals: _,
+      private_time: _,
+      moved_readers: _,
+      private_time_ends: _,
+      readings: _,
+      shared_readings: _,
+      dropped_starts: _,
+      bookmarks: _,
+      requests: _,
+      has_marked_old_openings: _,
     } = after
 
-    // Limits and bookmarks refer to the catalog, so nothing is ever removed from it.
-    is_operator = tx.role >= operator_role
-    by_operator = topics.all_changes(before.topics, (id, _, _) => is_operator and topics.has(id))
-      and titles.all_changes(before.titles, (id, _, _) => is_operator and titles.has(id))
-      and (is_operator or policy == before.policy)
-    tx.guard_rule("only the operator edits the bands or the catalog", by_operator)
-
-    keeps_handovers =
-      policy == before.policy or policy == before.policy.with_plan(policy.plan, time.date(tx.now))
-    kept_handovers = tx.keeps_rule("no handover is undone", keeps_handovers)
-    proved require kept_handovers
-
-    // A new birth date could skip the limits, or undo a handover.
-    own_account = accounts.all_changes(before.accounts, (reader, was, is_now) => {
-      reader == tx.user_id and (was is none or is_now is none)
-    })
-
-    kept_own_account =
-      tx.keeps_rule("only its reader opens or closes an account, and nobody edits one", own_account)
-    proved require kept_own_account
-
-    // Closing an account ends its guardians' limits, so it has to wait for them or for the
-    // handover.
-    keeps_guardians = accounts.all_changes(before.accounts, (reader, _, is_now) => {
-      is_now is not none
-        or not before.is_child(reader, tx.now)
-        or before.guardians.count_under(reader) == 0
-    })
-
-    kept_guardians =
-      tx.keeps_rule("a child's account isn't closed while it has a guardian", keeps_guardians)
-    proved require kept_guardians
-
-    starts_afresh = accounts.all_changes(before.accounts, (reader, _, is_now) => {
-      account = is_now else return true
-      is_of_age = ages.has_reached(account.born, policy.plan.handover_age, time.date(tx.now))
-      account.opened_under == policy.plan_number and after.is_child(reader, tx.now) == not is_of_age
-    })
-
-    kept_starts_afresh =
-      tx.keeps_rule("only the handover age in force hands over a new account", starts_afresh)
-    proved require kept_starts_afresh
-
-    own_row = guardians.all_changes(before.guardians, ((reader, guardian), was, is_now) => {
-      if is_now is none { return guardian == tx.user_id or has_left(after, tx, reader) }
-      is_invited = before.invitations.get(reader)?.invitee == guardian
-      guardian == tx.user_id and before.is_child(reader, tx.now) and (was is not none or is_invited)
-    })
-
-    kept_own_row =
-      tx.keeps_rule("a guardian joins by invitation, and acts only for themselves", own_row)
-    proved require kept_own_row
-
-    dated_rightly = guardians.all_changes(before.guardians, (_, was, is_now) => {
-      guardian = is_now else return true
-      guardian.relatives.all(
-        (id, stance) => read_along.may_follow(was?.relatives.get(id), stance, tx.now)
-      )
-    })
-
-    kept_dated_rightly =
-      tx.keeps_rule("a relative is invited from now on, and for a while", dated_rightly)
-    proved require kept_dated_rightly
-
-    ends_are_recorded = guardians.all_changes(before.guardians, ((reader, _), was, is_now) => {
-      guardian = was else return true
-      has_left(after, tx, reader) or guardian.relatives.all((id, stance) => {
-        stance is not :refused
-          or is_now?.relatives.get(id) == :refused
-          or ended_refusals.get((reader, id)) == before.refusal_ending(reader, tx.now)
-      })
-    })
-
-    kept_ends_are_recorded = tx.keeps_rule("a refusal's end is recorded", ends_are_recorded)
-    proved require kept_ends_are_recorded
-
-    ends_stay = ended_refusals.all_changes(before.ended_refusals, ((reader, id), _, is_now) => {
-      ended = is_now else return has_left(after, tx, reader)
-      ended == before.refusal_ending(reader, tx.now)
-        and before.guardians.get((reader, tx.user_id))?.relatives.get(id) == :refused
-    })
-
-    kept_ends_stay = tx.keeps_rule("only the end of a later refusal replaces one", ends_stay)
-    proved require kept_ends_stay
-
-    invited_rightly = invitations.all_changes(before.invitations, (reader, _, is_now) => {
-      is_now is none or may_invite(after, tx, reader)
-    })
-
-    kept_invited_rightly =
-      tx.keeps_rule("a guardian invites the second, or a reader their first", invited_rightly)
-    proved require kept_invited_rightly
-
-    at_most_two = guardians.all_changes(before.guardians, ((reader, _), _, _) => {
-      guardians.count_under(reader) <= max_guardians
-    })
-
-    tx.guard_rule("a reader has at most two guardians", at_most_two)
-
-    own_private_time = private_time.all_changes(
-      before.private_time,
-      (reader, _, _) => reader == tx.user_id,
-    )
-      and private_time_ends.all_changes(
-        before.private_time_ends,
-        (reader, _, _) => reader == tx.user_id,
-      )
-      and moved_readers.all_changes(
-        before.moved_readers,
-        (_, was, _) => was is none and policy != before.policy,
-      )
-    kept_own_private_time = tx.keeps_rule(
-      "only the reader ends private time, and they or new bands start it",
-      own_private_time,
-    )
-    proved require kept_own_private_time
-
-    own_readings = readings.all_changes(before.readings, ((reader, number), was, is_now) => {
-      if is_now is none {
-        return has_left(after, tx, reader)
-          or is_pushed_out(readings, before.readings, tx, reader, number)
-      }
-
-      reader == tx.user_id and was is none and is_now?.owner == reader
-    })
-
-    kept_own_readings =
-      tx.keeps_rule("only the reader adds to their history, and nobody edits it", own_readings)
-    proved require kept_own_readings
-
-    only_open_titles = readings.all_changes(before.readings, ((reader, _), _, is_now) => {
-      stored = is_now else return true
-      own_reading(before, tx, stored) is some(reading)
-        and reading.at == tx.now
-        and before.titles.get(reading.title) is some(title)
-        and before.why_closed(reader, reading.title, title, tx.now) is none
-    })
-
-    kept_only_open_titles =
-      tx.keeps_rule("a reading is of a title that may be opened at that moment", only_open_titles)
-    proved require kept_only_open_titles
-
-    never_private = shared_readings.all_changes(
-      before.shared_readings,
-      ((reader, number), was, is_now) => {
-        reading = is_now else return has_left(after, tx, reader)
-          or is_pushed_out(shared_readings, before.shared_readings, tx, reader, number)
-
-        reader == tx.user_id and was is none and may_share(before, tx, reader, reading)
-      },
-    )
-    kept_never_private =
-      tx.keeps_rule("reading is shared only as it happens, and never in private", never_private)
-    proved require kept_never_private
-
-    // Otherwise a title that was read in private could be shared later, under that later time. Each
-    // history numbers its own rows, since a gap would count the private ones.
-    is_copy = shared_readings.all_changes(before.shared_readings, ((reader, number), _, is_now) => {
-      shared = is_now else return true
-      newest = (reader, numbered.next(before.readings, reader))
-      number == numbered.next(before.shared_readings, reader)
-        and not before.readings.has(newest)
-        and readings.get(newest) is some(stored)
-        and own_reading(before, tx, stored) is some(reading)
-        and reading.title == shared.title
-        and not reading.is_private
-    })
-
-    kept_is_copy =
-      tx.keeps_rule("a shared reading is a copy of the one that's being saved", is_copy)
-    proved require kept_is_copy
-
-    // This isn't one of the quotas, which refuse a request. Whatever adds a reading has to make
-    // room.
-    makes_room = has_room(readings, before.readings, tx.user_id)
-      and has_room(shared_readings, before.shared_readings, tx.user_id)
-    kept_makes_room = tx.keeps_rule("no history grows past its limit", makes_room)
-    proved require kept_makes_room
-
-    starts_stay = dropped_starts.all_changes(before.dropped_starts, ((reader, _), was, _) => {
-      reader == tx.user_id and was is none or has_left(after, tx, reader)
-    })
-
-    kept_starts_stay = tx.keeps_rule("where an invitation's readings start stays put", starts_stay)
-    proved require kept_starts_stay
-
-    own_bookmarks = bookmarks.all_changes(before.bookmarks, ((reader, _), _, is_now) => {
-      reader == tx.user_id and (is_now is none or is_now?.owner == reader)
-    })
-
-    kept_own_bookmarks = tx.keeps_rule("only the reader moves or removes a bookmark", own_bookmarks)
-    proved require kept_own_bookmarks
-
-    // Private reading, private time and bookmarks leave no trace, such as a count or a time of last
-    // use, in any table that others see.
-    shows_nothing = has_left(after, tx, tx.user_id)
-      or policy == before.policy
-        and is_unchanged(topics, before.topics)
-        and is_unchanged(titles, before.titles)
-        and is_unchanged(accounts, before.accounts)
-        and is_unchanged(invitations, before.invitations)
-        and is_unchanged(guardians, before.guardians)
-        and is_unchanged(ended_refusals, before.ended_refusals)
-        and is_unchanged(shared_readings, before.shared_readings)
-        and is_unchanged(dropped_starts, before.dropped_starts)
-        and is_unchanged(requests, before.requests)
-        and has_marked_old_openings == before.has_marked_old_openings
-    leaves_no_trace = bookmarks.all_changes(before.bookmarks, (_, _, _) => shows_nothing)
-      and private_time.all_changes(before.private_time, (_, _, _) => shows_nothing)
-      and private_time_ends.all_changes(before.private_time_ends, (_, _, _) => shows_nothing)
-      and readings.all_changes(before.readings, (_, _, is_now) => {
-        // A reading is dropped only to make room for another, so it's that one that counts.
-        stored = is_now else return true
-        shows_nothing or own_reading(before, tx, stored)?.is_private == false
-      })
-
-    kept_no_trace =
-      tx.keeps_rule("what's done in private changes nothing that others see", leaves_no_trace)
-    proved require kept_no_trace
-
+    keep_plan_and_catalog(before, after, edit tx)
+    keep_accounts(before, after, edit tx)
+    keep_guardians(before, after, edit tx)
+    keep_relatives(before, after, edit tx)
+    keep_private_time(before, after, edit tx)
+    keep_own_history(before, after, edit tx)
+    keep_shared_history(before, after, edit tx)
+    keep_history_limits(before, after, edit tx)
+    keep_bookmarks(before, after, edit tx)
+    keep_privacy(before, after, edit tx)
     keep_requests(before, after, edit tx)
     keep_openings(before, after, edit tx)
     guard_quotas(before, after, edit tx)
@@ -260,7 +51,7 @@ pub State is saved_state.Stored {
         after.is_valid() and takes_none_back(before, after, tx.now)
       }
 
-      proved require if before.is_valid() and policy != before.policy {
+      proved require if before.is_valid() and after.policy != before.policy {
         keeps_reading_private(before, after, tx.now)
           and starts_just_for_moved(before, after, tx.now)
       }
@@ -268,88 +59,332 @@ pub State is saved_state.Stored {
   }
 }
 
+inline fn keep_plan_and_catalog(before: State, after: State, edit tx: Tx) {
+  // Limits and bookmarks refer to the catalog, so nothing is ever removed from it.
+  is_operator = tx.role >= operator_role
+  by_operator = (is_operator or after.policy == before.policy)
+    and after.topics.all_changes(before.topics, (id, _, _) => is_operator and after.topics.has(id))
+    and after.titles.all_changes(before.titles, (id, _, _) => is_operator and after.titles.has(id))
+  tx.guard_rule("only the operator edits the bands or the catalog", by_operator)
+
+  handovers_stay = tx.keeps_rule(
+    "no handover is undone",
+    after.policy == before.policy
+      or after.policy == before.policy.with_plan(after.policy.plan, time.date(tx.now)),
+  )
+  proved require handovers_stay
+}
+
+inline fn keep_accounts(before: State, after: State, edit tx: Tx) {
+  // A new birth date could skip the limits, or undo a handover.
+  own_account = tx.keeps_rule(
+    "only its reader opens or closes an account, and nobody edits one",
+    after.accounts.all_changes(before.accounts, (reader, was, is_now) => {
+      reader == tx.user_id and (was is none or is_now is none)
+    }),
+  )
+  proved require own_account
+
+  // Closing an account ends its guardians' limits, so it has to wait for them or for the
+  // handover.
+  closed_unguarded = tx.keeps_rule(
+    "a child's account isn't closed while it has a guardian",
+    after.accounts.all_changes(before.accounts, (reader, _, is_now) => {
+      is_now is not none
+        or not before.is_child(reader, tx.now)
+        or before.guardians.count_under(reader) == 0
+    }),
+  )
+  proved require closed_unguarded
+
+  starts_afresh = tx.keeps_rule(
+    "only the handover age in force hands over a new account",
+    after.accounts.all_changes(before.accounts, (reader, _, is_now) => {
+      account = is_now else return true
+      is_of_age = ages.has_reached(account.born, after.policy.plan.handover_age, time.date(tx.now))
+      account.opened_under == after.policy.plan_number
+        and after.is_child(reader, tx.now) == not is_of_age
+    }),
+  )
+  proved require starts_afresh
+}
+
+inline fn keep_guardians(before: State, after: State, edit tx: Tx) {
+  own_row = tx.keeps_rule(
+    "a guardian joins by invitation, and acts only for themselves",
+    after.guardians.all_changes(before.guardians, ((reader, guardian), was, is_now) => {
+      if is_now is none { return guardian == tx.user_id or has_left(after, tx, reader) }
+      is_invited = before.invitations.get(reader)?.invitee == guardian
+      guardian == tx.user_id and before.is_child(reader, tx.now) and (was is not none or is_invited)
+    }),
+  )
+  proved require own_row
+
+  invited_rightly = tx.keeps_rule(
+    "a guardian invites the second, or a reader their first",
+    after.invitations.all_changes(before.invitations, (reader, _, is_now) => {
+      is_now is none or may_invite(after, tx, reader)
+    }),
+  )
+  proved require invited_rightly
+
+  at_most_two = after.guardians.all_changes(before.guardians, ((reader, _), _, _) => {
+    after.guardians.count_under(reader) <= max_guardians
+  })
+
+  tx.guard_rule("a reader has at most two guardians", at_most_two)
+}
+
+inline fn keep_relatives(before: State, after: State, edit tx: Tx) {
+  dated_rightly = tx.keeps_rule(
+    "a relative is invited from now on, and for a while",
+    after.guardians.all_changes(before.guardians, (_, was, is_now) => {
+      guardian = is_now else return true
+      guardian.relatives.all(
+        (id, stance) => read_along.may_follow(was?.relatives.get(id), stance, tx.now)
+      )
+    }),
+  )
+  proved require dated_rightly
+
+  ends_are_recorded = tx.keeps_rule(
+    "a refusal's end is recorded",
+    after.guardians.all_changes(before.guardians, ((reader, _), was, is_now) => {
+      guardian = was else return true
+      has_left(after, tx, reader) or guardian.relatives.all((id, stance) => {
+        stance is not :refused
+          or is_now?.relatives.get(id) == :refused
+          or after.ended_refusals.get((reader, id)) == before.refusal_ending(reader, tx.now)
+      })
+    }),
+  )
+  proved require ends_are_recorded
+
+  ends_stay = tx.keeps_rule(
+    "only the end of a later refusal replaces one",
+    after.ended_refusals.all_changes(before.ended_refusals, ((reader, id), _, is_now) => {
+      ended = is_now else return has_left(after, tx, reader)
+      ended == before.refusal_ending(reader, tx.now)
+        and before.guardians.get((reader, tx.user_id))?.relatives.get(id) == :refused
+    }),
+  )
+  proved require ends_stay
+}
+
+inline fn keep_private_time(before: State, after: State, edit tx: Tx) {
+  own_private_time = tx.keeps_rule(
+    "only the reader ends private time, and they or new bands start it",
+    after.private_time.all_changes(before.private_time, (reader, _, _) => reader == tx.user_id)
+      and after.private_time_ends.all_changes(
+        before.private_time_ends,
+        (reader, _, _) => reader == tx.user_id,
+      )
+      and after.moved_readers.all_changes(
+        before.moved_readers,
+        (_, was, _) => was is none and after.policy != before.policy,
+      ),
+  )
+  proved require own_private_time
+}
+
+inline fn keep_own_history(before: State, after: State, edit tx: Tx) {
+  own_readings = tx.keeps_rule(
+    "only the reader adds to their history, and nobody edits it",
+    after.readings.all_changes(before.readings, ((reader, number), was, is_now) => {
+      if is_now is none {
+        return has_left(after, tx, reader)
+          or is_pushed_out(after.readings, before.readings, tx, reader, number)
+      }
+
+      reader == tx.user_id and was is none and is_now?.owner == reader
+    }),
+  )
+  proved require own_readings
+
+  only_open_titles = tx.keeps_rule(
+    "a reading is of a title that may be opened at that moment",
+    after.readings.all_changes(before.readings, ((reader, _), _, is_now) => {
+      stored = is_now else return true
+      own_reading(before, tx, stored) is some(reading)
+        and reading.at == tx.now
+        and before.titles.get(reading.title) is some(title)
+        and before.why_closed(reader, reading.title, title, tx.now) is none
+    }),
+  )
+  proved require only_open_titles
+}
+
+inline fn keep_shared_history(before: State, after: State, edit tx: Tx) {
+  never_private = tx.keeps_rule(
+    "reading is shared only as it happens, and never in private",
+    after.shared_readings.all_changes(before.shared_readings, ((reader, number), was, is_now) => {
+      reading = is_now else return has_left(after, tx, reader)
+        or is_pushed_out(after.shared_readings, before.shared_readings, tx, reader, number)
+
+      reader == tx.user_id and was is none and may_share(before, tx, reader, reading)
+    }),
+  )
+  proved require never_private
+
+  // Otherwise a title that was read in private could be shared later, under that later time. Each
+  // history numbers its own rows, since a gap would count the private ones.
+  is_copy = tx.keeps_rule(
+    "a shared reading is a copy of the one that's being saved",
+    after.shared_readings.all_changes(before.shared_readings, ((reader, number), _, is_now) => {
+      shared = is_now else return true
+      newest = (reader, numbered.next(before.readings, reader))
+      number == numbered.next(before.shared_readings, reader)
+        and not before.readings.has(newest)
+        and after.readings.get(newest) is some(stored)
+        and own_reading(before, tx, stored) is some(reading)
+        and reading.title == shared.title
+        and not reading.is_private
+    }),
+  )
+  proved require is_copy
+}
+
+inline fn keep_history_limits(before: State, after: State, edit tx: Tx) {
+  // This isn't one of the quotas, which refuse a request. Whatever adds a reading has to make
+  // room.
+  makes_room = tx.keeps_rule(
+    "no history grows past its limit",
+    has_room(after.readings, before.readings, tx.user_id)
+      and has_room(after.shared_readings, before.shared_readings, tx.user_id),
+  )
+  proved require makes_room
+
+  starts_stay = tx.keeps_rule(
+    "where an invitation's readings start stays put",
+    after.dropped_starts.all_changes(before.dropped_starts, ((reader, _), was, _) => {
+      reader == tx.user_id and was is none or has_left(after, tx, reader)
+    }),
+  )
+  proved require starts_stay
+}
+
+inline fn keep_bookmarks(before: State, after: State, edit tx: Tx) {
+  own_bookmarks = tx.keeps_rule(
+    "only the reader moves or removes a bookmark",
+    after.bookmarks.all_changes(before.bookmarks, ((reader, _), _, is_now) => {
+      reader == tx.user_id and (is_now is none or is_now?.owner == reader)
+    }),
+  )
+  proved require own_bookmarks
+}
+
+inline fn keep_privacy(before: State, after: State, edit tx: Tx) {
+  // Private reading, private time and bookmarks leave no trace, such as a count or a time of last
+  // use, in any table that others see.
+  shows_nothing = has_left(after, tx, tx.user_id)
+    or after.policy == before.policy
+      and is_unchanged(after.topics, before.topics)
+      and is_unchanged(after.titles, before.titles)
+      and is_unchanged(after.accounts, before.accounts)
+      and is_unchanged(after.invitations, before.invitations)
+      and is_unchanged(after.guardians, before.guardians)
+      and is_unchanged(after.ended_refusals, before.ended_refusals)
+      and is_unchanged(after.shared_readings, before.shared_readings)
+      and is_unchanged(after.dropped_starts, before.dropped_starts)
+      and is_unchanged(after.requests, before.requests)
+      and after.has_marked_old_openings == before.has_marked_old_openings
+  leaves_no_trace = tx.keeps_rule(
+    "what's done in private changes nothing that others see",
+    after.bookmarks.all_changes(before.bookmarks, (_, _, _) => shows_nothing)
+      and after.private_time.all_changes(before.private_time, (_, _, _) => shows_nothing)
+      and after.private_time_ends.all_changes(before.private_time_ends, (_, _, _) => shows_nothing)
+      and after.readings.all_changes(before.readings, (_, _, is_now) => {
+        // A reading is dropped only to make room for another, so it's that one that counts.
+        stored = is_now else return true
+        shows_nothing or own_reading(before, tx, stored)?.is_private == false
+      }),
+  )
+  proved require leaves_no_trace
+}
+
 inline fn keep_requests(before: State, after: State, edit tx: Tx) {
   // Otherwise a guardian could reword a request, or take back the other's no.
-  own_part = after.requests.all_changes(before.requests, ((reader, id), was, is_now) => {
-    asked = is_now else return reader == tx.user_id
-    if adds_opening(was, is_now) { return true }  // `keep_openings` says when it may.
-    if reader == tx.user_id {
-      return before.request(reader, id, tx.now) is none and asked.is_made_at(tx.now)
-    }
+  own_part = tx.keeps_rule(
+    "only the reader makes or ends a request, and a guardian declines it",
+    after.requests.all_changes(before.requests, ((reader, id), was, is_now) => {
+      asked = is_now else return reader == tx.user_id
+      if adds_opening(was, is_now) { return true }  // `keep_openings` says when it may.
+      if reader == tx.user_id {
+        return before.request(reader, id, tx.now) is none and asked.is_made_at(tx.now)
+      }
 
-    earlier = was else return false
-    if has_stepped_down(before, after, tx, reader) {
-      return asked.drops_decline(earlier, tx.user_id)
-    }
+      earlier = was else return false
+      if has_stepped_down(before, after, tx, reader) {
+        return asked.drops_decline(earlier, tx.user_id)
+      }
 
-    before.guardians.has((reader, tx.user_id)) and asked.adds_decline(earlier, tx.user_id, tx.now)
-  })
-
-  kept_own_part =
-    tx.keeps_rule("only the reader makes or ends a request, and a guardian declines it", own_part)
-  proved require kept_own_part
-
-  no_stays = after.requests.all_changes(before.requests, ((reader, id), _, is_now) => {
-    is_now is not none or has_left(after, tx, reader) or not before.is_declined(reader, id, tx.now)
-  })
-
-  kept_no_stays = tx.keeps_rule("a request that's declined isn't withdrawn", no_stays)
-  proved require kept_no_stays
-
-  declines_go = after.guardians.all_changes(before.guardians, ((reader, guardian), _, is_now) => {
-    is_now is not none or has_left(after, tx, reader) or has_no_declines(after, reader, guardian)
-  })
-
-  kept_declines_go = tx.keeps_rule("a guardian who leaves takes their declines along", declines_go)
-  proved require kept_declines_go
-
-  opens_nothing = opens_the_same(before, after)
-    or after.requests.all_changes(before.requests, ((reader, _), _, _) => {
-      has_left(after, tx, reader) or has_stepped_down(before, after, tx, reader)
-    })
-
-  kept_opens_nothing = tx.keeps_rule(
-    "asking, declining and withdrawing don't change what may be opened",
-    opens_nothing,
+      before.guardians.has((reader, tx.user_id)) and asked.adds_decline(earlier, tx.user_id, tx.now)
+    }),
   )
-  proved require kept_opens_nothing
+  proved require own_part
+
+  declined_stays = tx.keeps_rule(
+    "a request that's declined isn't withdrawn",
+    after.requests.all_changes(before.requests, ((reader, id), _, is_now) => {
+      is_now is not none
+        or has_left(after, tx, reader)
+        or not before.is_declined(reader, id, tx.now)
+    }),
+  )
+  proved require declined_stays
+
+  declines_go = tx.keeps_rule(
+    "a guardian who leaves takes their declines along",
+    after.guardians.all_changes(before.guardians, ((reader, guardian), _, is_now) => {
+      is_now is not none or has_left(after, tx, reader) or has_no_declines(after, reader, guardian)
+    }),
+  )
+  proved require declines_go
+
+  opens_nothing = tx.keeps_rule(
+    "asking, declining and withdrawing don't change what may be opened",
+    opens_the_same(before, after)
+      or after.requests.all_changes(before.requests, ((reader, _), _, _) => {
+        has_left(after, tx, reader) or has_stepped_down(before, after, tx, reader)
+      }),
+  )
+  proved require opens_nothing
 }
 
 inline fn keep_openings(before: State, after: State, edit tx: Tx) {
   // A reading is later if it's being saved now. Times are compared only for an earlier release's.
-  truly_opened = after.requests.all_changes(before.requests, ((reader, id), was, is_now) => {
-    asked = is_now else return true
-    number = asked.opening else return true
-    was?.opening == number
-      or after.shared_readings.get((reader, number)) is some(reading)
-        and reading.title == id
-        and (not before.shared_readings.has((reader, number))
-          or not before.has_marked_old_openings and asked.at < reading.at)
-  })
+  truly_opened = tx.keeps_rule(
+    "only a later, shared reading of its title marks a request",
+    after.requests.all_changes(before.requests, ((reader, id), was, is_now) => {
+      asked = is_now else return true
+      number = asked.opening else return true
+      was?.opening == number
+        or after.shared_readings.get((reader, number)) is some(reading)
+          and reading.title == id
+          and (not before.shared_readings.has((reader, number))
+            or not before.has_marked_old_openings and asked.at < reading.at)
+    }),
+  )
+  proved require truly_opened
 
-  kept_truly_opened =
-    tx.keeps_rule("only a later, shared reading of its title marks a request", truly_opened)
-  proved require kept_truly_opened
-
-  none_missed = after.shared_readings.all_changes(
-    before.shared_readings,
-    ((reader, _), _, is_now) => {
+  none_missed = tx.keeps_rule(
+    "a shared reading marks the request for its title",
+    after.shared_readings.all_changes(before.shared_readings, ((reader, _), _, is_now) => {
       reading = is_now else return true
       asked = after.requests.get((reader, reading.title)) else return true
       asked.opening is not none
-    },
+    }),
   )
-  kept_none_missed = tx.keeps_rule("a shared reading marks the request for its title", none_missed)
-  proved require kept_none_missed
+  proved require none_missed
 
   // A request's status, its place and its end follow from the rest of its row and these tables.
   only_marks = opens_the_same(before, after)
     and after.requests.all_changes(before.requests, (_, was, is_now) => adds_opening(was, is_now))
-  leaves_requests =
-    only_marks or after.readings.all_changes(before.readings, (_, _, is_now) => is_now is none)
-  kept_leaves_requests =
-    tx.keeps_rule("opening a title changes nothing else about a request", leaves_requests)
-  proved require kept_leaves_requests
+  leaves_requests = tx.keeps_rule(
+    "opening a title changes nothing else about a request",
+    only_marks or after.readings.all_changes(before.readings, (_, _, is_now) => is_now is none),
+  )
+  proved require leaves_requests
 }
 
 fn adds_opening(was: TitleRequest?, is_now: TitleRequest?) -> Bool {
