@@ -22,6 +22,7 @@ import ./routes/guardians
 import ./routes/leaving
 import ./routes/logins
 import ./routes/plan
+import ./routes/private_time
 import ./routes/readers
 import ./routes/reading
 import ./routes/relatives
@@ -44,6 +45,7 @@ fn add_routes(edit router: http.Router<Text>) {
   shelf.add_routes(edit router)
   requests.add_routes(edit router)
   reading.add_routes(edit router)
+  private_time.add_routes(edit router)
   bookmarks.add_routes(edit router)
   relatives.add_routes(edit router)
   leaving.add_routes(edit router)

@@ -10,6 +10,7 @@ import ./routes/catalog
 import ./routes/controls
 import ./routes/guardians
 import ./routes/paging { Wanted }
+import ./routes/private_time
 import ./routes/readers
 import ./routes/reading
 import ./routes/relatives
@@ -59,7 +60,7 @@ fn reply_to(state: State, everyone: Members, caller: SignedIn<Text>, asked: Aske
     :relatives => json.encode(relatives.relatives_reply(state, everyone, caller, reader, now))
     :history => json.encode(reading.history_reply(state, caller, reader, wanted, now))
     :readings => json.encode(reading.readings_reply(state, caller, reader, wanted, now))
-    :private_time => json.encode(reading.private_time_reply(state, caller, reader, now))
+    :private_time => json.encode(private_time.private_time_reply(state, caller, reader, now))
     :bookmarks => json.encode(bookmarks.bookmarks_reply(state, caller, reader, wanted, now))
   }
 }
@@ -141,7 +142,7 @@ pub proof fn reader_keeps_access(
 // The proof about private tables leaves out a reader who asks for their own, and a guardian can be
 // a reader too. `Private` hides neither private time nor a bookmark's title, which is in its key.
 pub proof fn own_private_time_is_shown(state: State, caller: SignedIn<Text>, asked: Asked) {
-  claim if reading.private_time_reply(state, caller, asked.reader, asked.now) returns shown {
+  claim if private_time.private_time_reply(state, caller, asked.reader, asked.now) returns shown {
     shown.is_on == state.is_in_private_time(caller.id)
   }
 }

@@ -1,5 +1,5 @@
 // The stored data. state_rules.stet has the rules that every change to it has to pass.
-part state_rules
+part state_rules, state/private_time
 
 import time { Date }
 import server/private_rows { Private }
@@ -62,7 +62,8 @@ pub type State {
   // Under the reader's id and the relative's, so that it outlasts the guardian who refused them.
   pub ended_refusals: store.Table<(Text, Text), EndedRefusal> = store.Table(),
 
-  // `is_in_private_time` reads these three. This has when each reader turned it on for themselves.
+  // These three are for state/private_time.stet. This has when each reader turned it on for
+  // themselves.
   pub private_time: store.Table<Text, Moment> = store.Table(),
 
   // Those for whom a change of bands turned it on, under the number of the plan that it replaced.
@@ -102,43 +103,6 @@ pub fn State.is_child(self, reader: Str, now: Moment) -> Bool {
 pub fn State.band(self, reader: Str, now: Moment) -> Band? {
   account = try @accounts.get(reader)
   @policy.band(account, time.date(now))
-}
-
-// Whether the reader or a change of bands has turned private time on since they last turned it off.
-spec fn State.has_private_time(self, reader: Str) -> Bool {
-  @private_time.has(reader)
-    or @accounts.row(reader) is some(account) and any number: Int {
-      account.opened_under <= number
-        and (@private_time_ends.row(reader) else number) <= number
-        and @moved_readers.row(number) is some(moved)
-        and moved.has(account)
-    }
-}
-
-pub fn State.is_in_private_time(self, reader: Str) -> Bool {
-  claim result == @has_private_time(reader)
-
-  if @private_time.has(reader) { return true }
-  account = @accounts.get(reader) else return false
-  first = max(account.opened_under, @private_time_ends.get(reader) else account.opened_under)
-  @moved_readers.all().from(first).values().any(moved => moved.has(account))
-}
-
-pub fn State.replace_plan(edit self, plan: Plan, now: Moment) {
-  claim @policy == (old @policy).with_plan(plan, time.date(now))
-  claim every number: Int {
-    (old @moved_readers).row(number) is none
-      or identical(@moved_readers.row(number), (old @moved_readers).row(number))
-  }
-
-  claim if (old self).is_valid() { starts_just_for_moved(old self, self, now) }
-
-  today = time.date(now)
-  if @policy.moved_by(plan, today) is some(moved) {
-    @moved_readers.insert(@policy.plan_number, moved)
-  }
-
-  @policy = @policy.with_plan(plan, today)
 }
 
 // Each guardian's id and row. There are none after the handover.

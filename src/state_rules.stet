@@ -171,22 +171,6 @@ inline fn keep_relatives(before: State, after: State, edit tx: Tx) {
   proved require ends_stay
 }
 
-inline fn keep_private_time(before: State, after: State, edit tx: Tx) {
-  own_private_time = tx.keeps_rule(
-    "only the reader ends private time, and they or new bands start it",
-    after.private_time.all_changes(before.private_time, (reader, _, _) => reader == tx.user_id)
-      and after.private_time_ends.all_changes(
-        before.private_time_ends,
-        (reader, _, _) => reader == tx.user_id,
-      )
-      and after.moved_readers.all_changes(
-        before.moved_readers,
-        (_, was, _) => was is none and after.policy != before.policy,
-      ),
-  )
-  proved require own_private_time
-}
-
 inline fn keep_own_history(before: State, after: State, edit tx: Tx) {
   own_readings = tx.keeps_rule(
     "only the reader adds to their history, and nobody edits it",
@@ -435,30 +419,6 @@ spec fn takes_none_back(before: State, after: State, now: Moment) -> Bool {
         after.policy.is_handed_over(account, day)
       }
     }
-  }
-}
-
-// Whether each reader whose reading was private still has it so, if their band allows private time.
-spec fn keeps_reading_private(before: State, after: State, now: Moment) -> Bool {
-  every reader: Text {
-    if before.accounts.has(reader)
-        and before.reads_in_private(reader, now)
-        and not has_view(after.band(reader, now), :all_reading) {
-      after.reads_in_private(reader, now)
-    }
-  }
-}
-
-spec fn State.reads_in_private(self, reader: Str, now: Moment) -> Bool {
-  @has_private_time(reader) or not has_view(@band(reader, now), :titles)
-}
-
-// Whether private time is on for the readers whose move starts it, and as it was for all the rest.
-spec fn starts_just_for_moved(before: State, after: State, now: Moment) -> Bool {
-  every reader: Text {
-    after.has_private_time(reader)
-      == (before.has_private_time(reader)
-        or bands.starts_private_time(before.band(reader, now), after.band(reader, now)))
   }
 }
 

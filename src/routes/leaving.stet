@@ -68,8 +68,7 @@ fn delete_rows(edit state: State, tx: Tx, limit: Size) -> Bool {
 
   state.accounts.remove(member)
   state.invitations.remove(member)
-  state.private_time.remove(member)
-  state.private_time_ends.remove(member)
+  state.forget_private_time(member)
   _ = state.guardians.remove_range(:under(member))
   _ = state.requests.remove_range(:under(member))
 

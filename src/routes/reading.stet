@@ -1,4 +1,4 @@
-// Opening titles, private time, and the two histories: the reader's own, and the one that's shared.
+// Opening titles, and the two histories: the reader's own, and the one that's shared.
 import error
 import json { Json }
 import server/http { Created, Reply, Request, Response, SignedIn }
@@ -12,15 +12,12 @@ import /src/core/titles { Slug }
 import /src/numbered { max_readings }
 import /src/settled
 import /src/state { State, database, own_reading }
-import /src/urgent
 import ./paging { Page, Wanted, page_of }
 
 pub fn add_routes(edit router: http.Router<Text>) {
   router.write("POST /readers/:reader/readings", open_title)
   router.read("GET /readers/:reader/readings", list_own)
   router.read("GET /readers/:reader/history", list_shared)
-  router.write("PUT /readers/:reader/private-time", set_private_time)
-  router.read("GET /readers/:reader/private-time", show_private_time)
 }
 
 data Opening is Json { title: Slug }
@@ -203,50 +200,4 @@ fn count_in(cursor: Str, start: Int) -> Int? {
   }
 
   count
-}
-
-pub data PrivateTime is Json { is_on: Bool }
-
-// Only the reader ends private time. It stays on even if the operator stops allowing it, since the
-// reader would otherwise go on reading in the belief that it's private.
-fn set_private_time(
-  caller: SignedIn<Text>,
-  request: Request,
-  reader: Str,
-  sent: PrivateTime,
-) -> Response {
-  urgent.write(request, caller, (state, tx) => {
-    visit = access.visit_to_change(state, tx, reader)
-    visit.permit_reader()
-    tx.allow_when_full()
-    if not sent.is_on {
-      state.private_time.remove(reader)
-      if state.is_in_private_time(reader) {
-        state.private_time_ends.put(reader, state.policy.plan_number)
-      }
-    } else if not state.is_in_private_time(reader) {
-      if has_view(visit.band, :all_reading) {
-        fail error.forbidden("this age band has no private time", code: "too_young")
-      }
-
-      state.private_time.insert(reader, tx.now)
-    }
-
-    http.empty(204)
-  })
-}
-
-fn show_private_time(caller: SignedIn<Text>, request: Request, reader: Str) -> PrivateTime {
-  now = settled.now()
-  database.read(request, state => private_time_reply(state, caller, reader, now))
-}
-
-pub fn private_time_reply(
-  state: State,
-  caller: SignedIn<Text>,
-  reader: Str,
-  now: Moment,
-) -> PrivateTime {
-  access.visit(state, caller, reader, now).permit_reader()
-  PrivateTime { is_on: state.is_in_private_time(reader) }
 }

@@ -47,25 +47,6 @@ test "a repeated opening gets its first reply and saves nothing, even once the t
   })
 }
 
-test "reading in private time stays private afterward" {
-  with_server(() => {
-    _ = stock_catalog()
-    home = family("2016-06-15")
-    _ = home.open("bears")
-    expect home.set_private_time(true).status() == 204
-    expect home.kit.get("{home.account}/private-time").json_at("is_on") == "true"
-    expect home.ann.put("{home.account}/private-time", `{"is_on":false}`).status() == 403
-    expect home.open("castle").json_at("is_private") == "true"
-    expect home.set_private_time(false).status() == 204
-    _ = home.open("horse")
-
-    expect home.history(home.ann) == ["horse", "bears"]
-    own = "{home.account}/readings"
-    expect each_text(home.kit.get(own), "items", "title") == ["horse", "castle", "bears"]
-    expect home.ann.get(own).status() == 403
-  })
-}
-
 test "views end on birthdays, and stricter bands later reveal nothing that was hidden" {
   with_server(() => {
     (operator, home) = (stock_catalog(), family("2014-03-02"))
@@ -89,19 +70,6 @@ test "views end on birthdays, and stricter bands later reveal nothing that was h
     expect home.history(home.ann) == ["castle", "bears"]
     expect home.ann.get(path).json_at("items.0.at") == "null"
     expect home.ann.get(path).text_at("items.1.at").starts_with("2027-03-01")
-  })
-}
-
-test "a title that's opened as private time ends is shared only if its reply says so" {
-  with_server(() => {
-    _ = stock_catalog()
-    home = family("2016-06-15")
-    _ = home.set_private_time(true)
-    (opened, _) = simulate(only: [], () => {
-      tasks.all(() => home.open("castle"), () => home.set_private_time(false))
-    })
-
-    expect home.history(home.ann).is_empty() == (opened.json_at("is_private") == "true")
   })
 }
 

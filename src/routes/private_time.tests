@@ -1,14 +1,13 @@
-// What a change of bands does to private time.
 import json
 import tasks
 import time { Date }
 import server/scenarios { TestClient, day, kill, move_clock, start, stored_rows }
-import ./core/bands { Band, Plan, View, first_plan }
-import ./scenes {
+import /src/core/ages { Age }
+import /src/core/bands { Band, Plan, View, first_plan }
+import /src/scenes {
   add_guardian, delete_login, each_text, family, logged_in, opened_account, plan_showing, save_plan,
   signed_up, stock_catalog, with_server,
 }
-import ./core/ages { Age }
 
 with scenarios
 
@@ -21,6 +20,38 @@ fn new_reader(name: Str, born: Str) -> Reader {
 
 fn Reader.is_on(self) -> Bool {
   @client.get("{@account}/private-time").json_at("is_on") == "true"
+}
+
+test "reading in private time stays private afterward" {
+  with_server(() => {
+    _ = stock_catalog()
+    home = family("2016-06-15")
+    _ = home.open("bears")
+    expect home.set_private_time(true).status() == 204
+    expect home.kit.get("{home.account}/private-time").json_at("is_on") == "true"
+    expect home.ann.put("{home.account}/private-time", `{"is_on":false}`).status() == 403
+    expect home.open("castle").json_at("is_private") == "true"
+    expect home.set_private_time(false).status() == 204
+    _ = home.open("horse")
+
+    expect home.history(home.ann) == ["horse", "bears"]
+    own = "{home.account}/readings"
+    expect each_text(home.kit.get(own), "items", "title") == ["horse", "castle", "bears"]
+    expect home.ann.get(own).status() == 403
+  })
+}
+
+test "a title that's opened as private time ends is shared only if its reply says so" {
+  with_server(() => {
+    _ = stock_catalog()
+    home = family("2016-06-15")
+    _ = home.set_private_time(true)
+    (opened, _) = simulate(only: [], () => {
+      tasks.all(() => home.open("castle"), () => home.set_private_time(false))
+    })
+
+    expect home.history(home.ann).is_empty() == (opened.json_at("is_private") == "true")
+  })
 }
 
 // The default bands, with the view `titles` added from age 16.
