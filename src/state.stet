@@ -1,5 +1,5 @@
 // The stored data. state_rules.stet has the rules that every change to it has to pass.
-part state_rules, state/private_time
+part state_rules, state/accounts, state/guardians, state/private_time, state/relatives
 
 import time { Date }
 import server/private_rows { Private }
@@ -94,99 +94,6 @@ pub State is store.Tables
 
 pub const database = saved_state.Database<State>.new()
 
-// Whether there's such an account, and it hasn't been handed over.
-pub fn State.is_child(self, reader: Str, now: Moment) -> Bool {
-  @accounts.get(reader) is some(account) and not @policy.is_handed_over(account, time.date(now))
-}
-
-// The reader's band, or none if they aren't a child.
-pub fn State.band(self, reader: Str, now: Moment) -> Band? {
-  account = try @accounts.get(reader)
-  @policy.band(account, time.date(now))
-}
-
-// Each guardian's id and row. There are none after the handover.
-pub fn State.guardians_of(self, reader: Str, now: Moment) -> List<(Text, Guardian)> {
-  claim every id: Text {
-    if @is_child(reader, now) and @guardians.row((reader, id)) is some(guardian) {
-      any found in result { found.0 == id and identical(found.1, guardian) }
-    }
-  }
-
-  claim every found in result {
-    @is_child(reader, now) and identical(@guardians.row((reader, found.0)), some(found.1))
-  }
-
-  if not @is_child(reader, now) { return [] }
-  @guardians.all().under(reader).to_list().map((((_, id), guardian)) => (id, guardian))
-}
-
-pub fn State.households(self, reader: Str, now: Moment) -> Households {
-  claim result.band == @band(reader, now)
-
-  // Each guardian of a child is there with their own choices, and nobody else is.
-  claim every id: Text {
-    if @is_child(reader, now) and @guardians.row((reader, id)) is not none { result.ids.has(id) }
-  }
-
-  claim every i in 0..result.ids.size {
-    @guardians.row((reader, result.ids[i])) is some(row)
-      and identical(row.choices, result.choices[i])
-  }
-
-  guardians = @guardians_of(reader, now)
-  Households {
-    band: @band(reader, now),
-    ids: guardians.map(((id, _)) => id),
-    choices: guardians.map(((_, guardian)) => guardian.choices),
-  }
-}
-
-// Whether every guardian of the reader has accepted an exception.
-spec fn State.all_accept(self, reader: Str, is_accepted: fn(Exceptions) -> Bool) -> Bool {
-  every id: Text {
-    if @guardians.row((reader, id)) is some(guardian) { is_accepted(guardian.choices.accepted) }
-  }
-}
-
-// Whether a title is within one guardian's limits, or has their approval or everyone's exception.
-spec fn State.is_allowed_by(
-  self,
-  own: Choices,
-  reader: Str,
-  band: Band,
-  id: Slug,
-  title: Title,
-) -> Bool {
-  level_is_fine = not band.controls.has(:level)
-    or (if own.limits.max_level is some(highest) { title.level <= highest } else { true })
-    or @all_accept(reader, it => it.max_level is some(top) and title.level <= top)
-  topics_are_fine = not band.controls.has(:topics) or every topic in title.topics {
-    not own.limits.blocked_topics.has(topic) or @all_accept(reader, it => it.topics.has(topic))
-  }
-
-  level_is_fine and topics_are_fine
-    or own.approved.has(id)
-    or @all_accept(reader, it => it.titles.has(id))
-}
-
-// Why the reader may not open a title now, or none if they may.
-pub fn State.why_closed(self, reader: Str, id: Slug, title: Title, now: Moment) -> ClosedReason? {
-  claim if not @is_child(reader, now) { result is none }
-
-  // For a child, the band and every guardian who is stored have to allow it, and that's enough.
-  claim if @band(reader, now) is some(band) {
-    (result is none)
-      == (choices.fits_band(band, title) and every guardian: Text {
-        if @guardians.row((reader, guardian)) is some(row) {
-          @is_allowed_by(row.choices, reader, band, id, title)
-        }
-      })
-  }
-
-  @households(reader, now).why_closed(id, title)
-}
-
 // The reader's request for a title, unless it has ended.
 pub fn State.request(self, reader: Str, title: Str, now: Moment) -> TitleRequest? {
   claim (result is not none) == (@requests.row((reader, title)) is some(row) and now < row.ends)
@@ -200,62 +107,6 @@ pub fn State.is_declined(self, reader: Str, id: Str, now: Moment) -> Bool {
     and Slug.of(id) is some(slug)
     and @titles.get(id) is some(title)
     and asked.status(@households(reader, now), slug, title) is :declined
-}
-
-// What this guardian of the reader has stored about a member, if anything.
-pub spec fn State.stance(self, reader: Str, guardian: Str, member: Str) -> Stance? {
-  (try @guardians.row((reader, guardian))).relatives.get(member)
-}
-
-fn State.stances_on(self, reader: Str, member: Str, now: Moment) -> List<Stance> {
-  // No guardian's stance is left out, and none is made up.
-  claim every id: Text {
-    if @is_child(reader, now) and @stance(reader, id, member) is some(stance) { result.has(stance) }
-  }
-
-  claim every stance in result {
-    any id: Text { @stance(reader, id, member) == stance }
-  }
-
-  @guardians_of(reader, now).filter_map(((_, guardian)) => guardian.relatives.get(member))
-}
-
-// Whether a guardian's invitation of this member is running, even if the other has refused them.
-pub fn State.is_invited(self, reader: Str, member: Str, now: Moment) -> Bool {
-  @stances_on(reader, member, now).any(stance => stance.open_since(now) is not none)
-}
-
-// When this member's invitation to read along began, or none if they may not now.
-pub fn State.reading_along_since(self, reader: Str, member: Str, now: Moment) -> Moment? {
-  // If I've refused someone, they're out, whatever the other household says.
-  claim every id: Text {
-    if @stance(reader, id, member) is some(:refused) { result is none }
-  }
-
-  // Nobody reads along without an invitation that's running, or from before it began.
-  claim if result is some(since) {
-    @band(reader, now) is some(band) and band.controls.has(:read_along) and any id: Text {
-      @stance(reader, id, member) is some(:invited(window))
-        and window.from == since
-        and since <= now < window.until
-    }
-  }
-
-  // If nobody has refused them, either guardian's invitation is enough.
-  claim if @band(reader, now) is some(band)
-      and band.controls.has(:read_along)
-      and every id: Text { @stance(reader, id, member) is not some(:refused) } {
-    every id: Text {
-      if @stance(reader, id, member) is some(:invited(window))
-          and window.from <= now < window.until {
-        result is some(since) and since <= window.from
-      }
-    }
-  }
-
-  band = try @band(reader, now)
-  if not band.controls.has(:read_along) { return none }
-  read_along.reading_since(@stances_on(reader, member, now), now)
 }
 
 // The number of the first shared reading at or after the start of an invitation, kept or not.
@@ -322,31 +173,6 @@ pub fn State.share(edit self, reader: Str, take reading: SharedReading, limit: I
   put_for_each(edit @dropped_starts, reader, starts, number)
 }
 
-pub fn State.edit_guardian(edit self, reader: Str, guardian: Str, change: fn(edit Guardian)) {
-  if not @guardians.update((reader, guardian), change) { panic("a guardian has a row") }
-}
-
-// Edits a guardian's invitations and refusals.
-pub fn State.edit_relatives(
-  edit self,
-  reader: Str,
-  guardian: Str,
-  now: Moment,
-  change: fn(edit Map<Text, Stance>),
-) {
-  var relatives = @guardians.get((reader, guardian))?.relatives else panic("a guardian has a row")
-  change(edit relatives)
-  @end_refusals(reader, guardian, relatives, now)
-  @edit_guardian(reader, guardian, own => { own.relatives = relatives })
-}
-
-pub fn State.remove_guardian(edit self, reader: Str, guardian: Str, now: Moment) {
-  @end_refusals(reader, guardian, Map(), now)
-  @guardians.remove((reader, guardian))
-  @invitations.remove(reader)  // If there's one, this guardian was the only one, and sent it.
-  drop_declines(edit @requests, reader, guardian)
-}
-
 fn drop_declines(edit rows: store.Table<(Text, Text), TitleRequest>, reader: Str, guardian: Str) {
   claim every key: (Text, Text) {
     if key.0 == reader {
@@ -375,18 +201,6 @@ fn drop_declines(edit rows: store.Table<(Text, Text), TitleRequest>, reader: Str
 pub spec fn lost_decline(is_now: TitleRequest?, was: TitleRequest?, guardian: Str) -> Bool {
   earlier = was else return is_now is none
   is_now is some(asked) and asked.drops_decline(earlier, guardian)
-}
-
-// Records the end of each of this guardian's refusals that isn't among the stances that they keep.
-fn State.end_refusals(edit self, reader: Str, guardian: Str, kept: Map<Text, Stance>, now: Moment) {
-  own = @guardians.get((reader, guardian))?.relatives else return
-  lifted = own.keys().filter(id => own.get(id) == :refused and kept.get(id) != :refused)
-  put_for_each(edit @ended_refusals, reader, lifted, @refusal_ending(reader, now))
-}
-
-// What's recorded of a refusal that ends now.
-pub fn State.refusal_ending(self, reader: Str, now: Moment) -> EndedRefusal {
-  EndedRefusal { at: now, next_reading: numbered.next(@shared_readings, reader) }
 }
 
 fn put_for_each<K: store.SavedKey, V: Equal + Copy + Owned>(

@@ -59,118 +59,6 @@ pub State is saved_state.Stored {
   }
 }
 
-inline fn keep_plan_and_catalog(before: State, after: State, edit tx: Tx) {
-  // Limits and bookmarks refer to the catalog, so nothing is ever removed from it.
-  is_operator = tx.role >= operator_role
-  by_operator = (is_operator or after.policy == before.policy)
-    and after.topics.all_changes(before.topics, (id, _, _) => is_operator and after.topics.has(id))
-    and after.titles.all_changes(before.titles, (id, _, _) => is_operator and after.titles.has(id))
-  tx.guard_rule("only the operator edits the bands or the catalog", by_operator)
-
-  handovers_stay = tx.keeps_rule(
-    "no handover is undone",
-    after.policy == before.policy
-      or after.policy == before.policy.with_plan(after.policy.plan, time.date(tx.now)),
-  )
-  proved require handovers_stay
-}
-
-inline fn keep_accounts(before: State, after: State, edit tx: Tx) {
-  // A new birth date could skip the limits, or undo a handover.
-  own_account = tx.keeps_rule(
-    "only its reader opens or closes an account, and nobody edits one",
-    after.accounts.all_changes(before.accounts, (reader, was, is_now) => {
-      reader == tx.user_id and (was is none or is_now is none)
-    }),
-  )
-  proved require own_account
-
-  // Closing an account ends its guardians' limits, so it has to wait for them or for the
-  // handover.
-  closed_unguarded = tx.keeps_rule(
-    "a child's account isn't closed while it has a guardian",
-    after.accounts.all_changes(before.accounts, (reader, _, is_now) => {
-      is_now is not none
-        or not before.is_child(reader, tx.now)
-        or before.guardians.count_under(reader) == 0
-    }),
-  )
-  proved require closed_unguarded
-
-  starts_afresh = tx.keeps_rule(
-    "only the handover age in force hands over a new account",
-    after.accounts.all_changes(before.accounts, (reader, _, is_now) => {
-      account = is_now else return true
-      is_of_age = ages.has_reached(account.born, after.policy.plan.handover_age, time.date(tx.now))
-      account.opened_under == after.policy.plan_number
-        and after.is_child(reader, tx.now) == not is_of_age
-    }),
-  )
-  proved require starts_afresh
-}
-
-inline fn keep_guardians(before: State, after: State, edit tx: Tx) {
-  own_row = tx.keeps_rule(
-    "a guardian joins by invitation, and acts only for themselves",
-    after.guardians.all_changes(before.guardians, ((reader, guardian), was, is_now) => {
-      if is_now is none { return guardian == tx.user_id or has_left(after, tx, reader) }
-      is_invited = before.invitations.get(reader)?.invitee == guardian
-      guardian == tx.user_id and before.is_child(reader, tx.now) and (was is not none or is_invited)
-    }),
-  )
-  proved require own_row
-
-  invited_rightly = tx.keeps_rule(
-    "a guardian invites the second, or a reader their first",
-    after.invitations.all_changes(before.invitations, (reader, _, is_now) => {
-      is_now is none or may_invite(after, tx, reader)
-    }),
-  )
-  proved require invited_rightly
-
-  at_most_two = after.guardians.all_changes(before.guardians, ((reader, _), _, _) => {
-    after.guardians.count_under(reader) <= max_guardians
-  })
-
-  tx.guard_rule("a reader has at most two guardians", at_most_two)
-}
-
-inline fn keep_relatives(before: State, after: State, edit tx: Tx) {
-  dated_rightly = tx.keeps_rule(
-    "a relative is invited from now on, and for a while",
-    after.guardians.all_changes(before.guardians, (_, was, is_now) => {
-      guardian = is_now else return true
-      guardian.relatives.all(
-        (id, stance) => read_along.may_follow(was?.relatives.get(id), stance, tx.now)
-      )
-    }),
-  )
-  proved require dated_rightly
-
-  ends_are_recorded = tx.keeps_rule(
-    "a refusal's end is recorded",
-    after.guardians.all_changes(before.guardians, ((reader, _), was, is_now) => {
-      guardian = was else return true
-      has_left(after, tx, reader) or guardian.relatives.all((id, stance) => {
-        stance is not :refused
-          or is_now?.relatives.get(id) == :refused
-          or after.ended_refusals.get((reader, id)) == before.refusal_ending(reader, tx.now)
-      })
-    }),
-  )
-  proved require ends_are_recorded
-
-  ends_stay = tx.keeps_rule(
-    "only the end of a later refusal replaces one",
-    after.ended_refusals.all_changes(before.ended_refusals, ((reader, id), _, is_now) => {
-      ended = is_now else return has_left(after, tx, reader)
-      ended == before.refusal_ending(reader, tx.now)
-        and before.guardians.get((reader, tx.user_id))?.relatives.get(id) == :refused
-    }),
-  )
-  proved require ends_stay
-}
-
 inline fn keep_own_history(before: State, after: State, edit tx: Tx) {
   own_readings = tx.keeps_rule(
     "only the reader adds to their history, and nobody edits it",
@@ -407,21 +295,6 @@ spec fn State.is_valid(self) -> Bool {
 
 pub proof fn new_state_is_valid() { claim State {}.is_valid() }
 
-// Whether each account that was handed over by `now` is so after the change, on that day and every
-// later one.
-spec fn takes_none_back(before: State, after: State, now: Moment) -> Bool {
-  every reader: Text {
-    every day: Date {
-      if before.accounts.row(reader) is some(was)
-          and after.accounts.row(reader) is some(account)
-          and before.policy.is_handed_over(was, time.date(now))
-          and ages.day_key(day) >= ages.day_key(time.date(now)) {
-        after.policy.is_handed_over(account, day)
-      }
-    }
-  }
-}
-
 // A request may break these, and then gets 409 with the message.
 fn guard_quotas(before: State, after: State, edit tx: Tx) {
   few_approvals = after.guardians.all_changes(before.guardians, (_, _, is_now) => {
@@ -481,13 +354,6 @@ inline fn is_pushed_out<V: Copy + Owned>(
 // Whether a change is for this reader, who no longer has an account.
 fn has_left(state: State, tx: Tx, reader: Str) -> Bool {
   reader == tx.user_id and not state.accounts.has(reader)
-}
-
-fn may_invite(state: State, tx: Tx, reader: Str) -> Bool {
-  count = state.guardians.count_under(reader)
-  state.is_child(reader, tx.now)
-    and count < max_guardians
-    and (state.guardians.has((reader, tx.user_id)) or count == 0 and tx.user_id == reader)
 }
 
 // The rules look inside a private row as a handler does, so only if the change is for its owner.
