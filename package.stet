@@ -9,7 +9,7 @@ limits src/main.stet
   // A read that took the time for itself could show a handover that's then undone. The others
   // are listed for the library's sake, or are scripts.
   only src/settled, src/main, src/routes/leaving, src/routes/logins, slow/, test/ may use Clock.now
-  // That would let a change past the proofs in src/state_rules.stet.
+  // That would let a change past the proofs in src/state/.
   nobody may use saved_state.Tx.skip_proof
   // Nothing else may give the role back to an operator who was replaced.
   only src/operator may use members.set_role, members.add_admin_from_env, members.add_admin_from_env_with

@@ -1,6 +1,6 @@
 // A children's reading service. core/ has the decisions, as functions on plain values, state.stet
-// has the stored data and its rules, and routes/ has the HTTP API. privacy.stet has the proofs
-// about what replies give away. NOTES.md lists what must always hold.
+// and state/ have the stored data and its rules, and routes/ has the HTTP API. privacy.stet has the
+// proofs about what replies give away. NOTES.md lists what must always hold.
 
 import cores
 import settings

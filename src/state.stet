@@ -1,5 +1,12 @@
-// The stored data. state_rules.stet has the rules that every change to it has to pass.
-part state_rules, state/accounts, state/guardians, state/private_time, state/relatives
+// The stored data. Each part has one subject's lookups, edits and rules, and state/rules.stet runs
+// those rules on every change.
+part state/accounts
+part state/guardians
+part state/histories
+part state/private_time
+part state/relatives
+part state/requests
+part state/rules
 
 import time { Date }
 import server/private_rows { Private }
@@ -93,115 +100,6 @@ pub type State {
 pub State is store.Tables
 
 pub const database = saved_state.Database<State>.new()
-
-// The reader's request for a title, unless it has ended.
-pub fn State.request(self, reader: Str, title: Str, now: Moment) -> TitleRequest? {
-  claim (result is not none) == (@requests.row((reader, title)) is some(row) and now < row.ends)
-
-  asked = try @requests.get((reader, title))
-  if asked.has_ended(now) { none } else { asked }
-}
-
-pub fn State.is_declined(self, reader: Str, id: Str, now: Moment) -> Bool {
-  @request(reader, id, now) is some(asked)
-    and Slug.of(id) is some(slug)
-    and @titles.get(id) is some(title)
-    and asked.status(@households(reader, now), slug, title) is :declined
-}
-
-// The number of the first shared reading at or after the start of an invitation, kept or not.
-pub fn State.first_shared_since(self, reader: Str, since: Moment) -> Int {
-  if @dropped_starts.get((reader, since)) is some(number) { return number }
-
-  var low = numbered.oldest(@shared_readings, reader)
-  var high = numbered.next(@shared_readings, reader)
-  while low < high {
-    middle = low + (high - low) / 2
-    if numbered.at(@shared_readings, reader, middle).at < since {
-      low = middle + 1
-    } else {
-      high = middle
-    }
-  }
-
-  low
-}
-
-// Records on the reader's request for a title, if there's one, that this shared reading opened it.
-pub fn mark_opened(
-  edit rows: store.Table<(Text, Text), TitleRequest>,
-  reader: Str,
-  title: Str,
-  number: Int,
-) {
-  claim every key: (Text, Text) {
-    if key.0 == reader
-        and key.1 == title
-        and (old rows).row(key) is some(was)
-        and was.opening is none {
-      identical(rows.row(key), some(TitleRequest { ..was, opening: number }))
-    } else {
-      identical(rows.row(key), (old rows).row(key))
-    }
-  }
-
-  asked = rows.get((reader, title)) else return
-  if asked.opening is none {
-    rows.put((reader, title), TitleRequest { ..asked, opening: number })
-  }
-}
-
-// Adds to the shared history, which keeps its newest `limit` readings.
-pub fn State.share(edit self, reader: Str, take reading: SharedReading, limit: Int) {
-  claim every key: (Text, Int) {
-    if @shared_readings.row(key) is some(row) {
-      identical(some(row), (old @shared_readings).row(key)) or row == old reading
-    }
-  }
-
-  claim every key: (Text, Moment) {
-    @dropped_starts.row(key) == (old @dropped_starts).row(key)
-      or key.0 == reader and (old @dropped_starts).row(key) is none
-  }
-
-  mark_opened(edit @requests, reader, reading.title, numbered.next(@shared_readings, reader))
-  (number, dropped) = numbered.append(edit @shared_readings, reader, reading, limit) else return
-  stances = @guardians.all().under(reader).values().flat_map(it => it.relatives.values())
-  starts = stances
-    .filter_map(stance => if stance is :invited(window) { some(window.from) } else { none })
-    .filter(from => from <= dropped.at and not @dropped_starts.has((reader, from)))
-  put_for_each(edit @dropped_starts, reader, starts, number)
-}
-
-fn drop_declines(edit rows: store.Table<(Text, Text), TitleRequest>, reader: Str, guardian: Str) {
-  claim every key: (Text, Text) {
-    if key.0 == reader {
-      lost_decline(rows.row(key), (old rows).row(key), guardian)
-    } else {
-      identical(rows.row(key), (old rows).row(key))
-    }
-  }
-
-  keys = rows.keys_in(:under(reader))
-  for done, key in keys {
-    invariant every other: (Text, Text) {
-      if keys[..done].has(other) {
-        lost_decline(rows.row(other), (old rows).row(other), guardian)
-      } else {
-        identical(rows.row(other), (old rows).row(other))
-      }
-    }
-
-    var asked = rows.get(key) else panic("a listed key has a row")
-    if asked.declined_by.swap_remove(guardian) { rows.put(key, asked) }
-  }
-}
-
-// Whether a request, if there was one, is as it was but without this guardian's decline.
-pub spec fn lost_decline(is_now: TitleRequest?, was: TitleRequest?, guardian: Str) -> Bool {
-  earlier = was else return is_now is none
-  is_now is some(asked) and asked.drops_decline(earlier, guardian)
-}
 
 fn put_for_each<K: store.SavedKey, V: Equal + Copy + Owned>(
   edit rows: store.Table<(Text, K), V>,
