@@ -39,7 +39,6 @@ fn leave(caller: SignedIn<Text>, request: Request, sent: Confirmation) -> Respon
 }
 
 // Deletes up to `limit` of the member's rows from each table. Returns whether more may be left.
-// It refuses a child who has a guardian.
 fn delete_rows(edit state: State, tx: Tx, limit: Size) -> Bool {
   // A new table won't compile until it's listed here.
   State {
@@ -61,6 +60,16 @@ fn delete_rows(edit state: State, tx: Tx, limit: Size) -> Bool {
     has_marked_old_openings: _,
   } = state
 
+  close_account(edit state, tx)
+  has_more_invitations = drop_invitations_to(edit state, tx.user_id, limit)
+  has_more_readers = step_down_everywhere(edit state, tx, limit)
+  has_more_history = delete_history(edit state, tx.user_id, limit)
+  has_more_invitations or has_more_readers or has_more_history
+}
+
+// This refuses a child who has a guardian. The background job never meets one, but the proof of the
+// rules can't know that, so the test is here and not in the handler.
+fn close_account(edit state: State, tx: Tx) {
   member = tx.user_id
   if state.is_child(member, tx.now) and state.guardians.count_under(member) > 0 {
     fail error.conflict("the guardians have to step down first", code: "has_guardians")
@@ -71,10 +80,29 @@ fn delete_rows(edit state: State, tx: Tx, limit: Size) -> Bool {
   state.forget_private_time(member)
   _ = state.guardians.remove_range(:under(member))
   _ = state.requests.remove_range(:under(member))
+}
 
+// Deletes the rows of a closed account that may be too many for one change. Like the next two, it
+// returns whether more may be left.
+fn delete_history(edit state: State, member: Str, limit: Size) -> Bool {
+  counts = [
+    state.ended_refusals.remove_range(:under(member), limit).size,
+    state.readings.remove_range(:under(member), limit).size,
+    state.shared_readings.remove_range(:under(member), limit).size,
+    state.dropped_starts.remove_range(:under(member), limit).size,
+    state.bookmarks.remove_range(:under(member), limit).size,
+  ]
+  counts.has(limit)
+}
+
+fn drop_invitations_to(edit state: State, member: Str, limit: Size) -> Bool {
   invited_by = state.invitations.all_with_key(it => it.invitee, member).limit(limit).keys()
   for reader in invited_by { state.invitations.remove(reader) }
+  invited_by.size == limit
+}
 
+fn step_down_everywhere(edit state: State, tx: Tx, limit: Size) -> Bool {
+  member = tx.user_id
   naming = state.guardians.all_with_key(it => it.named, member).keys()
   guarded = naming
     .filter(((_, guardian)) => guardian == member)
@@ -118,14 +146,5 @@ fn delete_rows(edit state: State, tx: Tx, limit: Size) -> Bool {
     state.remove_guardian(reader, member, tx.now)
   }
 
-  counts = [
-    invited_by.size,
-    guarded.size,
-    state.ended_refusals.remove_range(:under(member), limit).size,
-    state.readings.remove_range(:under(member), limit).size,
-    state.shared_readings.remove_range(:under(member), limit).size,
-    state.dropped_starts.remove_range(:under(member), limit).size,
-    state.bookmarks.remove_range(:under(member), limit).size,
-  ]
-  counts.has(limit) or room <= 0
+  guarded.size == limit or room <= 0
 }
