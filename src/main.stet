@@ -27,6 +27,7 @@ import ./routes/readers
 import ./routes/reading
 import ./routes/relatives
 import ./routes/requests
+import ./routes/shared_history
 import ./routes/shelf
 import ./settled { BandSaves }
 import ./state { database, operator_role }
@@ -45,6 +46,7 @@ fn add_routes(edit router: http.Router<Text>) {
   shelf.add_routes(edit router)
   requests.add_routes(edit router)
   reading.add_routes(edit router)
+  shared_history.add_routes(edit router)
   private_time.add_routes(edit router)
   bookmarks.add_routes(edit router)
   relatives.add_routes(edit router)

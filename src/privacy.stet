@@ -15,6 +15,7 @@ import ./routes/readers
 import ./routes/reading
 import ./routes/relatives
 import ./routes/requests
+import ./routes/shared_history
 import ./routes/shelf
 import ./state { State }
 
@@ -58,7 +59,7 @@ fn reply_to(state: State, everyone: Members, caller: SignedIn<Text>, asked: Aske
     :requests => json.encode(requests.requests_reply(state, everyone, caller, reader, wanted, now))
     :choices => json.encode(controls.choices_reply(state, everyone, caller, reader, now))
     :relatives => json.encode(relatives.relatives_reply(state, everyone, caller, reader, now))
-    :history => json.encode(reading.history_reply(state, caller, reader, wanted, now))
+    :history => json.encode(shared_history.history_reply(state, caller, reader, wanted, now))
     :readings => json.encode(reading.readings_reply(state, caller, reader, wanted, now))
     :private_time => json.encode(private_time.private_time_reply(state, caller, reader, now))
     :bookmarks => json.encode(bookmarks.bookmarks_reply(state, caller, reader, wanted, now))
