@@ -19,6 +19,7 @@ import ./routes/bookmarks
 import ./routes/catalog
 import ./routes/controls
 import ./routes/guardians
+import ./routes/inbox
 import ./routes/leaving
 import ./routes/logins
 import ./routes/plan
@@ -26,6 +27,7 @@ import ./routes/private_time
 import ./routes/readers
 import ./routes/reading
 import ./routes/relatives
+import ./routes/request_list
 import ./routes/requests
 import ./routes/shared_history
 import ./routes/shelf
@@ -45,6 +47,8 @@ fn add_routes(edit router: http.Router<Text>) {
   controls.add_routes(edit router)
   shelf.add_routes(edit router)
   requests.add_routes(edit router)
+  request_list.add_routes(edit router)
+  inbox.add_routes(edit router)
   reading.add_routes(edit router)
   shared_history.add_routes(edit router)
   private_time.add_routes(edit router)

@@ -9,12 +9,13 @@ import ./routes/bookmarks
 import ./routes/catalog
 import ./routes/controls
 import ./routes/guardians
+import ./routes/inbox
 import ./routes/paging { Wanted }
 import ./routes/private_time
 import ./routes/readers
 import ./routes/reading
 import ./routes/relatives
-import ./routes/requests
+import ./routes/request_list
 import ./routes/shared_history
 import ./routes/shelf
 import ./state { State }
@@ -51,12 +52,13 @@ fn reply_to(state: State, everyone: Members, caller: SignedIn<Text>, asked: Aske
     :titles => json.encode(catalog.titles_reply(state, wanted))
     :accounts => json.encode(readers.accounts_reply(state, caller, wanted, now))
     :invitations => json.encode(guardians.invitations_reply(state, caller, wanted, now))
-    :inbox => json.encode(requests.inbox_reply(state, everyone, caller, wanted, now))
+    :inbox => json.encode(inbox.inbox_reply(state, everyone, caller, wanted, now))
     :account => json.encode(readers.account_reply(state, everyone, caller, reader, now))
     :transitions => json.encode(readers.transitions_reply(state, caller, reader, now))
     :shelf => json.encode(shelf.shelf_reply(state, caller, reader, wanted, now))
     :verdict => json.encode(shelf.verdict_reply(state, everyone, caller, reader, title, now))
-    :requests => json.encode(requests.requests_reply(state, everyone, caller, reader, wanted, now))
+    :requests =>
+      json.encode(request_list.requests_reply(state, everyone, caller, reader, wanted, now))
     :choices => json.encode(controls.choices_reply(state, everyone, caller, reader, now))
     :relatives => json.encode(relatives.relatives_reply(state, everyone, caller, reader, now))
     :history => json.encode(shared_history.history_reply(state, caller, reader, wanted, now))
@@ -169,7 +171,7 @@ pub proof fn reader_gets_no_holds(
     verdict.held_by is none
   }
 
-  claim if requests.requests_reply(
+  claim if request_list.requests_reply(
     state, everyone, caller, caller.id, asked.wanted, asked.now,
   ) returns page {
     every item in page.items { item.held_by is none and item.was_opened is none }
@@ -183,7 +185,7 @@ pub proof fn inbox_is_of_own_readers(
   caller: SignedIn<Text>,
   asked: Asked,
 ) {
-  claim if requests.inbox_reply(state, everyone, caller, asked.wanted, asked.now) returns page {
+  claim if inbox.inbox_reply(state, everyone, caller, asked.wanted, asked.now) returns page {
     every item in page.items {
       state.is_child(item.reader, asked.now) and state.guardians.has((item.reader, caller.id))
     }
@@ -199,7 +201,7 @@ pub proof fn was_opened_is_the_mark(
   asked: Asked,
 ) {
   claim if caller.id != asked.reader
-      and requests.requests_reply(
+      and request_list.requests_reply(
         state, everyone, caller, asked.reader, asked.wanted, asked.now,
       ) returns page {
     every item in page.items {
@@ -207,7 +209,7 @@ pub proof fn was_opened_is_the_mark(
     }
   }
 
-  claim if requests.inbox_reply(state, everyone, caller, asked.wanted, asked.now) returns page {
+  claim if inbox.inbox_reply(state, everyone, caller, asked.wanted, asked.now) returns page {
     every item in page.items {
       item.request.value.shows_mark(state, item.reader, state.band(item.reader, asked.now))
     }

@@ -346,22 +346,6 @@ test "case 7: an inbox has all of a guardian's readers, and a reader has 50 requ
   })
 }
 
-test "ties go by reader and then title, and a page goes on after a request that has gone" {
-  places = [
-    (1, "lou", "a"),
-    (1, "kit", "b"),
-    (2, "kit", "c"),
-    (1, "kit", "a-b"),
-    (0, "max", "z"),
-  ].map(((ms, reader, title)) => Place { at: Moment.from_ms(ms), reader, title })
-  (first, next) = one_page("inbox", places, Wanted { limit: 2 })
-  expect first == [places[4], places[3]]
-
-  wanted = Wanted { from: next else "", limit: 3 }
-  expect one_page("inbox", places[..each(3, 5)], wanted)
-    == ([places[1], places[0], places[2]], none)
-}
-
 test "a request ends after 30 days, and asking again before then changes nothing" {
   with_server(() => {
     home = two_households()

@@ -9,6 +9,10 @@ pub fn State.request(self, reader: Str, title: Str, now: Moment) -> TitleRequest
   if asked.has_ended(now) { none } else { asked }
 }
 
+pub fn State.requested_title(self, id: Slug) -> Title {
+  @titles.get(id) else panic("nothing is removed from the catalog")
+}
+
 pub fn State.is_declined(self, reader: Str, id: Str, now: Moment) -> Bool {
   @request(reader, id, now) is some(asked)
     and Slug.of(id) is some(slug)
