@@ -75,6 +75,27 @@ pub fn invite_guardian(account: Str, inviter: TestClient, name: Str) -> Reply {
   inviter.put("{account}/invitation", json.object().put("member", name).finish())
 }
 
+// A reader's login, and the path of their account.
+pub data Reader { client: TestClient, account: Text }
+
+pub fn new_reader(name: Str, born: Str) -> Reader {
+  client = signed_up(name)
+  Reader { client, account: opened_account(client, born) }
+}
+
+pub fn Reader.open(self, title: Str) -> Reply {
+  @client.post("{@account}/readings", json.object().put("title", title).finish())
+}
+
+// The titles in the history that `viewer` is shown, newest first.
+pub fn Reader.history(self, viewer: TestClient) -> List<Text> {
+  each_text(viewer.get("{@account}/history"), "items", "title")
+}
+
+pub fn Reader.set_private_time(self, is_on: Bool) -> Reply {
+  @client.put("{@account}/private-time", json.object().put("is_on", is_on).finish())
+}
+
 // Kit, the path of Kit's account, and a guardian from each household.
 pub data Family { kit: TestClient, account: Text, ann: TestClient, bo: TestClient }
 
@@ -86,22 +107,15 @@ pub fn family(born: Str) -> Family {
   Family { kit, account, ann, bo }
 }
 
+pub fn Family.reader(self) -> Reader { Reader { client: @kit, account: @account } }
+
+// These three are short for Kit's commonest steps.
+pub fn Family.open(self, title: Str) -> Reply { @reader().open(title) }
+pub fn Family.history(self, viewer: TestClient) -> List<Text> { @reader().history(viewer) }
+pub fn Family.set_private_time(self, is_on: Bool) -> Reply { @reader().set_private_time(is_on) }
+
 // The ids of the titles that Kit may open.
 pub fn Family.shelf(self) -> List<Text> { each_text(@kit.get("{@account}/shelf"), "items", "id") }
-
-// Kit opens a title.
-pub fn Family.open(self, title: Str) -> Reply {
-  @kit.post("{@account}/readings", json.object().put("title", title).finish())
-}
-
-// The titles in the history that `viewer` is shown, newest first.
-pub fn Family.history(self, viewer: TestClient) -> List<Text> {
-  each_text(viewer.get("{@account}/history"), "items", "title")
-}
-
-pub fn Family.set_private_time(self, is_on: Bool) -> Reply {
-  @kit.put("{@account}/private-time", json.object().put("is_on", is_on).finish())
-}
 
 pub fn delete_login(client: TestClient) -> Int {
   client.call("DELETE", "/me", json.object().put("password", "{client.name} password").finish())
@@ -112,9 +126,9 @@ pub fn save_plan(operator: TestClient, plan: Plan) {
   expect operator.put("/bands", json.encode(plan)).status() == 204
 }
 
-// The same band for every age, with every control and these views.
-pub fn plan_showing(views: [View]) -> Plan {
-  band = Band { name: "All", from_age: 0, controls: copy Control.all, views: copy views }
+// The same band for every age, with these views and controls.
+pub fn plan_showing(views: [View], controls: [Control] = Control.all) -> Plan {
+  band = Band { name: "All", from_age: 0, controls: copy controls, views: copy views }
   Plan { bands: [band], handover_age: 18 }
 }
 

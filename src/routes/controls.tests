@@ -1,10 +1,10 @@
 import tasks
 import server/scenarios { TestClient, day, move_clock }
-import /src/core/bands { Band, Control, Plan, first_plan }
+import /src/core/bands { Control, Plan, first_plan }
 import /src/core/titles { Level }
 import /src/scenes {
-  Family, add_guardian, each_text, family, logged_in, put_title, save_plan, stock_catalog,
-  stock_two_titles, with_server,
+  Family, add_guardian, each_text, family, logged_in, plan_showing, put_title, save_plan,
+  stock_catalog, stock_two_titles, with_server,
 }
 
 with scenarios
@@ -146,12 +146,6 @@ test "a choice isn't shown once its control ends, and is kept in case that comes
   })
 }
 
-// The same bands for every age, with these controls.
-fn plan_with(controls: [Control]) -> Plan {
-  band = Band { name: "All", from_age: 0, controls: copy controls, views: [] }
-  Plan { bands: [band], handover_age: 18 }
-}
-
 test "under any controls, guardians are shown just the choices that they control" {
   controls = Control.all.filter(_ => each(true, false))
   (has_level, has_topics) = (controls.has(:level), controls.has(:topics))
@@ -172,7 +166,7 @@ test "under any controls, guardians are shown just the choices that they control
     }
 
     everything = home.ann.get("{home.account}/choices").body
-    save_plan(operator, plan_with(controls))
+    save_plan(operator, plan_showing([], controls))
     for (guardian, level, topic, title) in households {
       max_level: Level? = if has_level { level } else { none }
       topics = Set.of([topic].filter(_ => has_topics))
@@ -191,7 +185,7 @@ test "under any controls, guardians are shown just the choices that they control
     save_plan(operator, first_plan)
     expect home.ann.get("{home.account}/choices").body == everything
 
-    save_plan(operator, plan_with(controls))
+    save_plan(operator, plan_showing([], controls))
     for guardian in [home.ann, home.bo] {
       (limits, _, _) = shown(home, guardian, guardian.name)
       expect guardian.put("{home.account}/limits", limits).status() == 204

@@ -5,18 +5,11 @@ import server/scenarios { TestClient, day, kill, move_clock, start, stored_rows 
 import /src/core/ages { Age }
 import /src/core/bands { Band, Plan, View, first_plan }
 import /src/scenes {
-  add_guardian, delete_login, each_text, family, logged_in, opened_account, plan_showing, save_plan,
-  signed_up, stock_catalog, with_server,
+  Reader, add_guardian, delete_login, each_text, family, logged_in, new_reader, plan_showing,
+  save_plan, stock_catalog, with_server,
 }
 
 with scenarios
-
-data Reader { client: TestClient, account: Text }
-
-fn new_reader(name: Str, born: Str) -> Reader {
-  client = signed_up(name)
-  Reader { client, account: opened_account(client, born) }
-}
 
 fn Reader.is_on(self) -> Bool {
   @client.get("{@account}/private-time").json_at("is_on") == "true"
@@ -64,8 +57,7 @@ fn titles_at_16() -> Plan {
 test "a reader whose band gains the view of titles is in private time until they end it" {
   with_server(() => {
     (operator, home) = (stock_catalog(), family("2010-06-15"))
-    (kit, lee) =
-      (Reader { client: home.kit, account: home.account }, new_reader("lee", "2012-06-15"))
+    (kit, lee) = (home.reader(), new_reader("lee", "2012-06-15"))
     expect home.open("bears").status() == 201
     save_plan(operator, titles_at_16())
     expect kit.is_on() and not lee.is_on() and not new_reader("max", "2010-06-15").is_on()
@@ -86,16 +78,15 @@ test "a reader whose band gains the view of titles is in private time until they
 test "a reader whose band gains `all_reading` has no private time to turn on" {
   with_server(() => {
     (operator, home) = (stock_catalog(), family("2015-06-15"))
-    (kit, pip) =
-      (Reader { client: home.kit, account: home.account }, new_reader("pip", "2018-06-15"))
+    (kit, pip) = (home.reader(), new_reader("pip", "2018-06-15"))
     add_guardian(pip.account, pip.client, home.ann)
     save_plan(operator, plan_showing([]))
     save_plan(operator, first_plan)
     expect kit.is_on() and not pip.is_on()
 
     expect home.open("bears").status() == 201
-    expect pip.client.post("{pip.account}/readings", `{"title":"bears"}`).status() == 201
-    expect each_text(home.ann.get("{pip.account}/history"), "items", "title") == ["bears"]
+    expect pip.open("bears").status() == 201
+    expect pip.history(home.ann) == ["bears"]
     expect home.history(home.ann).is_empty()
   })
 }
@@ -104,7 +95,7 @@ test "the record that a reader ended private time goes with their account" {
   with_server(() => {
     kit = new_reader("kit", "2010-06-15")
     save_plan(logged_in("operator"), titles_at_16())
-    expect kit.client.put("{kit.account}/private-time", `{"is_on":false}`).status() == 204
+    expect kit.set_private_time(false).status() == 204
     expect stored_rows("private_time_ends").size == 1
     expect delete_login(kit.client) == 204
     expect stored_rows("private_time_ends").is_empty()
@@ -185,9 +176,7 @@ fn compare(steps: [Step]) {
           at = Int(who) % readers.size
           edit it = readers[at]
           is_refused = is_on and not it.is_on and it.stage is :watched
-          sent = json.object().put("is_on", is_on).finish()
-          expect it.reader.client.put("{it.reader.account}/private-time", sent).status()
-            == if is_refused { 403 } else { 204 }
+          expect it.reader.set_private_time(is_on).status() == if is_refused { 403 } else { 204 }
           if not is_refused { it.is_on = is_on }
         }
         :next_day => move_clock(day)
@@ -205,7 +194,7 @@ fn compare(steps: [Step]) {
       for edit it in readers {
         if it.stage is not :handed_over { it.stage = ages.stage(it.born) }
         expect it.reader.is_on() == it.is_on
-        opened = it.reader.client.post("{it.reader.account}/readings", `{"title":"bears"}`)
+        opened = it.reader.open("bears")
         expect opened.json_at("is_private") == "{it.is_on or it.stage is :hidden | :handed_over}"
       }
     }
