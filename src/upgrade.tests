@@ -134,7 +134,7 @@ fn expect_opened(home: Family, expected: [Text]) {
   }
 }
 
-test "was_opened, case 7: an earlier release's openings count, if they were later and shared" {
+test "was_opened counts an earlier release's openings, if they were later and shared" {
   with_old_data(before_was_opened, () => {
     home = saved_family()
     expect_opened(home, ["true", "false", "false", "false"])

@@ -1,4 +1,4 @@
-// The numbered cases are the owner's.
+// Requests from end to end, with their lists in request_list.stet and inbox.stet.
 import tasks
 import server/scenarios { Reply, TestClient, day, kill, move_clock, start, stored_rows }
 import /src/core/bands { Plan, first_plan }
@@ -40,7 +40,7 @@ fn send_decline(guardian: TestClient, reader: Reader, title: Str) -> Reply {
 
 fn Reader.requests(self, viewer: TestClient) -> Reply { viewer.get("{@account}/requests") }
 
-// Kit's list, as in "castle waiting".
+// The reader's own list, as in "castle waiting".
 fn Reader.statuses(self) -> List<Text> {
   list = @requests(@client)
   statuses = each_text(list, "items", "status")
@@ -63,7 +63,7 @@ fn approve(guardian: TestClient, reader: Reader, title: Str) {
   expect guardian.put("{reader.account}/approvals/{title}", "").status() == 204
 }
 
-fn refusal(reply: Reply) -> Text { "{reply.status()} {reply.text_at("error")}" }
+fn error_of(reply: Reply) -> Text { "{reply.status()} {reply.text_at("error")}" }
 
 // One field of each item on each page of a list.
 fn paged(viewer: TestClient, path: Str, limit: Int, field: Str) -> List<List<Text>> {
@@ -76,7 +76,7 @@ fn paged(viewer: TestClient, path: Str, limit: Int, field: Str) -> List<List<Tex
   }
 }
 
-test "case 1: a request waits for each guardian who holds its title up" {
+test "a request waits for each guardian who holds its title up" {
   with_server(() => {
     home = two_households()
     kit = home.reader()
@@ -113,21 +113,21 @@ test "case 1: a request waits for each guardian who holds its title up" {
   })
 }
 
-test "case 2: only the reader asks, and only for a title that a guardian could open" {
+test "only the reader asks, and only for a title that a guardian could open" {
   with_server(() => {
     (home, gran, eve) = (two_households(), signed_up("gran"), signed_up("eve"))
     kit = home.reader()
-    expect refusal(kit.ask("bears")) == "409 already_open"
-    expect refusal(kit.ask("tome")) == "409 beyond_band"
+    expect error_of(kit.ask("bears")) == "409 already_open"
+    expect error_of(kit.ask("tome")) == "409 beyond_band"
     for unknown in ["nope", "No.Slug"] { expect kit.ask(unknown).status() == 404 }
     expect kit.ask("castle", json.object().put("note", "é".repeat(200) + "a").finish()).status()
       == 400
 
     castle = "{home.account}/requests/castle"
     expect home.ann.put("{home.account}/relatives/gran", `{"days":7}`).status() == 204
-    expect refusal(home.ann.put(castle, "")) == "403 not_reader"
-    expect refusal(home.ann.delete(castle)) == "403 not_reader"
-    expect refusal(send_decline(home.kit, kit, "castle")) == "403 not_guardian"
+    expect error_of(home.ann.put(castle, "")) == "403 not_reader"
+    expect error_of(home.ann.delete(castle)) == "403 not_reader"
+    expect error_of(send_decline(home.kit, kit, "castle")) == "403 not_guardian"
     for title in [Text("castle"), "nope", "No.Slug", "a".repeat(4_000)] {
       expect send_decline(home.ann, kit, title).status() == 404
         and kit.withdraw(title).status() == 204
@@ -140,7 +140,7 @@ test "case 2: only the reader asks, and only for a title that a guardian could o
         outsider.delete(castle),
         send_decline(outsider, kit, "castle"),
       ] {
-        expect refusal(reply) == refused
+        expect error_of(reply) == refused
       }
     }
 
@@ -159,7 +159,7 @@ test "case 2: only the reader asks, and only for a title that a guardian could o
   })
 }
 
-test "case 3: a decline stays for 30 days, and Kit's replies are the same whoever made it" {
+test "a decline stays for 30 days, and Kit's replies are the same whoever made it" {
   is_swapped = each(false, true)
   with_server(() => {
     var home = two_households()
@@ -175,9 +175,9 @@ test "case 3: a decline stays for 30 days, and Kit's replies are the same whoeve
     waiting = kit.requests(home.kit).body
 
     move_clock(day * 10)
-    expect refusal(send_decline(home.ann, kit, "trench")) == "409 not_holding"
+    expect error_of(send_decline(home.ann, kit, "trench")) == "409 not_holding"
     expect send_decline(home.bo, kit, "trench").status() == 204
-    expect refusal(kit.withdraw("trench")) == "409 declined"
+    expect error_of(kit.withdraw("trench")) == "409 declined"
     expect kit.ask("trench", `{"note":"Please"}`).status() == 204
     expect kit.statuses() == ["trench declined", "moor waiting"]
     expect home.inboxes() == ["moor", "moor"]
@@ -202,7 +202,7 @@ test "case 3: a decline stays for 30 days, and Kit's replies are the same whoeve
   })
 }
 
-test "case 4: a decline counts while its guardian holds the title up, and goes when they leave" {
+test "a decline counts while its guardian holds the title up, and goes when they leave" {
   with_server(() => {
     home = two_households()
     kit = home.reader()
@@ -213,7 +213,7 @@ test "case 4: a decline counts while its guardian holds the title up, and goes w
 
     approve(home.ann, kit, "castle")
     expect kit.statuses() == ["castle waiting"] and home.inboxes() == ["", "castle"]
-    expect refusal(send_decline(home.ann, kit, "castle")) == "409 not_holding"
+    expect error_of(send_decline(home.ann, kit, "castle")) == "409 not_holding"
     expect send_decline(home.bo, kit, "castle").status() == 204
     expect kit.statuses() == ["castle declined"]
 
@@ -251,7 +251,7 @@ test "each new decline restarts the 30 days, even if it stops counting or its gu
   })
 }
 
-test "case 5: a request in private time is shown, and follows exceptions and the catalog" {
+test "a request in private time is shown, and follows exceptions and the catalog" {
   with_server(() => {
     (home, operator) = (two_households(), logged_in("operator"))
     kit = home.reader()
@@ -282,7 +282,7 @@ fn ward_of(ann: TestClient, name: Str, born: Str, limits: Str) -> Reader {
   reader
 }
 
-test "case 6: requests follow a birthday, and stop with the approvals" {
+test "requests follow a birthday, and stop with the approvals" {
   with_server(() => {
     ann = two_households().ann
     lee = ward_of(ann, "lee", "2014-03-02", `{"max_level":5}`)
@@ -296,7 +296,7 @@ test "case 6: requests follow a birthday, and stop with the approvals" {
     expect teen.statuses() == [] and teen.requests(ann).int_at("items.size") == 0
     for title in ["nope", "No.Slug", "trench"] {
       for reply in [teen.ask(title), teen.withdraw(title), send_decline(ann, teen, title)] {
-        expect refusal(reply) == "403 control_ended"
+        expect error_of(reply) == "403 control_ended"
       }
     }
 
@@ -313,12 +313,12 @@ test "case 6: requests follow a birthday, and stop with the approvals" {
       teen.withdraw("trench"),
       send_decline(teen.client, teen, "trench"),
     ] {
-      expect refusal(reply) == "403 control_ended"
+      expect error_of(reply) == "403 control_ended"
     }
   })
 }
 
-test "case 7: an inbox has all of a guardian's readers, and a reader has 50 requests" {
+test "an inbox has all of a guardian's readers, and a reader has 50 requests" {
   set_time_limit(2m)
   with_server(() => {
     home = two_households()
@@ -346,7 +346,7 @@ test "case 7: an inbox has all of a guardian's readers, and a reader has 50 requ
     // A request that's open counts too.
     approve(home.ann, kit, "t0")
     expect kit.ask("trench").status() == 409 and kit.ask("moor").status() == 204
-    expect refusal(kit.ask("bears")) == "409 already_open"
+    expect error_of(kit.ask("bears")) == "409 already_open"
     expect kit.withdraw("moor").status() == 204 and kit.ask("trench").status() == 204
     expect kit.ask("moor").status() == 409
 
@@ -464,7 +464,7 @@ fn Reader.told(self, guardians: [TestClient]) -> Text {
 
 fn Family.told(self) -> Text { @reader().told([@ann, @bo]) }
 
-test "was_opened, case 1: only an opening of that title counts" {
+test "was_opened counts only an opening of that title" {
   with_server(() => {
     home = one_limit_each()
     kit = home.reader()
@@ -479,7 +479,7 @@ test "was_opened, case 1: only an opening of that title counts" {
   })
 }
 
-test "was_opened, case 2: it stays true when the title closes, and after a restart" {
+test "was_opened stays true when the title closes, and after a restart" {
   with_server(() => {
     home = one_limit_each()
     kit = home.reader()
@@ -501,7 +501,7 @@ test "was_opened, case 2: it stays true when the title closes, and after a resta
   })
 }
 
-test "was_opened, case 3: an opening from before the request doesn't count" {
+test "was_opened doesn't count an opening from before the request" {
   with_server(() => {
     home = one_limit_each()
     kit = home.reader()
@@ -515,7 +515,7 @@ test "was_opened, case 3: an opening from before the request doesn't count" {
   })
 }
 
-test "was_opened, case 4: asking again keeps it, and asking anew starts as false" {
+test "was_opened stays on asking again, and starts as false on asking anew" {
   with_server(() => {
     home = one_limit_each()
     kit = home.reader()
@@ -530,7 +530,7 @@ test "was_opened, case 4: asking again keeps it, and asking anew starts as false
   })
 }
 
-test "was_opened, case 5: an opening doesn't put off the end, and the next request is false" {
+test "an opening doesn't put off a request's end, and was_opened is false for the next one" {
   with_server(() => {
     home = one_limit_each()
     kit = home.reader()
@@ -546,7 +546,7 @@ test "was_opened, case 5: an opening doesn't put off the end, and the next reque
   })
 }
 
-test "was_opened, case 6: another reader's opening doesn't count" {
+test "was_opened doesn't count another reader's opening" {
   with_server(() => {
     home = one_limit_each()
     kit = home.reader()
