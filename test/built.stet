@@ -3,6 +3,7 @@
 import exec
 import json { Json }
 import settings
+import time
 import web
 
 const password = "a long password"
@@ -40,4 +41,26 @@ pub fn sign_in(route: Url, name: Str) -> (Text, web.Client) {
 // Fails unless the reply is a 2xx.
 pub fn send(api: web.Client, method: Str, path: Url, body: json.Whole) {
   _ = api.request(path, web.Request { method, body: :json(body) })
+}
+
+pub data Reader { api: web.Client, id: Text }
+
+pub fn new_reader(name: Str, age: Int) -> Reader {
+  (id, api) = sign_in("/join", name)
+  born = time.date(Clock.now() - 24h * (365 * age + 100))
+  send(api, "POST", "/readers", json.object().put("name", name).put("born", "{born}").finish())
+  Reader { api, id }
+}
+
+// `inviter` invites the member with this name, who accepts.
+pub fn Reader.add_guardian(self, inviter: web.Client, name: Str, guardian: web.Client) {
+  send(inviter, "PUT", "/readers/{@id}/invitation", json.object().put("member", name).finish())
+  send(guardian, "POST", "/readers/{@id}/guardians", `{}`)
+}
+
+// The same for someone who has yet to join.
+pub fn Reader.new_guardian(self, inviter: web.Client, name: Str) -> web.Client {
+  (_, guardian) = sign_in("/join", name)
+  @add_guardian(inviter, name, guardian)
+  guardian
 }

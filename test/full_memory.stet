@@ -3,28 +3,11 @@
 import client
 import exec
 import json
-import time
 import web
-import ./built { send, sign_in, start }
-
-data Reader { api: web.Client, id: Text }
+import ./built { Reader, new_reader, send, sign_in, start }
 
 fn start_small(operator: Str) -> exec.Child {
   start(operator, [exec.Variable { name: "STET_MEMORY", value: "128M" }])
-}
-
-fn new_reader(name: Str, age: Int) -> Reader {
-  (id, api) = sign_in("/join", name)
-  born = time.date(Clock.now() - 24h * (365 * age + 100))
-  send(api, "POST", "/readers", json.object().put("name", name).put("born", "{born}").finish())
-  Reader { api, id }
-}
-
-fn Reader.add_guardian(self, inviter: web.Client, name: Str) -> web.Client {
-  (_, guardian) = sign_in("/join", name)
-  send(inviter, "PUT", "/readers/{@id}/invitation", json.object().put("member", name).finish())
-  send(guardian, "POST", "/readers/{@id}/guardians", `{}`)
-  guardian
 }
 
 fn status_of(by: web.Client, method: Str, path: Url, body: json.Whole = `{}`) -> Int {
@@ -32,12 +15,12 @@ fn status_of(by: web.Client, method: Str, path: Url, body: json.Whole = `{}`) ->
   sent.status() else panic("there was no reply")
 }
 
-fn Reader.is_private(self) -> Bool {
-  json.parse(@api.get("/readers/{@id}/private-time").body).at("is_on").bool()
+fn is_private(reader: Reader) -> Bool {
+  json.parse(reader.api.get("/readers/{reader.id}/private-time").body).at("is_on").bool()
 }
 
-fn Reader.is_hidden_from(self, viewer: web.Client) -> Bool {
-  viewer.send("/readers/{@id}/history", web.Request {}).status() == 404
+fn is_hidden_from(reader: Reader, viewer: web.Client) -> Bool {
+  viewer.send("/readers/{reader.id}/history", web.Request {}).status() == 404
 }
 
 // Makes a write again and again, until it keeps getting 507.
@@ -76,13 +59,13 @@ fn with_key(api: web.Client, key: Str) -> web.Client {
   web.Client { ..api, headers: [("idempotency-key", key)] }
 }
 
-fn Reader.set_private_time(self, is_on: Bool, key: Str) -> Int {
+fn set_private_time(reader: Reader, is_on: Bool, key: Str) -> Int {
   body = json.object().put("is_on", is_on).finish()
-  status_of(with_key(@api, key), "PUT", "/readers/{@id}/private-time", body)
+  status_of(with_key(reader.api, key), "PUT", "/readers/{reader.id}/private-time", body)
 }
 
-fn Reader.refuse(self, guardian: web.Client, name: Str) -> Int {
-  status_of(guardian, "PUT", "/readers/{@id}/relatives/{name}/refusal")
+fn refuse(reader: Reader, guardian: web.Client, name: Str) -> Int {
+  status_of(guardian, "PUT", "/readers/{reader.id}/relatives/{name}/refusal")
 }
 
 fn must_work(what: Literal, status: Int) {
@@ -94,8 +77,8 @@ fn main() {
   with Http = client.new_pool() {
     (_, operator) = sign_in("/login", "operator")
     (kit, lee, stranger) = (new_reader("kit", 11), new_reader("lee", 16), new_reader("sam", 11))
-    (ann, eve) = (kit.add_guardian(kit.api, "ann"), stranger.add_guardian(stranger.api, "eve"))
-    (bo, noa) = (kit.add_guardian(ann, "bo"), new_reader("noa", 16))
+    (ann, eve) = (kit.new_guardian(kit.api, "ann"), stranger.new_guardian(stranger.api, "eve"))
+    (bo, noa) = (kit.new_guardian(ann, "bo"), new_reader("noa", 16))
     relatives = ["gran", "uncle"].map(name => {
       (_, relative) = sign_in("/join", name)
       send(bo, "PUT", "/readers/{kit.id}/relatives/{name}", `{"days":7}`)
@@ -103,7 +86,7 @@ fn main() {
     })
 
     send(
-      stranger.add_guardian(eve, "fay"),
+      stranger.new_guardian(eve, "fay"),
       "PUT",
       "/readers/{stranger.id}/relatives/gran",
       `{"days":7}`,
@@ -117,20 +100,20 @@ fn main() {
     fill(operator, stranger)
     for n in 0..8_000 {
       other = crowd[n % crowd.size]
-      must_work("a stranger's refusal", stranger.refuse(with_key(eve, "{n}"), "gran"))
-      must_work("a stranger's private time", other.set_private_time(true, "on{n}"))
-      must_work("the end of it", other.set_private_time(false, "off{n}"))
+      must_work("a stranger's refusal", refuse(stranger, with_key(eve, "{n}"), "gran"))
+      must_work("a stranger's private time", set_private_time(other, true, "on{n}"))
+      must_work("the end of it", set_private_time(other, false, "off{n}"))
     }
 
-    if kit.refuse(with_key(eve, "kit"), "gran") != 404 { panic("a stranger found the account") }
-    must_work("a refusal", kit.refuse(ann, "gran"))
-    must_work("a refusal with a key", kit.refuse(with_key(ann, "uncle"), "uncle"))
-    must_work("private time", kit.set_private_time(true, "late"))
-    must_work("a repeat, which changes nothing,", kit.set_private_time(false, "early"))
+    if refuse(kit, with_key(eve, "kit"), "gran") != 404 { panic("a stranger found the account") }
+    must_work("a refusal", refuse(kit, ann, "gran"))
+    must_work("a refusal with a key", refuse(kit, with_key(ann, "uncle"), "uncle"))
+    must_work("private time", set_private_time(kit, true, "late"))
+    must_work("a repeat, which changes nothing,", set_private_time(kit, false, "early"))
     must_work("leaving", status_of(leaver, "DELETE", "/me", `{"password":"a long password"}`))
     plan: json.Whole = `{"handover_age":18,"bands":[{"name":"All","from_age":0,"controls":["read_along"],"views":["titles"]}]}`
     must_work("a change of bands", status_of(operator, "PUT", "/bands", plan))
-    must_work("ending the private time that it began", noa.set_private_time(false, "off"))
+    must_work("ending the private time that it began", set_private_time(noa, false, "off"))
 
     for restarts in [false, true] {
       if restarts {
@@ -138,8 +121,8 @@ fn main() {
         server = start_small("olive")
       }
 
-      if not relatives.all(it => kit.is_hidden_from(it)) { panic("a refusal doesn't hold") }
-      if not kit.is_private() or not lee.is_private() { panic("private time is off") }
+      if not relatives.all(it => is_hidden_from(kit, it)) { panic("a refusal doesn't hold") }
+      if not is_private(kit) or not is_private(lee) { panic("private time is off") }
     }
 
     if status_of(operator, "PUT", "/bands", plan) != 403 { panic("the operator wasn't replaced") }
