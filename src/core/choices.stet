@@ -73,55 +73,56 @@ pub fn why_closed(band: Band?, guardians: [Choices], id: Slug, title: Title) -> 
 
   // What follows would say so too, but only after going through every topic.
   if is_excepted(guardians, id) { return none }
-  if guardians.any(own => own.closes_by_level(band, guardians, id, title)) {
-    return :guardian_level
-  }
-
-  is_blocked = title.topics.any(topic => {
-    guardians.any(own => own.closes_by_topic(band, guardians, id, topic))
-  })
-
-  if is_blocked { :guardian_topic } else { none }
+  if closes_by_level(guardians, band, guardians, id, title) { return :guardian_level }
+  if closes_by_topic(guardians, band, guardians, id, title.topics) { :guardian_topic } else { none }
 }
 
-// Whether this guardian's own limits close a title, even one that the band rules out. `guardians`
-// has everyone's choices, with these among them.
-pub fn Choices.holds_up(self, band: Band?, guardians: [Choices], id: Slug, title: Title) -> Bool {
-  claim result == (band is some(current) and not is_respected(self, current, guardians, id, title))
+// Whether the limits of any of `objectors` close a title, even one that the band rules out. Here
+// and below, they're one or all of `guardians`, who all have a say in an exception.
+pub fn holds_up(
+  objectors: [Choices],
+  band: Band?,
+  guardians: [Choices],
+  id: Slug,
+  title: Title,
+) -> Bool {
+  claim result
+    == (band is some(current)
+      and any own in objectors { not is_respected(own, current, guardians, id, title) })
 
-  @closes_by_level(band, guardians, id, title)
-    or title.topics.any(topic => @closes_by_topic(band, guardians, id, topic))
+  closes_by_level(objectors, band, guardians, id, title)
+    or closes_by_topic(objectors, band, guardians, id, title.topics)
 }
 
-pub fn Choices.closes_by_level(
-  self,
+pub fn closes_by_level(
+  objectors: [Choices],
   band: Band?,
   guardians: [Choices],
   id: Slug,
   title: Title,
 ) -> Bool {
   has_control(band, :level)
-    and is_over(title.level, @limits.max_level)
-    and not @lets_past(guardians, id)
+    and objectors.any(
+      own => is_over(title.level, own.limits.max_level) and not own.approved.has(id)
+    )
     and not guardians.all(each => each.accepted.max_level is some(top) and title.level <= top)
+    and not is_excepted(guardians, id)
 }
 
-pub fn Choices.closes_by_topic(
-  self,
+// This takes several topics and objectors, since a call for each slows the shelf by a third.
+pub fn closes_by_topic(
+  objectors: [Choices],
   band: Band?,
   guardians: [Choices],
   id: Slug,
-  topic: Slug,
+  topics: [Slug],
 ) -> Bool {
-  has_control(band, :topics)
-    and @limits.blocked_topics.has(topic)
-    and not @lets_past(guardians, id)
-    and not guardians.all(each => each.accepted.topics.has(topic))
-}
+  is_blocked = has_control(band, :topics) and topics.any(topic => {
+    objectors.any(own => own.limits.blocked_topics.has(topic) and not own.approved.has(id))
+      and not guardians.all(each => each.accepted.topics.has(topic))
+  })
 
-// Whether none of this guardian's limits applies to a title.
-fn Choices.lets_past(self, guardians: [Choices], id: Slug) -> Bool {
-  @approved.has(id) or is_excepted(guardians, id)
+  is_blocked and not is_excepted(guardians, id)
 }
 
 fn is_excepted(guardians: [Choices], id: Slug) -> Bool {

@@ -1,6 +1,6 @@
 // One reader's households, and which of their guardians hold a title up.
 import ./bands { Band }
-import ./choices { Choices, ClosedReason }
+import ./choices { Choices, ClosedReason, closes_by_level, closes_by_topic, holds_up }
 import ./titles { Slug, Title }
 
 // All that decides what one reader may open: their band, and each guardian's id and choices, in the
@@ -25,11 +25,16 @@ pub fn Households.holds(self, id: Slug, title: Title) -> List<Hold> {
   }
 
   @holders(id, title).map(guardian => {
-    own = @choices[@ids.find(guardian) else panic("a holder is a guardian")]
-    var topics = title.topics.filter(topic => own.closes_by_topic(@band, @choices, id, topic))
+    at = @ids.find(guardian) else panic("a holder is a guardian")
+    own = @choices[at..at + 1]
+    var topics = List<Slug>()
+    for topic in title.topics.chunks(1) {
+      if closes_by_topic(own, @band, @choices, id, topic) { topics.extend(topic) }
+    }
+
     topics.sort()
     topics.dedup()
-    Hold { guardian, level: own.closes_by_level(@band, @choices, id, title), topics }
+    Hold { guardian, level: closes_by_level(own, @band, @choices, id, title), topics }
   })
 }
 
@@ -38,8 +43,8 @@ pub fn Households.holders(self, id: Slug, title: Title) -> List<Text> {
   claim every guardian: Text { result.has(guardian) == @is_held_by(guardian, id, title) }
 
   var found = List<Text>()
-  for at, own in @choices {
-    if own.holds_up(@band, @choices, id, title) { found.push(@ids[at]) }
+  for at, guardian in @ids {
+    if holds_up(@choices[at..at + 1], @band, @choices, id, title) { found.push(guardian) }
   }
 
   found
