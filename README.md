@@ -1,20 +1,50 @@
 # Reading accounts that grow
 
-An HTTP service for a children's reading app. The operator sets age bands, a guardian from each
-household sets limits, and the service tells the child's app what may be opened. Controls and views
-of the reading history end birthday by birthday, with notice, until the account is the reader's
-alone. NOTES.md has the rules.
+This is the HTTP service behind a children's reading app. It tells the app which titles a child may
+open. Guardians' controls loosen as the child grows, until the account is the reader's alone.
 
-## Running it
+Everyone who uses it is a *member*, with a login of their own:
+- The **reader** is the child who owns an account. They open titles, keep bookmarks, and ask for
+  titles that are closed to them.
+- Up to two **guardians**, one from each household, limit the reading level, block topics and approve
+  single titles. The stricter choice holds, unless both accept an exception.
+- A **relative** is invited by a guardian to follow the child's reading for a while.
+- The **operator** runs the service, and sets the catalog and the age bands.
 
-    stet build
-    OPERATOR_NAME=operator OPERATOR_PASSWORD='a long password' tmp/main
+## Age bands
 
-It listens on `HOST` and `PORT` (127.0.0.1:8080), keeps its data in memory, and saves each change in
-the folder `DATA` (data/). In another shell:
+A reader's age puts them in a band. The band may have limits of its own, which guardians can't lift
+even if both agree. It also gives the guardians their *controls* and their *views* of the reading
+history. The service lists in advance what each birthday will end. At the *handover*, all access by
+guardians and relatives ends. These bands apply until the operator sets others:
+
+| From age | Highest level | Controls | Views |
+|-|-|-|-|
+| 0 | 3 | `level`, `topics`, `approvals`, `read_along` | `titles`, `times`, `all_reading` |
+| 6 | 7 | the same | the same |
+| 10 | 9 | the same | `titles`, `times` |
+| 13 | any | `topics`, `approvals` | `titles` |
+| 16 | any | none | none |
+| 18 | handover | | |
+
+The controls let guardians limit the level, block topics, approve titles and invite relatives. The
+views `titles` and `times` show what was opened, and when. In a band without `all_reading`, the reader
+may turn on *private time*, which hides what they read meanwhile. In one without `titles`, all reading
+is private. Reading that isn't private is *shared*.
+
+## Trying it
+
+Build and start the server:
 
 ```sh
-call() { curl -s -X "$2" "127.0.0.1:8080$3" -H "Authorization: Bearer $1" ${4:+--json "$4"}; }
+stet build
+OPERATOR_NAME=operator OPERATOR_PASSWORD='a long password' DATA=$(mktemp -d) tmp/main
+```
+
+Then run this in another shell. Ann blocks ghost stories, Kit asks for one, and Ann approves it.
+
+```sh
+call() { curl -s -X "$2" "127.0.0.1:8080$3" -H "Authorization: Bearer $1" ${4:+--json} ${4:+"$4"} | awk 1; }
 field() { sed "s/.*\"$1\":\"\([^\"]*\)\".*/\1/"; }
 enter() { curl -s "127.0.0.1:8080/$1" -d "name=$2&password=a+long+password" | field token; }
 operator=$(enter login operator) kit=$(enter join kit) ann=$(enter join ann)
@@ -28,44 +58,40 @@ call $kit PUT $account/invitation '{"member":"ann"}'
 call $ann POST $account/guardians
 
 call $ann PUT $account/limits '{"blocked_topics":["ghosts"]}'
-call $kit GET $account/shelf/castle    # {"may_open":false,"refusal":"guardian_topic"}
+call $kit GET $account/shelf/castle
 call $kit PUT $account/requests/castle '{"note":"For book club"}'
-call $ann GET /inbox                   # the requests that wait for her
+call $ann GET /inbox | field note
 call $ann PUT $account/approvals/castle
+call $kit GET $account/shelf/castle
 call $kit POST $account/readings '{"title":"castle"}'
 call $ann GET $account/history
-call $ann GET $account/transitions     # what ends on each birthday to come
 ```
 
-**Memory** is limited by `STET_MEMORY`, or else by the container or the machine, and is full at 75% of
-that. At `128M`, that's about 350,000 shared openings in all. To raise the limit, restart with more, as
-in `STET_MEMORY=2G`, and do so when the log warns that half is used. Once it's full, a write that adds
-data may get 507, and that includes opening a title. Turning private time on or off still works, and so
-does refusing someone for whom the other guardian has a running invitation. Those use a reserve that
-ends at about 77%, and that logins and the operator's edits share. From 70%, a new `idempotency-key` on
-private time or a refusal isn't remembered, so a repeat of that request is done again.
+It prints the four GETs and the opening, with your own times. The other writes have empty replies.
 
-**To replace the operator,** restart with an `OPERATOR_NAME` that no login has had, and the new
-operator's `OPERATOR_PASSWORD`. Before anything is served, every other operator becomes an ordinary
-member for good, and keeps their login and their part in any account. Then check that the new operator
-can save a topic. If the name is unset or an ordinary member's, or the login can't be added, as with too
-short a password, the server still starts and nobody's role changes. `OPERATOR_PASSWORD` is only used to
-add the login, so change a password with `PUT /me/password`.
+```text
+{"may_open":false,"refusal":"guardian_topic"}
+For book club
+{"may_open":true,"refusal":null}
+{"title":"castle","at":"2027-01-08T09:30:00.125Z","is_private":false}
+{"items":[{"title":"castle","at":"2027-01-08T09:30:00.125Z"}],"next":null}
+```
 
 ## Routes
 
 Bodies are JSON, and an error is `{"error": code, "message": …}`. A list of `items` takes `limit`,
 and `from`, which is the `next` of the page before. A write may have an `idempotency-key` header.
+NOTES.md has the finer rules, such as the quotas and how long tokens, requests and readings last.
 
 | Route | Who | What |
 |-|-|-|
 | `POST /join`, `POST /login` | anyone | `{name, password}`. Replies with `id` and a bearer `token`. A new name can't be an email address |
-| `POST /logout` | member | |
+| `POST /logout` | member | Ends the caller's token |
 | `PUT /me/password` | member | `{old_password, new_password}`. Replies with a new `token` |
 | `DELETE /me` | member | `{password}`. Deletes the login and its data, but not its name. The operator gets 409 `is_operator` |
 | `PUT /topics/:topic` | operator | `{name}` |
 | `PUT /titles/:title` | operator | `{name, level, topics}` |
-| `PUT /bands` | operator | `{bands, handover_age}` (below) |
+| `PUT /bands` | operator | `{bands, handover_age}`. A band has a `name`, a `from_age`, `controls`, `views`, and an optional `max_level` and `blocked_topics` |
 | `GET /topics`, `/titles`, `/bands` | member | |
 | `POST /readers` | member | `{name, born}`. Opens the caller's own account, whose id is their login's |
 | `GET /readers` | member | The accounts of which the caller is a guardian or a relative |
@@ -92,36 +118,20 @@ the account gets 404, and so does the operator.
 | `PUT /exceptions` | guardian | `{titles, topics, max_level}`. Replaces those that the caller accepts. Each holds while both do |
 | `GET /choices` | guardian | Both guardians' limits, approvals and exceptions, without those whose control the band lacks today |
 | `PUT /relatives/:name` | guardian | `{days}`. Invites a member to read along |
-| `PUT /relatives/:name/refusal` | guardian | Overrides the other guardian's invitation, even if the caller's list is full |
-| `DELETE /relatives/:name` | guardian | Takes back the caller's invitation or refusal. After a refusal, the relative sees only what's read from then on |
-| `GET /relatives` | family | |
-| `GET /history` | family, relative | The newest 200,000 readings that were shared, newest first. A later page gets 409 `history_changed` if the caller's view now starts elsewhere, as when the earlier of two invitations ends |
-| `POST`, `GET /readings` | reader | `{title}`. Opens a title, or gets 403. Lists their newest 200,000 readings, private or not |
+| `PUT /relatives/:name/refusal` | guardian | Overrides the other guardian's invitation |
+| `DELETE /relatives/:name` | guardian | Takes back the caller's invitation or refusal. |
+| `GET /relatives` | family | Both guardians' invitations and refusals |
+| `GET /history` | family, relative | The readings that were shared, newest first. A later page gets 409 `history_changed` if the caller's view now starts elsewhere, as when the earlier of two invitations ends |
+| `POST`, `GET /readings` | reader | `{title}`. Opens a title, or gets 403. Lists their readings, private or not |
 | `PUT`, `GET /private-time` | reader | `{is_on}` |
 | `PUT`, `DELETE /bookmarks/:title`, `GET /bookmarks` | reader | `{page}` |
 
-## Logins
-
-A token ends 90 days after its last use, or 3,650 days after its login. Logging out ends it at once, and
-a new password or deleting the login ends all of that member's. A member has up to 20, and one more ends
-the one that was used least recently. A use is saved within about a minute, so after a crash in that
-time the 90 days count from the use before. A token from an earlier release may still end on day 30.
-
-Names that differ only in case are the same name. Names that only look alike, such as `ann` and `аnn`
-with a Cyrillic а, are different members, so get a name from its owner before you invite it.
-
-A deleted login's name is kept for good, as it was typed, under a new id from which the time of the
-deletion can be read. Its password, its old id and its reading account aren't kept with it. Joining
-under that name gets the same 409 `taken` as for one in use, even for its former owner, and inviting it
-gets 404 `no_member`. `OPERATOR_NAME` can't take it either. Earlier releases kept no names, so those
-that were deleted under them are still free.
-
-## Requests
+### Requests for titles
 
 A guardian *holds a title up* while their own limits close it, given today's controls, their own
-approval and the exceptions that all guardians accept. `held_by` lists them as
+approval and the exceptions that all guardians accept. `held_by` lists those guardians as
 `{member, level, topics, has_declined}`, where `level` says whether their level limit closes it, and
-`topics` has their blocked topics that do. The reader never gets it.
+`topics` has their blocked topics that do.
 
 A request's `status` is the first of these that applies now:
 1. `open`: the title may be opened.
@@ -129,164 +139,94 @@ A request's `status` is the first of these that applies now:
 3. `declined`: a guardian who holds it up has declined it.
 4. `waiting`.
 
-A guardian also gets `was_opened`, which is true once the reader has opened the title since making
-the request, whatever its status becomes. Like the history, it leaves out private reading, and shows
-nothing while the band lacks the view `titles`. On data from before there was `was_opened`, the first
-start looks up the earlier openings before it serves. Earlier releases then refuse that data.
+`was_opened` becomes true with the first shared reading of the title since the request, even in a band
+that hides times. It stays so until the request ends or is withdrawn, whatever its status, and even if
+the history drops that reading. It's shown as false while the band lacks `titles`, and private reading
+never counts, so a guardian may take back an approval that's in use.
 
-A reader may have 50 requests. Each ends 30 days after it was made or last got a new decline. In a
-band without `approvals`, and after the handover, none is listed, and asking, declining or withdrawing
-gets 403 `control_ended`.
+## Running the service
 
-## Age bands
+The server listens on `HOST` and `PORT` (127.0.0.1:8080). It keeps its data in memory, and saves each
+change in the folder `DATA` (data/).
 
-A band has a `name`, a `from_age`, the operator's own optional `max_level` and `blocked_topics`, and
-the `controls` and `views` that guardians have. No band may be stricter than a younger one. The views
-are `titles`, `times` and `all_reading`. Without `all_reading` the reader may turn on private time,
-and without `titles` all reading is private. These apply until the operator sets others:
+### Changing the bands
 
-| From age | Highest level | Controls | Views |
-|-|-|-|-|
-| 0 | 3 | `level`, `topics`, `approvals`, `read_along` | `titles`, `times`, `all_reading` |
-| 6 | 7 | the same | the same |
-| 10 | 9 | the same | `titles`, `times` |
-| 13 | any | `topics`, `approvals` | `titles` |
-| 16 | any | none | none |
-| 18 | handover | | |
+No band may be stricter than a younger one. A change applies at once, with no notice. It can bring back
+a control or a view, but never reading or times that were hidden. Lowering `handover_age` hands over
+the accounts whose readers have reached it, and raising it again takes none back.
 
-Lowering `handover_age` at once hands over the accounts whose readers have reached it, and raising it
-again takes none back. Bands that were replaced before an account was opened have no bearing on it.
+Take care when you move readers out of a band without `titles`. If their new band has `titles` and
+lacks `all_reading`, their private time comes on until they turn it off. If it has `all_reading`, their
+guardians see the next title that they open, with no warning, unless private time was already on.
 
-If a change of bands moves a reader from a band without `titles` to one that has `titles` and lacks
-`all_reading`, their private time is on from then until they turn it off. Guardians aren't told.
+### Replacing the operator
 
-**Operators, take care with `all_reading`.** A band that has it has no private time to turn on. If you
-move readers into it from a band without `titles`, their guardians see the next title that they open,
-with no warning to the reader, unless their private time was already on.
+Restart with an `OPERATOR_NAME` that no login has had, and the new operator's `OPERATOR_PASSWORD`.
+Before anything is served, every other operator becomes an ordinary member for good, and keeps their
+login and their part in any account. Then check that the new operator can save a topic. If the name is
+unset or an ordinary member's, or the login can't be added, as with too short a password, the server
+still starts and nobody's role changes. `OPERATOR_PASSWORD` is only used to add the login, so change a
+password with `PUT /me/password`.
 
-## What's proved, and what's tested
+### Memory
 
-The numbers are those of the rules in NOTES.md. "No route" covers routes that are added later.
+Memory is limited by `STET_MEMORY`, or else by the container or the machine, and is full at 75% of
+that. At `128M`, that's about 350,000 shared readings in all. When the log warns that half is used,
+restart with more, as in `STET_MEMORY=2G`.
 
-The proofs go by what's stored. It's only tested that a write stores what it was sent, and leaves the
-caller's other settings alone. That includes setting a limit, refusing a relative, inviting one for a
-number of days, turning private time on or off and saving a bookmark.
+Once it's full, a write that adds data may get 507, and that includes opening a title. Turning private
+time on or off still works, and so does refusing someone whom the other guardian is inviting. Those use
+a reserve that ends at about 77%, and then they may get 507 too. Logins, the operator's edits and
+removals with an `idempotency-key` share the reserve.
 
-**What may be opened (1, 2, 9, 11).** It's proved that:
-- A title is open exactly if it fits the reader's band and no guardian's limit closes it. A limit
-  doesn't count if its control has ended, its guardian approved the title, or all the guardians
-  accepted an exception. Adding a second guardian never opens what the first one's choices close.
-- No route saves a reading unless its title is open at that moment. The shelf lists only open titles,
-  and the verdict on one title says whether it's open. A request that repeats an `idempotency-key`
-  saves nothing, and gets the first reply even if the title has closed since.
-- The function that saves a reading accepts any title that's open to the reader, whatever is in their
-  history. No route takes a history past 200,000 readings. Until the account is closed, a reading is
-  dropped only as the 200,000th after it is added to that same history.
-- No route lets one guardian change the other's choices, or lets a child close an account that has a
-  guardian. After the handover, a guardian can't change their own choices either, except by leaving.
-- Guardians are shown only limits whose control they have today. A choice whose control has ended
-  makes no difference to what may be opened.
+### Data from earlier releases
 
-It's only tested that guardians are shown every choice that still counts, that limits can be sent back
-as shown, that an open title is on the shelf, and that a reading that's accepted is then saved and
-answered with 201. slow/full_history.stet fills real histories, and is run by hand.
+The server upgrades older data as it starts, and earlier releases may refuse it from then on.
+- An account that was handed over stays so, even if today's rule wouldn't have handed it over. Its
+  reader can delete their login and open a new account.
+- If there are several operators, all keep the role until `OPERATOR_NAME` names one of them or a new one.
+- An old token may still end on day 30, and a name that was deleted before names were kept is still free.
+- A login under an email address still works, but can't be invited, so its owner has to join again.
+- An old change of bands turns on nobody's private time, and a refusal whose end wasn't recorded hides
+  nothing from the relative.
+- For requests from before there was `was_opened`, the first start looks for the openings before it
+  serves. One counts if the shared history still has it, with a later time than the request's.
 
-**Requests (13, 14, 15).** It's proved that:
-- The reader gets no `held_by`, in a verdict or in their list. The functions that decide a title's
-  refusal and a request's status give the same answers if two guardians swap their choices and declines.
-- The functions that decide who holds a title up, and a request's status, do as "Requests" says above.
-- A waiting request is held up by some guardian, and its title is open once all of those have approved
-  it. The requests that are gathered for an inbox are exactly the waiting ones that its owner holds up,
-  and no page of it has a child whom they don't guard now.
-- What may be opened doesn't depend on the stored requests. No route that changes a request also
-  changes the bands, a title, an account or a guardian's choices, unless its caller is leaving.
-- No route lets anyone but the reader make or remove a request. A guardian can't reword one, or add or
-  remove the other's decline. A decline restarts the 30 days only if it's new, and stays until its
-  guardian leaves or the request is gone.
+## What's proved, and what's only tested
 
-It's only tested that a `declined` request can't be withdrawn, and that asking, declining and
-withdrawing are otherwise refused when they should be. It's also only tested that each reply has the
-right `status` and `held_by`, that the rest of the reader's replies are the same after a swap, and that
-the pages are in order and skip nothing.
+`stet prove --thorough` checks the proofs, and `stet test --thorough --scripts` runs the tests.
+slow/full_history.stet is run by hand, as its first lines say.
 
-**Whether a title was opened (16, 17).** A shared reading puts a mark on the stored request for its
-title. It's proved that:
-- In both lists, a guardian's `was_opened` is true exactly if the request is marked as opened and the
-  band shows titles today. The reader's list doesn't have it.
-- A new request is unmarked. Nothing marks one but a shared reading of that title by that reader,
-  which is being saved then or, at the upgrade, has a later time than the request.
-- No route saves a shared reading and leaves the request for its title unmarked, or takes the mark
-  from a request that still lasts.
-- No route that saves a reading makes or removes a request, or changes anything in one but its mark.
-  Nor does it change the bands, a title, an account or a guardian's choices, which decide a status.
+**What may be opened.** It's proved that a title is open exactly if the band and every guardian's
+choices allow it, that the shelf lists only open titles, and that no route saves a reading of a closed
+one or lets one guardian change the other's choices. It's only tested that every open title is on the
+shelf.
 
-It's only tested that an opening outside a private period is shared, and that the upgrade finds every
-earlier opening and happens once.
+**Growing up.** It's proved that, with the bands as they are, growing older never closes a title, and
+whatever a birthday ends is in the list of transitions beforehand. It's also proved that no route undoes
+a handover, and that every GET under the account then gives 404 to all but the reader. It's only tested
+that the routes send that list, and that no reply shows a handover that bands being saved then prevent.
 
-**Private reading and bookmarks (3, 5, 19).** It's proved that:
-- No route adds to the shared history anything but a copy of the reading that it's saving, outside
-  private time, in a band that shows it.
-- Whichever route changes the bands, reading that was private stays so unless the reader's new band has
-  `all_reading`. Private time comes on for just the readers that "Age bands" says, and goes off for none.
-- A reader's change to private reading, private time or a bookmark changes no table that others see,
-  unless they're closing their account.
-- No reply to a GET, and no refusal of one, depends on anyone's full history, private time or
-  bookmarks, except when a reader asks for their own. Then it lists nobody else's titles, and shows
-  nobody else's private time.
-- The history shows a time only if the band showed times then and does now.
-- No route lets anyone but the reader move or remove a bookmark, and a reader of any age is never
-  refused the list of their own.
+**Private reading and bookmarks.** It's proved that no route shares private reading, and that no reply
+to anyone else's GET depends on a reader's own list of readings, private time or bookmarks. It's also
+proved that a change of bands keeps reading private unless the new band has `all_reading`, and that only
+the reader moves or removes a bookmark. It's only tested that replies to writes give nothing away, and
+that a reader's own lists are complete. Nothing checks what a reply's timing gives away.
 
-It's only tested that the replies to writes give none of that away, that nothing else in a reply
-gives away a hidden time, and that a reader's own lists are complete. Nothing checks how long a reply
-takes. Even if a shared title's time is hidden, someone who keeps asking for the history can see
-roughly when it's added, and `was_opened` says that it came after the request.
+**Strangers and relatives.** It's proved that a stranger gets 404 from every GET under an account, and
+that of those a relative gets only the history, only while invited and not refused, and only from the
+start of their invitation. It's only tested that all that was read during a refusal stays hidden after
+it ends, and that whoever is invited can be refused.
 
-**Strangers and relatives (7, 10).** It's proved that:
-- A relative is let in exactly while the band has `read_along`, some guardian's invitation is running
-  and no guardian has refused them. No route dates an invitation back, or more than 366 days ahead.
-- Of the GETs under an account, a relative gets only the history, and in it only the reading since
-  their invitation began. Anyone with no part in the account gets 404 from all of them, as if it
-  didn't exist. It's in their lists only as an invitation to be its guardian.
-- Whenever a refusal ends, a point in the shared history is recorded, and the relative gets no reading
-  from before it. Only the end of a later refusal moves that point, and only closing the account
-  removes it.
+**Requests.** It's proved that requests never change what may be opened, that the reader gets no
+`held_by`, and that only a later, shared reading of the title makes `was_opened` true. It's only tested
+that the replies have the right `status` and `held_by`, and that nothing else tells the reader which
+household said no.
 
-It's only tested that this point comes after all that was read during the refusal. It's also only
-tested that a relative gets all the later reading and can't count the earlier, that the pages of a
-history repeat and skip nothing, that whoever joins can be invited, that whoever is invited can be
-refused, that an invitation or a refusal can be taken back, and that writes tell a stranger nothing.
-
-**Growing up (4, 6, 8, 12).** It's proved that:
-- A new account is handed over exactly when its reader reaches the handover age in force, whatever
-  bands came before. After a change of bands, it's handed over exactly if it already was, or when the
-  reader reaches the new age. Upgrading the saved bands changes no older account's handover.
-- No route takes back an account that's handed over. From then on, every GET under it gives 404 to
-  all but the reader.
-- Growing older never closes a title by itself.
-- With the bands as they are, no control or view ends before the next transition, and those that end
-  on that day are just the ones that it lists. Each control or view that will end, and the handover,
-  is in the list of transitions for that day or an earlier one.
-
-It's only tested that no reply shows a handover that bands being saved then prevent, that the routes
-send those transitions, and that accounts keep their standing when the server starts on data that the
-first release wrote.
-
-**Logins (18, 20).** It's only tested that a start leaves one operator and never gives the role back,
-that a deleted name stays taken, and when a token ends. The compiler checks that only src/operator.stet
-sets a role, and that only src/routes/logins.stet removes a login.
-
-**Where the proofs stop.** They take on trust sign-in, the library's store, and a clock that doesn't
-go back. If it's set back past a handover birthday, the guardians are let in again until that day
-comes round.
-
-Which band fits a birth date on a given day is proved, but it's only tested that the routes look up
-that band for the reader today.
-
-The proofs cover calls that don't panic. Those about a GET are about the function that makes its reply,
-and it's only tested that the handler passes it the request and sends what it returns. A test fails if
-there's a GET that src/privacy.stet doesn't list, other than `/bands` and `/healthz`.
-
-That acknowledged changes survive crashes and disk faults is only tested, and so is what works when
-memory is full. The quotas, the limit of two guardians, and that only the operator edits the catalog and
-bands are checked on every change.
+**Where the proofs stop.** They cover calls that don't panic, and trust sign-in, the library's store
+and a clock that doesn't go back. They go by what's stored, and by the function that makes each GET's
+reply. So it's only tested that a write stores what it was sent, that a handler sends that reply, and
+that the routes look up the reader's band for today. Paging, logins, replacing the operator, starting on
+old data, and surviving crashes, disk faults and full memory are only tested too. The quotas of
+approvals, relatives and requests, the limit of two guardians, and that only the operator edits the
+catalog and bands are checked on every change.

@@ -46,7 +46,8 @@ pub State is saved_state.Stored {
     keep_openings(before, after, edit tx)
     guard_quotas(before, after, edit tx)
 
-    // These say rules 4 and 19 without the help of `with_plan`. They're proved, and never run.
+    // These say what NOTES.md's rules 6 and 7 ask of a change of bands, without the help of
+    // `with_plan`. They're proved, and never run.
     if not tx.skips_proof {
       proved require if before.is_valid() {
         after.is_valid() and takes_none_back(before, after, tx.now)
